@@ -22,6 +22,11 @@ pub fn hold(course: Course, queue: [Arrival], appeal: pure fn(Arrival, Exit) -> 
   // and nobody is deflected unless earlier riders took every exit that leads closer.
   claim every i in 0..result.size { is_fair(course, result, i) }
 
+  // So the first in line is never deflected, unless it's lost.
+  claim if queue.first() is some(first) {
+    course.is_lost(first) or course.is_progress(first, result[0].exit)
+  }
+
   var moves = List<Move>(), taken = Set<Exit>()
 
   // For the proof that an exit is always left, each waiting rider has one in reserve. At first

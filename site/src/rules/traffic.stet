@@ -1,0 +1,187 @@
+// Everyone who's riding. Other modules can only change it by these methods, so the rules that are
+// claimed here hold whatever they do.
+import ./contest
+import ./course { Course }
+import ./mesh { Lane }
+import ./rider { Arrival, Exit, Move, Rider, Ring }
+
+// Riders are kept by their lanes, so no two can ever share one.
+pub type Traffic {
+  pub readonly course: Course,
+  pub readonly riders: Map<Lane, Rider> = Map(),
+  pub readonly joined: Int = 0,
+  pub readonly won: Int = 0,
+  pub readonly lifted_off: Int = 0,
+}
+  // Every rider is on a track.
+  claim every lane, _ in @riders { @course.mesh.has(lane) }
+  // Nobody appears from nowhere, or goes missing.
+  claim @joined == @riders.size + @won + @lifted_off
+  // No two riders are the same age, and the next newcomer will be younger than them all.
+  claim every lane, rider in @riders {
+    every other_lane, other in @riders { lane == other_lane or rider.ticket != other.ticket }
+  }
+  claim every _, rider in @riders { rider.ticket < @joined }
+
+pub fn Traffic.new(take course: Course) -> Traffic { Traffic { course } }
+
+// Lets a newcomer onto a lane, if it's spare.
+pub fn Traffic.admit(edit self, lane: Lane, ring: Ring) -> Rider? {
+  claim (result is not none) == (@course.mesh.has(lane) and not (old @riders).has(lane))
+  claim if result is some(newcomer) {
+    newcomer == Rider { ticket: old @joined, ring } and @riders.get(lane) == newcomer
+  } else {
+    identical(self, old self)
+  }
+
+  claim every other: Lane {
+    other == lane or @riders.get(other) == (old @riders).get(other)
+  }
+
+  claim identical(@course, old @course)
+
+  if not @course.mesh.has(lane) or @riders.has(lane) { return none }
+  rider = Rider { ticket: @joined, ring }
+  @riders[lane] = rider
+  @joined += 1
+  rider
+}
+
+// Takes every rider through the junction ahead of it, and returns what each did there.
+pub fn Traffic.beat(edit self, appeal: pure fn(Arrival, Exit) -> Int) -> List<Move> {
+  claim identical(@course, old @course)
+
+  // Every rider that enters a junction leaves it, one to an exit.
+  claim result.size == old @riders.size and contest.are_apart(result)
+  claim every lane, rider in old @riders {
+    any move in result { move.arrival == Arrival { rider, lane } }
+  }
+
+  claim every move in result { @course.allows(move.arrival, move.exit) }
+
+  // Each is then on the lane that it took, unless it took its ring, and nobody else is riding.
+  claim every move in result {
+    if move.exit is :track(lane) { @riders.get(lane) == move.arrival.rider }
+  }
+
+  claim @riders.size == result.count(move => move.exit is :track(_))
+  claim @joined == old @joined and @lifted_off == old @lifted_off
+
+  // The oldest chooses first: if a rider is deflected, every exit that would have taken it closer
+  // went to someone older.
+  claim every move in result { yields_only_to_elders(@course, result, move) }
+
+  // The oldest rider whose ring can be reached takes it, or gets closer to it.
+  claim every move in result {
+    if (old self).is_eldest(move.arrival) { @course.is_progress(move.arrival, move.exit) }
+  }
+
+  moves = contest.hold(@course, @queue(), appeal)
+
+  // The eldest is at the head of the queue, where nobody can have taken the exit that it needs.
+  prove every turn, move in moves {
+    @riders.get(moves[0].arrival.lane) == moves[0].arrival.rider
+      and (turn == 0 or not @is_eldest(move.arrival))
+  }
+
+  prove every turn, move in moves { yields_only_to_elders(@course, moves, move) } by {
+    earlier_is_older(@course, moves, turn)
+  }
+
+  @riders = riders_after(moves)
+  @won += moves.size - @riders.size
+  moves
+}
+
+pub spec fn yields_only_to_elders(course: Course, moves: [Move], move: Move) -> Bool {
+  course.is_progress(move.arrival, move.exit) or every exit: Exit {
+    if course.allows(move.arrival, exit) and course.is_progress(move.arrival, exit) {
+      any rival in moves {
+        rival.exit == exit and rival.arrival.rider.ticket < move.arrival.rider.ticket
+      }
+    }
+  }
+}
+
+proof fn earlier_is_older(course: Course, moves: [Move], turn: Int) {
+  require 0 <= turn < moves.size and contest.is_fair(course, moves, turn)
+  require course.is_lost(moves[turn].arrival) or every earlier in 0..turn {
+    moves[earlier].arrival.rider.ticket < moves[turn].arrival.rider.ticket
+  }
+
+  claim yields_only_to_elders(course, moves, moves[turn])
+}
+
+// The rider can reach its ring, and everyone else who can is younger.
+pub spec fn Traffic.is_eldest(self, arrival: Arrival) -> Bool {
+  not @course.is_lost(arrival) and every lane, rider in @riders {
+    arrival.rider.ticket <= rider.ticket or @course.is_lost(Arrival { rider, lane })
+  }
+}
+
+// The order in which riders choose: by age, but with the lost ones last. No exit is any use to
+// them, so they mustn't take one that somebody needs.
+pub fn Traffic.queue(self) -> List<Arrival> {
+  claim result.size == @riders.size
+  claim every arrival in result { @riders.get(arrival.lane) == arrival.rider }
+  claim every lane, rider in @riders { result.has(Arrival { rider, lane }) }
+  claim every i, a in result {
+    every j, b in result { i == j or a.lane != b.lane }
+  }
+
+  claim every i, a in result {
+    every j, b in result {
+      if i < j and not @course.is_lost(b) {
+        not @course.is_lost(a) and a.rider.ticket < b.rider.ticket
+      }
+    }
+  }
+
+  @riders
+    .map((lane, rider) => Arrival { rider, lane })
+    .sorted_by(arrival => (@course.is_lost(arrival), arrival.rider.ticket))
+}
+
+fn riders_after(moves: [Move]) -> Map<Lane, Rider> {
+  proved require contest.are_apart(moves)
+  claim result.size == moves.count(move => move.exit is :track(_))
+  claim every move in moves {
+    if move.exit is :track(lane) { result.get(lane) == move.arrival.rider }
+  }
+
+  claim every lane, rider in result {
+    any move in moves { move.exit == :track(lane) and move.arrival.rider == rider }
+  }
+
+  var riders = Map<Lane, Rider>()
+  for move in moves {
+    if move.exit is :track(lane) { riders[lane] = move.arrival.rider }
+  }
+
+  riders
+}
+
+// Changes the tracks and the rings. A rider whose track has gone is lifted off.
+pub fn Traffic.change_course(edit self, take course: Course) {
+  claim identical(@course, old course) and @joined == old @joined and @won == old @won
+  claim every lane: Lane {
+    @riders.get(lane) == if @course.mesh.has(lane) { (old @riders).get(lane) } else { none }
+  }
+
+  before = @riders.size
+  @riders.retain((lane, _) => course.mesh.has(lane))
+  @lifted_off += before - @riders.size
+  @course = course
+}
+
+// Sends the riders who wanted one ring to another. They keep their places and their ages.
+pub fn Traffic.redirect(edit self, from: Ring, to: Ring) {
+  claim identical(@course, old @course) and @riders.size == old @riders.size
+  claim every lane, rider in old @riders {
+    @riders.get(lane) == if rider.ring == from { Rider { ..rider, ring: to } } else { rider }
+  }
+
+  for _, edit rider in @riders {
+    if rider.ring == from { rider.ring = to }
+  }
+}

@@ -1,0 +1,79 @@
+import ./samples { lane, mesh_of }
+
+type Spot = Int where 0 <= it < 7
+
+fn course_of(tracks: [(Int, Int)], rings: [(Ring, Int)]) -> Course {
+  Course(mesh_of(tracks), Map.of(rings, pair => pair))
+}
+
+fn toward_higher_numbers(exit: Exit) -> Int {
+  if exit is :track(out) { out.to } else { 0 }
+}
+
+test "the older of two riders gets the exit that both want" {
+  var traffic = Traffic(course_of([(1, 0), (2, 0), (0, 3)], [(:mint, 3)]))
+  _ = traffic.admit(lane(2, 0), :mint)
+  _ = traffic.admit(lane(1, 0), :mint)
+  _ = traffic.beat((_, exit) => toward_higher_numbers(exit))
+  expect traffic.riders.get(lane(0, 3))?.ticket == 0
+  expect traffic.riders.get(lane(0, 2))?.ticket == 1
+}
+
+test "an older rider who's lost doesn't take the exit that a younger one needs" {
+  var traffic = Traffic(course_of([(1, 0), (2, 0), (0, 3)], [(:mint, 3), (:lemon, 9)]))
+  _ = traffic.admit(lane(1, 0), :lemon)
+  _ = traffic.admit(lane(2, 0), :mint)
+  _ = traffic.beat((_, exit) => toward_higher_numbers(exit))
+  expect traffic.riders.get(lane(0, 3))?.ring == :mint
+}
+
+test "a newcomer needs a lane that's there, and spare" {
+  var traffic = Traffic(course_of([(0, 1)], []))
+  expect traffic.admit(lane(0, 1), :mint) == Rider { ticket: 0, ring: :mint }
+  expect traffic.admit(lane(0, 1), :mint) is none
+  expect traffic.admit(lane(0, 2), :mint) is none
+  expect traffic.admit(lane(1, 0), :mint) == Rider { ticket: 1, ring: :mint }
+}
+
+test "cutting a track lifts off only those who are on it" {
+  var traffic = Traffic(course_of([(0, 1), (1, 2)], []))
+  _ = traffic.admit(lane(0, 1), :mint)
+  _ = traffic.admit(lane(2, 1), :mint)
+  traffic.change_course(course_of([(0, 1)], []))
+  expect traffic.riders.keys() == [lane(0, 1)] and traffic.lifted_off == 1
+}
+
+// A slow count of the tracks between two junctions, which shares nothing with route.stet.
+fn tracks_between(tracks: [(Int, Int)], start: Int, goal: Int) -> Int? {
+  var reached: List<Int> = [start]
+  for count in 0..7 {
+    if reached.has(goal) { return count }
+    reached =
+      tracks.filter(((a, b)) => reached.has(a) or reached.has(b)).flat_map(((a, b)) => [a, b])
+  }
+
+  none
+}
+
+test "on any mesh, the first rider who can reach its ring goes straight there through a full crowd" (
+  pairs: List<(Spot, Spot)>,
+  mint: Spot,
+  lemon: Spot,
+) {
+  tracks = pairs.map(((a, b)) => (Int(a), Int(b))).filter(((a, b)) => a != b)
+  (from, to) = tracks.first() else return
+  distance = tracks_between(tracks, to, mint) else return
+  var traffic = Traffic(course_of(tracks, [(:mint, mint), (:lemon, lemon)]))
+  _ = traffic.admit(lane(from, to), :mint)
+  for _ in 0..=distance {
+    expect traffic.riders.any((_, rider) => rider.ticket == 0)
+    for (a, b) in tracks {
+      _ = traffic.admit(lane(a, b), :lemon)
+      _ = traffic.admit(lane(b, a), :mint)
+    }
+
+    _ = traffic.beat((_, exit) => toward_higher_numbers(exit))
+  }
+
+  expect traffic.riders.all((_, rider) => rider.ticket != 0)
+}
