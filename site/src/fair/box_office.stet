@@ -1,0 +1,70 @@
+// Decides who wants to ride. Riders come in parties, and one ring at a time is all the rage.
+import random { Rng }
+import ../rules/mesh { Junction }
+import ../rules/rider { Ring }
+import ../rules/traffic { Traffic }
+import ./plan { Plan }
+
+pub const beats_in_a_craze = 180
+
+// How full the tents try to keep the fair. At 0 they're shut.
+pub type Bustle = Int where 0 <= it <= 10
+pub const usual_bustle = 4
+
+// People who are waiting at a junction for exits to be spare. They aren't riders yet. At most
+// `abreast` of them join on one beat.
+pub data Party { junction: Junction, ring: Ring, waiting: Int, abreast: Int }
+
+pub type BoxOffice {
+  pub parties: List<Party> = [],
+  pub readonly craze: Ring? = none,
+  beats_of_craze_left: Int = 0,
+  rng: Rng,
+}
+
+pub fn BoxOffice.new(seed: Int) -> BoxOffice { BoxOffice { rng: random.new(seed) } }
+
+pub fn BoxOffice.start_craze(edit self, ring: Ring) {
+  (@craze, @beats_of_craze_left) = (ring, beats_in_a_craze)
+}
+
+pub fn BoxOffice.beat(edit self, ground: Plan, riding: Traffic, bustle: Bustle) {
+  @follow_fashion(ground)
+  @parties.retain(party => {
+    party.waiting > 0
+      and ground.rings.has(party.ring)
+      and not ground.mesh.exits(party.junction).is_empty()
+  })
+
+  idle = ground.tents.filter(tent => @parties.all(party => party.junction != tent))
+  wanting =
+    ground.rings.keys().filter(ring => @following(ring, riding) < @quota(ring, ground, bustle))
+  tent = @rng.choice(idle) else return
+  ring = @rng.choice(wanting) else return
+  abreast = if ring == @craze { 2 } else { 1 }
+  waiting = min(@rng.between(6, 12) * abreast, @quota(ring, ground, bustle))
+  @parties.push(Party { junction: tent, ring, waiting, abreast })
+}
+
+// When a craze runs out, or its ring goes, the next ring has a turn.
+fn BoxOffice.follow_fashion(edit self, ground: Plan) {
+  @beats_of_craze_left -= 1
+  rings = Ring.all.filter(ring => ground.rings.has(ring))
+  place = rings.find_where(ring => ring == @craze)
+  if rings.is_empty() {
+    @craze = none
+  } else if place is none or @beats_of_craze_left <= 0 {
+    @start_craze(rings[((place else -1) + 1) % rings.size])
+  }
+}
+
+// How many are riding to a ring, or waiting to.
+fn BoxOffice.following(self, ring: Ring, riding: Traffic) -> Int {
+  riding.riders.count((_, someone) => someone.ring == ring)
+    + @parties.filter(party => party.ring == ring).sum(party => party.waiting)
+}
+
+// The tents stop selling a ring's tickets at this many, which grows with the fairground.
+fn BoxOffice.quota(self, ring: Ring, ground: Plan, bustle: Bustle) -> Int {
+  (ground.junctions().size * bustle).ceil_div(if ring == @craze { 6 } else { 50 })
+}

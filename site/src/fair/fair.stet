@@ -1,0 +1,66 @@
+// A fair in full swing: its plan, its riders and those who want to ride.
+import ../rules/mesh { Junction, Lane }
+import ../rules/rider { Move, Rider }
+import ../rules/traffic { Traffic }
+import ./box_office { BoxOffice, Bustle, Party }
+import ./plan { Plan }
+import ./taste
+
+pub type Outcome = joined | closer | deflected | lost | won
+
+// What one rider did at one junction. `from` is `at` for a newcomer, and so is `to` for a winner.
+pub data Passage { rider: Rider, from: Junction, at: Junction, to: Junction, outcome: Outcome }
+
+pub type Fair {
+  pub readonly plan: Plan,
+  pub readonly traffic: Traffic,
+  pub office: BoxOffice,
+  beats: Int = 0,
+}
+
+pub fn Fair.new(take ground: Plan, seed: Int = 1) -> Fair {
+  Fair { traffic: Traffic(ground.course()), plan: ground, office: BoxOffice(seed) }
+}
+
+// Those who are riding choose their exits first, and newcomers get only what's spare.
+pub fn Fair.beat(edit self, bustle: Bustle) -> List<Passage> {
+  @beats += 1
+  moves = @traffic.beat((arrival, exit) => taste.appeal(@plan, arrival, exit, @beats))
+  var passages = moves.map(move => @passage_of(move))
+  @office.beat(@plan, @traffic, bustle)
+  for edit party in @office.parties { passages.append(let_in(edit party, edit @traffic)) }
+  passages
+}
+
+fn Fair.passage_of(self, move: Move) -> Passage {
+  lane = move.arrival.lane
+  (to, outcome) = match move.exit {
+    :ring(_) => (lane.to, Outcome.won)
+    :track(out) if @traffic.course.is_lost(move.arrival) => (out.to, Outcome.lost)
+    :track(out) if @traffic.course.is_progress(move.arrival, move.exit) => (out.to, Outcome.closer)
+    :track(out) => (out.to, Outcome.deflected)
+  }
+
+  Passage { rider: move.arrival.rider, from: lane.from, at: lane.to, to, outcome }
+}
+
+// Newcomers try the exits that end nearest to their ring first.
+fn let_in(edit party: Party, edit riding: Traffic) -> List<Passage> {
+  lanes = riding.course.mesh.exits(party.junction)
+    .sorted_by(lane => riding.course.distance(party.ring, lane.to) else 0)
+  var joined = List<Passage>()
+  for lane in lanes {
+    if party.waiting == 0 or joined.size == party.abreast { break }
+    newcomer = riding.admit(lane, party.ring) else continue
+    party.waiting -= 1
+    joined.push(Passage {
+      rider: newcomer,
+      from: lane.from,
+      at: lane.from,
+      to: lane.to,
+      outcome: :joined,
+    })
+  }
+
+  joined
+}
