@@ -1,0 +1,33 @@
+// Which part of the field the window shows.
+import shading { Camera2d, Vec2, vec2 }
+import extra/gestures { Placement }
+import ./fair/plan { Plan }
+
+// The heading and the toolbar each cover about this many pixels of the window's height.
+const bar_height: F32 = 84
+
+// The view takes in at least this much of the field each way, so that there's room to draw.
+const least_span: F32 = 12
+
+// `size` is the window's, in the pixels of CSS.
+pub type Viewport { pub readonly size: Vec2, placement: Placement }
+
+// A view of the whole fairground.
+pub fn Viewport.new(size: Vec2, ground: Plan) -> Viewport {
+  (low, high) = ground.bounds()
+  span = (high - low + 2).max(vec2(least_span, least_span))
+  room = vec2(size.x, max(size.y - 2 * bar_height, size.y * 0.7))
+  scale = max(min(room.x / span.x, room.y / span.y), 1)
+  origin = size / 2 - low.mix(high, 0.5) * scale
+  Viewport { size, placement: Placement { x: F64(origin.x), y: F64(origin.y), scale: F64(scale) } }
+}
+
+// The place on the field that's under a point of the window.
+pub fn Viewport.place_under(self, x: F64, y: F64) -> Vec2 {
+  (across, down) = @placement.point_under(x, y)
+  vec2(F32(across), F32(down))
+}
+
+pub fn Viewport.camera(self) -> Camera2d {
+  Camera2d { top_left: @place_under(0, 0), size: @size / F32(@placement.scale) }
+}
