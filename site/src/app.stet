@@ -3,10 +3,13 @@ import browser
 import gpu
 import graphics
 import shading { vec2 }
-import ./fair/fair { Fair }
+import ./fair/box_office { usual_bustle }
 import ./fair/layouts { Layout }
 import ./scene/scene
+import ./scene/show { Show }
 import ./viewport { Viewport }
+
+const beats_a_second = 2.5
 
 var screen: HTMLCanvasElement? = none
 var has_gpu: Bool? = none
@@ -27,12 +30,17 @@ task find_gpu {
 task play {
   run while @has_gpu == true and @screen is some(canvas)
 
-  running = Fair(Layout.carousels.plan())
+  var show = Show(Layout.carousels.plan())
+  var last_frame = await Window.next_frame()
   loop {
-    _ = await Window.next_frame()
+    now = await Window.next_frame()
+
+    // A hidden tab gets no frames, so the gap is limited.
+    show.advance(F32(min(now - last_frame, 100) / 1000 * beats_a_second), usual_bustle)
+    last_frame = now
     graphics.resize_to_display(canvas)
     size = vec2(F32(canvas.client_width), F32(canvas.client_height))
-    scene.draw(canvas, running, Viewport(size, running.plan).camera())
+    scene.draw(canvas, show, Viewport(size, show.fair.plan).camera())
   }
 }
 

@@ -1,5 +1,8 @@
 import shading { Vec2 }
 import test_tabs { BrowserTab, TestColor, css, open_blank_tab, open_tab, wait }
+import ./fair/fair { Fair, Outcome, Passage }
+import ./rules/rider { Ring }
+import ./scene/show { head_start }
 
 with test_tabs
 
@@ -51,4 +54,48 @@ test "the tracks, junctions, rings and tents are drawn where the plan has them" 
   expect is_brass(color_at(tab, vec2(0, -0.48))) and is_lagoon(color_at(tab, vec2(0, 0)))
   expect is_brass(color_at(tab, vec2(10.8, -2.68))) and is_mint(color_at(tab, vec2(10.8, -2.2)))
   expect is_red(color_at(tab, vec2(-4.9, -5.7) + vec2(0.22, 0.22)))
+}
+
+// ## The riders
+
+// The page's fair always begins the same way, so another can say where its riders should be. These
+// are the places, as beat number `beats` ends, of the riders who had this outcome on it.
+fn places_after(beats: Int, ring: Ring, outcome: Outcome) -> List<Vec2> {
+  var twin = Fair(Layout.carousels.plan())
+  for _ in 1..beats { _ = twin.beat(usual_bustle) }
+  passages = twin.beat(usual_bustle).filter(p => p.rider.ring == ring and p.outcome == outcome)
+  in_the_open =
+    passages.filter(p => not twin.plan.is_built_on(p.at) and not twin.plan.is_built_on(p.to))
+  in_the_open.map(p => {
+    (from, to) = (twin.plan.spots[p.at], twin.plan.spots[p.to])
+    (from + to) / 2 + (to - from).normalize_or_zero().perpendicular() * 0.13
+  })
+}
+
+// One pixel of a face may fall on an eye, so this takes the more vivid of two.
+fn skin_at(tab: BrowserTab, place: Vec2) -> TestColor {
+  (upper, lower) = (color_at(tab, place + vec2(0.03, -0.08)), color_at(tab, place))
+  if vividness(upper) > vividness(lower) { upper } else { lower }
+}
+
+fn vividness(c: TestColor) -> Int { max(c.r, max(c.g, c.b)) - min(c.r, min(c.g, c.b)) }
+
+// The test's GPU is slow, so this draws only the last two frames.
+fn play_for(tab: BrowserTab, time: Duration) {
+  tab.set_gpu_drawing(false)
+  wait(time - 100ms)
+  tab.set_gpu_drawing(true)
+  wait(100ms)
+}
+
+test "riders are drawn on their lanes, in their ring's color or blushing" {
+  set_time_limit(2m)
+  tab = open_fair()
+  play_for(tab, 300ms)
+  (flung, homing) =
+    (places_after(head_start, :lagoon, :deflected), places_after(head_start, :lagoon, :closer))
+  expect flung.size > 30 and homing.size > 30
+  for place in flung[..15] { expect is_red(skin_at(tab, place)) }
+  for place in homing[..15] { expect is_lagoon(skin_at(tab, place)) }
+  expect is_mint(skin_at(tab, places_after(head_start, :mint, :closer)[0]))
 }

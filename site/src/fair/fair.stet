@@ -15,7 +15,7 @@ pub type Fair {
   pub readonly plan: Plan,
   pub readonly traffic: Traffic,
   pub office: BoxOffice,
-  beats: Int = 0,
+  pub readonly beats: Int = 0,
 }
 
 pub fn Fair.new(take ground: Plan, seed: Int = 1) -> Fair {

@@ -14,21 +14,33 @@ const bulb_count: F32 = 14
 // A ring as it's seen. `spin` is 1 if its whirlpool turns clockwise, and otherwise -1.
 pub data Beacon { at: Vec2, color: Rgb, spin: F32 }
 
-pub fn draw(edit pass: RenderPass, beacons: gpu.Buffer<Beacon>, now: Instant) {
+pub fn draw_stands(edit pass: RenderPass, beacons: gpu.Buffer<Beacon>, now: Instant) {
   pass.draw_quads(
     beacons,
     :premultiplied,
     beacon => Quad.square(beacon.at, 1.3),
-    (pixel, beacon) => beacon.color_at(pixel.position_2d() - beacon.at, now),
+    (pixel, beacon) => beacon.stand(pixel.position_2d() - beacon.at, now),
   )
 }
 
-fn Beacon.color_at(self, offset: Vec2, now: Instant) -> Rgba {
+// The hoops hang above the riders, so that no crowd can hide them.
+pub fn draw_hoops(edit pass: RenderPass, beacons: gpu.Buffer<Beacon>, now: Instant) {
+  pass.draw_quads(
+    beacons,
+    :alpha,
+    beacon => Quad.square(beacon.at, 0.7),
+    (pixel, beacon) => {
+      offset = pixel.position_2d() - beacon.at
+      polished_brass(offset, now).with_alpha(now.cover(abs(offset.length() - radius) - thickness))
+    },
+  )
+}
+
+fn Beacon.stand(self, offset: Vec2, now: Instant) -> Rgba {
   distance = offset.length()
   shade = coat(transparent, @color * 0.015, glow(distance - radius, 0.24) * 0.85)
   well = coat(shade, @color * (0.03 + glow(distance, 0.22)), now.cover(distance - radius))
-  hoop = coat(well, polished_brass(offset, now), now.cover(abs(distance - radius) - thickness))
-  hoop + shine(@bulbs(offset, now))
+  well + shine(@bulbs(offset, now))
 }
 
 fn Beacon.bulbs(self, offset: Vec2, now: Instant) -> Rgb {

@@ -3,33 +3,36 @@ import browser
 import gpu
 import graphics { Frame, RenderPass }
 import shading { Camera2d, black, transparent }
-import ../fair/fair { Fair }
 import ../fair/taste
 import ./film
 import ./lawn
 import ./paint { Instant, livery }
 import ./rings { Beacon }
+import ./riders
+import ./show { Show }
 import ./tents
 import ./tracks
 
-pub fn draw(canvas: HTMLCanvasElement, running: Fair, camera: Camera2d) {
+pub fn draw(canvas: HTMLCanvasElement, show: Show, camera: Camera2d) {
   var frame = Frame.new(canvas)
-  now = Instant { phase: 0, turn: 0, pixel: camera.size.y / F32(frame.height) }
+  now = show.instant(camera.size.y / F32(frame.height))
   light = frame.render_to_texture(frame.width, frame.height, transparent, (edit pass) => {
     pass.camera = camera
-    draw_fair(edit pass, running, now)
+    draw_fair(edit pass, show, now)
   })
 
   film.develop(frame, light)
 }
 
-fn draw_fair(edit pass: RenderPass, running: Fair, now: Instant) {
-  beacons = gpu.Buffer.of(running.plan.rings.map((ring, junction) => {
-    Beacon { at: running.plan.spots[junction], color: livery(ring), spin: taste.spin(ring) }
+fn draw_fair(edit pass: RenderPass, show: Show, now: Instant) {
+  beacons = gpu.Buffer.of(show.fair.plan.rings.map((ring, junction) => {
+    Beacon { at: show.fair.plan.spots[junction], color: livery(ring), spin: taste.spin(ring) }
   }))
 
   lawn.draw(edit pass, beacons, now)
-  tracks.draw(edit pass, running.plan, now)
-  rings.draw(edit pass, beacons, now)
-  tents.draw(edit pass, running, now)
+  tracks.draw(edit pass, show.fair.plan, now)
+  rings.draw_stands(edit pass, beacons, now)
+  riders.draw(edit pass, show.legs, now)
+  rings.draw_hoops(edit pass, beacons, now)
+  tents.draw(edit pass, show.fair, now)
 }

@@ -6,7 +6,7 @@ import ../fair/plan { Plan }
 import ./paint { Instant, coat, glow, lamplight, shine }
 
 // How far each rail is from the middle of its track.
-pub const rail_offset: F32 = 0.1
+pub const rail_offset: F32 = 0.13
 
 data Track { from: Vec2, to: Vec2 }
 
@@ -41,8 +41,8 @@ fn Track.color_at(self, at: Vec2, now: Instant) -> Rgba {
 fn junction_color(spot: Vec2, at: Vec2, now: Instant) -> Rgba {
   distance = (at - spot).length()
   wave = smoothstep(0.5, 1, sin(spot.length() * 0.7 - now.turn * 15))
-  rim = coat(transparent, rgb(0.17, 0.12, 0.24), now.cover(distance - 0.165))
-  plate = coat(rim, rgb(0.028, 0.02, 0.055), now.cover(distance - 0.145))
+  rim = coat(transparent, rgb(0.17, 0.12, 0.24), now.cover(distance - 0.19))
+  plate = coat(rim, rgb(0.028, 0.02, 0.055), now.cover(distance - 0.17))
   bulb = coat(plate, lamplight * (0.45 + wave), now.cover(distance - 0.036))
   bulb + shine(lamplight * (glow(distance, 0.14) * (0.03 + wave * 0.14)))
 }

@@ -1,0 +1,66 @@
+// Plays a fair in time, and remembers whatever the picture needs and the rules don't.
+import math { tau }
+import shading { gray, random }
+import ../fair/box_office { Bustle, usual_bustle }
+import ../fair/fair { Fair, Passage }
+import ../fair/plan { Plan }
+import ./leg { Leg }
+import ./paint { Instant, livery }
+
+// A fair opens this many beats in, so that the first picture has a whirlpool.
+pub const head_start = 70
+const beats_in_a_turn = 240
+
+// `blushes` has each rider's, by its ticket, as it will be when this beat ends.
+pub type Show {
+  pub fair: Fair,
+  pub readonly legs: List<Leg> = [],
+  blushes: Map<Int, F32> = Map(),
+  phase: F32 = 0,
+}
+
+pub fn Show.new(take plan: Plan) -> Show {
+  var show = Show { fair: Fair(plan) }
+  show.advance(head_start, usual_bustle)
+  show
+}
+
+pub fn Show.advance(edit self, beats: F32, bustle: Bustle) {
+  @phase += beats
+  while @phase >= 1 {
+    @phase -= 1
+    @beat(bustle)
+  }
+}
+
+pub fn Show.instant(self, pixel: F32) -> Instant {
+  turn = (F32(@fair.beats % beats_in_a_turn) + @phase) / beats_in_a_turn * tau
+  Instant { phase: @phase, turn, pixel }
+}
+
+fn Show.beat(edit self, bustle: Bustle) {
+  passages = @fair.beat(bustle)
+  @legs = passages.map(passage => @leg_of(passage))
+  @blushes = Map.of(passages, passage => (passage.rider.ticket, @blush_after(passage)))
+}
+
+fn Show.leg_of(self, passage: Passage) -> Leg {
+  spots = @fair.plan.spots
+  color = livery(passage.rider.ring)
+  Leg {
+    from: spots[passage.from],
+    at: spots[passage.at],
+    to: spots[passage.to],
+    outcome: passage.outcome,
+    livery: if passage.outcome == :lost { color.mix(gray(0.3), 0.85) } else { color },
+    blush_before: @blush_before(passage),
+    blush_after: @blush_after(passage),
+    quirk: random(passage.rider.ticket),
+  }
+}
+
+fn Show.blush_before(self, passage: Passage) -> F32 { @blushes.get(passage.rider.ticket) else 0 }
+
+fn Show.blush_after(self, passage: Passage) -> F32 {
+  if passage.outcome == :deflected { 1 } else { @blush_before(passage) * 0.35 }
+}
