@@ -31,6 +31,9 @@ fn is_dark(color: TestColor) -> Bool { brightness(color) < 130 }
 fn is_brass(color: TestColor) -> Bool { color.r > 200 and color.r > color.g > color.b + 20 }
 fn is_lagoon(color: TestColor) -> Bool { min(color.g, color.b) > max(170, color.r + 30) }
 fn is_mint(color: TestColor) -> Bool { color.g > max(170, max(color.r, color.b) + 40) }
+
+// A curl is this color even in the shade between the whirlpool's arms.
+fn is_rosy(color: TestColor) -> Bool { color.r > max(75, color.g + 15) }
 fn is_red(color: TestColor) -> Bool { color.r > max(color.g, color.b) + 50 }
 
 // ## The fairground
@@ -98,4 +101,12 @@ test "riders are drawn on their lanes, in their ring's color or blushing" {
   for place in flung[..15] { expect is_red(skin_at(tab, place)) }
   for place in homing[..15] { expect is_lagoon(skin_at(tab, place)) }
   expect is_mint(skin_at(tab, places_after(head_start, :mint, :closer)[0]))
+}
+
+test "curls fill the gaps between the riders around a crowded ring, and not a quiet one" {
+  set_time_limit(2m)
+  tab = open_fair()
+  circle = List.filled_by(12, k => shading.direction(F32(k) * 0.5236 + 0.26) * 1.45)
+  expect circle.count(offset => is_rosy(color_at(tab, offset))) >= 8
+  expect circle.count(offset => is_rosy(color_at(tab, vec2(-10.8, 2.2) + offset))) <= 1
 }

@@ -1,10 +1,14 @@
 // A fair in full swing: its plan, its riders and those who want to ride.
+import shading { Vec2 }
 import ../rules/mesh { Junction, Lane }
-import ../rules/rider { Move, Rider }
+import ../rules/rider { Move, Rider, Ring }
 import ../rules/traffic { Traffic }
 import ./box_office { BoxOffice, Bustle, Party }
 import ./plan { Plan }
 import ./taste
+
+pub const swarm_radius: F32 = 1.3
+const swarm_at_a_junction = 8
 
 pub type Outcome = joined | closer | deflected | lost | won
 
@@ -20,6 +24,27 @@ pub type Fair {
 
 pub fn Fair.new(take ground: Plan, seed: Int = 1) -> Fair {
   Fair { traffic: Traffic(ground.course()), plan: ground, office: BoxOffice(seed) }
+}
+
+// Changes the fairground under the riders. Those whose ring has gone pick another, if there is one.
+pub fn Fair.rebuild(edit self, take plan: Plan) {
+  @traffic.change_course(plan.course())
+  if plan.rings.keys().first() is some(other) {
+    for gone in Ring.all.filter(ring => not plan.rings.has(ring)) { @traffic.redirect(gone, other) }
+  }
+
+  @plan = plan
+}
+
+// Gathers a party at each junction near a place. They all want the ring that's the craze.
+pub fn Fair.call_swarm(edit self, at: Vec2) {
+  rings = @plan.rings.keys()
+  ring = rings.first_where(it => it == @office.craze) else rings.first() else return
+  for junction in @plan.junctions() {
+    if (@plan.spots[junction] - at).length() > swarm_radius { continue }
+    if @office.parties.any(party => party.junction == junction) { continue }
+    @office.parties.push(Party { junction, ring, waiting: swarm_at_a_junction, abreast: 3 })
+  }
 }
 
 // Those who are riding choose their exits first, and newcomers get only what's spare.

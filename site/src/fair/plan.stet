@@ -38,6 +38,11 @@ pub fn Plan.is_built_on(self, junction: Junction) -> Bool {
 
 pub fn Plan.ring_spot(self, ring: Ring) -> Vec2? { @spots[try @rings.get(ring)] }
 
+pub fn Plan.ring_near(self, at: Vec2, reach: F32) -> Ring? {
+  junction = try @nearest(@rings.values(), at, reach)
+  Ring.all.first_where(ring => @rings.get(ring) == junction)
+}
+
 pub fn Plan.heading(self, lane: Lane) -> Vec2 {
   (@spots[lane.to] - @spots[lane.from]).normalize_or_zero()
 }
@@ -81,6 +86,19 @@ pub fn Plan.place_ring(edit self, ring: Ring, junction: Junction) {
 
 pub fn Plan.pitch_tent(edit self, junction: Junction) {
   if not @is_built_on(junction) { @tents.push(junction) }
+}
+
+// Takes away every track, ring and tent that a circle touches.
+pub fn Plan.erase(edit self, at: Vec2, radius: F32) {
+  touched = @tracks().filter(track => @distance_to(track, at) < radius)
+  for track in touched { @mesh.cut(track) }
+  @rings.retain((_, junction) => (@spots[junction] - at).length() >= radius)
+  @tents.retain(junction => (@spots[junction] - at).length() >= radius)
+}
+
+fn Plan.distance_to(self, track: Lane, at: Vec2) -> F32 {
+  (span, offset) = (@spots[track.to] - @spots[track.from], at - @spots[track.from])
+  (offset - span * (offset.dot(span) / span.length_squared()).clamp(0, 1)).length()
 }
 
 // Gives the plan a quarter turn, which makes a wide one suit a tall window.

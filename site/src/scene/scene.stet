@@ -12,6 +12,7 @@ import ./riders
 import ./show { Show }
 import ./tents
 import ./tracks
+import ./trails
 
 pub fn draw(canvas: HTMLCanvasElement, show: Show, camera: Camera2d) {
   var frame = Frame.new(canvas)
@@ -31,6 +32,7 @@ fn draw_fair(edit pass: RenderPass, show: Show, now: Instant) {
 
   lawn.draw(edit pass, beacons, now)
   tracks.draw(edit pass, show.fair.plan, now)
+  trails.draw(edit pass, show.tails, show.curls, now)
   rings.draw_stands(edit pass, beacons, now)
   riders.draw(edit pass, show.legs, now)
   rings.draw_hoops(edit pass, beacons, now)

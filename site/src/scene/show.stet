@@ -4,8 +4,11 @@ import shading { gray, random }
 import ../fair/box_office { Bustle, usual_bustle }
 import ../fair/fair { Fair, Passage }
 import ../fair/plan { Plan }
+import ../fair/taste
+import ../rules/rider { Ring }
 import ./leg { Leg }
 import ./paint { Instant, livery }
+import ./trails { Curl, Tail }
 
 // A fair opens this many beats in, so that the first picture has a whirlpool.
 pub const head_start = 70
@@ -15,6 +18,8 @@ const beats_in_a_turn = 240
 pub type Show {
   pub fair: Fair,
   pub readonly legs: List<Leg> = [],
+  pub readonly tails: List<Tail> = [],
+  pub readonly curls: List<Curl> = [],
   blushes: Map<Int, F32> = Map(),
   phase: F32 = 0,
 }
@@ -40,8 +45,25 @@ pub fn Show.instant(self, pixel: F32) -> Instant {
 
 fn Show.beat(edit self, bustle: Bustle) {
   passages = @fair.beat(bustle)
+  @tails = @legs.map(leg => Tail { leg, age: 1 })
   @legs = passages.map(passage => @leg_of(passage))
+  @tails.append(@legs.map(leg => Tail { leg, age: 0 }))
+  for edit curl in @curls { curl.age += 1 }
+  @curls.retain(curl => not curl.has_faded())
+  for ring in Ring.all { @shed_curls(ring, passages) }
   @blushes = Map.of(passages, passage => (passage.rider.ticket, @blush_after(passage)))
+}
+
+// The more of a ring's riders are deflected, the farther its whirlpool reaches.
+fn Show.shed_curls(edit self, ring: Ring, passages: [Passage]) {
+  eye = @fair.plan.ring_spot(ring) else return
+  misses = passages.filter(passage => passage.rider.ring == ring and passage.outcome == :deflected)
+  reach = 0.8 + F32(misses.size).sqrt() * 0.5
+  for miss in misses {
+    leg = @leg_of(miss)
+    is_near = (leg.at - eye).length() < reach
+    @curls.push(if is_near { Curl.around(eye, taste.spin(ring), leg) } else { Curl.beside(leg) })
+  }
 }
 
 fn Show.leg_of(self, passage: Passage) -> Leg {
