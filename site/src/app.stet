@@ -1,15 +1,11 @@
-// The page: a canvas that's drawn on every frame.
+// The page: a canvas that's drawn on every frame, under a heading and a toolbar.
 import browser
 import gpu
 import graphics
 import shading { vec2 }
-import ./fair/box_office { usual_bustle }
-import ./fair/layouts { Layout }
+import ./controls { Toolbar }
 import ./scene/scene
-import ./scene/show { Show }
-import ./viewport { Viewport }
-
-const beats_a_second = 2.5
+import ./session
 
 var screen: HTMLCanvasElement? = none
 var has_gpu: Bool? = none
@@ -30,17 +26,17 @@ task find_gpu {
 task play {
   run while @has_gpu == true and @screen is some(canvas)
 
-  var show = Show(Layout.carousels.plan())
   var last_frame = await Window.next_frame()
   loop {
     now = await Window.next_frame()
+    graphics.resize_to_display(canvas)
+    session.fit_to(vec2(F32(max(canvas.client_width, 1)), F32(max(canvas.client_height, 1))))
 
     // A hidden tab gets no frames, so the gap is limited.
-    show.advance(F32(min(now - last_frame, 100) / 1000 * beats_a_second), usual_bustle)
+    seconds = min(now - last_frame, 100) / 1000
     last_frame = now
-    graphics.resize_to_display(canvas)
-    size = vec2(F32(canvas.client_width), F32(canvas.client_height))
-    scene.draw(canvas, show, Viewport(size, show.fair.plan).camera())
+    session.advance(F32(seconds * controls.beats_a_second), controls.bustle)
+    scene.draw(canvas, session.playing, session.outlook.camera())
   }
 }
 
@@ -50,9 +46,33 @@ view Page() {
       role="img"
       aria-label="A fairground at night, where riders race along tracks to brass rings."
       on.mount={@screen = element}
+      on.pointerdown={session.press(event, controls.tool)}
+      on.pointermove={session.move(event)}
+      on.pointerup={session.lift(event)}
+      on.pointercancel={session.cancel(event)}
+      on.pointerleave={session.leave()}
+      on.wheel.prevent={session.zoom(event)}
+      on.contextmenu={event.prevent_default()}
     ></canvas>
+    <Marquee/>
+    <Toolbar/>
     if @has_gpu == false {
       <p class="alert no-gpu">"This page needs a browser that has WebGPU."</p>
     }
   </main>
+}
+
+view Marquee() {
+  live riding = session.playing.fair.traffic.riders.size
+  live deflected = session.playing.legs.count(leg => leg.outcome == :deflected)
+  live won = session.playing.fair.traffic.won
+
+  <header class="marquee">
+    <h1>"Nobody Gets to Stop"</h1>
+    <dl>
+      <div><dt>"Riding"</dt><dd>{@riding.with_commas()}</dd></div>
+      <div class="flung"><dt>"Deflected"</dt><dd>{@deflected.with_commas()}</dd></div>
+      <div><dt>"Rings won"</dt><dd>{@won.with_commas()}</dd></div>
+    </dl>
+  </header>
 }

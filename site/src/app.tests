@@ -1,5 +1,7 @@
 import shading { Vec2 }
 import test_tabs { BrowserTab, TestColor, css, open_blank_tab, open_tab, wait }
+import ./fair/box_office { usual_bustle }
+import ./fair/layouts { Layout }
 import ./fair/fair { Fair, Outcome, Passage }
 import ./rules/rider { Ring }
 import ./scene/show { head_start }
@@ -109,4 +111,47 @@ test "curls fill the gaps between the riders around a crowded ring, and not a qu
   circle = List.filled_by(12, k => shading.direction(F32(k) * 0.5236 + 0.26) * 1.45)
   expect circle.count(offset => is_rosy(color_at(tab, offset))) >= 8
   expect circle.count(offset => is_rosy(color_at(tab, vec2(-10.8, 2.2) + offset))) <= 1
+}
+
+// ## The controls
+
+fn sweep(tab: BrowserTab, tool: Str, from: F64, to: F64) {
+  tab.click(tool)
+  tab.point_at(css("canvas"), from, 300)
+  tab.pointer_down()
+  tab.point_at(css("canvas"), to, 300)
+  tab.pointer_up()
+}
+
+test "the heading counts the riders, and Pause holds them still" {
+  set_time_limit(2m)
+  var twin = Fair(Layout.carousels.plan())
+  for _ in 1..head_start { _ = twin.beat(usual_bustle) }
+  deflected = twin.beat(usual_bustle).count(passage => passage.outcome == :deflected)
+  tab = open_fair()
+  tab.click("Pause")
+  play_for(tab, 1s)
+  expect tab.texts(css("dd")) == ["{twin.traffic.riders.size}", "{deflected}", "{twin.traffic.won}"]
+}
+
+test "a visitor builds a ride on the empty field, erases its ring and takes that back" {
+  set_time_limit(2m)
+  tab = open_fair()
+  tab.set_gpu_drawing(false)
+  tab.type("Fairground", "Empty field")
+  tab.type("Tempo", "360")
+  sweep(tab, "Track", 400, 560)
+  sweep(tab, "Ring", 400, 400)
+  sweep(tab, "Swarm", 555, 555)
+  expect tab.is_visible("Hold over the tracks to pour in riders, wherever an exit is spare.")
+  play_for(tab, 8s)
+  expect tab.texts(css("dd")) == ["0", "0", "16"]
+  expect is_lagoon(tab.color_at(css("canvas"), 400, 300))
+
+  sweep(tab, "Erase", 400, 400)
+  play_for(tab, 100ms)
+  expect is_dark(tab.color_at(css("canvas"), 400, 300))
+  tab.click("Undo")
+  play_for(tab, 100ms)
+  expect is_lagoon(tab.color_at(css("canvas"), 400, 300))
 }

@@ -1,6 +1,6 @@
 // Which part of the field the window shows.
 import shading { Camera2d, Vec2, vec2 }
-import extra/gestures { Placement }
+import extra/gestures { Motion, Placement }
 import ./fair/plan { Plan }
 
 // The heading and the toolbar each cover about this many pixels of the window's height.
@@ -30,4 +30,8 @@ pub fn Viewport.place_under(self, x: F64, y: F64) -> Vec2 {
 
 pub fn Viewport.camera(self) -> Camera2d {
   Camera2d { top_left: @place_under(0, 0), size: @size / F32(@placement.scale) }
+}
+
+pub fn Viewport.follow(edit self, motion: Motion) {
+  @placement.follow(motion, min_scale: 12, max_scale: 240)
 }

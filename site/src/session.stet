@@ -1,0 +1,107 @@
+// The page's state: the show that's playing, the view of it, and what the visitor's hand is doing.
+import shading { Vec2, vec2 }
+import extra/gestures
+import extra/undo
+import ./fair/box_office { Bustle }
+import ./fair/layouts { Layout }
+import ./fair/plan { Plan }
+import ./fair/tools { Stroke, Tool }
+import ./scene/show { Show }
+import ./viewport { Viewport }
+
+pub var playing = Show(Plan())
+pub var outlook = Viewport(vec2(0, 0), Plan())
+pub var layout = Layout.carousels
+pub var history = undo.History<Plan>.new(max_steps: 50)
+
+// Where the pointer is on the field.
+pub var hand: Vec2? = none
+
+var pointers = gestures.Pointers.new()
+var work: Work? = none
+
+// A use of a tool, with the plan as it was before.
+data Work { tool: Tool, stroke: Stroke, before: Plan }
+
+pub fn open(choice: Layout) {
+  var plan = choice.plan()
+  if @outlook.size.y > @outlook.size.x { plan.turn() }
+  (@layout, @outlook, @work) = (choice, Viewport(@outlook.size, plan), none)
+  @playing = Show(plan)
+  @history.clear()
+}
+
+// The first fair opens here, since its layout depends on the window's shape.
+pub fn fit_to(size: Vec2) {
+  if size == @outlook.size { return }
+  is_first = @outlook.size.x == 0
+  @outlook = Viewport(size, @playing.fair.plan)
+  if is_first { open(@layout) }
+}
+
+pub fn advance(beats: F32, bustle: Bustle) {
+  call_swarm()
+  @playing.advance(beats, bustle)
+}
+
+pub fn take_back() {
+  var plan = copy @playing.fair.plan
+  if @work is none and @history.undo(edit plan) { @playing.fair.rebuild(plan) }
+}
+
+// ## The pointer
+
+// The main button, or one finger, uses the tool. Any other press moves the view.
+pub fn press(event: PointerEvent, tool: Tool) {
+  @pointers.press(event)
+  abandon_work()
+  if event.button != 0 or @pointers.count() > 1 { return }
+  at = @outlook.place_under(event.x, event.y)
+  var plan = copy @playing.fair.plan
+  @work = Work { tool, before: @playing.fair.plan, stroke: Stroke.begin(tool, at, edit plan) }
+  @hand = at
+  build(plan)
+  if @work?.stroke is some(:carrying(ring)) { @playing.fair.office.start_craze(ring) }
+  call_swarm()
+}
+
+pub fn move(event: PointerEvent) {
+  if @pointers.move(event) is some(motion) and @work is none { @outlook.follow(motion) }
+  at = @outlook.place_under(event.x, event.y)
+  from = @hand else at
+  @hand = at
+  if @work is none { return }
+  var plan = copy @playing.fair.plan
+  if edit @work is some(begun) { begun.stroke.drag(from, at, edit plan) }
+  build(plan)
+}
+
+pub fn lift(event: PointerEvent) {
+  @pointers.lift(event)
+  if @work.take() is some(done) and done.before != @playing.fair.plan {
+    @history.record(done.before)
+  }
+}
+
+pub fn cancel(event: PointerEvent) {
+  @pointers.cancel(event)
+  abandon_work()
+}
+
+pub fn leave() { @hand = none }
+
+pub fn zoom(event: PointerEvent) { @outlook.follow(gestures.wheel(event, always_zooms: true)) }
+
+// The first finger of a pinch wasn't meant to build anything.
+fn abandon_work() {
+  if @work.take() is some(begun) { build(begun.before) }
+}
+
+fn build(plan: Plan) {
+  if plan != @playing.fair.plan { @playing.fair.rebuild(plan) }
+}
+
+fn call_swarm() {
+  is_calling = @work?.tool == :swarm and @work?.stroke == :idle
+  if is_calling and @hand is some(at) { @playing.fair.call_swarm(at) }
+}
