@@ -2,6 +2,8 @@
 
 A fairground at night, drawn in the browser by WebGPU. Riders race along two-way tracks to brass rings, and no junction has room to wait. The oldest rider chooses first, and whoever loses an exit blushes and is flung down another. A ring takes one rider on each beat, so a popular one grows a whirlpool of near misses.
 
+Drag to lay tracks, hang rings, pitch tents for riders to come out of, pour in a swarm, or erase. Press a ring to make it the craze, or drag it and watch its crowd give chase. The oldest rider wears a crown, and those who are cut off from their rings turn gray. Scroll or pinch to zoom in on their faces, and drag with the right button or two fingers to look around. There are four ready-made fairgrounds, and an empty field. Nothing is saved.
+
     stet run     # serves it, for a browser that has WebGPU
     stet prove   # proves the rules
     stet test    # runs the tests
@@ -16,4 +18,10 @@ These are proved for any tracks, rings and riders, in site/src/rules.
 - A newcomer is let onto a lane exactly when that lane is spare, and is younger than everyone who's riding.
 - Everyone who has joined is still riding, has won a ring, or was lifted off a track that was taken away.
 
-The rest is only tested: that newcomers are offered lanes after the riders have chosen, that whirlpools turn one way, the crazes, the layouts, and that the picture shows what the rules decided.
+The rest is only tested: that newcomers are offered lanes after the riders have chosen, that whirlpools turn one way, the crazes, the layouts, the tools, and that the picture shows what the rules decided. Pinching and the short tails have no tests, and the frame rate hasn't been measured on a real GPU.
+
+## The code
+
+In site/src, rules/ has the proved rules, in whole numbers. fair/ gives the junctions places and decides who wants to ride, scene/ draws it, and the files beside them are the page.
+
+The page uses Stet's look, icons, extra/gestures and extra/undo. It leaves extra/zoomable, which is for a picture that has edges, and the widgets for menus and tooltips, since a plain select and two titles do those jobs.

@@ -68,7 +68,10 @@ view Marquee() {
   live won = session.playing.fair.traffic.won
 
   <header class="marquee">
-    <h1>"Nobody Gets to Stop"</h1>
+    <hgroup>
+      <h1>"Nobody Gets to Stop"</h1>
+      <p>"The oldest rider chooses first. Whoever loses an exit blushes, and takes another."</p>
+    </hgroup>
     <dl>
       <div><dt>"Riding"</dt><dd>{@riding.with_commas()}</dd></div>
       <div class="flung"><dt>"Deflected"</dt><dd>{@deflected.with_commas()}</dd></div>

@@ -4,7 +4,7 @@ import ./fair/box_office { usual_bustle }
 import ./fair/layouts { Layout }
 import ./fair/fair { Fair, Outcome, Passage }
 import ./rules/rider { Ring }
-import ./scene/show { head_start }
+import ./scene/show { Show, head_start }
 
 with test_tabs
 
@@ -111,6 +111,19 @@ test "curls fill the gaps between the riders around a crowded ring, and not a qu
   circle = List.filled_by(12, k => shading.direction(F32(k) * 0.5236 + 0.26) * 1.45)
   expect circle.count(offset => is_rosy(color_at(tab, offset))) >= 8
   expect circle.count(offset => is_rosy(color_at(tab, vec2(-10.8, 2.2) + offset))) <= 1
+}
+
+test "the oldest rider wears a crown, and a winner's sparks fly" {
+  set_time_limit(2m)
+  (tab, twin) = (open_fair(), Show(Layout.carousels.plan()))
+  eldest = twin.eldest() else panic("nobody rides")
+  expect is_brass(color_at(tab, eldest.place(0.25) - vec2(0, 0.22)))
+
+  // A quarter of the way through its second beat, a spark has flown 56% of its way.
+  sparks = twin.sparks.filter(spark => spark.age == 1 and spark.from.length() > 1)
+  for spark in sparks[..6] {
+    expect brightness(color_at(tab, spark.from + spark.flight * 0.56)) > 480
+  }
 }
 
 // ## The controls

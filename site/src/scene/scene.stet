@@ -6,6 +6,7 @@ import shading { Camera2d, black, transparent }
 import ../fair/taste
 import ./film
 import ./lawn
+import ./marks
 import ./paint { Instant, livery }
 import ./rings { Beacon }
 import ./riders
@@ -33,8 +34,10 @@ fn draw_fair(edit pass: RenderPass, show: Show, now: Instant) {
   lawn.draw(edit pass, beacons, now)
   tracks.draw(edit pass, show.fair.plan, now)
   trails.draw(edit pass, show.tails, show.curls, now)
+  marks.draw_sparks(edit pass, show.sparks, now)
   rings.draw_stands(edit pass, beacons, now)
   riders.draw(edit pass, show.legs, now)
   rings.draw_hoops(edit pass, beacons, now)
   tents.draw(edit pass, show.fair, now)
+  if show.eldest() is some(eldest) { marks.draw_crown(edit pass, eldest, now) }
 }

@@ -7,6 +7,7 @@ import ../fair/plan { Plan }
 import ../fair/taste
 import ../rules/rider { Ring }
 import ./leg { Leg }
+import ./marks { Spark }
 import ./paint { Instant, livery }
 import ./trails { Curl, Tail }
 
@@ -20,6 +21,7 @@ pub type Show {
   pub readonly legs: List<Leg> = [],
   pub readonly tails: List<Tail> = [],
   pub readonly curls: List<Curl> = [],
+  pub readonly sparks: List<Spark> = [],
   blushes: Map<Int, F32> = Map(),
   phase: F32 = 0,
 }
@@ -43,6 +45,9 @@ pub fn Show.instant(self, pixel: F32) -> Instant {
   Instant { phase: @phase, turn, pixel }
 }
 
+// The leg of the oldest rider who can reach its ring. Legs are in the order that riders chose in.
+pub fn Show.eldest(self) -> Leg? { @legs.first_where(leg => leg.outcome is not :lost | :joined) }
+
 fn Show.beat(edit self, bustle: Bustle) {
   passages = @fair.beat(bustle)
   @tails = @legs.map(leg => Tail { leg, age: 1 })
@@ -51,6 +56,7 @@ fn Show.beat(edit self, bustle: Bustle) {
   for edit curl in @curls { curl.age += 1 }
   @curls.retain(curl => not curl.has_faded())
   for ring in Ring.all { @shed_curls(ring, passages) }
+  @throw_sparks()
   @blushes = Map.of(passages, passage => (passage.rider.ticket, @blush_after(passage)))
 }
 
@@ -64,6 +70,12 @@ fn Show.shed_curls(edit self, ring: Ring, passages: [Passage]) {
     is_near = (leg.at - eye).length() < reach
     @curls.push(if is_near { Curl.around(eye, taste.spin(ring), leg) } else { Curl.beside(leg) })
   }
+}
+
+fn Show.throw_sparks(edit self) {
+  for edit spark in @sparks { spark.age += 1 }
+  @sparks.retain(spark => spark.age < marks.beats_of_sparks)
+  @sparks.append(@legs.filter(leg => leg.outcome == :won).flat_map(marks.burst))
 }
 
 fn Show.leg_of(self, passage: Passage) -> Leg {
