@@ -3,8 +3,13 @@ import shading { Camera2d, Vec2, vec2 }
 import extra/gestures { Motion, Placement }
 import ./fair/plan { Plan }
 
-// The heading and the toolbar each cover about this many pixels of the window's height.
-const bar_height: F32 = 84
+// The heading covers about this many pixels of the window's height.
+const heading_height: F32 = 84
+
+// The toolbar wraps in a narrow window, and then covers more.
+fn toolbar_height(size: Vec2) -> F32 {
+  if size.x < 840 { 150 } else { 84 }
+}
 
 // The view takes in at least this much of the field each way, so that there's room to draw.
 const least_span: F32 = 12
@@ -16,9 +21,10 @@ pub type Viewport { pub readonly size: Vec2, placement: Placement }
 pub fn Viewport.new(size: Vec2, ground: Plan) -> Viewport {
   (low, high) = ground.bounds()
   span = (high - low + 2).max(vec2(least_span, least_span))
-  room = vec2(size.x, max(size.y - 2 * bar_height, size.y * 0.7))
+  room = vec2(size.x, max(size.y - heading_height - toolbar_height(size), size.y * 0.6))
   scale = max(min(room.x / span.x, room.y / span.y), 1)
-  origin = size / 2 - low.mix(high, 0.5) * scale
+  middle = (size + vec2(0, heading_height - toolbar_height(size))) / 2
+  origin = middle - low.mix(high, 0.5) * scale
   Viewport { size, placement: Placement { x: F64(origin.x), y: F64(origin.y), scale: F64(scale) } }
 }
 

@@ -1,0 +1,16 @@
+import ./fair/layouts { Layout }
+
+test "on a phone, the whole fairground is clear of the heading and the toolbar" {
+  var plan = Layout.dodgems.plan()
+  plan.turn()
+  (phone, (low, high)) = (Viewport(vec2(390, 800), plan), plan.bounds())
+  expect phone.place_under(0, 90).y < low.y and high.y < phone.place_under(0, 645).y
+}
+
+test "zooming keeps the place under the pointer where it is" {
+  var outlook = Viewport(vec2(948, 600), Layout.carousels.plan())
+  before = outlook.place_under(200, 100)
+  outlook.follow(Motion { x: 200, y: 100, scale: 2 })
+  expect (outlook.place_under(200, 100) - before).length() < 0.001
+  expect outlook.camera().size.x.is_near(15.8, 0.01)
+}
