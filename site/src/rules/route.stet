@@ -43,7 +43,10 @@ pub fn Route.new(mesh: Mesh, goal: Junction) -> Route {
   route.distances[goal] = 0
   var frontier: List<Junction> = [goal], distance = 0
   while not frontier.is_empty() {
+    // Every junction up to this far has its distance,
     invariant route.goal == goal and route.is_searched_to(mesh, distance)
+
+    // and the frontier is those that are exactly this far.
     invariant route.is_frontier(frontier, distance)
 
     frontier = route.spread(mesh, frontier, distance)
