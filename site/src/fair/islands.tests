@@ -1,0 +1,67 @@
+// Fairs whose rings can't all be reached from everywhere.
+import shading { Vec2, vec2 }
+import ./fair { Fair, Passage }
+import ./plan { Plan }
+import ./samples { gray_ones, lay_line, minute, run, straight_ride, use_tool, wins }
+
+// ## Who joins
+
+fn hold_swarm(edit running: Fair, at: Vec2, beats: Int) -> List<Passage> {
+  var passages = List<Passage>()
+  for _ in 0..beats {
+    running.call_swarm(at)
+    passages.append(run(edit running, 1))
+  }
+
+  passages
+}
+
+test "a ride goes on when a second ring is hung on the grass, below it or above" {
+  var ride = straight_ride()
+  _ = run(edit ride, minute)
+  use_tool(edit ride, :ring, [vec2(5.2, F32(each(3, -3)))])
+  for _ in 0..5 {
+    passages = run(edit ride, minute)
+    expect gray_ones(passages).size == 0
+    expect wins(passages, :lagoon) >= 5
+  }
+}
+
+test "neither a tent nor a swarm sends anyone until tracks lead to a ring" {
+  var lines = Fair(Plan())
+  for y in [0, 4] { lay_line(edit lines, F32(y)) }
+  use_tool(edit lines, :tent, [vec2(0, 0)])
+  use_tool(edit lines, :ring, [vec2(10.5, 4)])
+  _ = run(edit lines, minute)
+  _ = hold_swarm(edit lines, vec2(5, 0), minute)
+  expect lines.traffic.joined == 0
+
+  use_tool(edit lines, :track, [vec2(10.5, 0), vec2(10.5, 4)])
+  expect wins(run(edit lines, minute), :lagoon) > 50
+}
+
+test "a swarm that can't reach the craze wants the ring of its own line" {
+  var lines = Fair(Plan())
+  for y in [0, 4] { lay_line(edit lines, F32(y)) }
+  for y in [0, 4, 0] { use_tool(edit lines, :ring, [vec2(10.5, F32(y))]) }
+  expect lines.office.craze == :lagoon
+
+  passages = hold_swarm(edit lines, vec2(5, 4), 20) + run(edit lines, minute)
+  expect passages.all(p => p.rider.ring == :lemon)
+  expect wins(passages, :lemon) == lines.traffic.joined > 20
+}
+
+test "those who are still waiting when their ring is cut off don't join" {
+  var line = Fair(Plan())
+  lay_line(edit line, 0)
+  use_tool(edit line, :ring, [vec2(10.5, 0)])
+  riding = hold_swarm(edit line, vec2(0, 0), 1).size
+  expect riding == 3 and line.office.parties.all(party => party.waiting > 0)
+
+  use_tool(edit line, :erase, [vec2(5.75, 0)])
+  for _ in 0..minute {
+    passages = run(edit line, 1)
+    expect passages.size == riding
+    expect passages.all(p => p.outcome == :lost and p.to != p.at)
+  }
+}
