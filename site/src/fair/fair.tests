@@ -1,5 +1,6 @@
 import ./box_office { beats_in_a_craze, usual_bustle }
 import ./layouts { Layout }
+import ./sketches { Sketch, Spot, island_of }
 
 fn carousels_after(beats: Int) -> Fair {
   var fair = Fair(Layout.carousels.plan())
@@ -51,4 +52,43 @@ test "each passage begins where that rider's last one ended" {
   left = earlier.filter(p => p.outcome != :won).map(p => (p.rider.ticket, p.at, p.to))
   entered = later.filter(p => p.outcome != :joined).map(p => (p.rider.ticket, p.from, p.at))
   expect left.sorted() == entered.sorted()
+}
+
+// ## Any fairground
+
+test "on any fairground, a swarm wants the craze or else a ring that it can reach, and wins it" (
+  sketch: Sketch,
+  spot: Spot,
+  craze: Ring,
+) {
+  var fair = Fair(sketch.plan())
+  if fair.plan.rings.has(craze) { fair.office.start_craze(craze) }
+  island = island_of(fair.plan, spot)
+  reachable =
+    fair.plan.rings.keys().filter(ring => island.any(it => fair.plan.rings.get(ring) == it))
+  fair.call_swarm(fair.plan.spots[spot])
+  for _ in 0..100 {
+    for passage in fair.beat(0) {
+      expect reachable.has(passage.rider.ring)
+      expect passage.rider.ring == craze or not reachable.has(craze)
+    }
+  }
+
+  expect fair.traffic.won == if reachable.is_empty() or island.size == 1 { 0 } else { 8 }
+}
+
+test "however a fairground is rebuilt, riders join only for rings that they can reach" (
+  sketches: List<(Sketch, Spot)>,
+) {
+  var fair = Fair(Plan())
+  for (sketch, spot) in sketches {
+    fair.rebuild(sketch.plan())
+    fair.call_swarm(fair.plan.spots[spot])
+    for _ in 0..3 {
+      for newcomer in fair.beat(usual_bustle).filter(p => p.outcome == :joined) {
+        home = fair.plan.rings.get(newcomer.rider.ring)
+        expect island_of(fair.plan, newcomer.at).any(junction => junction == home)
+      }
+    }
+  }
 }

@@ -34,6 +34,9 @@ pub fn Traffic.admit(edit self, lane: Lane, ring: Ring) -> Rider? {
     identical(self, old self)
   }
 
+  // Nobody ever joins for a ring that they can't reach.
+  claim if result is some(newcomer) { not @course.is_lost(Arrival { rider: newcomer, lane }) }
+
   claim every other: Lane {
     other == lane or @riders.get(other) == (old @riders).get(other)
   }
