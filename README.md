@@ -8,6 +8,12 @@ Drag to lay tracks, hang rings, pitch tents for riders to come out of, pour in a
     stet prove   # proves the rules
     stet test    # runs the tests
 
+## When a ring is cut off
+
+- A tent sends riders only to rings that it can reach. If there's none, it sends nobody.
+- A swarm wants the craze where that can be reached, and otherwise a ring that can. Where none can, nobody joins.
+- People who are still waiting to join for that ring go home.
+
 ## The rules
 
 These are proved for any tracks, rings and riders, in site/src/rules.
@@ -15,10 +21,10 @@ These are proved for any tracks, rings and riders, in site/src/rules.
 - Every rider that enters a junction leaves it on that beat, one to an exit. An exit is always left for the last to choose. A ring counts as one more exit of its junction, for its own riders.
 - A rider who can reach its ring is deflected only if older riders took every exit that leads closer.
 - On every beat, the oldest rider who can reach its ring takes it or gets closer. Distance is counted in tracks, by the shortest way. Riders who can't reach their rings choose last, whatever their age, or they could spoil this.
-- A newcomer is let onto a lane exactly when that lane is spare, and is younger than everyone who's riding.
+- Nobody joins for a ring that they can't reach at that moment. A newcomer is let onto a lane exactly when that lane is spare and its ring can be reached, and is younger than everyone who's riding.
 - Everyone who has joined is still riding, has won a ring, or was lifted off a track that was taken away.
 
-The rest is only tested: that newcomers are offered lanes after the riders have chosen, that whirlpools turn one way, the crazes, the layouts, the tools, and that the picture shows what the rules decided. Pinching and the short tails have no tests, and the frame rate hasn't been measured on a real GPU.
+The rest is only tested: that newcomers are offered lanes after the riders have chosen, which rings the tents and swarms pick, that whirlpools turn one way, the crazes, the layouts, the tools, and that the picture shows what the rules decided. Pinching and the short tails have no tests, and the frame rate hasn't been measured on a real GPU.
 
 ## The code
 

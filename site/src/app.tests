@@ -168,3 +168,22 @@ test "a visitor builds a ride on the empty field, erases its ring and takes that
   play_for(tab, 100ms)
   expect is_lagoon(tab.color_at(css("canvas"), 400, 300))
 }
+
+test "a tent sends nobody until a track leads to a ring, as its hint says" {
+  set_time_limit(2m)
+  tab = open_fair()
+  tab.set_gpu_drawing(false)
+  tab.type("Fairground", "Empty field")
+  sweep(tab, "Track", 300, 420)
+  sweep(tab, "Ring", 520, 520)
+  sweep(tab, "Tent", 300, 300)
+  expect tab.is_visible(
+    "Press a junction to pitch a tent. If it can't reach a ring, it sends nobody."
+  )
+  wait(2s)
+  expect tab.texts(css("dd")) == ["0", "0", "0"]
+
+  sweep(tab, "Track", 410, 520)
+  wait(4s)
+  expect tab.texts(css("dd"))[2] != "0"
+}

@@ -23,7 +23,7 @@ table label(choice: Tool) -> Str {
 table hint(choice: Tool) -> Str {
   :track => "Drag to lay two-way track, or drag a ring and watch its crowd give chase."
   :ring  => "Press a junction to hang a brass ring there. It becomes the craze."
-  :tent  => "Press a junction to pitch a tent. Riders come out once there's a ring."
+  :tent  => "Press a junction to pitch a tent. If it can't reach a ring, it sends nobody."
   :swarm => "Hold over the tracks to pour in riders, wherever an exit is spare."
   :erase => "Drag across tracks, rings and tents to take them away."
 }

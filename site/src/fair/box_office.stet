@@ -32,14 +32,15 @@ pub fn BoxOffice.beat(edit self, ground: Plan, riding: Traffic, bustle: Bustle) 
   @follow_fashion(ground)
   @parties.retain(party => {
     party.waiting > 0
-      and ground.rings.has(party.ring)
+      and riding.course.can_reach(party.ring, party.junction)
       and not ground.mesh.exits(party.junction).is_empty()
   })
 
-  idle = ground.tents.filter(tent => @parties.all(party => party.junction != tent))
-  wanting =
-    ground.rings.keys().filter(ring => @following(ring, riding) < @quota(ring, ground, bustle))
+  open = ground.tents.filter(tent => not riding.course.rings_in_reach(tent).is_empty())
+  idle = open.filter(tent => @parties.all(party => party.junction != tent))
   tent = @rng.choice(idle) else return
+  wanting = riding.course.rings_in_reach(tent)
+    .filter(ring => @following(ring, riding) < @quota(ring, ground, bustle))
   ring = @rng.choice(wanting) else return
   abreast = if ring == @craze { 2 } else { 1 }
   waiting = min(@rng.between(6, 12) * abreast, @quota(ring, ground, bustle))

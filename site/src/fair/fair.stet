@@ -36,13 +36,14 @@ pub fn Fair.rebuild(edit self, take plan: Plan) {
   @plan = plan
 }
 
-// Gathers a party at each junction near a place. They all want the ring that's the craze.
+// Gathers a party at each junction near a place. It wants the craze if it can reach that, and
+// otherwise a ring that it can.
 pub fn Fair.call_swarm(edit self, at: Vec2) {
-  rings = @plan.rings.keys()
-  ring = rings.first_where(it => it == @office.craze) else rings.first() else return
   for junction in @plan.junctions() {
     if (@plan.spots[junction] - at).length() > swarm_radius { continue }
     if @office.parties.any(party => party.junction == junction) { continue }
+    rings = @traffic.course.rings_in_reach(junction)
+    ring = rings.first_where(it => it == @office.craze) else rings.first() else continue
     @office.parties.push(Party { junction, ring, waiting: swarm_at_a_junction, abreast: 3 })
   }
 }

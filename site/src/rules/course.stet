@@ -20,8 +20,16 @@ pub fn Course.distance(self, ring: Ring, from: Junction) -> Int? {
   (try @routes.get(ring)).distances.get(from)
 }
 
+pub fn Course.can_reach(self, ring: Ring, from: Junction) -> Bool {
+  @distance(ring, from) is not none
+}
+
+pub fn Course.rings_in_reach(self, from: Junction) -> List<Ring> {
+  @routes.keys().filter(ring => @can_reach(ring, from))
+}
+
 pub fn Course.is_lost(self, arrival: Arrival) -> Bool {
-  @distance(arrival.rider.ring, arrival.lane.to) is none
+  not @can_reach(arrival.rider.ring, arrival.lane.to)
 }
 
 // A rider may leave by any track of its junction, or by its own ring if that stands there.

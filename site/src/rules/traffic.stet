@@ -25,9 +25,10 @@ pub type Traffic {
 
 pub fn Traffic.new(take course: Course) -> Traffic { Traffic { course } }
 
-// Lets a newcomer onto a lane, if it's spare.
+// Lets a newcomer onto a lane, if it's spare and their ring can be reached.
 pub fn Traffic.admit(edit self, lane: Lane, ring: Ring) -> Rider? {
-  claim (result is not none) == (@course.mesh.has(lane) and not (old @riders).has(lane))
+  spec is_spare = (old @course).mesh.has(lane) and not (old @riders).has(lane)
+  claim (result is not none) == (is_spare and @course.can_reach(ring, lane.from))
   claim if result is some(newcomer) {
     newcomer == Rider { ticket: old @joined, ring } and @riders.get(lane) == newcomer
   } else {
@@ -44,6 +45,7 @@ pub fn Traffic.admit(edit self, lane: Lane, ring: Ring) -> Rider? {
   claim identical(@course, old @course)
 
   if not @course.mesh.has(lane) or @riders.has(lane) { return none }
+  if not @course.can_reach(ring, lane.from) { return none }
   rider = Rider { ticket: @joined, ring }
   @riders[lane] = rider
   @joined += 1

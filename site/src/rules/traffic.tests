@@ -1,4 +1,4 @@
-import ./samples { lane, mesh_of }
+import ./samples { lane, mesh_of, smuggle }
 
 type Spot = Int where 0 <= it < 7
 
@@ -21,14 +21,16 @@ test "the older of two riders gets the exit that both want" {
 
 test "an older rider who's lost doesn't take the exit that a younger one needs" {
   var traffic = Traffic(course_of([(1, 0), (2, 0), (0, 3)], [(:mint, 3), (:lemon, 9)]))
-  _ = traffic.admit(lane(1, 0), :lemon)
+  smuggle(edit traffic, lane(1, 0), :lemon)
   _ = traffic.admit(lane(2, 0), :mint)
   _ = traffic.beat((_, exit) => toward_higher_numbers(exit))
-  expect traffic.riders.get(lane(0, 3))?.ring == :mint
+  expect traffic.riders.get(lane(0, 3)) == Rider { ticket: 1, ring: :mint }
 }
 
-test "a newcomer needs a lane that's there, and spare" {
-  var traffic = Traffic(course_of([(0, 1)], []))
+test "a newcomer needs a lane that's there and spare, and a ring that can be reached" {
+  var traffic = Traffic(course_of([(0, 1)], [(:mint, 1), (:lemon, 9)]))
+  expect traffic.admit(lane(0, 1), :lemon) is none
+  expect traffic.admit(lane(0, 1), :violet) is none
   expect traffic.admit(lane(0, 1), :mint) == Rider { ticket: 0, ring: :mint }
   expect traffic.admit(lane(0, 1), :mint) is none
   expect traffic.admit(lane(0, 2), :mint) is none
@@ -36,7 +38,7 @@ test "a newcomer needs a lane that's there, and spare" {
 }
 
 test "cutting a track lifts off only those who are on it" {
-  var traffic = Traffic(course_of([(0, 1), (1, 2)], []))
+  var traffic = Traffic(course_of([(0, 1), (1, 2)], [(:mint, 0)]))
   _ = traffic.admit(lane(0, 1), :mint)
   _ = traffic.admit(lane(2, 1), :mint)
   traffic.change_course(course_of([(0, 1)], []))
@@ -68,8 +70,8 @@ test "on any mesh, the first rider who can reach its ring goes straight there th
   for _ in 0..=distance {
     expect traffic.riders.any((_, rider) => rider.ticket == 0)
     for (a, b) in tracks {
-      _ = traffic.admit(lane(a, b), :lemon)
-      _ = traffic.admit(lane(b, a), :mint)
+      smuggle(edit traffic, lane(a, b), :lemon)
+      smuggle(edit traffic, lane(b, a), :mint)
     }
 
     _ = traffic.beat((_, exit) => toward_higher_numbers(exit))
