@@ -1,6 +1,9 @@
 // Fairs whose rings can't all be reached from everywhere.
 import shading { Vec2, vec2 }
+import ../scene/show { head_start }
+import ./box_office { beats_in_a_craze }
 import ./fair { Fair, Passage }
+import ./layouts { Layout }
 import ./plan { Plan }
 import ./samples { gray_ones, lay_line, minute, run, straight_ride, use_tool, wins }
 
@@ -64,4 +67,40 @@ test "those who are still waiting when their ring is cut off don't join" {
     expect passages.size == riding
     expect passages.all(p => p.outcome == :lost and p.to != p.at)
   }
+}
+
+// ## Gray riders
+
+// As the page opens, or else early in the second craze, when a crowd is on its way across.
+fn three_bridges() -> Fair {
+  var bridges = Fair(Layout.bridges.plan())
+  _ = run(edit bridges, each(head_start, beats_in_a_craze + 25))
+  bridges
+}
+
+fn erase_bridges(edit bridges: Fair) { use_tool(edit bridges, :erase, [vec2(0, -8), vec2(0, 8)]) }
+
+test "with the three bridges erased, nobody else turns gray, and both rings go on being won" {
+  set_time_limit(2m)
+  var bridges = three_bridges()
+  erase_bridges(edit bridges)
+  stranded = gray_ones(run(edit bridges, 1)).size
+  expect stranded > 15
+  for _ in 0..6 {
+    passages = run(edit bridges, minute)
+    expect gray_ones(passages).size == stranded * minute
+    expect wins(passages, :lagoon) >= 30 and wins(passages, :lemon) >= 30
+  }
+}
+
+test "a tent goes on sending riders to a ring that a gray crowd elsewhere still wants" {
+  var line = Fair(Plan())
+  lay_line(edit line, 0)
+  use_tool(edit line, :ring, [vec2(10.5, 0)])
+  _ = hold_swarm(edit line, vec2(2, 0), 20)
+  use_tool(edit line, :erase, [vec2(7.85, 0)])
+  use_tool(edit line, :tent, [vec2(8.4, 0)])
+  expect gray_ones(run(edit line, 1)).size >= 8
+  _ = run(edit line, minute)
+  expect wins(run(edit line, minute), :lagoon) > 100
 }
