@@ -59,10 +59,11 @@ fn BoxOffice.follow_fashion(edit self, ground: Plan) {
   }
 }
 
-// How many are riding to a ring, or waiting to.
+// How many are riding to a ring, or waiting to. Those who are cut off from it don't count.
 fn BoxOffice.following(self, ring: Ring, riding: Traffic) -> Int {
-  riding.riders.count((_, someone) => someone.ring == ring)
-    + @parties.filter(party => party.ring == ring).sum(party => party.waiting)
+  riding.riders.count(
+    (lane, someone) => someone.ring == ring and riding.course.can_reach(ring, lane.to)
+  ) + @parties.filter(party => party.ring == ring).sum(party => party.waiting)
 }
 
 // The tents stop selling a ring's tickets at this many, which grows with the fairground.
