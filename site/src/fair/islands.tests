@@ -104,3 +104,31 @@ test "a tent goes on sending riders to a ring that a gray crowd elsewhere still 
   _ = run(edit line, minute)
   expect wins(run(edit line, minute), :lagoon) > 100
 }
+
+test "gray riders spread over both halves of their islands, and win their rings after an undo" {
+  set_time_limit(2m)
+  var bridges = three_bridges()
+  whole = copy bridges.plan
+  erase_bridges(edit bridges)
+  stranded = gray_ones(run(edit bridges, 5 * minute)).map(p => p.rider)
+  heights = gray_ones(run(edit bridges, minute)).map(p => whole.spots[p.at].y)
+  expect heights.count(y => y < -0.1) * 4 >= heights.size
+  expect heights.count(y => y > 0.1) * 4 >= heights.size
+
+  bridges.rebuild(whole)
+  passages = run(edit bridges, 2 * minute)
+  winners = Set.of(passages.filter(p => p.outcome == :won).map(p => p.rider))
+  expect gray_ones(passages).size == 0
+  expect stranded.all(rider => winners.has(rider))
+}
+
+test "a ride goes on when the spur to a second ring is cut, whether that goes down or up" {
+  var ride = straight_ride()
+  (fork, down) = (ride.plan.spots[8], vec2(0, F32(each(1, -1))))
+  use_tool(edit ride, :track, [fork, fork + down * 4.4])
+  use_tool(edit ride, :ring, [fork + down * 4.2])
+  _ = run(edit ride, 30)
+  use_tool(edit ride, :erase, [fork + down * 2.1])
+  expect ride.plan.tracks().size == 12 and gray_ones(run(edit ride, 1)).size > 2
+  for _ in 0..5 { expect wins(run(edit ride, minute), :lagoon) >= 5 }
+}
