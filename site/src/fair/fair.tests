@@ -1,3 +1,5 @@
+import shading { vec2 }
+import ../rules/samples { smuggle }
 import ./box_office { beats_in_a_craze, usual_bustle }
 import ./layouts { Layout }
 import ./sketches { Sketch, Spot, island_of }
@@ -91,4 +93,52 @@ test "however a fairground is rebuilt, riders join only for rings that they can 
       }
     }
   }
+}
+
+// A fair with a ring on the grass, and a gray rider for it on every lane but `spare` of each
+// island.
+fn haunted_fair(sketch: Sketch, grass: Spot, spare: Int) -> Fair {
+  var ground = sketch.plan()
+  home = ground.junction_at(ground.spots[grass] + vec2(0, 1))
+  ground.place_ring(:cobalt, home)
+  var fair = Fair(ground)
+  for junction in fair.plan.junctions() {
+    if island_of(fair.plan, junction).min() != junction { continue }
+    for k, lane in lanes_around(fair.plan, junction) {
+      if k >= spare { smuggle(edit fair.traffic, lane, :cobalt) }
+    }
+  }
+
+  fair
+}
+
+fn lanes_around(ground: Plan, start: Junction) -> List<Lane> {
+  island_of(ground, start).flat_map(junction => ground.mesh.exits(junction))
+}
+
+type Spare = Int where 1 <= it <= 20
+
+test "on any fairground, each gray rider roams all its tracks, and no exit is held for good" (
+  sketch: Sketch,
+  grass: Spot,
+  spare: Spare,
+) {
+  var fair = haunted_fair(sketch, grass, spare)
+  var unridden = Map<Int, List<Lane>>()
+  for lane, rider in fair.traffic.riders {
+    unridden[rider.ticket] = lanes_around(fair.plan, lane.to)
+  }
+
+  var held = fair.traffic.riders.keys()
+  for _ in 0..5000 {
+    if held.is_empty() and unridden.all((_, lanes) => lanes.is_empty()) { break }
+    _ = fair.beat(0)
+    held.retain(lane => fair.traffic.riders.has(lane))
+    for lane, rider in fair.traffic.riders {
+      if edit unridden.get(rider.ticket) is some(lanes) { lanes.retain(it => not it.is_on(lane)) }
+    }
+  }
+
+  expect held == []
+  for _, lanes in unridden { expect lanes == [] }
 }
