@@ -15,6 +15,7 @@ Drag to lay tracks, hang rings, pitch tents for riders to come out of, pour in a
 - People who are still waiting to join for that ring go home.
 - Those who are already riding turn gray. Each keeps riding, keeps its age and its ring, and heads for that ring once there's a way again.
 - Gray riders don't count toward the crowd that the Crowd slider asks for.
+- Gray riders roam all the tracks that they can reach. If they fill every lane of an island, nobody can join there.
 
 ## The rules
 

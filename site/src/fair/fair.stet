@@ -51,7 +51,8 @@ pub fn Fair.call_swarm(edit self, at: Vec2) {
 // Those who are riding choose their exits first, and newcomers get only what's spare.
 pub fn Fair.beat(edit self, bustle: Bustle) -> List<Passage> {
   @beats += 1
-  moves = @traffic.beat((arrival, exit) => taste.appeal(@plan, arrival, exit, @beats))
+  moves =
+    @traffic.beat((course, arrival, exit) => taste.appeal(@plan, course, arrival, exit, @beats))
   var passages = moves.map(move => @passage_of(move))
   @office.beat(@plan, @traffic, bustle)
   for edit party in @office.parties { passages.append(let_in(edit party, edit @traffic)) }

@@ -53,7 +53,7 @@ pub fn Traffic.admit(edit self, lane: Lane, ring: Ring) -> Rider? {
 }
 
 // Takes every rider through the junction ahead of it, and returns what each did there.
-pub fn Traffic.beat(edit self, appeal: pure fn(Arrival, Exit) -> Int) -> List<Move> {
+pub fn Traffic.beat(edit self, appeal: pure fn(Course, Arrival, Exit) -> Int) -> List<Move> {
   claim identical(@course, old @course)
 
   // Every rider that enters a junction leaves it, one to an exit.
@@ -81,7 +81,7 @@ pub fn Traffic.beat(edit self, appeal: pure fn(Arrival, Exit) -> Int) -> List<Mo
     if (old self).is_eldest(move.arrival) { @course.is_progress(move.arrival, move.exit) }
   }
 
-  moves = contest.hold(@course, @queue(), appeal)
+  moves = contest.hold(@course, @queue(), (arrival, exit) => appeal(@course, arrival, exit))
 
   // The eldest is at the head of the queue, where nobody can have taken the exit that it needs.
   prove every turn, move in moves {

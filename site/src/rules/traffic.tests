@@ -14,7 +14,7 @@ test "the older of two riders gets the exit that both want" {
   var traffic = Traffic(course_of([(1, 0), (2, 0), (0, 3)], [(:mint, 3)]))
   _ = traffic.admit(lane(2, 0), :mint)
   _ = traffic.admit(lane(1, 0), :mint)
-  _ = traffic.beat((_, exit) => toward_higher_numbers(exit))
+  _ = traffic.beat((_, _, exit) => toward_higher_numbers(exit))
   expect traffic.riders.get(lane(0, 3))?.ticket == 0
   expect traffic.riders.get(lane(0, 2))?.ticket == 1
 }
@@ -23,7 +23,7 @@ test "an older rider who's lost doesn't take the exit that a younger one needs" 
   var traffic = Traffic(course_of([(1, 0), (2, 0), (0, 3)], [(:mint, 3), (:lemon, 9)]))
   smuggle(edit traffic, lane(1, 0), :lemon)
   _ = traffic.admit(lane(2, 0), :mint)
-  _ = traffic.beat((_, exit) => toward_higher_numbers(exit))
+  _ = traffic.beat((_, _, exit) => toward_higher_numbers(exit))
   expect traffic.riders.get(lane(0, 3)) == Rider { ticket: 1, ring: :mint }
 }
 
@@ -74,7 +74,7 @@ test "on any mesh, the first rider who can reach its ring goes straight there th
       smuggle(edit traffic, lane(b, a), :mint)
     }
 
-    _ = traffic.beat((_, exit) => toward_higher_numbers(exit))
+    _ = traffic.beat((_, _, exit) => toward_higher_numbers(exit))
   }
 
   expect traffic.riders.all((_, rider) => rider.ticket != 0)
