@@ -56,6 +56,20 @@ test "each passage begins where that rider's last one ended" {
   expect left.sorted() == entered.sorted()
 }
 
+test "a tent at the far end of a line isn't shut out by busier ones nearer the ring" {
+  var fair = Fair(Sketch { gaps: [11], shortcuts: [], rings: [10], tents: [0, 5, 8] }.plan())
+  (gray, bustle) = each((19, usual_bustle), (0, 10))
+  for lane in lanes_around(fair.plan, 0)[..gray] { smuggle(edit fair.traffic, lane, :cobalt) }
+  for _ in 0..6 {
+    var sent = 0
+    for _ in 0..300 {
+      sent += fair.beat(bustle).count(p => p.outcome == :joined and p.at == 0)
+    }
+
+    expect sent > 0
+  }
+}
+
 // ## Any fairground
 
 test "on any fairground, a swarm wants the craze or else a ring that it can reach, and wins it" (
