@@ -156,3 +156,27 @@ test "on any fairground, each gray rider roams all its tracks, and no exit is he
   expect held == []
   for _, lanes in unridden { expect lanes == [] }
 }
+
+test "on any fairground, every tent that can reach a ring goes on sending riders who win one" (
+  sketch: Sketch,
+  grass: Spot,
+  spare: Spare,
+  bustle: Bustle,
+) {
+  var fair = haunted_fair(sketch, grass, spare)
+  homes = fair.plan.rings.values()
+  open = fair.plan.tents.filter(tent => island_of(fair.plan, tent).any(it => homes.has(it)))
+  for _ in 0..5 {
+    // In each round, every tent needs a rider who both joins and wins.
+    var owing = if bustle == 0 { [] } else { copy open }, tent_of = Map<Rider, Junction>()
+    for _ in 0..5000 {
+      if owing.is_empty() { break }
+      for passage in fair.beat(bustle) {
+        if passage.outcome == :joined { tent_of[passage.rider] = passage.at }
+        if passage.outcome == :won { owing.retain(tent => tent != tent_of.get(passage.rider)) }
+      }
+    }
+
+    expect owing == []
+  }
+}
