@@ -17,6 +17,8 @@ Drag to lay tracks, hang rings, pitch tents for riders to come out of, pour in a
 - Gray riders don't count toward the crowd that the Crowd slider asks for.
 - Gray riders roam all the tracks that they can reach. If they fill every lane of an island, nobody can join there.
 
+Every tent that can reach a ring goes on sending riders, unless Crowd is 0 or gray riders fill its island. If one has found no spare exit for twice as many beats as its island has junctions, the other tents there wait until it has.
+
 ## The rules
 
 These are proved for any tracks, rings and riders, in site/src/rules.

@@ -1,5 +1,6 @@
 // Decides who wants to ride. Riders come in parties, and one ring at a time is all the rage.
 import random { Rng }
+import ../rules/course { Course }
 import ../rules/mesh { Junction }
 import ../rules/rider { Ring }
 import ../rules/traffic { Traffic }
@@ -12,8 +13,8 @@ pub type Bustle = Int where 0 <= it <= 10
 pub const usual_bustle = 4
 
 // People who are waiting at a junction for exits to be spare. They aren't riders yet. At most
-// `abreast` of them join on one beat.
-pub data Party { junction: Junction, ring: Ring, waiting: Int, abreast: Int }
+// `abreast` of them join on one beat. `beats_waited` counts from when the last of them did.
+pub data Party { junction: Junction, ring: Ring, waiting: Int, abreast: Int, beats_waited: Int = 0 }
 
 pub type BoxOffice {
   pub parties: List<Party> = [],
@@ -45,6 +46,25 @@ pub fn BoxOffice.beat(edit self, ground: Plan, riding: Traffic, bustle: Bustle) 
   abreast = if ring == @craze { 2 } else { 1 }
   waiting = min(@rng.between(6, 12) * abreast, @quota(ring, ground, bustle))
   @parties.push(Party { junction: tent, ring, waiting, abreast })
+}
+
+// Lanes come spare at the rings, so the nearest tents could take them all for ever. These tents let
+// nobody out, since another on their island is out of patience and has waited longer.
+pub fn BoxOffice.tents_giving_way(self, ground: Plan, course: Course) -> List<Junction> {
+  in_tents = @parties.filter(party => ground.tents.has(party.junction))
+  overdue = in_tents.filter(party => party.is_out_of_patience(course))
+  in_tents
+    .filter(party => {
+      overdue.any(other => {
+        other.beats_waited > party.beats_waited and course.can_reach(other.ring, party.junction)
+      })
+    })
+    .map(party => party.junction)
+}
+
+// A whirlpool can cover a tent for a while and then move on, which takes longer on a larger island.
+fn Party.is_out_of_patience(self, course: Course) -> Bool {
+  course.routes.get(@ring) is some(way) and @beats_waited > 2 * way.distances.size
 }
 
 // When a craze runs out, or its ring goes, the next ring has a turn.

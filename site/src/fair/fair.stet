@@ -55,7 +55,12 @@ pub fn Fair.beat(edit self, bustle: Bustle) -> List<Passage> {
     @traffic.beat((course, arrival, exit) => taste.appeal(@plan, course, arrival, exit, @beats))
   var passages = moves.map(move => @passage_of(move))
   @office.beat(@plan, @traffic, bustle)
-  for edit party in @office.parties { passages.append(let_in(edit party, edit @traffic)) }
+  giving_way = @office.tents_giving_way(@plan, @traffic.course)
+  for edit party in @office.parties {
+    party.beats_waited += 1
+    if not giving_way.has(party.junction) { passages.append(let_in(edit party, edit @traffic)) }
+  }
+
   passages
 }
 
@@ -80,6 +85,7 @@ fn let_in(edit party: Party, edit riding: Traffic) -> List<Passage> {
     if party.waiting == 0 or joined.size == party.abreast { break }
     newcomer = riding.admit(lane, party.ring) else continue
     party.waiting -= 1
+    party.beats_waited = 0
     joined.push(Passage {
       rider: newcomer,
       from: lane.from,
