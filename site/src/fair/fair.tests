@@ -1,7 +1,8 @@
 import shading { vec2 }
-import ../rules/samples { smuggle }
+import ../rules/samples as rule_samples { smuggle }
 import ./box_office { beats_in_a_craze, usual_bustle }
 import ./layouts { Layout }
+import ./samples { gray_ones, minute, run, wins }
 import ./sketches { Sketch, Spot, island_of }
 
 fn carousels_after(beats: Int) -> Fair {
@@ -68,6 +69,16 @@ test "a tent at the far end of a line isn't shut out by busier ones nearer the r
 
     expect sent > 0
   }
+}
+
+test "a tent in the middle of a line doesn't pen the gray riders behind it" {
+  var fair = Fair(Sketch { gaps: [11], shortcuts: [], rings: [10], tents: [4] }.plan())
+  for lane in lanes_around(fair.plan, 0)[..4] { smuggle(edit fair.traffic, lane, :cobalt) }
+  _ = run(edit fair, minute)
+  passages = run(edit fair, minute)
+  gray = gray_ones(passages)
+  expect gray.count(p => p.at < 5) * 4 >= gray.size and gray.count(p => p.at > 5) * 4 >= gray.size
+  expect wins(passages, :lagoon) > 100
 }
 
 // ## Any fairground
