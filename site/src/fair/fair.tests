@@ -143,10 +143,14 @@ fn lanes_around(ground: Plan, start: Junction) -> List<Lane> {
 
 type Spare = Int where 1 <= it <= 20
 
-test "on any fairground, each gray rider roams all its tracks, and no exit is held for good" (
+// With more, the queue for a narrow track may never end, and gray riders choose last.
+type ModestBustle = Int where 0 <= it <= usual_bustle
+
+test "on any fairground, each gray rider roams all the tracks that it can reach" (
   sketch: Sketch,
   grass: Spot,
   spare: Spare,
+  bustle: ModestBustle,
 ) {
   var fair = haunted_fair(sketch, grass, spare)
   var unridden = Map<Int, List<Lane>>()
@@ -154,18 +158,31 @@ test "on any fairground, each gray rider roams all its tracks, and no exit is he
     unridden[rider.ticket] = lanes_around(fair.plan, lane.to)
   }
 
-  var held = fair.traffic.riders.keys()
   for _ in 0..5000 {
-    if held.is_empty() and unridden.all((_, lanes) => lanes.is_empty()) { break }
-    _ = fair.beat(0)
-    held.retain(lane => fair.traffic.riders.has(lane))
+    if unridden.all((_, lanes) => lanes.is_empty()) { break }
+    _ = fair.beat(bustle)
     for lane, rider in fair.traffic.riders {
       if edit unridden.get(rider.ticket) is some(lanes) { lanes.retain(it => not it.is_on(lane)) }
     }
   }
 
-  expect held == []
   for _, lanes in unridden { expect lanes == [] }
+}
+
+test "on any fairground, gray riders hold no exit for good" (
+  sketch: Sketch,
+  grass: Spot,
+  spare: Spare,
+) {
+  var fair = haunted_fair(sketch, grass, spare)
+  var held = fair.traffic.riders.keys()
+  for _ in 0..5000 {
+    if held.is_empty() { break }
+    _ = fair.beat(0)
+    held.retain(lane => fair.traffic.riders.has(lane))
+  }
+
+  expect held == []
 }
 
 test "on any fairground, every tent that can reach a ring goes on sending riders who win one" (
