@@ -15,7 +15,8 @@ Drag to lay tracks, hang rings, pitch tents for riders to come out of, pour in a
 - People who are still waiting to join for that ring go home.
 - Those who are already riding turn gray. Each keeps riding, keeps its age and its ring, and heads for that ring once there's a way again.
 - Gray riders don't count toward the crowd that the Crowd slider asks for.
-- Gray riders roam all the tracks that they can reach. If they fill every lane of an island, nobody can join there.
+- Gray riders roam all the tracks that they can reach, and while one is near, no newcomer sets off the wrong way and turns it back. They do choose last, so they can't get past a queue of other riders until it has a gap.
+- If gray riders fill every lane of an island, nobody can join there.
 
 Every tent that can reach a ring goes on sending riders, unless Crowd is 0 or gray riders fill its island. If one has found no spare exit for twice as many beats as its island has junctions, the other tents there wait until it has.
 

@@ -76,10 +76,28 @@ fn Fair.passage_of(self, move: Move) -> Passage {
   Passage { rider: move.arrival.rider, from: lane.from, at: lane.to, to, outcome }
 }
 
-// Newcomers try the exits that end nearest to their ring first.
+// Newcomers try the exits that end nearest to their ring first. One who sets off the wrong way soon
+// turns round, and chooses before any lost rider. A stream of those would pen the lost ones behind
+// the tent, so nobody sets off the wrong way while one is near.
+fn exits_to_try(party: Party, riding: Traffic) -> List<Lane> {
+  way = riding.course.routes.get(party.ring) else return []
+  exits = riding.course.mesh.exits(party.junction)
+  if party.junction != way.goal and exits.any(lane => is_lost_rider_due(riding, lane.to)) {
+    return exits.filter(lane => way.is_closer(lane))
+  }
+
+  exits.sorted_by(lane => way.distances.get(lane.to) else 0)
+}
+
+// Whether a lost rider enters this junction on the next beat.
+fn is_lost_rider_due(riding: Traffic, junction: Junction) -> Bool {
+  riding.course.mesh.exits(junction).any(out => {
+    riding.riders.get(out.reversed()) is some(it) and not riding.course.can_reach(it.ring, junction)
+  })
+}
+
 fn let_in(edit party: Party, edit riding: Traffic) -> List<Passage> {
-  lanes = riding.course.mesh.exits(party.junction)
-    .sorted_by(lane => riding.course.distance(party.ring, lane.to) else 0)
+  lanes = exits_to_try(party, riding)
   var joined = List<Passage>()
   for lane in lanes {
     if party.waiting == 0 or joined.size == party.abreast { break }
