@@ -132,3 +132,13 @@ test "a ride goes on when the spur to a second ring is cut, whether that goes do
   expect ride.plan.tracks().size == 12 and gray_ones(run(edit ride, 1)).size > 2
   for _ in 0..5 { expect wins(run(edit ride, minute), :lagoon) >= 5 }
 }
+
+test "the riders of a ring that's erased go to one on their line, and not one on the grass" {
+  var line = Fair(Plan())
+  lay_line(edit line, 0)
+  for at in [vec2(5, 3), vec2(0, 0), vec2(10.5, 0)] { use_tool(edit line, :ring, [at]) }
+  expect hold_swarm(edit line, vec2(5, 0), 2).all(p => p.rider.ring == :mint)
+  use_tool(edit line, :erase, [vec2(10.5, 0)])
+  riding = line.traffic.riders.size
+  expect wins(run(edit line, minute), :lemon) >= riding > 0
+}
