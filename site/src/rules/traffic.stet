@@ -186,6 +186,13 @@ pub fn Traffic.redirect(edit self, from: Ring, to: Ring) {
     @riders.get(lane) == if rider.ring == from { Rider { ..rider, ring: to } } else { rider }
   }
 
+  // Nobody is sent to a ring that they can't reach while there's one that they can.
+  claim every lane, rider in @riders {
+    rider == (old @riders).get(lane)
+      or @course.can_reach(rider.ring, lane.to)
+      or every ring: Ring { not @course.can_reach(ring, lane.to) }
+  }
+
   for _, edit rider in @riders {
     if rider.ring == from { rider.ring = to }
   }
