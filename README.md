@@ -28,6 +28,7 @@ These are proved for any tracks, rings and riders, in site/src/rules.
 - A rider who can reach its ring is deflected only if older riders took every exit that leads closer.
 - On every beat, the oldest rider who can reach its ring takes it or gets closer. Distance is counted in tracks, by the shortest way. Riders who can't reach their rings choose last, whatever their age, or they could spoil this.
 - Nobody joins for a ring that they can't reach at that moment. A newcomer is let onto a lane exactly when that lane is spare and its ring can be reached, and is younger than everyone who's riding.
+- A rider keeps its ring unless that's erased. It then picks another, which is one that it can reach if there's any.
 - Everyone who has joined is still riding, has won a ring, or was lifted off a track that was taken away.
 
 The rest is only tested: that newcomers are offered lanes after the riders have chosen, which rings the tents and swarms pick, that whirlpools turn one way, the crazes, the layouts, the tools, and that the picture shows what the rules decided. Pinching and the short tails have no tests, and the frame rate hasn't been measured on a real GPU.

@@ -29,10 +29,7 @@ pub fn Fair.new(take ground: Plan, seed: Int = 1) -> Fair {
 // Changes the fairground under the riders. Those whose ring has gone pick another, if there is one.
 pub fn Fair.rebuild(edit self, take plan: Plan) {
   @traffic.change_course(plan.course())
-  if plan.rings.keys().first() is some(other) {
-    for gone in Ring.all.filter(ring => not plan.rings.has(ring)) { @traffic.redirect(gone, other) }
-  }
-
+  @traffic.redirect()
   @plan = plan
 }
 

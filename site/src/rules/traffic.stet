@@ -179,11 +179,17 @@ pub fn Traffic.change_course(edit self, take course: Course) {
   @course = course
 }
 
-// Sends the riders who wanted one ring to another. They keep their places and their ages.
-pub fn Traffic.redirect(edit self, from: Ring, to: Ring) {
+// Riders whose ring has gone pick another, if there is one. They keep their places and their ages.
+pub fn Traffic.redirect(edit self) {
   claim identical(@course, old @course) and @riders.size == old @riders.size
   claim every lane, rider in old @riders {
-    @riders.get(lane) == if rider.ring == from { Rider { ..rider, ring: to } } else { rider }
+    @riders.get(lane) is some(now)
+      and now.ticket == rider.ticket
+      and if @course.routes.has(rider.ring) or @course.routes.is_empty() {
+        now.ring == rider.ring
+      } else {
+        @course.routes.has(now.ring)
+      }
   }
 
   // Nobody is sent to a ring that they can't reach while there's one that they can.
@@ -193,7 +199,9 @@ pub fn Traffic.redirect(edit self, from: Ring, to: Ring) {
       or every ring: Ring { not @course.can_reach(ring, lane.to) }
   }
 
-  for _, edit rider in @riders {
-    if rider.ring == from { rider.ring = to }
+  first = @course.routes.keys().first() else return
+  for lane, edit rider in @riders {
+    if @course.routes.has(rider.ring) { continue }
+    rider.ring = @course.rings_in_reach(lane.to).first() else first
   }
 }
