@@ -28,6 +28,7 @@ These are proved for any tracks, rings and riders, in site/src/rules.
 - A rider who can reach its ring is deflected only if older riders took every exit that leads closer.
 - On every beat, the oldest rider who can reach its ring takes it or gets closer. Distance is counted in tracks, by the shortest way. Riders who can't reach their rings choose last, whatever their age, or they could spoil this.
 - Nobody joins for a ring that they can't reach at that moment. A newcomer is let onto a lane exactly when that lane is spare and its ring can be reached, and is younger than everyone who's riding.
+- While the tracks and rings stay as they are, no rider turns gray, or stops being gray.
 - A rider keeps its ring unless that's erased. It then picks another, which is one that it can reach if there's any.
 - Everyone who has joined is still riding, has won a ring, or was lifted off a track that was taken away.
 

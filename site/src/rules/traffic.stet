@@ -72,6 +72,13 @@ pub fn Traffic.beat(edit self, appeal: pure fn(Course, Arrival, Exit) -> Int) ->
   claim @riders.size == result.count(move => move.exit is :track(_))
   claim @joined == old @joined and @lifted_off == old @lifted_off
 
+  // A beat neither cuts a rider off from its ring, nor finds it a way there.
+  claim every move in result {
+    if move.exit is :track(lane) {
+      @course.is_lost(Arrival { ..move.arrival, lane }) == @course.is_lost(move.arrival)
+    }
+  }
+
   // The oldest chooses first: if a rider is deflected, every exit that would have taken it closer
   // went to someone older.
   claim every move in result { yields_only_to_elders(@course, result, move) }
