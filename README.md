@@ -12,13 +12,13 @@ Drag to lay tracks, hang rings, pitch tents for riders to come out of, pour in a
 
 - A tent sends riders only to rings that it can reach. If there's none, it sends nobody.
 - A swarm wants the craze where that can be reached, and otherwise a ring that can. Where none can, nobody joins.
-- People who are still waiting to join for that ring go home.
+- People who are still waiting to join when their ring is cut off go home.
 - Those who are already riding turn gray. Each keeps riding, keeps its age and its ring, and heads for that ring once there's a way again.
 - Gray riders don't count toward the crowd that the Crowd slider asks for.
 - Gray riders roam all the tracks that they can reach, and while one is near, no newcomer sets off the wrong way and turns it back. They do choose last, so they can't get past a queue of other riders until it has a gap.
 - If gray riders fill every lane of an island, nobody can join there.
 
-Every tent that can reach a ring goes on sending riders, unless Crowd is 0 or gray riders fill its island. If one has found no spare exit for twice as many beats as its island has junctions, the other tents there wait until it has.
+Every tent that can reach a ring goes on sending riders, unless Crowd is 0 or gray riders fill its island. It pauses while the crowd is as large as the slider asks. If a tent is shut out for twice as many beats as its island has junctions, the other tents there wait until it has sent someone.
 
 ## The rules
 
@@ -32,7 +32,7 @@ These are proved for any tracks, rings and riders, in site/src/rules.
 - A rider keeps its ring unless that's erased. It then picks another, which is one that it can reach if there's any.
 - Everyone who has joined is still riding, has won a ring, or was lifted off a track that was taken away.
 
-The rest is only tested: that newcomers are offered lanes after the riders have chosen, which rings the tents and swarms pick, that whirlpools turn one way, the crazes, the layouts, the tools, and that the picture shows what the rules decided. Pinching and the short tails have no tests, and the frame rate hasn't been measured on a real GPU.
+The rest is only tested: that newcomers are offered lanes after the riders have chosen, which rings the tents and swarms pick, that every tent goes on sending, that gray riders roam and aren't counted, that riders pick again as soon as a ring is erased, that whirlpools turn one way, the crazes, the layouts, the tools, and that the picture shows what the rules decided. Roaming is tested up to the Crowd that the page opens with, since above that a queue may never end. Pinching and the short tails have no tests, and the frame rate hasn't been measured on a real GPU.
 
 ## The code
 
