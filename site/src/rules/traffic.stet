@@ -23,7 +23,12 @@ pub type Traffic {
   }
   claim every _, rider in @riders { rider.ticket < @joined }
 
-pub fn Traffic.new(take course: Course) -> Traffic { Traffic { course } }
+pub fn Traffic.new(take course: Course) -> Traffic {
+  claim identical(result.course, old course) and result.riders.is_empty()
+  claim result.joined == 0 and result.won == 0 and result.lifted_off == 0
+
+  Traffic { course }
+}
 
 // Lets a newcomer onto a lane, if it's spare and their ring can be reached.
 pub fn Traffic.admit(edit self, lane: Lane, ring: Ring) -> Rider? {
@@ -42,7 +47,9 @@ pub fn Traffic.admit(edit self, lane: Lane, ring: Ring) -> Rider? {
     other == lane or @riders.get(other) == (old @riders).get(other)
   }
 
-  claim identical(@course, old @course)
+  // The newcomer is counted once, and nothing else changes.
+  claim @joined == old @joined + if result is none { 0 } else { 1 }
+  claim identical(self, Traffic { ..old self, riders: @riders, joined: @joined })
 
   if not @course.mesh.has(lane) or @riders.has(lane) { return none }
   if not @course.can_reach(ring, lane.from) { return none }
@@ -62,7 +69,10 @@ pub fn Traffic.beat(edit self, appeal: pure fn(Course, Arrival, Exit) -> Int) ->
     any move in result { move.arrival == Arrival { rider, lane } }
   }
 
-  claim every move in result { @course.allows(move.arrival, move.exit) }
+  claim every move in result {
+    (old @riders).get(move.arrival.lane) == move.arrival.rider
+      and @course.allows(move.arrival, move.exit)
+  }
 
   // Each is then on the lane that it took, unless it took its ring, and nobody else is riding.
   claim every move in result {
@@ -70,6 +80,7 @@ pub fn Traffic.beat(edit self, appeal: pure fn(Course, Arrival, Exit) -> Int) ->
   }
 
   claim @riders.size == result.count(move => move.exit is :track(_))
+  claim @won == old @won + result.count(move => move.exit is :ring(_))
   claim @joined == old @joined and @lifted_off == old @lifted_off
 
   // A beat neither cuts a rider off from its ring, nor finds it a way there.
@@ -188,7 +199,8 @@ pub fn Traffic.change_course(edit self, take course: Course) {
 
 // Riders whose ring has gone pick another, if there is one. They keep their places and their ages.
 pub fn Traffic.redirect(edit self) {
-  claim identical(@course, old @course) and @riders.size == old @riders.size
+  claim identical(self, Traffic { ..old self, riders: @riders })
+  claim @riders.size == old @riders.size
   claim every lane, rider in old @riders {
     @riders.get(lane) is some(now)
       and now.ticket == rider.ticket
