@@ -1,7 +1,7 @@
 // The tracks and the rings, with a route to each ring that's always up to date.
 import ./mesh { Junction, Lane, Mesh }
 import ./rider { Arrival, Exit, Ring }
-import ./route { Route }
+import ./route { Route, no_walk_is_shorter }
 
 pub type Course { pub readonly mesh: Mesh, pub readonly routes: Map<Ring, Route> }
   claim every _, way in @routes { way.fits(@mesh) }
@@ -25,6 +25,8 @@ pub fn Course.can_reach(self, ring: Ring, from: Junction) -> Bool {
 }
 
 pub fn Course.rings_in_reach(self, from: Junction) -> List<Ring> {
+  claim every ring: Ring { result.has(ring) == @can_reach(ring, from) }
+
   @routes.keys().filter(ring => @can_reach(ring, from))
 }
 
@@ -40,8 +42,18 @@ pub spec fn Course.allows(self, arrival: Arrival, exit: Exit) -> Bool {
   }
 }
 
+// The rider is at its ring and takes it, or else will have exactly one track less to go.
+pub spec fn Course.gets_closer(self, arrival: Arrival, exit: Exit) -> Bool {
+  @distance(arrival.rider.ring, arrival.lane.to) is some(far) and match exit {
+    :track(lane) => @distance(arrival.rider.ring, lane.to) == far - 1
+    :ring(_) => far == 0
+  }
+}
+
 // Whether an exit is the rider's ring, or a step toward it.
 pub fn Course.is_progress(self, arrival: Arrival, exit: Exit) -> Bool {
+  claim if @allows(arrival, exit) { result == @gets_closer(arrival, exit) }
+
   match exit {
     :track(lane) => @routes.get(arrival.rider.ring) is some(way) and way.is_closer(lane)
     :ring(ring) => ring == arrival.rider.ring
@@ -56,4 +68,36 @@ pub fn Course.exits(self, arrival: Arrival) -> List<Exit> {
   var exits = @mesh.exits(junction).map(lane => Exit.track(lane))
   if @routes.get(ring)?.goal == junction { exits.push(:ring(ring)) }
   exits
+}
+
+// ## What a distance means
+
+// The rules are stated by `distance`, `can_reach` and `is_lost`, which these lemmas tie to the
+// tracks. A rider who has any way to its ring isn't lost, and its distance is at most that long.
+pub proof fn no_way_is_shorter(course: Course, arrival: Arrival, way: [Junction]) {
+  spec (ring, start) = (arrival.rider.ring, arrival.lane.to)
+
+  require way.first() == start and way.last() == course.routes.get(ring)?.goal
+  require every k in 1..way.size { course.mesh.has(Lane { from: way[k - 1], to: way[k] }) }
+
+  claim course.can_reach(ring, start) and not course.is_lost(arrival)
+  claim course.distance(ring, start) is some(far) and far <= way.size - 1
+
+  if course.routes.get(ring) is some(found) { no_walk_is_shorter(course.mesh, found, way) }
+}
+
+// And any other rider is lost: one who isn't is at its ring, or has a track that's a step nearer.
+pub proof fn a_way_leads_on(course: Course, arrival: Arrival) {
+  spec (ring, start) = (arrival.rider.ring, arrival.lane.to)
+
+  require course.can_reach(ring, start) or not course.is_lost(arrival)
+
+  claim course.distance(ring, start) is some(far)
+    and if course.routes.get(ring)?.goal == start {
+      far == 0
+    } else {
+      far > 0 and any lane: Lane {
+        lane.from == start and course.mesh.has(lane) and course.distance(ring, lane.to) == far - 1
+      }
+    }
 }

@@ -96,7 +96,7 @@ pub fn Traffic.beat(edit self, appeal: pure fn(Course, Arrival, Exit) -> Int) ->
 
   // The oldest rider whose ring can be reached takes it, or gets closer to it.
   claim every move in result {
-    if (old self).is_eldest(move.arrival) { @course.is_progress(move.arrival, move.exit) }
+    if (old self).is_eldest(move.arrival) { @course.gets_closer(move.arrival, move.exit) }
   }
 
   moves = contest.hold(@course, @queue(), (arrival, exit) => appeal(@course, arrival, exit))
