@@ -21,13 +21,41 @@ pub type Fair {
   pub office: BoxOffice,
   pub readonly beats: Int = 0,
 }
+  // The tracks and rings that are drawn are the ones that the riders go by.
+  claim identical(@traffic.course.mesh, @plan.mesh)
+  claim every ring: Ring {
+    @traffic.course.routes.get(ring)?.goal == @plan.rings.get(ring)
+  }
 
 pub fn Fair.new(take ground: Plan, seed: Int = 1) -> Fair {
+  claim identical(result.plan, old ground) and result.traffic.joined == 0
+
   Fair { traffic: Traffic(ground.course()), plan: ground, office: BoxOffice(seed) }
 }
 
 // Changes the fairground under the riders. Those whose ring has gone pick another, if there is one.
 pub fn Fair.rebuild(edit self, take plan: Plan) {
+  claim identical(@plan, old plan)
+  claim @traffic.joined == old @traffic.joined and @traffic.won == old @traffic.won
+
+  // Only those whose track has gone are lifted off, and the rest keep their lanes and their ages.
+  claim every lane: Lane {
+    @traffic.riders.get(lane)?.ticket
+      == if @plan.mesh.has(lane) { (old @traffic.riders).get(lane)?.ticket } else { none }
+  }
+
+  // Each keeps its ring, or if that's gone picks another at once, which is in reach if any is.
+  claim every lane, rider in @traffic.riders {
+    (old @traffic.riders).get(lane) is some(before)
+      and if @plan.rings.has(before.ring) or @plan.rings.is_empty() {
+        rider.ring == before.ring
+      } else {
+        @plan.rings.has(rider.ring)
+          and (@traffic.course.can_reach(rider.ring, lane.to)
+            or every ring: Ring { not @traffic.course.can_reach(ring, lane.to) })
+      }
+  }
+
   @traffic.change_course(plan.course())
   @traffic.redirect()
   @plan = plan
