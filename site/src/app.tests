@@ -2,7 +2,8 @@ import shading { Vec2 }
 import test_tabs { BrowserTab, TestColor, css, open_blank_tab, open_tab, wait }
 import ./fair/box_office { usual_bustle }
 import ./fair/layouts { Layout }
-import ./fair/fair { Fair, Outcome, Passage }
+import ./fair/fair { Fair }
+import ./fair/passage { Outcome }
 import ./rules/rider { Ring }
 import ./scene/show { Show, head_start }
 

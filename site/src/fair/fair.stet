@@ -1,19 +1,15 @@
 // A fair in full swing: its plan, its riders and those who want to ride.
 import shading { Vec2 }
 import ../rules/mesh { Junction, Lane }
-import ../rules/rider { Move, Rider, Ring }
+import ../rules/rider { Ring }
 import ../rules/traffic { Traffic }
 import ./box_office { BoxOffice, Bustle, Party }
+import ./passage { Passage, favor_elders, lead_to, start_from, yields_as_its_move_did }
 import ./plan { Plan }
 import ./taste
 
 pub const swarm_radius: F32 = 1.3
 const swarm_at_a_junction = 8
-
-pub type Outcome = joined | closer | deflected | lost | won
-
-// What one rider did at one junction. `from` is `at` for a newcomer, and so is `to` for a winner.
-pub data Passage { rider: Rider, from: Junction, at: Junction, to: Junction, outcome: Outcome }
 
 pub type Fair {
   pub readonly plan: Plan,
@@ -76,9 +72,7 @@ pub fn Fair.call_swarm(edit self, at: Vec2) {
 // Those who are riding choose their exits first, and newcomers get only what's spare.
 pub fn Fair.beat(edit self, bustle: Bustle) -> List<Passage> {
   @beats += 1
-  moves =
-    @traffic.beat((course, arrival, exit) => taste.appeal(@plan, course, arrival, exit, @beats))
-  var passages = moves.map(move => @passage_of(move))
+  var passages = @move_riders()
   @office.beat(@plan, @traffic, bustle)
   giving_way = @office.tents_giving_way(@plan, @traffic.course)
   for edit party in @office.parties {
@@ -89,16 +83,22 @@ pub fn Fair.beat(edit self, bustle: Bustle) -> List<Passage> {
   passages
 }
 
-fn Fair.passage_of(self, move: Move) -> Passage {
-  lane = move.arrival.lane
-  (to, outcome) = match move.exit {
-    :ring(_) => (lane.to, Outcome.won)
-    :track(out) if @traffic.course.is_lost(move.arrival) => (out.to, Outcome.lost)
-    :track(out) if @traffic.course.is_progress(move.arrival, move.exit) => (out.to, Outcome.closer)
-    :track(out) => (out.to, Outcome.deflected)
+fn Fair.move_riders(edit self) -> List<Passage> {
+  claim identical(self, Fair { ..old self, traffic: @traffic })
+  claim identical(@traffic.course, old @traffic.course)
+  claim @traffic.joined == old @traffic.joined and @traffic.lifted_off == old @traffic.lifted_off
+  claim start_from(old @traffic, result) and lead_to(@traffic, result)
+  claim favor_elders(old @traffic, result)
+  claim every ride in result { ride.has_true_outcome(@traffic.course) }
+
+  moves =
+    @traffic.beat((course, arrival, exit) => taste.appeal(@plan, course, arrival, exit, @beats))
+  rides = moves.map(move => Passage.of(move, @traffic.course))
+  prove every turn, ride in rides { ride.yields_only_to_elders(rides, @traffic.course) } by {
+    yields_as_its_move_did(@traffic.course, moves, rides, turn)
   }
 
-  Passage { rider: move.arrival.rider, from: lane.from, at: lane.to, to, outcome }
+  rides
 }
 
 // Newcomers try the exits that end nearest to their ring first. One who sets off the wrong way soon

@@ -1,4 +1,5 @@
 import shading { vec2 }
+import ../rules/rider { Rider }
 import ../rules/samples as rule_samples { smuggle }
 import ./box_office { beats_in_a_craze, usual_bustle }
 import ./layouts { Layout }

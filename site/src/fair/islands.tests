@@ -2,8 +2,9 @@
 import shading { Vec2, vec2 }
 import ../scene/show { head_start }
 import ./box_office { beats_in_a_craze }
-import ./fair { Fair, Passage }
+import ./fair { Fair }
 import ./layouts { Layout }
+import ./passage { Passage }
 import ./plan { Plan }
 import ./samples { gray_ones, lay_line, minute, run, straight_ride, use_tool, wins }
 

@@ -2,7 +2,8 @@
 import shading { Vec2, vec2 }
 import ../rules/rider { Ring }
 import ./box_office { usual_bustle }
-import ./fair { Fair, Passage }
+import ./fair { Fair }
+import ./passage { Passage }
 import ./plan { Plan }
 import ./tools { Stroke, Tool }
 

@@ -2,7 +2,7 @@
 // to the middle of the next. Each leg starts where the last ended, so nobody ever stops.
 import math { pi }
 import shading { Rgb, Vec2, mix, sin, smoothstep }
-import ../fair/fair { Outcome }
+import ../fair/passage { Outcome }
 import ./paint
 import ./tracks { rail_offset }
 

@@ -2,7 +2,8 @@
 import math { tau }
 import shading { gray, random }
 import ../fair/box_office { Bustle, usual_bustle }
-import ../fair/fair { Fair, Passage }
+import ../fair/fair { Fair }
+import ../fair/passage { Passage }
 import ../fair/plan { Plan }
 import ../fair/taste
 import ../rules/rider { Ring }

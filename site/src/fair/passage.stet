@@ -1,0 +1,99 @@
+// What's drawn of a beat. The rules are stated here once more, in those terms, and `Fair.beat`
+// claims them.
+import ../rules/course { Course }
+import ../rules/mesh { Junction, Lane }
+import ../rules/rider { Arrival, Exit, Move, Rider }
+import ../rules/traffic { Traffic, yields_only_to_elders }
+
+pub type Outcome = joined | closer | deflected | lost | won
+
+// What one rider did at one junction. `from` is `at` for a newcomer, and so is `to` for a winner.
+pub data Passage { rider: Rider, from: Junction, at: Junction, to: Junction, outcome: Outcome }
+
+pub fn Passage.of(move: Move, course: Course) -> Passage {
+  proved require course.allows(move.arrival, move.exit)
+  claim result.arrival() == move.arrival and result.exit() == move.exit
+  claim result.has_true_outcome(course)
+
+  lane = move.arrival.lane
+  (to, outcome) = match move.exit {
+    :ring(_) => (lane.to, Outcome.won)
+    :track(out) if course.is_lost(move.arrival) => (out.to, Outcome.lost)
+    :track(out) if course.is_progress(move.arrival, move.exit) => (out.to, Outcome.closer)
+    :track(out) => (out.to, Outcome.deflected)
+  }
+
+  Passage { rider: move.arrival.rider, from: lane.from, at: lane.to, to, outcome }
+}
+
+// ## One passage
+
+pub spec fn Passage.arrival(self) -> Arrival {
+  Arrival { rider: @rider, lane: Lane { from: @from, to: @at } }
+}
+
+pub spec fn Passage.exit(self) -> Exit {
+  if @outcome == :won { :ring(@rider.ring) } else { :track(Lane { from: @at, to: @to }) }
+}
+
+// It leaves by a real exit, and only blushes, is gray or wins if it should.
+pub spec fn Passage.has_true_outcome(self, course: Course) -> Bool {
+  course.allows(@arrival(), @exit()) and match @outcome {
+    :joined => @from == @at and course.can_reach(@rider.ring, @at)
+    :closer => course.gets_closer(@arrival(), @exit())
+    :deflected => not course.is_lost(@arrival()) and not course.gets_closer(@arrival(), @exit())
+    :lost => course.is_lost(@arrival())
+    :won => @to == @at and course.gets_closer(@arrival(), @exit())
+  }
+}
+
+// ## The passages of one beat
+
+// There's one passage for each rider of this traffic, which comes in by that rider's lane.
+pub spec fn start_from(traffic: Traffic, rides: [Passage]) -> Bool {
+  rides.size == traffic.riders.size
+    and (every ride in rides {
+      ride.outcome != :joined and traffic.riders.get(ride.arrival().lane) == ride.rider
+    })
+    and every lane, rider in traffic.riders {
+      any ride in rides { ride.arrival() == Arrival { rider, lane } }
+    }
+}
+
+// No two share an exit. Each is on the lane that it took, unless it won, and nobody else is riding.
+pub spec fn lead_to(traffic: Traffic, passages: [Passage]) -> Bool {
+  (every i, a in passages {
+    every j, b in passages { i == j or a.exit() != b.exit() }
+  })
+    and (every passage in passages {
+      if passage.exit() is :track(lane) { traffic.riders.get(lane) == passage.rider }
+    })
+    and traffic.riders.size == passages.count(passage => passage.outcome != :won)
+}
+
+// If it's deflected, every exit that leads closer went to an older rider among these.
+pub spec fn Passage.yields_only_to_elders(self, rides: [Passage], course: Course) -> Bool {
+  @outcome != :deflected or every exit: Exit {
+    if course.allows(@arrival(), exit) and course.gets_closer(@arrival(), exit) {
+      any rival in rides { rival.exit() == exit and rival.rider.ticket < @rider.ticket }
+    }
+  }
+}
+
+// That holds, and the oldest rider who can reach its ring gets closer.
+pub spec fn favor_elders(traffic: Traffic, rides: [Passage]) -> Bool {
+  every ride in rides {
+    ride.yields_only_to_elders(rides, traffic.course)
+      and if traffic.is_eldest(ride.arrival()) { ride.outcome is :closer | :won }
+  }
+}
+
+pub proof fn yields_as_its_move_did(course: Course, moves: [Move], rides: [Passage], turn: Int) {
+  require 0 <= turn < moves.size == rides.size and rides[turn].has_true_outcome(course)
+  require every i, move in moves {
+    rides[i].arrival() == move.arrival and rides[i].exit() == move.exit
+  }
+
+  require yields_only_to_elders(course, moves, moves[turn])
+  claim rides[turn].yields_only_to_elders(rides, course)
+}
