@@ -4,7 +4,9 @@ import ../rules/mesh { Junction, Lane }
 import ../rules/rider { Ring }
 import ../rules/traffic { Traffic }
 import ./box_office { BoxOffice, Bustle, Party }
-import ./passage { Passage, favor_elders, lead_to, start_from, yields_as_its_move_did }
+import ./passage {
+  Passage, are_newcomers, favor_elders, lead_to, start_from, yields_as_its_move_did,
+}
 import ./plan { Plan }
 import ./taste
 
@@ -71,13 +73,38 @@ pub fn Fair.call_swarm(edit self, at: Vec2) {
 
 // Those who are riding choose their exits first, and newcomers get only what's spare.
 pub fn Fair.beat(edit self, bustle: Bustle) -> List<Passage> {
+  claim identical(@plan, old @plan) and identical(@traffic.course, old @traffic.course)
+
+  // Every rider goes through its junction, and gives way only to older riders, never to a newcomer.
+  spec riding = old @traffic.riders.size
+  claim result.size >= riding and start_from(old @traffic, result[..riding])
+  claim favor_elders(old @traffic, result[..riding])
+
+  // The rest are newcomers, who are younger than them all.
+  claim are_newcomers(result[riding..], old @traffic.joined)
+  claim @traffic.joined == old @traffic.joined + result.size - riding
+
+  // Riders and newcomers together leave one to an exit, and are then just where they're shown.
+  claim lead_to(@traffic, result)
+  claim every passage in result { passage.has_true_outcome(@traffic.course) }
+  claim @traffic.lifted_off == old @traffic.lifted_off
+
   @beats += 1
   var passages = @move_riders()
   @office.beat(@plan, @traffic, bustle)
   giving_way = @office.tents_giving_way(@plan, @traffic.course)
+  spec rides = passages
   for edit party in @office.parties {
+    invariant identical(@traffic.course, old @traffic.course)
+      and @traffic.lifted_off == old @traffic.lifted_off
+    invariant passages.size >= riding and identical(passages[..riding], rides[..])
+    invariant are_newcomers(passages[riding..], old @traffic.joined)
+    invariant @traffic.joined == old @traffic.joined + passages.size - riding
+    invariant lead_to(@traffic, passages)
+    invariant every passage in passages { passage.has_true_outcome(@traffic.course) }
+
     party.beats_waited += 1
-    if not giving_way.has(party.junction) { passages.append(let_in(edit party, edit @traffic)) }
+    if not giving_way.has(party.junction) { let_in(edit party, edit @traffic, edit passages) }
   }
 
   passages
@@ -121,15 +148,35 @@ fn is_lost_rider_due(riding: Traffic, junction: Junction) -> Bool {
   })
 }
 
-fn let_in(edit party: Party, edit riding: Traffic) -> List<Passage> {
+fn let_in(edit party: Party, edit riding: Traffic, edit passages: List<Passage>) {
+  proved require lead_to(riding, passages)
+  spec before = old passages.size
+  claim identical(riding.course, old riding.course) and riding.lifted_off == old riding.lifted_off
+  claim passages.size >= before and identical(passages[..before], (old passages)[..])
+  claim are_newcomers(passages[before..], old riding.joined)
+  claim riding.joined == old riding.joined + passages.size - before
+  claim lead_to(riding, passages)
+  claim every passage in passages[before..] { passage.has_true_outcome(riding.course) }
+
   lanes = exits_to_try(party, riding)
-  var joined = List<Passage>()
+  var joined = 0
   for lane in lanes {
-    if party.waiting == 0 or joined.size == party.abreast { break }
+    invariant identical(riding.course, old riding.course)
+      and riding.lifted_off == old riding.lifted_off
+    invariant passages.size == before + joined
+      and joined >= 0
+      and identical(passages[..before], (old passages)[..])
+    invariant are_newcomers(passages[before..], old riding.joined)
+    invariant riding.joined == old riding.joined + joined
+    invariant lead_to(riding, passages)
+    invariant every passage in passages[before..] { passage.has_true_outcome(riding.course) }
+
+    if party.waiting == 0 or joined == party.abreast { break }
     newcomer = riding.admit(lane, party.ring) else continue
     party.waiting -= 1
     party.beats_waited = 0
-    joined.push(Passage {
+    joined += 1
+    passages.push(Passage {
       rider: newcomer,
       from: lane.from,
       at: lane.from,
@@ -137,6 +184,4 @@ fn let_in(edit party: Party, edit riding: Traffic) -> List<Passage> {
       outcome: :joined,
     })
   }
-
-  joined
 }

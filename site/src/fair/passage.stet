@@ -60,6 +60,13 @@ pub spec fn start_from(traffic: Traffic, rides: [Passage]) -> Bool {
     }
 }
 
+// They all join, with tickets that count up from this one.
+pub spec fn are_newcomers(passages: [Passage], ticket: Int) -> Bool {
+  every k, passage in passages {
+    passage.outcome == :joined and passage.rider.ticket == ticket + k
+  }
+}
+
 // No two share an exit. Each is on the lane that it took, unless it won, and nobody else is riding.
 pub spec fn lead_to(traffic: Traffic, passages: [Passage]) -> Bool {
   (every i, a in passages {
