@@ -64,7 +64,7 @@ pub fn BoxOffice.tents_giving_way(self, ground: Plan, course: Course) -> List<Ju
 
 // A whirlpool can cover a tent for a while and then move on, which takes longer on a larger island.
 fn Party.is_out_of_patience(self, course: Course) -> Bool {
-  course.routes.get(@ring) is some(way) and @beats_waited > 2 * way.distances.size
+  course.routes.get(@ring) is some(way) and @beats_waited >= 2 * way.distances.size
 }
 
 // When a craze runs out, or its ring goes, the next ring has a turn.

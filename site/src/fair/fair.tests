@@ -209,3 +209,54 @@ test "on any fairground, every tent that can reach a ring goes on sending riders
     expect owing == []
   }
 }
+
+// ## A tent's patience
+
+// Runs a fair and holds its tents to their patience. A tent is shut out on a beat if it has people
+// waiting and none joins. Returns the most beats in a row that any tent was shut out for.
+fn longest_shut_out(edit fair: Fair, bustle: Bustle, beats: Int) -> Int {
+  islands = Map.of(fair.plan.tents, tent => (tent, island_of(fair.plan, tent)))
+  var shut_out = Map.of(fair.plan.tents, tent => (tent, 0)), longest = 0
+  for _ in 0..beats {
+    (before, passages) = (copy shut_out, fair.beat(bustle))
+    for tent, island in islands {
+      has_sent = passages.any(p => p.outcome == :joined and p.at == tent)
+      party = fair.office.parties.first_where(it => it.junction == tent)
+      must_wait = before.any((other, waited) => {
+        island.has(other) and waited >= 2 * island.size and waited > before[tent]
+      })
+
+      // It waits when it must, and otherwise only if it has no spare lane toward its ring.
+      if must_wait {
+        expect not has_sent
+      } else if not has_sent and party is some(waiting) {
+        expect lanes_toward(fair, waiting.ring, tent).all(lane => fair.traffic.riders.has(lane))
+      }
+
+      shut_out[tent] = if has_sent or party is none { 0 } else { before[tent] + 1 }
+      longest = max(longest, shut_out[tent])
+    }
+  }
+
+  longest
+}
+
+fn lanes_toward(fair: Fair, ring: Ring, from: Junction) -> List<Lane> {
+  far = fair.traffic.course.distance(ring, from) else panic("a party can reach its ring")
+  fair.plan.mesh.exits(from).filter(lane => fair.traffic.course.distance(ring, lane.to) == far - 1)
+}
+
+test "on a line of 11 junctions, the other tents wait once one has been shut out for 22 beats" {
+  var fair = Fair(Sketch { gaps: [11], shortcuts: [], rings: [10], tents: [0, 5, 8] }.plan())
+  expect 22 < longest_shut_out(edit fair, 10, 4 * minute) <= 44
+}
+
+test "on any fairground, tents wait for one that's out of patience, and for no other" (
+  sketch: Sketch,
+  grass: Spot,
+  spare: Spare,
+  bustle: Bustle,
+) {
+  var fair = haunted_fair(sketch, grass, spare)
+  _ = longest_shut_out(edit fair, bustle, 2 * minute)
+}
