@@ -7,6 +7,7 @@ import ../rules/traffic { Traffic }
 import ./plan { Plan }
 
 pub const beats_in_a_craze = 180
+const beats_of_bad_luck = 75
 
 // How full the tents try to keep the fair. At 0 they're shut.
 pub type Bustle = Int where 0 <= it <= 10
@@ -16,10 +17,12 @@ pub const usual_bustle = 4
 // `abreast` of them join on one beat. `beats_waited` counts from when the last of them did.
 pub data Party { junction: Junction, ring: Ring, waiting: Int, abreast: Int, beats_waited: Int = 0 }
 
+// `beats_empty` has how long each tent that can reach a ring has been without a party.
 pub type BoxOffice {
   pub parties: List<Party> = [],
   pub readonly craze: Ring? = none,
   beats_of_craze_left: Int = 0,
+  beats_empty: Map<Junction, Int> = Map(),
   rng: Rng,
 }
 
@@ -39,10 +42,18 @@ pub fn BoxOffice.beat(edit self, ground: Plan, riding: Traffic, bustle: Bustle) 
 
   open = ground.tents.filter(tent => not riding.course.rings_in_reach(tent).is_empty())
   idle = open.filter(tent => @parties.all(party => party.junction != tent))
-  tent = @rng.choice(idle) else return
-  wanting = riding.course.rings_in_reach(tent)
-    .filter(ring => @following(ring, riding) < @quota(ring, ground, bustle))
-  ring = @rng.choice(wanting) else return
+  @beats_empty = Map.of(idle, tent => (tent, (@beats_empty.get(tent) else 0) + 1))
+  wanted =
+    ground.rings.keys().filter(ring => @following(ring, riding) < @quota(ring, ground, bustle))
+
+  // Tents get parties by lot, but one could go on losing that for half an hour.
+  unlucky = idle.filter(tent => {
+    @beats_empty[tent] > beats_of_bad_luck and wanted.any(it => riding.course.can_reach(it, tent))
+  })
+
+  tent = unlucky.max_by(it => @beats_empty[it]) else @rng.choice(idle) else return
+  ring = @rng.choice(riding.course.rings_in_reach(tent).filter(it => wanted.has(it))) else return
+  @beats_empty[tent] = 0
   abreast = if ring == @craze { 2 } else { 1 }
   waiting = min(@rng.between(6, 12) * abreast, @quota(ring, ground, bustle))
   @parties.push(Party { junction: tent, ring, waiting, abreast })

@@ -1,4 +1,6 @@
-import ../rules/samples { smuggle }
+import ../rules/samples as rule_samples { smuggle }
+import ./fair { Fair }
+import ./samples { minute }
 import ./sketches { Sketch, island_of }
 
 test "on any fairground, the tents sell the same tickets with gray riders as without" (
@@ -20,4 +22,41 @@ test "on any fairground, the tents sell the same tickets with gray riders as wit
     twin.beat(ground, deserted, bustle)
     expect office.parties == twin.parties
   }
+}
+
+// Runs a fair, and checks that a tent which has stood empty for half a minute gets a party before
+// any on its island that was emptied later. Returns the most beats that any stood empty for.
+fn longest_empty(sketch: Sketch, bustle: Bustle, beats: Int) -> Int {
+  var running = Fair(sketch.plan())
+  islands = Map.of(running.plan.tents, tent => (tent, island_of(running.plan, tent)))
+  var empty_for = Map.of(running.plan.tents, tent => (tent, 0)), longest = 0
+  for _ in 0..beats {
+    (before, parties) = (copy empty_for, running.office.parties.filter(party => party.waiting > 0))
+    _ = running.beat(bustle)
+    for tent, island in islands {
+      is_empty = running.office.parties.all(party => party.junction != tent)
+      if not is_empty and parties.all(party => party.junction != tent) {
+        expect before.all((other, empty) => {
+          not island.has(other) or empty < minute / 2 or empty <= before[tent]
+        })
+      }
+
+      empty_for[tent] = if is_empty { before[tent] + 1 } else { 0 }
+      longest = max(longest, empty_for[tent])
+    }
+  }
+
+  longest
+}
+
+test "bad luck leaves none of four tents on a busy line empty for a minute" {
+  sketch = Sketch { gaps: [], shortcuts: [], rings: [0], tents: [9, 3, 11, 1] }
+  expect minute / 2 <= longest_empty(sketch, 8, 20 * minute) < minute
+}
+
+test "on any fairground, a tent that has stood empty for half a minute is next" (
+  sketch: Sketch,
+  bustle: Bustle,
+) {
+  _ = longest_empty(sketch, bustle, 4 * minute)
 }
