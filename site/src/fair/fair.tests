@@ -186,19 +186,13 @@ test "on any fairground, gray riders hold no exit for good" (
   expect held == []
 }
 
-test "on any fairground, every tent that can reach a ring goes on sending riders who win one" (
-  sketch: Sketch,
-  grass: Spot,
-  spare: Spare,
-  bustle: Bustle,
-) {
-  var fair = haunted_fair(sketch, grass, spare)
+// In each of five rounds, every tent that can reach a ring needs a rider who both joins and wins.
+fn expect_winners_from_every_tent(edit fair: Fair, bustle: Bustle, within: Int) {
   homes = fair.plan.rings.values()
   open = fair.plan.tents.filter(tent => island_of(fair.plan, tent).any(it => homes.has(it)))
   for _ in 0..5 {
-    // In each round, every tent needs a rider who both joins and wins.
     var owing = if bustle == 0 { [] } else { copy open }, tent_of = Map<Rider, Junction>()
-    for _ in 0..5000 {
+    for _ in 0..within {
       if owing.is_empty() { break }
       for passage in fair.beat(bustle) {
         if passage.outcome == :joined { tent_of[passage.rider] = passage.at }
@@ -208,6 +202,30 @@ test "on any fairground, every tent that can reach a ring goes on sending riders
 
     expect owing == []
   }
+}
+
+test "on any fairground, every tent that can reach a ring sends a winner in every 80 seconds" (
+  sketch: Sketch,
+  bustle: Bustle,
+) {
+  var fair = Fair(sketch.plan())
+  expect_winners_from_every_tent(edit fair, bustle, within: minute * 4 / 3)
+}
+
+test "in every ready-made fairground, each tent sends a winner in every two minutes" {
+  var fair = Fair(each(Layout.carousels, Layout.dodgems, Layout.honeycomb, Layout.bridges).plan())
+  expect_winners_from_every_tent(edit fair, each(1, usual_bustle), within: 2 * minute)
+}
+
+// All the tents of an island share the few spare lanes, which wander as the gray riders do.
+test "on any fairground, gray riders slow the tents only as they leave fewer lanes spare" (
+  sketch: Sketch,
+  grass: Spot,
+  spare: Spare,
+  bustle: Bustle,
+) {
+  var fair = haunted_fair(sketch, grass, spare)
+  expect_winners_from_every_tent(edit fair, bustle, within: minute + 14 * minute / spare)
 }
 
 // ## A tent's patience
@@ -259,4 +277,12 @@ test "on any fairground, tents wait for one that's out of patience, and for no o
 ) {
   var fair = haunted_fair(sketch, grass, spare)
   _ = longest_shut_out(edit fair, bustle, 2 * minute)
+}
+
+test "on any fairground with no gray riders, no tent is shut out for more than 24 seconds" (
+  sketch: Sketch,
+  bustle: Bustle,
+) {
+  var fair = Fair(sketch.plan())
+  expect longest_shut_out(edit fair, bustle, 2 * minute) <= 60
 }
