@@ -137,15 +137,20 @@ fn sweep(tab: BrowserTab, tool: Str, from: F64, to: F64) {
   tab.pointer_up()
 }
 
+// What the heading should show on the page's first fair, if nobody has touched that.
+fn heading_after(beats: Int) -> List<Text> {
+  var twin = Fair(Layout.carousels.plan())
+  for _ in 1..beats { _ = twin.beat(usual_bustle) }
+  deflected = twin.beat(usual_bustle).count(passage => passage.outcome == :deflected)
+  ["{twin.traffic.riders.size}", "{deflected}", "{twin.traffic.won}"]
+}
+
 test "the heading counts the riders, and Pause holds them still" {
   set_time_limit(2m)
-  var twin = Fair(Layout.carousels.plan())
-  for _ in 1..head_start { _ = twin.beat(usual_bustle) }
-  deflected = twin.beat(usual_bustle).count(passage => passage.outcome == :deflected)
   tab = open_fair()
   tab.click("Pause")
   play_for(tab, 1s)
-  expect tab.texts(css("dd")) == ["{twin.traffic.riders.size}", "{deflected}", "{twin.traffic.won}"]
+  expect tab.texts(css("dd")) == heading_after(head_start)
 }
 
 test "a visitor builds a ride on the empty field, erases its ring and takes that back" {
@@ -187,4 +192,77 @@ test "a tent sends nobody until a track leads to a ring, as its hint says" {
   sweep(tab, "Track", 410, 520)
   wait(4s)
   expect tab.texts(css("dd"))[2] != "0"
+}
+
+// ## Fingers
+
+test "two fingers zoom and move the view, and so does the one that's left, and they build nothing" {
+  set_time_limit(2m)
+  (tab, canvas) = (open_fair(), css("canvas"))
+  tab.set_gpu_drawing(false)
+
+  // Later in the beat, riders would cover the rings.
+  tab.click("Pause")
+  tab.finger_down(canvas, 424, 300)
+  tab.finger_down(canvas, 524, 300, finger: 2)
+  tab.finger_move(canvas, 14, 350)
+  tab.finger_move(canvas, 214, 350, finger: 2)
+  tab.finger_up()
+  tab.finger_move(canvas, 214, 400, finger: 2)
+  tab.finger_up(finger: 2)
+  play_for(tab, 100ms)
+
+  // The middle of the field is now at (114, 400), and a track is 60 pixels long.
+  expect is_lagoon(tab.color_at(canvas, 114, 400)) and is_brass(tab.color_at(canvas, 114, 371))
+  expect is_mint(tab.color_at(canvas, 762, 268)) and is_brass(tab.color_at(canvas, 762, 239))
+  expect tab.is_disabled("Undo")
+}
+
+test "one finger uses the tool, and what it built is taken away if the press is cancelled" {
+  set_time_limit(2m)
+  (tab, canvas) = (open_fair(), css("canvas"))
+  tab.set_gpu_drawing(false)
+  tab.type("Fairground", "Empty field")
+  tab.click("Ring")
+  tab.finger_down(canvas, 300, 300)
+  tab.finger_up()
+  tab.finger_down(canvas, 600, 300)
+  play_for(tab, 100ms)
+  expect not is_dark(tab.color_at(canvas, 600, 300))
+
+  // The finger is forgotten too, or the next press would be the second of a pinch.
+  tab.cancel_touch()
+  play_for(tab, 100ms)
+  expect is_lagoon(tab.color_at(canvas, 300, 300)) and is_dark(tab.color_at(canvas, 600, 300))
+  tab.set_gpu_drawing(false)
+  tab.click("Undo")
+  expect tab.is_disabled("Undo")
+  sweep(tab, "Track", 300, 420)
+  expect not tab.is_disabled("Undo")
+}
+
+test "whatever the tool, a press that's cancelled or begins a pinch leaves the riders untouched" {
+  set_time_limit(2m)
+  (tab, canvas, is_pinch) = (open_fair(), css("canvas"), each(true, false))
+  tab.set_gpu_drawing(false)
+
+  // Each press lasts for one beat, and begins on the lemon ring or on the rim of its wheel.
+  for tool in ["Track", "Ring", "Tent", "Swarm", "Erase"] {
+    tab.click(tool)
+    for (x, y) in [on_screen(vec2(-10.8, 2.2)), on_screen(vec2(-14.8, 2.2))] {
+      tab.finger_down(canvas, x, y)
+      tab.finger_move(canvas, x + 60, y)
+      wait(400ms)
+      if is_pinch {
+        tab.finger_down(canvas, 600, 300, finger: 2)
+        for finger in [1, 2] { tab.finger_up(finger: finger) }
+      } else {
+        tab.cancel_touch()
+      }
+    }
+  }
+
+  wait(4s)
+  expect tab.texts(css("dd")) == heading_after(head_start + 20)
+  expect tab.is_disabled("Undo")
 }

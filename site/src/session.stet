@@ -20,8 +20,8 @@ pub var hand: Vec2? = none
 var pointers = gestures.Pointers.new()
 var work: Work? = none
 
-// A use of a tool, with the plan as it was before.
-data Work { tool: Tool, stroke: Stroke, before: Plan }
+// A use of a tool. `untouched` is the show as it would be without that, which plays on unseen.
+data Work { tool: Tool, stroke: Stroke, untouched: Show }
 
 pub fn open(choice: Layout) {
   var plan = choice.plan()
@@ -42,6 +42,7 @@ pub fn fit_to(size: Vec2) {
 pub fn advance(beats: F32, bustle: Bustle) {
   call_swarm()
   @playing.advance(beats, bustle)
+  if edit @work is some(begun) { begun.untouched.advance(beats, bustle) }
 }
 
 pub fn take_back() {
@@ -58,7 +59,7 @@ pub fn press(event: PointerEvent, tool: Tool) {
   if event.button != 0 or @pointers.count() > 1 { return }
   at = @outlook.place_under(event.x, event.y)
   var plan = copy @playing.fair.plan
-  @work = Work { tool, before: @playing.fair.plan, stroke: Stroke.begin(tool, at, edit plan) }
+  @work = Work { tool, untouched: @playing, stroke: Stroke.begin(tool, at, edit plan) }
   @hand = at
   build(plan)
   if @work?.stroke is some(:carrying(ring)) { @playing.fair.office.start_craze(ring) }
@@ -78,8 +79,8 @@ pub fn move(event: PointerEvent) {
 
 pub fn lift(event: PointerEvent) {
   @pointers.lift(event)
-  if @work.take() is some(done) and done.before != @playing.fair.plan {
-    @history.record(done.before)
+  if @work.take() is some(done) and done.untouched.fair.plan != @playing.fair.plan {
+    @history.record(done.untouched.fair.plan)
   }
 }
 
@@ -92,9 +93,10 @@ pub fn leave() { @hand = none }
 
 pub fn zoom(event: PointerEvent) { @outlook.follow(gestures.wheel(event, always_zooms: true)) }
 
-// The first finger of a pinch wasn't meant to build anything.
+// The first finger of a pinch wasn't meant to do anything. Putting back just the plan wouldn't
+// restore the riders that it erased, or call off its swarm or its craze.
 fn abandon_work() {
-  if @work.take() is some(begun) { build(begun.before) }
+  if @work.take() is some(begun) { @playing = begun.untouched }
 }
 
 fn build(plan: Plan) {
