@@ -5,6 +5,7 @@ import ./fair/layouts { Layout }
 import ./fair/fair { Fair }
 import ./fair/passage { Outcome }
 import ./rules/rider { Ring }
+import ./scene/paint { livery }
 import ./scene/show { Show, head_start }
 
 with test_tabs
@@ -104,6 +105,24 @@ test "riders are drawn on their lanes, in their ring's color or blushing" {
   for place in flung[..15] { expect is_red(skin_at(tab, place)) }
   for place in homing[..15] { expect is_lagoon(skin_at(tab, place)) }
   expect is_mint(skin_at(tab, places_after(head_start, :mint, :closer)[0]))
+}
+
+test "a short tail is drawn behind each rider, in its color" {
+  set_time_limit(2m)
+  (tab, twin) = (open_fair(), Show(Layout.carousels.plan()))
+
+  // These are on the last legs of mint riders, and clear of anyone's face. A bare track is purple.
+  behind = twin.tails
+    .filter(
+      tail => tail.age == 1 and tail.leg.livery == livery(:mint) and tail.leg.outcome == :closer
+    )
+    .map(tail => tail.leg.place(0.9))
+    .filter(place => twin.legs.all(leg => (leg.place(0.25) - place).length() > 0.3))
+  expect behind.size >= 10
+  for place in behind {
+    color = color_at(tab, place)
+    expect color.g > max(120, max(color.r, color.b))
+  }
 }
 
 test "curls fill the gaps between the riders around a crowded ring, and not a quiet one" {
