@@ -95,6 +95,13 @@ pub spec fn favor_elders(traffic: Traffic, rides: [Passage]) -> Bool {
   }
 }
 
+// The first is the oldest rider's who can reach its ring, if anyone can. The crown goes by this.
+pub spec fn begin_with_eldest(traffic: Traffic, rides: [Passage]) -> Bool {
+  every ride in rides {
+    ride.outcome == :lost or traffic.is_eldest(rides[0].arrival())
+  }
+}
+
 pub proof fn yields_as_its_move_did(course: Course, moves: [Move], rides: [Passage], turn: Int) {
   require 0 <= turn < moves.size == rides.size and rides[turn].has_true_outcome(course)
   require every i, move in moves {

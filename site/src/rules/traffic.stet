@@ -99,6 +99,11 @@ pub fn Traffic.beat(edit self, appeal: pure fn(Course, Arrival, Exit) -> Int) ->
     if (old self).is_eldest(move.arrival) { @course.gets_closer(move.arrival, move.exit) }
   }
 
+  // The moves are in the order of choosing, so the first is that rider's, unless everyone is lost.
+  claim every move in result {
+    @course.is_lost(move.arrival) or (old self).is_eldest(result[0].arrival)
+  }
+
   moves = contest.hold(@course, @queue(), (arrival, exit) => appeal(@course, arrival, exit))
 
   // The eldest is at the head of the queue, where nobody can have taken the exit that it needs.

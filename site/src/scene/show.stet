@@ -6,7 +6,7 @@ import ../fair/fair { Fair }
 import ../fair/passage { Passage }
 import ../fair/plan { Plan }
 import ../fair/taste
-import ../rules/rider { Ring }
+import ../rules/rider { Arrival, Ring }
 import ./leg { Leg }
 import ./marks { Spark }
 import ./paint { Instant, livery }
@@ -50,15 +50,40 @@ pub fn Show.instant(self, pixel: F32) -> Instant {
 pub fn Show.eldest(self) -> Leg? { @legs.first_where(leg => leg.outcome is not :lost | :joined) }
 
 fn Show.beat(edit self, bustle: Bustle) {
-  passages = @fair.beat(bustle)
   @tails = @legs.map(leg => Tail { leg, age: 1 })
-  @legs = passages.map(passage => @leg_of(passage))
+  passages = @move_on(bustle)
   @tails.append(@legs.map(leg => Tail { leg, age: 0 }))
   for edit curl in @curls { curl.age += 1 }
   @curls.retain(curl => not curl.has_faded())
   for ring in Ring.all { @shed_curls(ring, passages) }
   @throw_sparks()
   @blushes = Map.of(passages, passage => (passage.rider.ticket, @blush_after(passage)))
+}
+
+// Runs a beat of the fair, and gives each of its passages a leg.
+fn Show.move_on(edit self, bustle: Bustle) -> List<Passage> {
+  spec before = old @fair.traffic
+  claim @legs.size == result.size
+  claim every k, leg in @legs { shows(leg, result[k], @fair.plan) }
+
+  // Unless everyone is lost, the crown is on the oldest rider who isn't.
+  claim if before.riders.any((lane, rider) => not before.course.is_lost(Arrival { rider, lane })) {
+    before.is_eldest(result[0].arrival()) and identical(@eldest(), some(@legs[0]))
+  } else {
+    @eldest() is none
+  }
+
+  passages = @fair.beat(bustle)
+  @legs = passages.map(passage => @leg_of(passage))
+  passages
+}
+
+// The leg goes by the places of the passage's three junctions, and has its outcome.
+spec fn shows(leg: Leg, passage: Passage, plan: Plan) -> Bool {
+  leg.outcome == passage.outcome
+    and identical(some(leg.from), plan.spots.get(passage.from))
+    and identical(some(leg.at), plan.spots.get(passage.at))
+    and identical(some(leg.to), plan.spots.get(passage.to))
 }
 
 // The more of a ring's riders are deflected, the farther its whirlpool reaches.
