@@ -24,6 +24,24 @@ test "on any fairground, the tents sell the same tickets with gray riders as wit
   }
 }
 
+test "on any fairground, a party gathers only while the crowd is smaller than the slider asks" (
+  sketch: Sketch,
+  bustle: Bustle,
+) {
+  // A lone ring is always the craze, for which each step of the slider asks one in six junctions.
+  var running = Fair(Sketch { ..sketch, rings: sketch.rings[..min(sketch.rings.size, 1)] }.plan())
+  asked = (running.plan.junctions().size * bustle).ceil_div(6)
+  for _ in 0..minute {
+    before = crowd(running)
+    staying = before - running.beat(bustle).count(passage => passage.outcome == :won)
+    expect staying <= crowd(running) <= staying + if staying < asked { asked } else { 0 }
+  }
+}
+
+fn crowd(running: Fair) -> Int {
+  running.traffic.riders.size + running.office.parties.sum(party => party.waiting)
+}
+
 // Runs a fair, and checks that a tent which has stood empty for half a minute gets a party before
 // any on its island that was emptied later. Returns the most beats that any stood empty for.
 fn longest_empty(sketch: Sketch, bustle: Bustle, beats: Int) -> Int {
