@@ -97,8 +97,6 @@ pub fn Fair.beat(edit self, bustle: Bustle) -> List<Passage> {
   giving_way = @office.tents_giving_way(@plan, @traffic.course)
   spec rides = passages
   for edit party in @office.parties {
-    invariant identical(@traffic.course, old @traffic.course)
-      and @traffic.lifted_off == old @traffic.lifted_off
     invariant passages.size >= riding and identical(passages[..riding], rides[..])
     invariant are_newcomers(passages[riding..], old @traffic.joined)
     invariant @traffic.joined == old @traffic.joined + passages.size - riding
@@ -163,12 +161,6 @@ fn let_in(edit party: Party, edit riding: Traffic, edit passages: List<Passage>)
   lanes = exits_to_try(party, riding)
   var joined = 0
   for lane in lanes {
-    invariant identical(riding.course, old riding.course)
-      and riding.lifted_off == old riding.lifted_off
-    invariant passages.size == before + joined
-      and joined >= 0
-      and identical(passages[..before], (old passages)[..])
-    invariant are_newcomers(passages[before..], old riding.joined)
     invariant riding.joined == old riding.joined + joined
     invariant lead_to(riding, passages)
     invariant every passage in passages[before..] { passage.has_true_outcome(riding.course) }

@@ -101,3 +101,11 @@ pub proof fn a_way_leads_on(course: Course, arrival: Arrival) {
       }
     }
 }
+
+// Tracks run both ways, so whatever can be reached from one end can be from the other.
+pub proof fn exit_keeps_reach(course: Course, arrival: Arrival, exit: Exit) {
+  require course.allows(arrival, exit)
+  claim if exit is :track(lane) {
+    course.is_lost(Arrival { ..arrival, lane }) == course.is_lost(arrival)
+  }
+}

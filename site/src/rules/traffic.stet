@@ -1,7 +1,7 @@
 // Everyone who's riding. Other modules can only change it by these methods, so the rules that are
 // claimed here hold whatever they do.
 import ./contest
-import ./course { Course }
+import ./course { Course, exit_keeps_reach }
 import ./mesh { Lane }
 import ./rider { Arrival, Exit, Move, Rider, Ring }
 
@@ -114,6 +114,15 @@ pub fn Traffic.beat(edit self, appeal: pure fn(Course, Arrival, Exit) -> Int) ->
 
   prove every turn, move in moves { yields_only_to_elders(@course, moves, move) } by {
     earlier_is_older(@course, moves, turn)
+  }
+
+  // Without this step, the proof that nobody turns gray takes a long search.
+  prove every move in moves {
+    if move.exit is :track(lane) {
+      @course.is_lost(Arrival { ..move.arrival, lane }) == @course.is_lost(move.arrival)
+    }
+  } by {
+    exit_keeps_reach(@course, move.arrival, move.exit)
   }
 
   @riders = riders_after(moves)
