@@ -213,6 +213,22 @@ test "a tent sends nobody until a track leads to a ring, as its hint says" {
   expect tab.texts(css("dd"))[2] != "0"
 }
 
+test "the wheel zooms about the pointer, and the right button builds nothing" {
+  set_time_limit(2m)
+  (tab, canvas) = (open_fair(), css("canvas"))
+  tab.set_gpu_drawing(false)
+  tab.type("Fairground", "Empty field")
+  tab.click("Ring")
+  tab.right_click(canvas)
+  expect tab.is_disabled("Undo")
+
+  // The wheel is turned over the middle of the window, until a track is 240 pixels long.
+  sweep(tab, "Ring", 474, 474)
+  for _ in 0..8 { tab.scroll_by(canvas, 0, -500) }
+  play_for(tab, 100ms)
+  expect is_lagoon(tab.color_at(canvas, 474, 300)) and is_brass(tab.color_at(canvas, 474, 185))
+}
+
 // ## Fingers
 
 test "two fingers zoom and move the view, and so does the one that's left, and they build nothing" {

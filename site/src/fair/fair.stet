@@ -1,5 +1,6 @@
 // A fair in full swing: its plan, its riders and those who want to ride.
 import shading { Vec2 }
+import ../rules/course { Course }
 import ../rules/mesh { Junction, Lane }
 import ../rules/rider { Ring }
 import ../rules/traffic { Traffic }
@@ -132,6 +133,10 @@ fn Fair.move_riders(edit self) -> List<Passage> {
 // turns round, and chooses before any lost rider. A stream of those would pen the lost ones behind
 // the tent, so nobody sets off the wrong way while one is near.
 fn exits_to_try(party: Party, riding: Traffic) -> List<Lane> {
+  claim every lane: Lane {
+    if could_set_off(party, lane, riding.course) { result.has(lane) }
+  }
+
   way = riding.course.routes.get(party.ring) else return []
   exits = riding.course.mesh.exits(party.junction)
   if party.junction != way.goal and exits.any(lane => is_lost_rider_due(riding, lane.to)) {
@@ -139,6 +144,16 @@ fn exits_to_try(party: Party, riding: Traffic) -> List<Lane> {
   }
 
   exits.sorted_by(lane => way.distances.get(lane.to) else 0)
+}
+
+// The party has someone to send, and the lane leads from its junction toward its ring.
+spec fn could_set_off(party: Party, lane: Lane, course: Course) -> Bool {
+  party.waiting > 0
+    and party.abreast > 0
+    and lane.from == party.junction
+    and course.mesh.has(lane)
+    and course.distance(party.ring, lane.from) is some(far)
+    and course.distance(party.ring, lane.to) == far - 1
 }
 
 // Whether a lost rider enters this junction on the next beat.
@@ -158,9 +173,24 @@ fn let_in(edit party: Party, edit riding: Traffic, edit passages: List<Passage>)
   claim lead_to(riding, passages)
   claim every passage in passages[before..] { passage.has_true_outcome(riding.course) }
 
+  // Whoever joins leaves the party, and someone does if a lane toward their ring is spare.
+  claim party.waiting == old party.waiting - (passages.size - before)
+  claim every lane: Lane {
+    if could_set_off(old party, lane, riding.course) and not (old riding.riders).has(lane) {
+      passages.size > before
+    }
+  }
+
   lanes = exits_to_try(party, riding)
   var joined = 0
-  for lane in lanes {
+  for turn, lane in lanes {
+    invariant joined > 0
+      or (identical(riding, old riding)
+        and identical(party, old party)
+        and every tried in lanes[..turn] {
+          not could_set_off(party, tried, riding.course) or riding.riders.has(tried)
+        })
+
     invariant riding.joined == old riding.joined + joined
     invariant lead_to(riding, passages)
     invariant every passage in passages[before..] { passage.has_true_outcome(riding.course) }
