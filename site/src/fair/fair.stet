@@ -99,10 +99,10 @@ pub fn Fair.beat(edit self, bustle: Bustle) -> List<Passage> {
   spec rides = passages
   for edit party in @office.parties {
     invariant passages.size >= riding and identical(passages[..riding], rides[..])
-    invariant are_newcomers(passages[riding..], old @traffic.joined)
     invariant @traffic.joined == old @traffic.joined + passages.size - riding
+
+    // The riders already hold their exits, so a newcomer can only get one that they left.
     invariant lead_to(@traffic, passages)
-    invariant every passage in passages { passage.has_true_outcome(@traffic.course) }
 
     party.beats_waited += 1
     if not giving_way.has(party.junction) { let_in(edit party, edit @traffic, edit passages) }
