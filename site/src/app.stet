@@ -5,8 +5,9 @@ import graphics
 import shading { vec2 }
 import ./controls { Toolbar }
 import ./scene/scene
-import ./session
+import ./session { Session }
 
+var visit = Session()
 var screen: HTMLCanvasElement? = none
 var has_gpu: Bool? = none
 
@@ -30,13 +31,13 @@ task play {
   loop {
     now = await Window.next_frame()
     graphics.resize_to_display(canvas)
-    session.fit_to(vec2(F32(max(canvas.client_width, 1)), F32(max(canvas.client_height, 1))))
+    @visit.fit_to(vec2(F32(max(canvas.client_width, 1)), F32(max(canvas.client_height, 1))))
 
     // A hidden tab gets no frames, so the gap is limited.
     seconds = min(now - last_frame, 100) / 1000
     last_frame = now
-    session.advance(F32(seconds * controls.beats_a_second), controls.bustle)
-    scene.draw(canvas, session.playing, session.outlook.camera())
+    @visit.advance(F32(seconds * controls.beats_a_second), controls.bustle)
+    scene.draw(canvas, @visit.playing, @visit.outlook.camera())
   }
 }
 
@@ -46,16 +47,16 @@ view Page() {
       role="img"
       aria-label="A fairground at night, where riders race along tracks to brass rings."
       on.mount={@screen = element}
-      on.pointerdown={session.press(event, controls.tool)}
-      on.pointermove={session.move(event)}
-      on.pointerup={session.lift(event)}
-      on.pointercancel={session.cancel(event)}
-      on.pointerleave={session.leave()}
-      on.wheel.prevent={session.zoom(event)}
+      on.pointerdown={@visit.press(event, controls.tool)}
+      on.pointermove={@visit.move(event)}
+      on.pointerup={@visit.lift(event)}
+      on.pointercancel={@visit.cancel(event)}
+      on.pointerleave={@visit.leave()}
+      on.wheel.prevent={@visit.zoom(event)}
       on.contextmenu={event.prevent_default()}
     ></canvas>
     <Marquee/>
-    <Toolbar/>
+    <Toolbar visit={edit @visit}/>
     if @has_gpu == false {
       <p class="alert no-gpu">"This page needs a browser that has WebGPU."</p>
     }
@@ -63,9 +64,9 @@ view Page() {
 }
 
 view Marquee() {
-  live riding = session.playing.fair.traffic.riders.size
-  live deflected = session.playing.legs.count(leg => leg.outcome == :deflected)
-  live won = session.playing.fair.traffic.won
+  live riding = @visit.playing.fair.traffic.riders.size
+  live deflected = @visit.playing.legs.count(leg => leg.outcome == :deflected)
+  live won = @visit.playing.fair.traffic.won
 
   <header class="marquee">
     <hgroup>

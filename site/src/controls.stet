@@ -3,7 +3,7 @@ import icons { Icon }
 import ./fair/box_office { Bustle, usual_bustle }
 import ./fair/layouts { Layout }
 import ./fair/tools { Tool }
-import ./session
+import ./session { Session }
 
 pub var tool = Tool.track
 pub var bustle: Bustle = usual_bustle
@@ -28,7 +28,7 @@ table hint(choice: Tool) -> Str {
   :erase => "Drag across tracks, rings and tents to take them away."
 }
 
-pub view Toolbar() {
+pub view Toolbar(edit visit: Session) {
   <footer class="toolbar">
     <p class="hint">{hint(@tool)}</p>
     <div class="panel">
@@ -54,12 +54,12 @@ pub view Toolbar() {
         class="ghost icon"
         aria-label="Undo"
         title="Undo"
-        disabled={not session.history.can_undo()}
-        on.click={session.take_back()}
+        disabled={not @visit.history.can_undo()}
+        on.click={@visit.take_back()}
       >
         <Icon name={icons.undo_2}/>
       </button>
-      <select aria-label="Fairground" value={session.layout} on.change={session.open(value)}>
+      <select aria-label="Fairground" value={@visit.layout} on.change={@visit.open(value)}>
         for choice in Layout.all {
           <option value={choice.name}>{choice.title}</option>
         }
