@@ -194,6 +194,22 @@ test "a visitor builds a ride on the empty field, erases its ring and takes that
   expect is_lagoon(tab.color_at(css("canvas"), 400, 300))
 }
 
+test "Undo brings back a drawing that another fairground replaced" {
+  set_time_limit(2m)
+  tab = open_fair()
+  tab.set_gpu_drawing(false)
+  tab.type("Fairground", "Empty field")
+  sweep(tab, "Ring", 400, 400)
+
+  // Each press of an arrow key opens another.
+  for _ in 0..2 { tab.press_in("Fairground", "up") }
+  expect tab.value("Fairground") == "honeycomb" and not tab.is_disabled("Undo")
+  tab.click("Undo")
+  play_for(tab, 100ms)
+  expect tab.value("Fairground") == "empty" and tab.texts(css("dd")) == ["0", "0", "0"]
+  expect is_lagoon(tab.color_at(css("canvas"), 400, 300))
+}
+
 test "a tent sends nobody until a track leads to a ring, as its hint says" {
   set_time_limit(2m)
   tab = open_fair()
