@@ -1,3 +1,6 @@
+import ./fair/box_office { usual_bustle }
+import ./rules/rider { Ring }
+
 // ## Helpers
 
 // A track is 36 pixels long on this field, and its middle is at (474, 300).
@@ -23,4 +26,58 @@ test "a drag with the right button moves the view, and builds nothing" {
   sweep(edit visit, Tool.all[each(0..Tool.all.size)], from, to)
   expect visit.outlook.place_under(600, 200).length() < 0.001
   expect visit.playing.fair.plan == Plan() and not visit.history.can_undo()
+}
+
+// ## Any visit
+
+// One of a grid of points, 20 pixels apart, around the middle of the window.
+type Notch = Int where 0 <= it < 12
+data Point { column: Notch, row: Notch }
+
+fn Point.mouse(self) -> PointerEvent { mouse(364 + F64(@column) * 20, 190 + F64(@row) * 20) }
+
+type Deed = click(Tool, Point) | drag(Tool, Point, Point) | choose(Layout) | undo | watch
+type Deeds = List<Deed> where it.size <= 16
+
+fn perform(edit visit: Session, deed: Deed) {
+  match deed {
+    :click(tool, at) => sweep(edit visit, tool, at.mouse(), at.mouse())
+    :drag(tool, from, to) => sweep(edit visit, tool, from.mouse(), to.mouse())
+    :choose(layout) => visit.open(layout)
+    :undo => visit.take_back()
+    :watch => visit.advance(1, usual_bustle)
+  }
+}
+
+// What a visitor can see of the plan.
+data Drawing { tracks: List<(Vec2, Vec2)>, rings: Map<Ring, Vec2>, tents: List<Vec2> }
+
+fn drawing(visit: Session) -> Drawing {
+  ground = visit.playing.fair.plan
+  Drawing {
+    tracks: ground.tracks().map(lane => (ground.spots[lane.from], ground.spots[lane.to])),
+    rings: Map.of(ground.rings.keys(), ring => (ring, ground.spots[ground.rings[ring]])),
+    tents: ground.tents.map(tent => ground.spots[tent]),
+  }
+}
+
+test "in any visit, Undo gets back to each drawing that was made, and its fairground" (
+  deeds: Deeds,
+) {
+  set_time_limit(4m)
+  var visit = empty_field(), made = List<(Layout, Drawing)>()
+  for deed in deeds {
+    before = (visit.layout, drawing(visit))
+    perform(edit visit, deed)
+    after = (visit.layout, drawing(visit))
+    if after == before or deed is :choose(_) { continue }
+    if deed != :undo { made.push(after) } else if made.last() == before { _ = made.pop() }
+  }
+
+  for wanted in reverse made {
+    while (visit.layout, drawing(visit)) != wanted {
+      expect visit.history.can_undo()
+      visit.take_back()
+    }
+  }
 }
