@@ -2,7 +2,7 @@
 
 A fairground at night, drawn in the browser by WebGPU. Riders race along two-way tracks to brass rings, and no junction has room to wait. The oldest rider chooses first, and whoever loses an exit blushes and is flung down another. A ring takes one rider on each beat, so a popular one grows a whirlpool of near misses.
 
-Drag to lay tracks, hang rings, pitch tents for riders to come out of, pour in a swarm, or erase. Press a ring to make it the craze, or drag it and watch its crowd give chase. The oldest rider wears a crown, and those who are cut off from their rings turn gray. Scroll or pinch to zoom in on their faces, and drag with the right button or two fingers to look around. A press that's cancelled, or that turns out to begin a pinch, leaves no trace: the fair goes on as it would have without it. There are four ready-made fairgrounds, and an empty field. Nothing is saved.
+Drag to lay tracks, hang rings, pitch tents for riders to come out of, pour in a swarm, or erase. Press a ring to make it the craze, or drag it and watch its crowd give chase. The oldest rider wears a crown, and those who are cut off from their rings turn gray. Scroll or pinch to zoom in on their faces, and drag with the right button or two fingers to look around. A press that's cancelled, or that turns out to begin a pinch, leaves no trace: the fair goes on as it would have without it. There are four ready-made fairgrounds, and an empty field. Undo goes back up to 50 steps, and brings back a drawing that another fairground replaced. Nothing is saved.
 
     stet run     # serves it, for a browser that has WebGPU
     stet prove   # proves the rules

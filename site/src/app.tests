@@ -207,7 +207,9 @@ test "Undo brings back a drawing that another fairground replaced" {
   tab.click("Undo")
   play_for(tab, 100ms)
   expect tab.value("Fairground") == "empty" and tab.texts(css("dd")) == ["0", "0", "0"]
-  expect is_lagoon(tab.color_at(css("canvas"), 400, 300))
+
+  // The view is now centered between the ring and the middle of the field.
+  expect is_lagoon(tab.color_at(css("canvas"), 437, 300))
 }
 
 test "a tent sends nobody until a track leads to a ring, as its hint says" {

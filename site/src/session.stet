@@ -9,34 +9,51 @@ import ./fair/tools { Stroke, Tool }
 import ./scene/show { Show }
 import ./viewport { Viewport }
 
-// `hand` is where the pointer is on the field.
+// `is_edited` says that the plan has changed since its fairground opened. `hand` is where the
+// pointer is on the field.
 pub type Session {
   pub readonly playing: Show = Show(Plan()),
   pub readonly outlook: Viewport = Viewport(vec2(0, 0), Plan()),
   pub readonly layout: Layout = :carousels,
-  pub readonly history: undo.History<Plan> = undo.History<Plan>.new(max_steps: 50),
+  pub readonly history: undo.History<Version> = undo.History<Version>.new(max_steps: 50),
+  is_edited: Bool = false,
   hand: Vec2? = none,
   pointers: gestures.Pointers = gestures.Pointers.new(),
   work: Work? = none,
 }
+
+// What Undo can go back to.
+pub type Version { layout: Layout, plan: Plan, is_edited: Bool }
 
 // A use of a tool. `untouched` is the show as it would be without that, which plays on unseen.
 data Work { tool: Tool, stroke: Stroke, untouched: Show }
 
 pub fn Session.new() -> Session { Session {} }
 
+// Only a fairground that's been edited is kept, so one Undo gets back to it from any later choice.
 pub fn Session.open(edit self, choice: Layout) {
+  @finish_work()
+  if @is_edited { @history.record(@version_of(@playing)) }
   var plan = choice.plan()
   if @outlook.size.y > @outlook.size.x { plan.turn() }
-  (@layout, @outlook, @work) = (choice, Viewport(@outlook.size, plan), none)
-  @playing = Show(plan)
-  @history.clear()
+  (@layout, @is_edited) = (choice, false)
+  @start_show(plan)
 }
+
+fn Session.start_show(edit self, plan: Plan) {
+  (@outlook, @playing) = (Viewport(@outlook.size, plan), Show(plan))
+}
+
+fn Session.version_of(self, show: Show) -> Version {
+  Version { layout: @layout, plan: show.fair.plan, is_edited: @is_edited }
+}
+
+fn Session.has_opened(self) -> Bool { @outlook.size.x > 0 }
 
 // The first fair opens here, since its layout depends on the window's shape.
 pub fn Session.fit_to(edit self, size: Vec2) {
   if size == @outlook.size { return }
-  is_first = @outlook.size.x == 0
+  is_first = not @has_opened()
   @outlook = Viewport(size, @playing.fair.plan)
   if is_first { @open(@layout) }
 }
@@ -48,8 +65,12 @@ pub fn Session.advance(edit self, beats: F32, bustle: Bustle) {
 }
 
 pub fn Session.take_back(edit self) {
-  var plan = copy @playing.fair.plan
-  if @work is none and @history.undo(edit plan) { @playing.fair.rebuild(plan) }
+  var earlier = @version_of(@playing)
+  if @work is not none or not @history.undo(edit earlier) { return }
+
+  // With no edit left to take back, this is another fairground, where the riders have no place.
+  if @is_edited { @build(earlier.plan) } else { @start_show(earlier.plan) }
+  (@layout, @is_edited) = (earlier.layout, earlier.is_edited)
 }
 
 // ## The pointer
@@ -58,7 +79,7 @@ pub fn Session.take_back(edit self) {
 pub fn Session.press(edit self, event: PointerEvent, tool: Tool) {
   @pointers.press(event)
   @abandon_work()
-  if event.button != 0 or @pointers.count() > 1 { return }
+  if event.button != 0 or @pointers.count() > 1 or not @has_opened() { return }
   at = @outlook.place_under(event.x, event.y)
   var plan = copy @playing.fair.plan
   @work = Work { tool, untouched: @playing, stroke: Stroke.begin(tool, at, edit plan) }
@@ -81,9 +102,7 @@ pub fn Session.move(edit self, event: PointerEvent) {
 
 pub fn Session.lift(edit self, event: PointerEvent) {
   @pointers.lift(event)
-  if @work.take() is some(done) and done.untouched.fair.plan != @playing.fair.plan {
-    @history.record(done.untouched.fair.plan)
-  }
+  @finish_work()
 }
 
 pub fn Session.cancel(edit self, event: PointerEvent) {
@@ -95,6 +114,13 @@ pub fn Session.leave(edit self) { @hand = none }
 
 pub fn Session.zoom(edit self, event: PointerEvent) {
   @outlook.follow(gestures.wheel(event, always_zooms: true))
+}
+
+fn Session.finish_work(edit self) {
+  done = @work.take() else return
+  if done.untouched.fair.plan == @playing.fair.plan { return }
+  @history.record(@version_of(done.untouched))
+  @is_edited = true
 }
 
 // The first finger of a pinch wasn't meant to do anything. Putting back just the plan wouldn't

@@ -28,6 +28,39 @@ test "a drag with the right button moves the view, and builds nothing" {
   expect visit.playing.fair.plan == Plan() and not visit.history.can_undo()
 }
 
+// ## Undo
+
+test "Undo of an edit keeps the riders, and Undo of a choice brings none along" {
+  var visit = empty_field()
+  sweep(edit visit, :track, mouse(300, 300), mouse(600, 300))
+  visit.open(:bridges)
+  riding = visit.playing.fair.traffic.riders.size
+  visit.advance(10, usual_bustle)
+  later = copy visit.playing.fair.traffic.riders
+  sweep(edit visit, :track, mouse(400, 100), mouse(500, 100))
+  visit.take_back()
+  expect visit.playing.fair.traffic.riders == later and later.size != riding
+  visit.take_back()
+  expect visit.layout == :empty and visit.playing.fair.traffic.riders.is_empty()
+  expect visit.playing.fair.plan.tracks().size == 8
+}
+
+test "a stroke that's under way when another fairground is chosen is kept too" {
+  var visit = empty_field()
+  visit.press(mouse(300, 300), :ring)
+  visit.open(:bridges)
+  visit.lift(mouse(300, 300))
+  visit.take_back()
+  expect visit.layout == :empty and visit.playing.fair.plan.rings.size == 1
+}
+
+test "a press before the first frame leaves nothing to undo" {
+  var visit = Session()
+  sweep(edit visit, :track, mouse(300, 300), mouse(310, 300))
+  visit.fit_to(vec2(948, 600))
+  expect not visit.history.can_undo()
+}
+
 // ## Any visit
 
 // One of a grid of points, 20 pixels apart, around the middle of the window.
