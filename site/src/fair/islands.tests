@@ -143,3 +143,16 @@ test "the riders of a ring that's erased go to one on their line, and not one on
   riding = line.traffic.riders.size
   expect wins(run(edit line, minute), :lemon) >= riding > 0
 }
+
+test "the riders of a ring that's erased and put back win it, though another hangs on the grass" {
+  var ride = straight_ride()
+  use_tool(edit ride, :ring, [vec2(5, 4)])
+  _ = hold_swarm(edit ride, vec2(5, 0), 30)
+  whole = copy ride.plan
+  use_tool(edit ride, :erase, [vec2(10.5, 0)])
+  stranded = gray_ones(run(edit ride, 1)).size
+  ride.rebuild(whole)
+  passages = run(edit ride, minute)
+  expect gray_ones(passages).size == 0
+  expect wins(passages, :lagoon) >= stranded >= 8
+}
