@@ -56,6 +56,11 @@ pub fn Fair.rebuild(edit self, take plan: Plan) {
       }
   }
 
+  // Nobody gives up a ring for one that they can't reach.
+  claim every lane, rider in @traffic.riders {
+    rider == (old @traffic.riders).get(lane) or @traffic.course.can_reach(rider.ring, lane.to)
+  }
+
   @traffic.change_course(plan.course())
   @traffic.redirect()
   @plan = plan

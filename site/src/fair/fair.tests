@@ -3,7 +3,7 @@ import ../rules/rider { Rider }
 import ../rules/samples as rule_samples { smuggle }
 import ./box_office { beats_in_a_craze, usual_bustle }
 import ./layouts { Layout }
-import ./samples { gray_ones, minute, run, wins }
+import ./samples { gray_ones, minute, run, use_tool, wins }
 import ./sketches { Sketch, Spot, island_of }
 
 fn carousels_after(beats: Int) -> Fair {
@@ -119,6 +119,22 @@ test "however a fairground is rebuilt, riders join only for rings that they can 
       }
     }
   }
+}
+
+test "on any fairground, nobody is left gray once what was erased has been put back" (
+  sketch: Sketch,
+  erased: List<Spot>,
+) {
+  var fair = Fair(sketch.plan())
+  for spot in sketch.plan().spots { fair.call_swarm(spot) }
+  _ = run(edit fair, 2)
+  for spot in erased {
+    use_tool(edit fair, :erase, [fair.plan.spots[spot]])
+    _ = run(edit fair, 1)
+  }
+
+  fair.rebuild(sketch.plan())
+  expect gray_ones(run(edit fair, 1)) == []
 }
 
 // A fair with a ring on the grass, and a gray rider for it on every lane but `spare` of each
