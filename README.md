@@ -14,6 +14,7 @@ Drag to lay tracks, hang rings, pitch tents for riders to come out of, pour in a
 - A swarm wants the craze where that can be reached, and otherwise a ring that can. Where none can, nobody joins.
 - People who are still waiting to join when their ring is cut off go home.
 - Those who are already riding turn gray. Each keeps riding, keeps its age and its ring, and heads for that ring once there's a way again.
+- Riders whose ring is erased turn gray too, if they can reach no other. They head for the first that comes within reach, or for their own if it's put back.
 - Gray riders don't count toward the crowd that the Crowd slider asks for.
 - Gray riders roam all the tracks that they can reach, and while one is near, no newcomer sets off the wrong way and turns it back. They do choose last, so they can't get past a queue of other riders until it has a gap.
 - If gray riders fill every lane of an island, nobody can join there.
@@ -37,7 +38,7 @@ These hold for any tracks, rings and riders. They're proved in site/src/rules, a
 - Newcomers join only after the riders have chosen, by exits that none of them took. Each is younger than everyone who's riding.
 - Nobody joins for a ring that they can't reach at that moment. A newcomer who tries a lane is let onto it exactly when it's spare and their ring can be reached. A party that's given its turn sends someone if a lane toward its ring is spare.
 - While the tracks and rings stay as they are, no rider turns gray, or stops being gray.
-- A rider keeps its ring unless that's erased. It then picks another at once, which is one that it can reach if there's any.
+- A rider keeps its ring unless that's erased. It then picks another as soon as there's one that it can reach, and never one that it can't.
 - Everyone who has joined is still riding, has won a ring, or was lifted off a track that was taken away. Only joining counts as joining, and only taking a ring counts as winning.
 - The tracks and rings that the riders go by are those of the plan that's drawn, however that's been rebuilt.
 - On each beat, the picture is handed one leg for each rider and each newcomer, through the junctions that it really passed. The leg is marked as deflected, gray or winning just when the rider is. The leg that's picked for the crown is that of the oldest rider who can reach its ring.

@@ -33,7 +33,7 @@ pub fn Fair.new(take ground: Plan, seed: Int = 1) -> Fair {
   Fair { traffic: Traffic(ground.course()), plan: ground, office: BoxOffice(seed) }
 }
 
-// Changes the fairground under the riders. Those whose ring has gone pick another, if there is one.
+// Changes the fairground under the riders. Those whose ring has gone pick another that's in reach.
 pub fn Fair.rebuild(edit self, take plan: Plan) {
   claim identical(@plan, old plan)
   claim @traffic.joined == old @traffic.joined and @traffic.won == old @traffic.won
@@ -44,15 +44,14 @@ pub fn Fair.rebuild(edit self, take plan: Plan) {
       == if @plan.mesh.has(lane) { (old @traffic.riders).get(lane)?.ticket } else { none }
   }
 
-  // Each keeps its ring, or if that's gone picks another at once, which is in reach if any is.
+  // Each keeps its ring while that stands. If it's gone, it picks another once one is in reach.
   claim every lane, rider in @traffic.riders {
     (old @traffic.riders).get(lane) is some(before)
-      and if @plan.rings.has(before.ring) or @plan.rings.is_empty() {
+      and if @plan.rings.has(before.ring) {
         rider.ring == before.ring
       } else {
-        @plan.rings.has(rider.ring)
-          and (@traffic.course.can_reach(rider.ring, lane.to)
-            or every ring: Ring { not @traffic.course.can_reach(ring, lane.to) })
+        @traffic.course.can_reach(rider.ring, lane.to)
+          or not @traffic.course.can_reach_a_ring(lane.to)
       }
   }
 

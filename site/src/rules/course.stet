@@ -24,6 +24,10 @@ pub fn Course.can_reach(self, ring: Ring, from: Junction) -> Bool {
   @distance(ring, from) is not none
 }
 
+pub spec fn Course.can_reach_a_ring(self, from: Junction) -> Bool {
+  any ring: Ring { @can_reach(ring, from) }
+}
+
 pub fn Course.rings_in_reach(self, from: Junction) -> List<Ring> {
   claim every ring: Ring { result.has(ring) == @can_reach(ring, from) }
 

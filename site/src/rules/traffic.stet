@@ -211,30 +211,23 @@ pub fn Traffic.change_course(edit self, take course: Course) {
   @course = course
 }
 
-// Riders whose ring has gone pick another, if there is one. They keep their places and their ages.
+// Riders whose ring has gone pick another that they can reach. If there's none, they go on wanting
+// the old one, which may be put back. They keep their places and their ages.
 pub fn Traffic.redirect(edit self) {
   claim identical(self, Traffic { ..old self, riders: @riders })
   claim @riders.size == old @riders.size
   claim every lane, rider in old @riders {
     @riders.get(lane) is some(now)
       and now.ticket == rider.ticket
-      and if @course.routes.has(rider.ring) or @course.routes.is_empty() {
-        now.ring == rider.ring
+      and if not @course.routes.has(rider.ring) and @course.can_reach_a_ring(lane.to) {
+        @course.can_reach(now.ring, lane.to)
       } else {
-        @course.routes.has(now.ring)
+        now.ring == rider.ring
       }
   }
 
-  // Nobody is sent to a ring that they can't reach while there's one that they can.
-  claim every lane, rider in @riders {
-    rider == (old @riders).get(lane)
-      or @course.can_reach(rider.ring, lane.to)
-      or every ring: Ring { not @course.can_reach(ring, lane.to) }
-  }
-
-  first = @course.routes.keys().first() else return
   for lane, edit rider in @riders {
     if @course.routes.has(rider.ring) { continue }
-    rider.ring = @course.rings_in_reach(lane.to).first() else first
+    rider.ring = @course.rings_in_reach(lane.to).first() else continue
   }
 }
