@@ -319,3 +319,14 @@ test "whatever the tool, a press that's cancelled or begins a pinch leaves the r
   expect tab.texts(css("dd")) == heading_after(head_start + 20)
   expect tab.is_disabled("Undo")
 }
+
+test "a mouse that moves while a finger holds the eraser on the grass erases nothing" {
+  set_time_limit(2m)
+  (tab, canvas) = (open_fair(), css("canvas"))
+  tab.set_gpu_drawing(false)
+  tab.click("Erase")
+  tab.finger_down(canvas, 20, 200)
+  tab.point_at(canvas, 900, 300)
+  tab.finger_up()
+  expect tab.is_disabled("Undo")
+}

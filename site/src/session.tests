@@ -28,6 +28,15 @@ test "a drag with the right button moves the view, and builds nothing" {
   expect visit.playing.fair.plan == Plan() and not visit.history.can_undo()
 }
 
+test "a window that's resized during a stroke doesn't drag the tool across the field" {
+  var visit = empty_field()
+  visit.zoom(PointerEvent { ..mouse(474, 300), dy: -500 })
+  visit.press(mouse(900, 300), :track)
+  visit.fit_to(vec2(948, 601))
+  visit.move(mouse(901, 300))
+  expect visit.playing.fair.plan.tracks() == []
+}
+
 // ## Undo
 
 test "Undo of an edit keeps the riders, and Undo of a choice brings none along" {
