@@ -123,3 +123,41 @@ test "in any visit, Undo gets back to each drawing that was made, and its fairgr
     }
   }
 }
+
+// What may happen during a finger's stroke, without beginning a pinch.
+type Distraction = hover(Point) | release(Point) | lose(Point) | leave | resize(Notch, Notch)
+
+fn distract(edit visit: Session, distraction: Distraction) {
+  match distraction {
+    :hover(at) => visit.move(at.mouse())
+    :release(at) => visit.lift(at.mouse())
+    :lose(at) => visit.cancel(at.mouse())
+    :leave => visit.leave()
+    :resize(wider, taller) => visit.fit_to(vec2(F32(700 + wider * 40), F32(500 + taller * 40)))
+  }
+}
+
+fn Point.finger(self) -> PointerEvent { PointerEvent { ..@mouse(), id: 2, touch: true } }
+
+test "in any visit, a stroke does the same whatever other pointers and the window do" (
+  deeds: Deeds,
+  tool: Tool,
+  start: Point,
+  path: List<(Distraction, Point)>,
+) {
+  set_time_limit(4m)
+  var calm = empty_field()
+  for deed in deeds { perform(edit calm, deed) }
+  calm.press(start.finger(), tool)
+  var busy = copy calm
+  for (distraction, at) in path {
+    distract(edit busy, distraction)
+    calm.advance(1, usual_bustle)
+    busy.advance(1, usual_bustle)
+    calm.move(at.finger())
+    busy.move(at.finger())
+  }
+
+  expect drawing(busy) == drawing(calm)
+  expect busy.playing.fair.traffic.riders == calm.playing.fair.traffic.riders
+}
