@@ -51,7 +51,6 @@ view Page() {
       on.pointermove={@visit.move(event)}
       on.pointerup={@visit.lift(event)}
       on.pointercancel={@visit.cancel(event)}
-      on.pointerleave={@visit.leave()}
       on.wheel.prevent={@visit.zoom(event)}
       on.contextmenu={event.prevent_default()}
     ></canvas>

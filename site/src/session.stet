@@ -9,15 +9,13 @@ import ./fair/tools { Stroke, Tool }
 import ./scene/show { Show }
 import ./viewport { Viewport }
 
-// `is_edited` says that the plan has changed since its fairground opened. `hand` is where the
-// pointer is on the field.
+// `is_edited` says that the plan has changed since its fairground opened.
 pub type Session {
   pub readonly playing: Show = Show(Plan()),
   pub readonly outlook: Viewport = Viewport(vec2(0, 0), Plan()),
   pub readonly layout: Layout = :carousels,
   pub readonly history: undo.History<Version> = undo.History<Version>.new(max_steps: 50),
   is_edited: Bool = false,
-  hand: Vec2? = none,
   pointers: gestures.Pointers = gestures.Pointers.new(),
   work: Work? = none,
 }
@@ -25,8 +23,9 @@ pub type Session {
 // What Undo can go back to.
 pub type Version { layout: Layout, plan: Plan, is_edited: Bool }
 
-// A use of a tool. `untouched` is the show as it would be without that, which plays on unseen.
-data Work { tool: Tool, stroke: Stroke, untouched: Show }
+// A use of a tool by one pointer, which is at `hand` on the field. `untouched` is the show as it
+// would be without that, which plays on unseen.
+data Work { tool: Tool, pointer: Int, hand: Vec2, stroke: Stroke, untouched: Show }
 
 pub fn Session.new() -> Session { Session {} }
 
@@ -53,6 +52,9 @@ fn Session.has_opened(self) -> Bool { @outlook.size.x > 0 }
 // The first fair opens here, since its layout depends on the window's shape.
 pub fn Session.fit_to(edit self, size: Vec2) {
   if size == @outlook.size { return }
+
+  // Fitting the view afresh would slide the field under the tool.
+  if @work is not none { return @outlook.resize(size) }
   is_first = not @has_opened()
   @outlook = Viewport(size, @playing.fair.plan)
   if is_first { @open(@layout) }
@@ -82,39 +84,42 @@ pub fn Session.press(edit self, event: PointerEvent, tool: Tool) {
   if event.button != 0 or @pointers.count() > 1 or not @has_opened() { return }
   at = @outlook.place_under(event.x, event.y)
   var plan = copy @playing.fair.plan
-  @work = Work { tool, untouched: @playing, stroke: Stroke.begin(tool, at, edit plan) }
-  @hand = at
+  stroke = Stroke.begin(tool, at, edit plan)
+  @work = Work { tool, pointer: event.id, hand: at, stroke, untouched: @playing }
   @build(plan)
-  if @work?.stroke is some(:carrying(ring)) { @playing.fair.office.start_craze(ring) }
+  if stroke is :carrying(ring) { @playing.fair.office.start_craze(ring) }
   @call_swarm()
 }
 
 pub fn Session.move(edit self, event: PointerEvent) {
   if @pointers.move(event) is some(motion) and @work is none { @outlook.follow(motion) }
+  if not @holds_tool(event) { return }
   at = @outlook.place_under(event.x, event.y)
-  from = @hand else at
-  @hand = at
-  if @work is none { return }
   var plan = copy @playing.fair.plan
-  if edit @work is some(begun) { begun.stroke.drag(from, at, edit plan) }
+  if edit @work is some(begun) {
+    begun.stroke.drag(begun.hand, at, edit plan)
+    begun.hand = at
+  }
+
   @build(plan)
 }
 
 pub fn Session.lift(edit self, event: PointerEvent) {
   @pointers.lift(event)
-  @finish_work()
+  if @holds_tool(event) { @finish_work() }
 }
 
 pub fn Session.cancel(edit self, event: PointerEvent) {
   @pointers.cancel(event)
-  @abandon_work()
+  if @holds_tool(event) { @abandon_work() }
 }
-
-pub fn Session.leave(edit self) { @hand = none }
 
 pub fn Session.zoom(edit self, event: PointerEvent) {
   @outlook.follow(gestures.wheel(event, always_zooms: true))
 }
+
+// A mouse or a pen may hover over the field while a finger is at work.
+fn Session.holds_tool(self, event: PointerEvent) -> Bool { @work?.pointer == event.id }
 
 fn Session.finish_work(edit self) {
   done = @work.take() else return
@@ -134,6 +139,7 @@ fn Session.build(edit self, plan: Plan) {
 }
 
 fn Session.call_swarm(edit self) {
-  is_calling = @work?.tool == :swarm and @work?.stroke == :idle
-  if is_calling and @hand is some(at) { @playing.fair.call_swarm(at) }
+  if @work is some(begun) and begun.tool == :swarm and begun.stroke == :idle {
+    @playing.fair.call_swarm(begun.hand)
+  }
 }

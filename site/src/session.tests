@@ -125,14 +125,13 @@ test "in any visit, Undo gets back to each drawing that was made, and its fairgr
 }
 
 // What may happen during a finger's stroke, without beginning a pinch.
-type Distraction = hover(Point) | release(Point) | lose(Point) | leave | resize(Notch, Notch)
+type Distraction = hover(Point) | release(Point) | lose(Point) | resize(Notch, Notch)
 
 fn distract(edit visit: Session, distraction: Distraction) {
   match distraction {
     :hover(at) => visit.move(at.mouse())
     :release(at) => visit.lift(at.mouse())
     :lose(at) => visit.cancel(at.mouse())
-    :leave => visit.leave()
     :resize(wider, taller) => visit.fit_to(vec2(F32(700 + wider * 40), F32(500 + taller * 40)))
   }
 }

@@ -28,6 +28,9 @@ pub fn Viewport.new(size: Vec2, ground: Plan) -> Viewport {
   Viewport { size, placement: Placement { x: F64(origin.x), y: F64(origin.y), scale: F64(scale) } }
 }
 
+// Shows more of the field or less, and leaves what's shown where it is.
+pub fn Viewport.resize(edit self, size: Vec2) { @size = size }
+
 // The place on the field that's under a point of the window.
 pub fn Viewport.place_under(self, x: F64, y: F64) -> Vec2 {
   (across, down) = @placement.point_under(x, y)
