@@ -70,6 +70,20 @@ test "a press before the first frame leaves nothing to undo" {
   expect not visit.history.can_undo()
 }
 
+// ## While paused
+
+test "erasing every track leaves no rider in the picture, even before the next beat" {
+  var visit = empty_field()
+  visit.open(:carousels)
+  for y in 100..500 by 20 {
+    sweep(edit visit, :erase, mouse(0, F64(y)), mouse(948, F64(y)))
+  }
+
+  expect visit.playing.fair.traffic.riders.is_empty()
+  expect visit.playing.legs.size == 0 and visit.playing.tails.size == 0
+  expect visit.playing.eldest() is none
+}
+
 // ## Any visit
 
 // One of a grid of points, 20 pixels apart, around the middle of the window.
