@@ -87,7 +87,7 @@ pub fn Session.press(edit self, event: PointerEvent, tool: Tool) {
   stroke = Stroke.begin(tool, at, edit plan)
   @work = Work { tool, pointer: event.id, hand: at, stroke, untouched: @playing }
   @build(plan)
-  if stroke is :carrying(ring) { @playing.fair.office.start_craze(ring) }
+  if stroke is :carrying(ring) { @playing.start_craze(ring) }
   @call_swarm()
 }
 
@@ -135,11 +135,11 @@ fn Session.abandon_work(edit self) {
 }
 
 fn Session.build(edit self, plan: Plan) {
-  if plan != @playing.fair.plan { @playing.fair.rebuild(plan) }
+  if plan != @playing.fair.plan { @playing.rebuild(plan) }
 }
 
 fn Session.call_swarm(edit self) {
   if @work is some(begun) and begun.tool == :swarm and begun.stroke == :idle {
-    @playing.fair.call_swarm(begun.hand)
+    @playing.call_swarm(begun.hand)
   }
 }

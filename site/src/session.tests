@@ -174,3 +174,16 @@ test "in any visit, a stroke does the same whatever other pointers and the windo
   expect drawing(busy) == drawing(calm)
   expect busy.playing.fair.traffic.riders == calm.playing.fair.traffic.riders
 }
+
+test "in any visit, those who are drawn riding are just those who are riding" (deeds: Deeds) {
+  set_time_limit(4m)
+  var visit = empty_field()
+  visit.open(:bridges)
+  for deed in deeds {
+    perform(edit visit, deed)
+    (spots, riders) = (visit.playing.fair.plan.spots, visit.playing.fair.traffic.riders)
+    drawn = visit.playing.legs.filter(leg => leg.outcome != :won).map(leg => (leg.at, leg.to))
+    expect drawn.size == riders.size
+    for lane, _ in riders { expect drawn.has((spots[lane.from], spots[lane.to])) }
+  }
+}

@@ -28,6 +28,11 @@ pub fn Passage.of(move: Move, course: Course) -> Passage {
 
 // ## One passage
 
+// The last lane that the rider was on.
+pub fn Passage.lane(self) -> Lane {
+  if @outcome == :won { Lane { from: @from, to: @at } } else { Lane { from: @at, to: @to } }
+}
+
 pub spec fn Passage.arrival(self) -> Arrival {
   Arrival { rider: @rider, lane: Lane { from: @from, to: @at } }
 }

@@ -3,15 +3,17 @@
 import math { pi }
 import shading { Rgb, Vec2, mix, sin, smoothstep }
 import ../fair/passage { Outcome }
+import ../rules/mesh { Lane }
 import ./paint
 import ./tracks { rail_offset }
 
-// `from`, `at` and `to` are the places of three junctions. `quirk` is the rider's own number from 0
-// to 1.
+// `from`, `at` and `to` are the places of three junctions. `lane` is the one that the rider leaves
+// by, or that a winner came in by. `quirk` is the rider's own number from 0 to 1.
 pub data Leg {
   from: Vec2,
   at: Vec2,
   to: Vec2,
+  lane: Lane,
   outcome: Outcome,
   livery: Rgb,
   blush_before: F32,

@@ -1,6 +1,6 @@
 // Plays a fair in time, and remembers whatever the picture needs and the rules don't.
 import math { tau }
-import shading { gray, random }
+import shading { Vec2, gray, random }
 import ../fair/box_office { Bustle, usual_bustle }
 import ../fair/fair { Fair }
 import ../fair/passage { Passage }
@@ -18,7 +18,7 @@ const beats_in_a_turn = 240
 
 // `blushes` has each rider's, by its ticket, as it will be when this beat ends.
 pub type Show {
-  pub fair: Fair,
+  pub readonly fair: Fair,
   pub readonly legs: List<Leg> = [],
   pub readonly tails: List<Tail> = [],
   pub readonly curls: List<Curl> = [],
@@ -26,6 +26,8 @@ pub type Show {
   blushes: Map<Int, F32> = Map(),
   phase: F32 = 0,
 }
+  // Nobody is drawn on a track that isn't there.
+  claim every leg in @legs { @fair.plan.mesh.has(leg.lane) }
 
 pub fn Show.new(take plan: Plan) -> Show {
   var show = Show { fair: Fair(plan) }
@@ -40,6 +42,12 @@ pub fn Show.advance(edit self, beats: F32, bustle: Bustle) {
     @beat(bustle)
   }
 }
+
+pub fn Show.rebuild(edit self, take plan: Plan) { @fair.rebuild(plan) }
+
+pub fn Show.call_swarm(edit self, at: Vec2) { @fair.call_swarm(at) }
+
+pub fn Show.start_craze(edit self, ring: Ring) { @fair.office.start_craze(ring) }
 
 pub fn Show.instant(self, pixel: F32) -> Instant {
   turn = (F32(@fair.beats % beats_in_a_turn) + @phase) / beats_in_a_turn * tau
@@ -81,6 +89,7 @@ fn Show.move_on(edit self, bustle: Bustle) -> List<Passage> {
 // The leg goes by the places of the passage's three junctions, and has its outcome.
 spec fn shows(leg: Leg, passage: Passage, plan: Plan) -> Bool {
   leg.outcome == passage.outcome
+    and leg.lane == passage.lane()
     and identical(some(leg.from), plan.spots.get(passage.from))
     and identical(some(leg.at), plan.spots.get(passage.at))
     and identical(some(leg.to), plan.spots.get(passage.to))
@@ -111,6 +120,7 @@ fn Show.leg_of(self, passage: Passage) -> Leg {
     from: spots[passage.from],
     at: spots[passage.at],
     to: spots[passage.to],
+    lane: passage.lane(),
     outcome: passage.outcome,
     livery: if passage.outcome == :lost { color.mix(gray(0.3), 0.85) } else { color },
     blush_before: @blush_before(passage),
