@@ -42,10 +42,11 @@ These hold for any tracks, rings and riders. They're proved in site/src/rules, a
 - Everyone who has joined is still riding, has won a ring, or was lifted off a track that was taken away. Only joining counts as joining, and only taking a ring counts as winning.
 - The tracks and rings that the riders go by are those of the plan that's drawn, however that's been rebuilt.
 - On each beat, the picture is handed one leg for each rider and each newcomer, through the junctions that it really passed. The leg is marked as deflected, gray or winning just when the rider is. The leg that's picked for the crown is that of the oldest rider who can reach its ring.
+- No leg is on a track that isn't there, even just after an edit.
 
 The proofs stop in three places.
 
-- They end at the plan and the legs. Turning those into curves, colors and pixels is only tested. After an edit, the legs stay as they were until the next beat.
+- They end at the plan and the legs. Turning those into curves, colors and pixels is only tested. After an edit, those who are still riding keep their colors until the next beat.
 - They don't say that any party gathers, or is given its turn. That, and all else that the tents and swarms decide, is only tested.
 - They cover a beat or an edit that finishes. That none panics is only tested, apart from there always being an exit.
 

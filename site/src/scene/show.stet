@@ -43,7 +43,12 @@ pub fn Show.advance(edit self, beats: F32, bustle: Bustle) {
   }
 }
 
-pub fn Show.rebuild(edit self, take plan: Plan) { @fair.rebuild(plan) }
+// Those who are lifted off leave the picture at once, since the fair may be paused.
+pub fn Show.rebuild(edit self, take plan: Plan) {
+  @legs.retain(leg => plan.mesh.has(leg.lane))
+  @tails.retain(tail => plan.mesh.has(tail.leg.lane))
+  @fair.rebuild(plan)
+}
 
 pub fn Show.call_swarm(edit self, at: Vec2) { @fair.call_swarm(at) }
 
