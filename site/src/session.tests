@@ -70,6 +70,14 @@ test "a press before the first frame leaves nothing to undo" {
   expect not visit.history.can_undo()
 }
 
+test "clicks that lay no track don't push a real stroke out of Undo" {
+  var visit = empty_field()
+  sweep(edit visit, :track, mouse(300, 300), mouse(600, 300))
+  for _ in 0..50 { sweep(edit visit, :track, mouse(300, 150), mouse(300, 150)) }
+  visit.take_back()
+  expect visit.playing.fair.plan.tracks().size == 0 and not visit.history.can_undo()
+}
+
 // ## While paused
 
 test "erasing every track leaves no rider in the picture, even before the next beat" {
