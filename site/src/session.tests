@@ -195,3 +195,17 @@ test "in any visit, those who are drawn riding are just those who are riding" (d
     for lane, _ in riders { expect drawn.has((spots[lane.from], spots[lane.to])) }
   }
 }
+
+test "in any visit, a stroke becomes a step of Undo just when it changes the drawing" (
+  deeds: Deeds,
+) {
+  set_time_limit(4m)
+  var visit = empty_field()
+  for deed in deeds {
+    (before, history) = (drawing(visit), copy visit.history)
+    perform(edit visit, deed)
+    if deed is :click(_, _) | :drag(_, _, _) {
+      expect (visit.history == history) == (drawing(visit) == before)
+    }
+  }
+}
