@@ -123,7 +123,7 @@ fn Session.holds_tool(self, event: PointerEvent) -> Bool { @work?.pointer == eve
 
 fn Session.finish_work(edit self) {
   done = @work.take() else return
-  if done.untouched.fair.plan == @playing.fair.plan { return }
+  if done.untouched.fair.plan.looks_like(@playing.fair.plan) { return }
   @history.record(@version_of(done.untouched))
   @is_edited = true
 }

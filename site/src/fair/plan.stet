@@ -36,6 +36,11 @@ pub fn Plan.is_built_on(self, junction: Junction) -> Bool {
   @tents.has(junction) or @rings.any((_, home) => home == junction)
 }
 
+// Whether a later version of this plan differs only by spots that have nothing on them.
+pub fn Plan.looks_like(self, later: Plan) -> Bool {
+  @mesh == later.mesh and @rings == later.rings and @tents == later.tents
+}
+
 pub fn Plan.ring_spot(self, ring: Ring) -> Vec2? { @spots[try @rings.get(ring)] }
 
 pub fn Plan.ring_near(self, at: Vec2, reach: F32) -> Ring? {
