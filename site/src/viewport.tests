@@ -14,3 +14,12 @@ test "zooming keeps the place under the pointer where it is" {
   expect (outlook.place_under(200, 100) - before).length() < 0.001
   expect outlook.camera().size.x.is_near(15.8, 0.01)
 }
+
+test "on a small phone, zooming out doesn't zoom in" {
+  var plan = Layout.carousels.plan()
+  plan.turn()
+  var phone = Viewport(vec2(375, 553), plan)
+  before = phone.camera().size.y
+  phone.follow(Motion { x: 180, y: 240, scale: 0.8 })
+  expect phone.camera().size.y >= before
+}
