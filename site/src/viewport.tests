@@ -23,3 +23,27 @@ test "on a small phone, zooming out doesn't zoom in" {
   phone.follow(Motion { x: 180, y: 240, scale: 0.8 })
   expect phone.camera().size.y >= before
 }
+
+type Side = Int where 200 <= it <= 4000
+
+test "in any window, a drag keeps the view's size, and zooming out gets back the opening view's" (
+  width: Side,
+  height: Side,
+  layout: Layout,
+) {
+  var outlook = Viewport(vec2(F32(width), F32(height)), layout.plan())
+  opening = outlook.camera().size
+  outlook.follow(Motion { x: 100, y: 100, dx: 10, dy: 10 })
+  expect outlook.camera().size == opening
+  outlook.follow(Motion { x: 100, y: 100, scale: 100 })
+  expect outlook.camera().size.x <= opening.x
+  outlook.follow(Motion { x: 100, y: 100, scale: 0.001 })
+  expect outlook.camera().size.x >= opening.x
+}
+
+test "in a huge window, zooming in doesn't zoom out" {
+  var outlook = Viewport(vec2(3840, 3840), Plan())
+  before = outlook.camera().size.x
+  outlook.follow(Motion { x: 100, y: 100, scale: 1.2 })
+  expect outlook.camera().size.x <= before
+}
