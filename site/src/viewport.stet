@@ -14,8 +14,8 @@ fn toolbar_height(size: Vec2) -> F32 {
 // The view takes in at least this much of the field each way, so that there's room to draw.
 const least_span: F32 = 12
 
-// `size` is the window's, in the pixels of CSS.
-pub type Viewport { pub readonly size: Vec2, placement: Placement }
+// `size` is the window's, in the pixels of CSS. `whole_scale` is that of the opening view.
+pub type Viewport { pub readonly size: Vec2, placement: Placement, whole_scale: F64 }
 
 // A view of the whole fairground.
 pub fn Viewport.new(size: Vec2, ground: Plan) -> Viewport {
@@ -25,7 +25,8 @@ pub fn Viewport.new(size: Vec2, ground: Plan) -> Viewport {
   scale = max(min(room.x / span.x, room.y / span.y), 1)
   middle = (size + vec2(0, heading_height - toolbar_height(size))) / 2
   origin = middle - low.mix(high, 0.5) * scale
-  Viewport { size, placement: Placement { x: F64(origin.x), y: F64(origin.y), scale: F64(scale) } }
+  placement = Placement { x: F64(origin.x), y: F64(origin.y), scale: F64(scale) }
+  Viewport { size, placement, whole_scale: placement.scale }
 }
 
 // Shows more of the field or less, and leaves what's shown where it is.
@@ -41,6 +42,7 @@ pub fn Viewport.camera(self) -> Camera2d {
   Camera2d { top_left: @place_under(0, 0), size: @size / F32(@placement.scale) }
 }
 
+// The limits stretch to take in the opening view, or the first gesture would jump away from it.
 pub fn Viewport.follow(edit self, motion: Motion) {
-  @placement.follow(motion, min_scale: 12, max_scale: 240)
+  @placement.follow(motion, min_scale: min(@whole_scale, 12), max_scale: max(@whole_scale, 240))
 }
