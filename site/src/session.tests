@@ -78,6 +78,28 @@ test "clicks that lay no track don't push a real stroke out of Undo" {
   expect visit.playing.fair.plan.tracks().size == 0 and not visit.history.can_undo()
 }
 
+test "nobody comes out of a tent that Undo has taken away" {
+  var visit = empty_field()
+  sweep(edit visit, :track, mouse(300, 300), mouse(600, 300))
+  sweep(edit visit, :ring, mouse(600, 300), mouse(600, 300))
+  sweep(edit visit, :tent, mouse(300, 300), mouse(300, 300))
+  visit.advance(1, usual_bustle)
+  visit.take_back()
+  visit.advance(20, usual_bustle)
+  expect visit.playing.fair.traffic.joined == 1
+}
+
+test "a swarm whose tracks were undone while paused doesn't turn up on the next ones" {
+  var visit = empty_field()
+  sweep(edit visit, :ring, mouse(600, 300), mouse(600, 300))
+  sweep(edit visit, :track, mouse(300, 300), mouse(600, 300))
+  sweep(edit visit, :swarm, mouse(300, 300), mouse(300, 300))
+  visit.take_back()
+  sweep(edit visit, :track, mouse(900, 300), mouse(600, 300))
+  visit.advance(20, usual_bustle)
+  expect visit.playing.fair.traffic.joined == 0
+}
+
 // ## While paused
 
 test "erasing every track leaves no rider in the picture, even before the next beat" {
