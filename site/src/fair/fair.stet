@@ -60,6 +60,12 @@ pub fn Fair.rebuild(edit self, take plan: Plan) {
     rider == (old @traffic.riders).get(lane) or @traffic.course.can_reach(rider.ring, lane.to)
   }
 
+  // Nobody is left waiting in a tent that's gone, or where there's no track to join.
+  claim every party in @office.parties {
+    (@plan.tents.has(party.junction) or not (old @plan).tents.has(party.junction))
+      and any lane: Lane { lane.from == party.junction and @plan.mesh.has(lane) }
+  }
+
   @traffic.change_course(plan.course())
   @traffic.redirect()
   @plan = plan
