@@ -12,7 +12,7 @@ Drag to lay tracks, hang rings, pitch tents for riders to come out of, pour in a
 
 - A tent sends riders only to rings that it can reach. If there's none, it sends nobody.
 - A swarm wants the craze where that can be reached, and otherwise a ring that can. Where none can, nobody joins.
-- People who are still waiting to join when their ring is cut off go home.
+- People who are still waiting to join when their ring is cut off go home. So do those whose tent or tracks are taken away.
 - Those who are already riding turn gray. Each keeps riding, keeps its age and its ring, and heads for that ring once there's a way again.
 - Riders whose ring is erased turn gray too, if they can reach no other. They head for the first that comes within reach, or for their own if it's put back.
 - Gray riders don't count toward the crowd that the Crowd slider asks for.

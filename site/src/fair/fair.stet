@@ -63,8 +63,13 @@ pub fn Fair.rebuild(edit self, take plan: Plan) {
   // Nobody is left waiting in a tent that's gone, or where there's no track to join.
   claim every party in @office.parties {
     (@plan.tents.has(party.junction) or not (old @plan).tents.has(party.junction))
-      and any lane: Lane { lane.from == party.junction and @plan.mesh.has(lane) }
+      and not @plan.mesh.exits(party.junction).is_empty()
   }
+
+  @office.parties.retain(party => {
+    has_lost_its_tent = @plan.tents.has(party.junction) and not plan.tents.has(party.junction)
+    not has_lost_its_tent and not plan.mesh.exits(party.junction).is_empty()
+  })
 
   @traffic.change_course(plan.course())
   @traffic.redirect()
