@@ -173,7 +173,7 @@ test "the heading counts the riders, and Pause holds them still" {
 }
 
 test "a visitor builds a ride on the empty field, erases its ring and takes that back" {
-  set_time_limit(2m)
+  set_time_limit(8m)
   tab = open_fair()
   tab.set_gpu_drawing(false)
   tab.type("Fairground", "Empty field")

@@ -70,6 +70,14 @@ test "those who are still waiting when their ring is cut off don't join" {
   }
 }
 
+test "those who are waiting go on waiting through an edit elsewhere" {
+  var ride = straight_ride()
+  _ = hold_swarm(edit ride, vec2(5, 0), 1)
+  waiting = copy ride.office.parties
+  lay_line(edit ride, 4)
+  expect ride.office.parties == waiting and waiting.size == 3
+}
+
 // ## Gray riders
 
 // As the page opens, or else early in the second craze, when a crowd is on its way across.

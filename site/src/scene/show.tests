@@ -1,3 +1,4 @@
+import shading { vec2 }
 import ../fair/layouts { Layout }
 
 test "the crown is on the oldest rider, who's never deflected" {
@@ -7,6 +8,21 @@ test "the crown is on the oldest rider, who's never deflected" {
       else panic("nobody rides")
     show.advance(1, usual_bustle)
     expect show.eldest()?.quirk == random(oldest) and show.eldest()?.outcome != :deflected
+  }
+}
+
+test "riders who are cut off are painted gray, and the rest aren't" {
+  var show = Show(Layout.bridges.plan())
+  var plan = copy show.fair.plan
+  plan.erase(vec2(0, 0), 3)
+  for y in [-6, 6] { plan.erase(vec2(0, F32(y)), 3) }
+  show.rebuild(plan)
+  show.advance(5, usual_bustle)
+  expect show.legs.count(leg => leg.outcome == :lost) > 15
+  for leg in show.legs {
+    color = leg.color(1)
+    spread = max(color.r, max(color.g, color.b)) - min(color.r, min(color.g, color.b))
+    expect (spread < 0.15) == (leg.outcome == :lost)
   }
 }
 
