@@ -163,27 +163,46 @@ type Spare = Int where 1 <= it <= 20
 // With more, the queue for a narrow track may never end, and gray riders choose last.
 type ModestBustle = Int where 0 <= it <= usual_bustle
 
+// Each gray rider has 5,000 beats to ride every track of its island. One that's still behind a
+// queue, which has filled a lane on nine beats in ten, gets ten times as long.
+fn expect_gray_riders_to_roam(take fair: Fair, bustle: Bustle) {
+  var unridden = Map<Int, List<Lane>>(), beats_filled = Map<Lane, Int>()
+  for lane, rider in fair.traffic.riders {
+    unridden[rider.ticket] = lanes_around(fair.plan, lane.to)
+  }
+
+  for beat in 1..=50_000 {
+    if unridden.all((_, lanes) => lanes.is_empty()) { break }
+    _ = fair.beat(bustle)
+    for lane, rider in fair.traffic.riders {
+      if edit unridden.get(rider.ticket) is some(lanes) {
+        lanes.retain(it => not it.is_on(lane))
+      } else {
+        beats_filled.get_or_insert(lane, 0) += 1
+      }
+    }
+
+    if beat != 5000 { continue }
+    for _, lanes in unridden {
+      expect lanes == [] or lanes.any(lane => (beats_filled.get(lane) else 0) >= 4500)
+    }
+  }
+
+  for _, lanes in unridden { expect lanes == [] }
+}
+
 test "on any fairground, each gray rider roams all the tracks that it can reach" (
   sketch: Sketch,
   grass: Spot,
   spare: Spare,
   bustle: ModestBustle,
 ) {
-  var fair = haunted_fair(sketch, grass, spare)
-  var unridden = Map<Int, List<Lane>>()
-  for lane, rider in fair.traffic.riders {
-    unridden[rider.ticket] = lanes_around(fair.plan, lane.to)
-  }
+  expect_gray_riders_to_roam(haunted_fair(sketch, grass, spare), bustle)
+}
 
-  for _ in 0..5000 {
-    if unridden.all((_, lanes) => lanes.is_empty()) { break }
-    _ = fair.beat(bustle)
-    for lane, rider in fair.traffic.riders {
-      if edit unridden.get(rider.ticket) is some(lanes) { lanes.retain(it => not it.is_on(lane)) }
-    }
-  }
-
-  for _, lanes in unridden { expect lanes == [] }
+test "gray riders get past the queue for a lane that feeds three rings" {
+  sketch = Sketch { gaps: [4], shortcuts: [(0, 4), (4, 11)], rings: [1, 3, 0], tents: [5, 10] }
+  expect_gray_riders_to_roam(haunted_fair(sketch, 0, 18), usual_bustle)
 }
 
 test "on any fairground, gray riders hold no exit for good" (
