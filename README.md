@@ -8,6 +8,17 @@ Drag to lay tracks, hang rings, pitch tents for riders to come out of, pour in a
     stet prove   # proves the rules
     stet test    # runs the tests
 
+## Questions for the owner
+
+The spec doesn't settle these, so each stays as it was built.
+
+- **Should a keyboard be able to play?** It works the toolbar, but using a tool, moving a ring, zooming and looking around all need a pointer. The arrow keys could move a cursor over the field.
+- **Should a drawing be harder to lose?** A reload loses it, Undo has no Redo, and a second finger or a palm takes back the whole stroke that's under way, however long it is.
+- **Should tracks always join where they meet?** They join only near a junction. About one stroke in 20 crosses a line without joining it, and one in 8 that ends on a line stops short. Every crossing could get a junction.
+- **Should gray riders ever go home?** They ride until there's a way to their ring, so they can choke an island for good, even one that's given a new ring. With one lane spare, a tent may be silent for many minutes. Only erasing their tracks removes them.
+- **May gray riders choose last?** The spec has the oldest at each junction choose first. An old gray rider doesn't, so that the oldest who can reach its ring always gets closer. Behind a busy lane, it may wait for over half an hour.
+- **May a tent be silent for minutes?** On the ready-made fairgrounds, one has been for nearly two minutes at the opening Crowd, and three at the largest. Less patience would share the lanes more evenly, and interrupt the other tents more.
+
 ## When a ring is cut off
 
 - A tent sends riders only to rings that it can reach. If there's none, it sends nobody.
@@ -23,7 +34,7 @@ Drag to lay tracks, hang rings, pitch tents for riders to come out of, pour in a
 
 Every tent that can reach a ring goes on sending riders, unless Crowd is 0 or gray riders fill its island.
 
-- Riders come in parties. No new party gathers while the crowd, with those who are waiting to join, is as large as the slider asks.
+- Riders come in parties. No new party gathers for a ring while its crowd, with those who are waiting to join, is as large as the slider asks. The craze's share is much the largest, so the whole crowd swells for a while when the craze moves on.
 - Empty tents get parties by lot, but one that has stood empty for 75 beats is next on its island.
 - If a tent's party is shut out for twice as many beats as its island has junctions, the other tents there wait until it has sent someone. A swarm out on the tracks doesn't wait.
 - Where several tents have waited that long, the one that has waited longest goes first.
@@ -40,6 +51,7 @@ These hold for any tracks, rings and riders. They're proved in site/src/rules, a
 - While the tracks and rings stay as they are, no rider turns gray, or stops being gray.
 - A rider keeps its ring unless that's erased. It then picks another as soon as there's one that it can reach, and never one that it can't.
 - Everyone who has joined is still riding, has won a ring, or was lifted off a track that was taken away. Only joining counts as joining, and only taking a ring counts as winning.
+- An edit leaves nobody waiting in a tent that's gone, or at a junction that has no track.
 - The tracks and rings that the riders go by are those of the plan that's drawn, however that's been rebuilt.
 - On each beat, the picture is handed one leg for each rider and each newcomer, through the junctions that it really passed. The leg is marked as deflected, gray or winning just when the rider is. The leg that's picked for the crown is that of the oldest rider who can reach its ring.
 - No leg is on a track that isn't there, even just after an edit.
@@ -47,7 +59,7 @@ These hold for any tracks, rings and riders. They're proved in site/src/rules, a
 The proofs stop in three places.
 
 - They end at the plan and the legs. Turning those into curves, colors and pixels is only tested. After an edit, those who are still riding keep their colors until the next beat.
-- They don't say that any party gathers, or is given its turn. That, and all else that the tents and swarms decide, is only tested.
+- They don't say that any party gathers, stays, or is given its turn. That, and all else that the tents and swarms decide, is only tested.
 - They cover a beat or an edit that finishes. That none panics is only tested, apart from there always being an exit.
 
 No rule is left to a check at run time.
@@ -55,10 +67,11 @@ No rule is left to a check at run time.
 ## What's only tested
 
 - **The tents,** on drawn fairgrounds of 12 junctions with up to four tents and no swarm. The tests hold them to the rules for sharing on every beat, though to the size of the crowd only where there's one ring. With no gray riders, each tent sends a winner within 200 beats, which is 80 seconds at the opening tempo, and none is shut out for more than 60. Gray riders slow them: the limit is 255 beats where they leave 20 lanes spare, and 2,250 where they leave one. The ready-made fairgrounds get 300 beats, at a Crowd of 1 and of 4.
-- **Who rides where:** which rings the tents and swarms pick, that gray riders roam and aren't counted, that whirlpools turn one way, the crazes and the layouts. Roaming is tested up to the Crowd that the page opens with, since above that a queue may never end.
+- **Who rides where:** which rings the tents and swarms pick, that gray riders roam and aren't counted, that whirlpools turn one way, the crazes and the layouts. Roaming is tested up to the Crowd that the page opens with, since above that a queue may never end. A gray rider gets 5,000 beats to ride every track, or 50,000 behind a lane that's nearly always full.
+- **Whole visits,** made up at random: that Undo gets back every drawing and has no empty steps, that only the pointer which began a stroke affects it, and that those who are drawn riding are just those who are. Zooming is tested in windows of any size.
 - **The page,** in Chromium with a GPU that's drawn in software: the tools, Undo, Pause, the wheel, pinching, a cancelled press, and that the tracks, rings, tents, riders, blushes, tails, curls, sparks and crown are drawn where they should be.
 
-Dragging with the right button has no test, and the frame rate hasn't been measured on a real GPU.
+Dragging with the right button is tested, but not in a browser. The frame rate hasn't been measured on a real GPU.
 
 ## The code
 
