@@ -58,7 +58,7 @@ These hold for any tracks, rings and riders. They're proved in site/src/rules, a
 
 The proofs stop in three places.
 
-- They end at the plan and the legs. Turning those into curves, colors and pixels is only tested. After an edit, those who are still riding keep their colors until the next beat.
+- They end at the plan and the legs. Turning those into curves, colors and pixels is only tested. After an edit, those who are still riding keep their colors until the next beat, and old curls and sparks fade as usual.
 - They don't say that any party gathers, stays, or is given its turn. That, and all else that the tents and swarms decide, is only tested.
 - They cover a beat or an edit that finishes. That none panics is only tested, apart from there always being an exit.
 
@@ -68,7 +68,7 @@ No rule is left to a check at run time.
 
 - **The tents,** on drawn fairgrounds of 12 junctions with up to four tents and no swarm. The tests hold them to the rules for sharing on every beat, though to the size of the crowd only where there's one ring. With no gray riders, each tent sends a winner within 200 beats, which is 80 seconds at the opening tempo, and none is shut out for more than 60. Gray riders slow them: the limit is 255 beats where they leave 20 lanes spare, and 2,250 where they leave one. The ready-made fairgrounds get 300 beats, at a Crowd of 1 and of 4.
 - **Who rides where:** which rings the tents and swarms pick, that gray riders roam and aren't counted, that whirlpools turn one way, the crazes and the layouts. Roaming is tested up to the Crowd that the page opens with, since above that a queue may never end. A gray rider gets 5,000 beats to ride every track, or 50,000 behind a lane that's nearly always full.
-- **Whole visits,** made up at random: that Undo gets back every drawing and has no empty steps, that only the pointer which began a stroke affects it, and that those who are drawn riding are just those who are. Zooming is tested in windows of any size.
+- **Whole visits,** made up at random: that Undo gets back every drawing and has no empty steps, that only the pointer which began a stroke affects it, and that those who are drawn riding are just those who are. Zooming is tested in windows from 200 to 4,000 pixels on a side.
 - **The page,** in Chromium with a GPU that's drawn in software: the tools, Undo, Pause, the wheel, pinching, a cancelled press, and that the tracks, rings, tents, riders, blushes, tails, curls, sparks and crown are drawn where they should be.
 
 Dragging with the right button is tested, but not in a browser. The frame rate hasn't been measured on a real GPU.
