@@ -1,5 +1,7 @@
 import ./fair/box_office { usual_bustle }
+import ./fair/samples { minute }
 import ./rules/rider { Ring }
+import ./rules/traffic { Traffic }
 
 // ## Helpers
 
@@ -35,6 +37,50 @@ test "a window that's resized during a stroke doesn't drag the tool across the f
   visit.fit_to(vec2(948, 601))
   visit.move(mouse(901, 300))
   expect visit.playing.fair.plan.tracks() == []
+}
+
+// ## Tracks that meet
+
+// A line across the empty field, with a ring at its right end. A track is 49 pixels long here.
+fn line_with_ring() -> Session {
+  var visit = Session { layout: :empty }
+  visit.fit_to(vec2(1280, 760))
+  sweep(edit visit, :track, mouse(400, 380), mouse(900, 380))
+  sweep(edit visit, :ring, mouse(890, 380), mouse(890, 380))
+  visit
+}
+
+fn minute_with_tent(take visit: Session, at: PointerEvent) -> Traffic {
+  sweep(edit visit, :tent, at, at)
+  visit.advance(F32(minute), usual_bustle)
+  visit.playing.fair.traffic
+}
+
+test "a stroke that crosses a line between two of its junctions joins it" {
+  var visit = line_with_ring()
+  sweep(edit visit, :track, mouse(580, 200), mouse(580, 540))
+  expect minute_with_tent(visit, mouse(580, 200)).won > 50
+}
+
+test "a stroke that ends on a line joins it, and so does one that begins there" {
+  var visit = line_with_ring()
+  (from, to) = each((mouse(685, 240), mouse(685, 380)), (mouse(685, 380), mouse(685, 240)))
+  sweep(edit visit, :track, from, to)
+  expect minute_with_tent(visit, mouse(685, 240)).won > 50
+}
+
+test "a stroke that ends well short of a line doesn't join it" {
+  var visit = line_with_ring()
+  sweep(edit visit, :track, mouse(685, 240), mouse(685, 310))
+  expect minute_with_tent(visit, mouse(685, 240)).joined == 0
+}
+
+test "a flick joins the line that it's lifted on, though its last move fell short" {
+  var visit = line_with_ring()
+  visit.press(mouse(685, 240), :track)
+  visit.move(mouse(685, 310))
+  visit.lift(mouse(685, 380))
+  expect minute_with_tent(visit, mouse(685, 240)).won > 50
 }
 
 // ## Undo
