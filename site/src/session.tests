@@ -1,5 +1,7 @@
+import random
 import ./fair/box_office { usual_bustle }
 import ./fair/samples { minute }
+import ./fair/survey { overlaps, scribble }
 import ./rules/rider { Ring }
 import ./rules/traffic { Traffic }
 
@@ -81,6 +83,35 @@ test "a flick joins the line that it's lifted on, though its last move fell shor
   visit.move(mouse(685, 310))
   visit.lift(mouse(685, 380))
   expect minute_with_tent(visit, mouse(685, 240)).won > 50
+}
+
+test "on each fairground, 20 long strokes overlap nothing, lift nobody off and can be undone" (
+  seed: u16,
+) {
+  set_time_limit(4m)
+  var visit = empty_field(), rng = random.new(seed)
+  visit.fit_to(vec2(1280, 760))
+  visit.open(Layout.all[each(0..Layout.all.size)])
+  riders = copy visit.playing.fair.traffic.riders
+  var earlier = List<Drawing>()
+  for _ in 0..20 {
+    before = drawing(visit)
+    path = scribble(edit rng, vec2(600, 300) / 40).map(at => at * 40 + vec2(640, 380))
+    events = path.map(at => mouse(F64(at.x), F64(at.y)))
+    visit.press(events[0], :track)
+    for event in events { visit.move(event) }
+    visit.lift(events[events.size - 1])
+    if drawing(visit) != before { earlier.push(before) }
+  }
+
+  expect overlaps(visit.playing.fair.plan) == []
+  expect visit.playing.fair.traffic.riders == riders
+  for before in reverse earlier {
+    visit.take_back()
+    expect drawing(visit) == before
+  }
+
+  expect visit.playing.fair.traffic.riders == riders and not visit.history.can_undo()
 }
 
 // ## Undo

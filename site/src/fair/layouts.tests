@@ -1,3 +1,5 @@
+import ./survey { overlaps }
+
 test "every junction of a ready-made fairground can reach every ring" {
   layout = each(Layout.carousels, Layout.dodgems, Layout.honeycomb, Layout.bridges)
   ground = layout.plan()
@@ -11,6 +13,12 @@ test "a ready-made track is neither cramped nor stretched" {
   for track in ground.tracks() {
     expect 0.7 < (ground.spots[track.to] - ground.spots[track.from]).length() < 2.2
   }
+}
+
+test "no ready-made tracks cross, and no junctions overlap, in a wide window or a tall one" {
+  var ground = Layout.all[each(0..Layout.all.size)].plan()
+  if each(false, true) { ground.turn() }
+  expect overlaps(ground) == []
 }
 
 test "a wheel has a rim and a spoke for each junction but its hub" {
