@@ -93,7 +93,10 @@ pub fn Session.press(edit self, event: PointerEvent, tool: Tool) {
 
 pub fn Session.move(edit self, event: PointerEvent) {
   if @pointers.move(event) is some(motion) and @work is none { @outlook.follow(motion) }
-  if not @holds_tool(event) { return }
+  if @holds_tool(event) { @drag_tool(event) }
+}
+
+fn Session.drag_tool(edit self, event: PointerEvent) {
   at = @outlook.place_under(event.x, event.y)
   var plan = copy @playing.fair.plan
   if edit @work is some(begun) {
@@ -106,7 +109,11 @@ pub fn Session.move(edit self, event: PointerEvent) {
 
 pub fn Session.lift(edit self, event: PointerEvent) {
   @pointers.lift(event)
-  if @holds_tool(event) { @finish_work() }
+  if not @holds_tool(event) { return }
+
+  // A flick may be lifted beyond its last move, and on a track that it's meant to join.
+  if @work?.stroke is some(:poised(_) | :laying(_)) { @drag_tool(event) }
+  @finish_work()
 }
 
 pub fn Session.cancel(edit self, event: PointerEvent) {

@@ -63,6 +63,21 @@ pub fn Plan.nearest(self, among: [Junction], at: Vec2, reach: F32) -> Junction? 
   found
 }
 
+// The nearer end of the track that's closest to a place, unless they're all out of reach.
+pub fn Plan.end_of_track_near(self, at: Vec2, reach: F32) -> Junction? {
+  var found: Lane? = none, least = reach
+  for from, ends in @mesh.neighbors {
+    for to in ends {
+      if to < from { continue }
+      distance = @distance_to(Lane { from, to }, at)
+      if distance < least { (found, least) = (Lane { from, to }, distance) }
+    }
+  }
+
+  track = try found
+  @nearest([track.from, track.to], at, F32.infinity())
+}
+
 // The top left and bottom right corners of all that's been drawn, and of the middle of the field.
 pub fn Plan.bounds(self) -> (Vec2, Vec2) {
   var low = vec2(0, 0), high = vec2(0, 0)
@@ -101,7 +116,7 @@ pub fn Plan.erase(edit self, at: Vec2, radius: F32) {
   @tents.retain(junction => (@spots[junction] - at).length() >= radius)
 }
 
-fn Plan.distance_to(self, track: Lane, at: Vec2) -> F32 {
+pub fn Plan.distance_to(self, track: Lane, at: Vec2) -> F32 {
   (span, offset) = (@spots[track.to] - @spots[track.from], at - @spots[track.from])
   (offset - span * (offset.dot(span) / span.length_squared()).clamp(0, 1)).length()
 }

@@ -1,5 +1,6 @@
 import random
 import shading { direction, vec2 }
+import ../rules/mesh { Lane }
 import ./fair { Fair }
 import ./layouts { Layout }
 import ./sketches { island_of }
@@ -29,6 +30,14 @@ test "a hand that leaps 1,400 tracks in one move joins the line that it crosses"
   var plan = straight_line()
   sweep(edit plan, :track, [vec2(2.625, -3.15), vec2(2.625, 1396.85)])
   expect island_of(plan, 0).size == plan.junctions().size
+}
+
+test "a tent that's pitched on the middle of a long track goes to its end" {
+  var plan = Plan()
+  (left, right) = (plan.junction_at(vec2(0, 0)), plan.junction_at(vec2(2.2, 0)))
+  plan.join(left, right)
+  sweep(edit plan, :tent, [vec2(1.15, 0)])
+  expect plan.tents == [right]
 }
 
 test "a ring is carried by any tool but the eraser, which takes it away" {
@@ -136,7 +145,8 @@ test "a stroke that ends on itself closes a loop, of any size and at any angle" 
   expect plan.tracks().size >= plan.junctions().size >= 5
 }
 
-test "no scribble joins a track that it stays a track's length away from" (seed: u32) {
+// Scribbles between two lines, and comes no closer to them than a track's length.
+fn expect_fences_to_stay_apart(seed: u32) {
   var plan = Plan(), rng = random.new(seed)
   for side in [-1, 1] {
     y = F32(side) * 2.5
@@ -147,6 +157,23 @@ test "no scribble joins a track that it stays a track's length away from" (seed:
   exits = fence.map(junction => plan.mesh.exits(junction))
   for _ in 0..6 { sweep(edit plan, :track, scribble(edit rng, vec2(4, 1.5))) }
   expect fence.map(junction => plan.mesh.exits(junction)) == exits
+}
+
+test "no scribble joins a track that it stays a track's length away from" (seed: u32) {
+  expect_fences_to_stay_apart(seed)
+}
+
+test "rounding doesn't make a straight stroke seem to cross itself, and swerve to another track" {
+  expect_fences_to_stay_apart(1186207098)
+}
+
+test "a straight stroke on the grass lays one unbroken line, at any angle" (seed: u32) {
+  var plan = Plan(), rng = random.new(seed)
+  (from, to) = (anywhere(edit rng, vec2(30, 30)), anywhere(edit rng, vec2(30, 30)))
+  sweep(edit plan, :track, [from, to])
+  expect plan.tracks()
+    == List.filled_by(max(plan.spots.size - 1, 0), k => Lane { from: k, to: k + 1 })
+  expect F32(plan.tracks().size + 1) * 1.15 > (to - from).length()
 }
 
 test "a click lays nothing wherever it is, even if the hand shakes" (seed: u32) {

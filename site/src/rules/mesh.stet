@@ -10,6 +10,8 @@ pub fn Lane.reversed(self) -> Lane { Lane { from: @to, to: @from } }
 // A track is named by either of its lanes.
 pub fn Lane.is_on(self, track: Lane) -> Bool { self == track or self == track.reversed() }
 
+pub fn Lane.has_end(self, junction: Junction) -> Bool { @from == junction or @to == junction }
+
 pub type Mesh { pub readonly neighbors: Map<Junction, List<Junction>> }
   // Every track runs both ways, so a junction has as many exits as entrances.
   claim every lane: Lane {
