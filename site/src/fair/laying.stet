@@ -10,9 +10,32 @@ const clearance: F32 = 0.35
 // A detour is sought this much farther out than the junction that it's bound for.
 const detour_room: F32 = 2.5
 
+// Every track runs between two places on the field, and no two cross.
+pub spec fn is_untangled(ground: Plan) -> Bool {
+  (every lane: Lane {
+    if ground.mesh.has(lane) { 0 <= lane.from < ground.spots.size }
+  })
+    and every a: Lane {
+      every b: Lane {
+        if ground.mesh.has(a) and ground.mesh.has(b) and a.from < a.to and b.from < b.to {
+          not are_crossed(ground.spots, a, b)
+        }
+      }
+    }
+}
+
+// Every track is still there, so nobody is lifted off, and no new one makes a crossing.
+pub spec fn builds_on(later: Plan, earlier: Plan) -> Bool {
+  (every lane: Lane {
+    if earlier.mesh.has(lane) { later.mesh.has(lane) }
+  }) and if is_untangled(earlier) { is_untangled(later) }
+}
+
 // The junction within reach of a place, or else a new one there. If that would be on a track, it's
 // that track's nearer end.
 pub fn junction_for(edit ground: Plan, at: Vec2, reach: F32) -> Junction {
+  claim builds_on(ground, old ground)
+
   if ground.nearest(ground.junctions(), at, reach) is some(junction) { return junction }
   ground.end_of_track_near(at, clearance) else ground.junction_at(at)
 }
@@ -20,6 +43,8 @@ pub fn junction_for(edit ground: Plan, at: Vec2, reach: F32) -> Junction {
 // Joins two junctions: by one track if nothing is in the way, and otherwise by way of others.
 // Returns the junction that it got to.
 pub fn lay_between(edit ground: Plan, from: Junction, to: Junction) -> Junction {
+  claim builds_on(ground, old ground)
+
   if from == to or lay_if_clear(edit ground, Lane { from, to }) { return to }
   for lane in detour(ground, from, to) {
     if not lay_if_clear(edit ground, lane) { return lane.from }
@@ -30,7 +55,11 @@ pub fn lay_between(edit ground: Plan, from: Junction, to: Junction) -> Junction 
 }
 
 // Returns whether the track is now there.
-fn lay_if_clear(edit ground: Plan, track: Lane) -> Bool {
+fn lay_if_clear(edit ground: Plan, lane: Lane) -> Bool {
+  require 0 <= lane.from < ground.spots.size and 0 <= lane.to < ground.spots.size
+  claim builds_on(ground, old ground)
+
+  track = if lane.from < lane.to { lane } else { lane.reversed() }
   if not is_clear(ground, track, ground.junctions(), ground.tracks()) { return false }
   ground.join(track.from, track.to)
   true

@@ -22,11 +22,19 @@ pub fn Plan.course(self) -> Course { Course(@mesh, @rings) }
 
 // One lane of each track.
 pub fn Plan.tracks(self) -> List<Lane> {
+  claim every lane: Lane {
+    if @mesh.has(lane) and 0 <= lane.from < min(lane.to, @spots.size) { result.has(lane) }
+  }
+
   @junctions().flat_map(junction => @mesh.exits(junction)).filter(lane => lane.from < lane.to)
 }
 
 // The junctions that have a track, a ring or a tent.
 pub fn Plan.junctions(self) -> List<Junction> {
+  claim every lane: Lane {
+    if @mesh.has(lane) and 0 <= lane.from < @spots.size { result.has(lane.from) }
+  }
+
   List.filled_by(@spots.size, junction => Int(junction)).filter(junction => {
     @is_built_on(junction) or (@mesh.neighbors.get(junction) is some(ends) and not ends.is_empty())
   })

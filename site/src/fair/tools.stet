@@ -2,7 +2,7 @@
 import shading { Vec2 }
 import ../rules/mesh { Junction }
 import ../rules/rider { Ring }
-import ./laying { junction_for, lay_between }
+import ./laying { builds_on, is_untangled, junction_for, lay_between }
 import ./plan { Plan }
 
 pub type Tool = track | ring | tent | swarm | erase
@@ -21,6 +21,9 @@ pub type Stroke = poised(Vec2) | laying(Junction) | carrying(Ring) | erasing | i
 
 // Any tool but the eraser picks up a ring that's pressed.
 pub fn Stroke.begin(tool: Tool, at: Vec2, edit plan: Plan) -> Stroke {
+  claim if is_untangled(old plan) { is_untangled(plan) }
+  claim if tool != :erase { result != :erasing and builds_on(plan, old plan) }
+
   if tool != :erase and plan.ring_near(at, snap) is some(ring) { return :carrying(ring) }
   match tool {
     :track => :poised(at)
@@ -47,11 +50,22 @@ pub fn Stroke.begin(tool: Tool, at: Vec2, edit plan: Plan) -> Stroke {
 
 // A quick hand skips far between events, so this follows it in small steps.
 pub fn Stroke.drag(edit self, from: Vec2, to: Vec2, edit plan: Plan) {
+  claim if is_untangled(old plan) { is_untangled(plan) }
+  claim if old self != :erasing { self != :erasing and builds_on(plan, old plan) }
+
   steps = ((to - from).length() / longest_step).ceil().to_int_clamped(1, Int.max_value())
-  for step in 1..=steps { @visit(from.mix(to, F32(step) / F32(steps)), edit plan) }
+  for step in 1..=steps {
+    invariant if is_untangled(old plan) { is_untangled(plan) }
+    invariant if old self != :erasing { self != :erasing and builds_on(plan, old plan) }
+
+    @visit(from.mix(to, F32(step) / F32(steps)), edit plan)
+  }
 }
 
 fn Stroke.visit(edit self, at: Vec2, edit plan: Plan) {
+  claim if is_untangled(old plan) { is_untangled(plan) }
+  claim if old self != :erasing { self != :erasing and builds_on(plan, old plan) }
+
   match self {
     :poised(start) => {
       if (at - start).length() < longest_step { return }
