@@ -1,5 +1,6 @@
 // Fairs whose rings can't all be reached from everywhere.
 import shading { Vec2, vec2 }
+import ../rules/rider { Ring }
 import ../scene/show { head_start }
 import ./box_office { beats_in_a_craze }
 import ./fair { Fair }
@@ -163,4 +164,78 @@ test "the riders of a ring that's erased and put back win it, though another han
   passages = run(edit ride, minute)
   expect gray_ones(passages).size == 0
   expect wins(passages, :lagoon) >= stranded >= 8
+}
+
+// ## Giving up
+
+// A line of ten tracks whose lanes are all filled, before its ninth is erased.
+fn choked_line() -> Fair {
+  var ride = straight_ride()
+  while ride.traffic.riders.size < 20 {
+    for spot in copy ride.plan.spots { ride.call_swarm(spot) }
+    _ = run(edit ride, 1)
+  }
+
+  use_tool(edit ride, :erase, [ride.plan.spots[8].mix(ride.plan.spots[9], 0.5)])
+  ride
+}
+
+fn expect_gray_for(edit running: Fair, beats: Int, riders: Int) {
+  for _ in 0..beats { expect gray_ones(run(edit running, 1)).size == riders }
+}
+
+test "gray riders who fill a line give up after 150 beats, and win the ring that's among them" {
+  var ride = choked_line()
+  stranded = gray_ones(run(edit ride, 1)).map(p => p.rider.ticket)
+  expect_gray_for(edit ride, beats: 29, riders: 16)
+  use_tool(edit ride, :ring, [ride.plan.spots[4]])
+  expect_gray_for(edit ride, beats: 120, riders: 16)
+
+  passages = run(edit ride, minute)
+  winners = passages.filter(p => p.outcome == :won and p.rider.ring == :lemon)
+  expect gray_ones(passages).size == 0
+  expect stranded.count(ticket => winners.any(p => p.rider.ticket == ticket)) == 16
+}
+
+test "gray riders with no ring in reach ride on, and give up on the beat after one is hung" {
+  var ride = choked_line()
+  expect_gray_for(edit ride, beats: 400, riders: 16)
+  use_tool(edit ride, :ring, [ride.plan.spots[4]])
+  expect_gray_for(edit ride, beats: 1, riders: 0)
+}
+
+test "gray riders who have a way again before their 151st beat keep their ring" {
+  var ride = choked_line()
+  use_tool(edit ride, :ring, [ride.plan.spots[4]])
+  expect_gray_for(edit ride, beats: 150, riders: 16)
+  use_tool(edit ride, :track, [ride.plan.spots[8], ride.plan.spots[9]])
+  expect run(edit ride, 1).all(p => p.outcome == :joined or p.rider.ring == :lagoon)
+}
+
+fn rings_wanted(passages: [Passage]) -> Map<Int, Ring> {
+  Map.of(passages, p => (p.rider.ticket, p.rider.ring))
+}
+
+test "a beat with a way to its ring starts a rider's count afresh, and another edit doesn't" {
+  set_time_limit(2m)
+  var bridges = three_bridges()
+  whole = copy bridges.plan
+  erase_bridges(edit bridges)
+  first_wanted = rings_wanted(gray_ones(run(edit bridges, 100)))
+  bridges.rebuild(whole)
+  wanted = rings_wanted(run(edit bridges, 2))
+  expect first_wanted.all((ticket, ring) => wanted.get(ticket) == ring)
+
+  erase_bridges(edit bridges)
+  stranded = rings_wanted(gray_ones(run(edit bridges, 1)))
+  expect stranded.count((ticket, _) => first_wanted.has(ticket)) > 15
+  expect_gray_for(edit bridges, beats: 74, riders: stranded.size)
+  lay_line(edit bridges, 9)
+  expect_gray_for(edit bridges, beats: 75, riders: stranded.size)
+
+  passages = run(edit bridges, 1).filter(p => stranded.has(p.rider.ticket))
+  expect passages.size == stranded.size
+  for p in passages {
+    expect p.rider.ring == if whole.spots[p.at].x < 0 { Ring.lagoon } else { Ring.lemon }
+  }
 }

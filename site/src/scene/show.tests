@@ -1,5 +1,7 @@
 import shading { vec2 }
 import ../fair/layouts { Layout }
+import ../fair/passage { Outcome }
+import ../fair/sketches { Sketch }
 
 test "the crown is on the oldest rider, who's never deflected" {
   var show = Show(Layout.bridges.plan())
@@ -23,6 +25,32 @@ test "riders who are cut off are painted gray, and the rest aren't" {
     color = leg.color(1)
     spread = max(color.r, max(color.g, color.b)) - min(color.r, min(color.g, color.b))
     expect (spread < 0.15) == (leg.outcome == :lost)
+  }
+}
+
+test "a rider who gives up takes the color of the nearer ring, not the craze, and wins it crowned" {
+  var ground = Sketch { gaps: [], shortcuts: [], rings: [11], tents: [] }.plan()
+  var show = Show { fair: Fair(ground) }
+  show.call_swarm(ground.spots[0])
+  show.advance(1, 0)
+  ground.erase(ground.spots[10].mix(ground.spots[11], 0.5), 0.1)
+  show.rebuild(ground)
+  show.advance(150, 0)
+  expect show.legs.map(leg => leg.outcome) == [:lost] and show.eldest() is none
+
+  // One ring is hung two tracks from the junction that it's entering, and the craze five.
+  here = show.legs[0].lane.to
+  way = if here <= 5 { 1 } else { -1 }
+  ground.place_ring(:lemon, here + 5 * way)
+  ground.place_ring(:mint, here + 2 * way)
+  show.rebuild(ground)
+  show.start_craze(:lemon)
+  show.call_swarm(ground.spots[here + way])
+  for tracks, outcome in [Outcome.closer, :closer, :won] {
+    show.advance(1, 0)
+    crowned = show.eldest() else panic("nobody wears the crown")
+    expect crowned.quirk == random(0) and crowned.color(1) == livery(:mint)
+    expect (crowned.at, crowned.outcome) == (ground.spots[here + tracks * way], outcome)
   }
 }
 
