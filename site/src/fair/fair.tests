@@ -263,6 +263,71 @@ test "on any fairground, gray riders slow the tents only as they leave fewer lan
   expect_winners_from_every_tent(edit fair, bustle, within: minute + 14 * minute / spare)
 }
 
+// ## Giving up
+
+type Pause = Int where 0 <= it <= 5
+type Happening = ride(Pause) | redraw(Sketch) | cut(Spot) | put_back | swarm(Spot)
+type Happenings = List<Happening> where it.size <= 12
+
+// The rings that tracks lead to from a junction, nearest first. This shares nothing with
+// route.stet.
+fn rings_by_nearness(ground: Plan, start: Junction) -> List<Ring> {
+  var found = List<Ring>(), reached: List<Junction> = [start], farthest = copy reached
+  while not farthest.is_empty() {
+    found.append(Ring.all.filter(ring => farthest.any(it => ground.rings.get(ring) == it)))
+    farthest = ground.junctions().filter(it => {
+      not reached.has(it) and farthest.any(from => ground.mesh.has(Lane { from, to: it }))
+    })
+
+    reached.extend(farthest)
+  }
+
+  found
+}
+
+// Runs some beats, and keeps its own count, by ticket, of each rider's gray beats in a row.
+fn expect_to_give_up_on_time(
+  edit fair: Fair,
+  edit counts: Map<Int, Int>,
+  beats: Int,
+  bustle: Bustle,
+) {
+  in_reach = List.filled_by(fair.plan.spots.size, it => rings_by_nearness(fair.plan, it))
+  for _ in 0..beats {
+    wanted = Map.of(fair.traffic.riders.values(), rider => (rider.ticket, rider.ring))
+    for passage in fair.beat(bustle).filter(p => p.outcome != :joined) {
+      (ticket, rings) = (passage.rider.ticket, in_reach[passage.at])
+      edit count = counts.get_or_insert(ticket, 0)
+      gives_up = count >= 150 and not rings.has(wanted[ticket]) and not rings.is_empty()
+      expect passage.rider.ring == if gives_up { rings[0] } else { wanted[ticket] }
+      expect (passage.outcome == :lost) == not rings.has(passage.rider.ring)
+      count = if passage.outcome == :lost { count + 1 } else { 0 }
+    }
+  }
+}
+
+test "whatever is edited, riders give up just when they've been gray for 150 beats and can" (
+  sketch: Sketch,
+  grass: Spot,
+  spare: Spare,
+  bustle: Bustle,
+  happenings: Happenings,
+) {
+  var fair = haunted_fair(sketch, grass, spare), counts = Map<Int, Int>()
+  first = copy fair.plan
+  for happening in happenings + [:ride(5), :ride(1)] {
+    match happening {
+      :ride(pause) => {
+        expect_to_give_up_on_time(edit fair, edit counts, [1, 2, 75, 148, 149, 150][pause], bustle)
+      }
+      :redraw(other) => fair.rebuild(other.plan())
+      :cut(spot) => use_tool(edit fair, :erase, [first.spots[spot]])
+      :put_back => fair.rebuild(first)
+      :swarm(spot) => fair.call_swarm(first.spots[spot])
+    }
+  }
+}
+
 // ## A tent's patience
 
 // Runs a fair and holds its tents to their patience. A tent is shut out on a beat if it has people
