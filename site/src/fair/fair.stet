@@ -6,7 +6,7 @@ import ../rules/rider { Ring }
 import ../rules/traffic { Traffic }
 import ./box_office { BoxOffice, Bustle, Party }
 import ./passage {
-  Passage, are_newcomers, begin_with_eldest, favor_elders, lead_to, start_from,
+  Passage, are_newcomers, begin_with_eldest, favor_elders, give_up_in_time, lead_to, start_from,
   yields_as_its_move_did,
 }
 import ./plan { Plan }
@@ -55,6 +55,11 @@ pub fn Fair.rebuild(edit self, take plan: Plan) {
       }
   }
 
+  // No edit starts anyone's count of gray beats afresh.
+  claim every lane, rider in @traffic.riders {
+    rider.gray_beats == (old @traffic.riders).get(lane)?.gray_beats
+  }
+
   // Nobody gives up a ring for one that they can't reach.
   claim every lane, rider in @traffic.riders {
     rider == (old @traffic.riders).get(lane) or @traffic.course.can_reach(rider.ring, lane.to)
@@ -97,6 +102,7 @@ pub fn Fair.beat(edit self, bustle: Bustle) -> List<Passage> {
   claim result.size >= riding and start_from(old @traffic, result[..riding])
   claim favor_elders(old @traffic, result[..riding])
   claim begin_with_eldest(old @traffic, result[..riding])
+  claim give_up_in_time(old @traffic, result[..riding])
 
   // The rest are newcomers, who are younger than them all.
   claim are_newcomers(result[riding..], old @traffic.joined)
@@ -132,6 +138,7 @@ fn Fair.move_riders(edit self) -> List<Passage> {
   claim @traffic.joined == old @traffic.joined and @traffic.lifted_off == old @traffic.lifted_off
   claim start_from(old @traffic, result) and lead_to(@traffic, result)
   claim favor_elders(old @traffic, result) and begin_with_eldest(old @traffic, result)
+  claim give_up_in_time(old @traffic, result)
   claim every ride in result { ride.has_true_outcome(@traffic.course) }
 
   moves =

@@ -75,9 +75,9 @@ test "a tent at the far end of a line isn't shut out by busier ones nearer the r
 test "a tent in the middle of a line doesn't pen the gray riders behind it" {
   var fair = Fair(Sketch { gaps: [11], shortcuts: [], rings: [10], tents: [4] }.plan())
   for lane in lanes_around(fair.plan, 0)[..4] { smuggle(edit fair.traffic, lane, :cobalt) }
-  _ = run(edit fair, minute)
   passages = run(edit fair, minute)
   gray = gray_ones(passages)
+  expect gray.size == 4 * minute
   expect gray.count(p => p.at < 5) * 4 >= gray.size and gray.count(p => p.at > 5) * 4 >= gray.size
   expect wins(passages, :lagoon) > 100
 }
@@ -163,28 +163,19 @@ type Spare = Int where 1 <= it <= 20
 // With more, the queue for a narrow track may never end, and gray riders choose last.
 type ModestBustle = Int where 0 <= it <= usual_bustle
 
-// Each gray rider has 5,000 beats to ride every track of its island. One that's still behind a
-// queue, which has filled a lane on nine beats in ten, gets ten times as long.
+// Each rider has 5,000 beats to ride every track of its island, unless it stops being gray.
 fn expect_gray_riders_to_roam(take fair: Fair, bustle: Bustle) {
-  var unridden = Map<Int, List<Lane>>(), beats_filled = Map<Lane, Int>()
+  var unridden = Map<Int, List<Lane>>()
   for lane, rider in fair.traffic.riders {
     unridden[rider.ticket] = lanes_around(fair.plan, lane.to)
   }
 
-  for beat in 1..=50_000 {
+  for _ in 0..5000 {
     if unridden.all((_, lanes) => lanes.is_empty()) { break }
-    _ = fair.beat(bustle)
-    for lane, rider in fair.traffic.riders {
-      if edit unridden.get(rider.ticket) is some(lanes) {
-        lanes.retain(it => not it.is_on(lane))
-      } else {
-        beats_filled.get_or_insert(lane, 0) += 1
+    for passage in fair.beat(bustle) {
+      if edit unridden.get(passage.rider.ticket) is some(lanes) {
+        lanes.retain(it => passage.outcome == :lost and not it.is_on(passage.lane()))
       }
-    }
-
-    if beat != 5000 { continue }
-    for _, lanes in unridden {
-      expect lanes == [] or lanes.any(lane => (beats_filled.get(lane) else 0) >= 4500)
     }
   }
 
@@ -200,7 +191,7 @@ test "on any fairground, each gray rider roams all the tracks that it can reach"
   expect_gray_riders_to_roam(haunted_fair(sketch, grass, spare), bustle)
 }
 
-test "gray riders get past the queue for a lane that feeds three rings" {
+test "no gray rider is left behind the queue for a lane that feeds three rings" {
   sketch = Sketch { gaps: [4], shortcuts: [(0, 4), (4, 11)], rings: [1, 3, 0], tents: [5, 10] }
   expect_gray_riders_to_roam(haunted_fair(sketch, 0, 18), usual_bustle)
 }
@@ -264,6 +255,16 @@ test "on any fairground, gray riders slow the tents only as they leave fewer lan
 }
 
 // ## Giving up
+
+test "on any fairground, the tents get going again though gray riders fill every lane" (
+  sketch: Sketch,
+  grass: Spot,
+  bustle: Bustle,
+) {
+  var fair = haunted_fair(sketch, grass, spare: 0)
+  expect run(edit fair, 150).all(passage => passage.outcome == :lost)
+  expect_winners_from_every_tent(edit fair, bustle, within: minute * 4 / 3)
+}
 
 type Pause = Int where 0 <= it <= 5
 type Happening = ride(Pause) | redraw(Sketch) | cut(Spot) | put_back | swarm(Spot)

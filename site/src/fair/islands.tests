@@ -96,9 +96,9 @@ test "with the three bridges erased, nobody else turns gray, and both rings go o
   erase_bridges(edit bridges)
   stranded = gray_ones(run(edit bridges, 1)).size
   expect stranded > 15
-  for _ in 0..6 {
+  for gray_beats in [149, 0, 0, 0, 0, 0] {
     passages = run(edit bridges, minute)
-    expect gray_ones(passages).size == stranded * minute
+    expect gray_ones(passages).size == stranded * gray_beats
     expect wins(passages, :lagoon) >= 30 and wins(passages, :lemon) >= 30
   }
 }
@@ -120,16 +120,24 @@ test "gray riders spread over both halves of their islands, and win their rings 
   var bridges = three_bridges()
   whole = copy bridges.plan
   erase_bridges(edit bridges)
-  stranded = gray_ones(run(edit bridges, 5 * minute)).map(p => p.rider)
-  heights = gray_ones(run(edit bridges, minute)).map(p => whole.spots[p.at].y)
+
+  // They stay gray for longer than a minute only if their islands have no rings.
+  beats = each(minute, 6 * minute)
+  if beats > minute {
+    for _, hub in whole.rings { use_tool(edit bridges, :erase, [whole.spots[hub]]) }
+  }
+
+  stranded = rings_wanted(gray_ones(run(edit bridges, beats - minute / 2)))
+  heights = gray_ones(run(edit bridges, minute / 2)).map(p => whole.spots[p.at].y)
+  expect heights.size == stranded.size * minute / 2 > 0
   expect heights.count(y => y < -0.1) * 4 >= heights.size
   expect heights.count(y => y > 0.1) * 4 >= heights.size
 
   bridges.rebuild(whole)
   passages = run(edit bridges, 2 * minute)
-  winners = Set.of(passages.filter(p => p.outcome == :won).map(p => p.rider))
+  winners = rings_wanted(passages.filter(p => p.outcome == :won))
   expect gray_ones(passages).size == 0
-  expect stranded.all(rider => winners.has(rider))
+  expect stranded.all((ticket, ring) => winners.get(ticket) == ring)
 }
 
 test "a ride goes on when the spur to a second ring is cut, whether that goes down or up" {
@@ -202,6 +210,9 @@ test "gray riders with no ring in reach ride on, and give up on the beat after o
   expect_gray_for(edit ride, beats: 400, riders: 16)
   use_tool(edit ride, :ring, [ride.plan.spots[4]])
   expect_gray_for(edit ride, beats: 1, riders: 0)
+
+  // They're more of a crowd than the slider asks for, so no party gathers in the tent.
+  expect ride.office.parties == []
 }
 
 test "gray riders who have a way again before their 151st beat keep their ring" {

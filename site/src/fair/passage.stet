@@ -57,12 +57,22 @@ pub spec fn Passage.has_true_outcome(self, course: Course) -> Bool {
 // There's one passage for each rider of this traffic, which comes in by that rider's lane.
 pub spec fn start_from(traffic: Traffic, rides: [Passage]) -> Bool {
   rides.size == traffic.riders.size
-    and (every ride in rides {
-      ride.outcome != :joined and traffic.riders.get(ride.arrival().lane) == ride.rider
-    })
+    and (every ride in rides { ride.outcome != :joined and traffic.is_due(ride.arrival()) })
     and every lane, rider in traffic.riders {
-      any ride in rides { ride.arrival() == Arrival { rider, lane } }
+      any ride in rides { ride.arrival() == traffic.course.arrival(lane, rider) }
     }
+}
+
+// Each keeps its age, and counts this beat if it's gray. None is gray for more than 150 in a row
+// while it can reach some ring, and none gives up a ring that it can reach.
+pub spec fn give_up_in_time(traffic: Traffic, rides: [Passage]) -> Bool {
+  every ride in rides {
+    traffic.riders.get(ride.arrival().lane) is some(before)
+      and ride.rider.ticket == before.ticket
+      and ride.rider.gray_beats == (if ride.outcome == :lost { before.gray_beats + 1 } else { 0 })
+      and (ride.rider.gray_beats <= 150 or not traffic.course.can_reach_a_ring(ride.at))
+      and (ride.rider.ring == before.ring or not traffic.course.can_reach(before.ring, ride.at))
+  }
 }
 
 // They all join, with tickets that count up from this one.

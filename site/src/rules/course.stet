@@ -1,6 +1,6 @@
 // The tracks and the rings, with a route to each ring that's always up to date.
 import ./mesh { Junction, Lane, Mesh }
-import ./rider { Arrival, Exit, Ring }
+import ./rider { Arrival, Exit, Rider, Ring, most_gray_beats }
 import ./route { Route, no_walk_is_shorter }
 
 pub type Course { pub readonly mesh: Mesh, pub readonly routes: Map<Ring, Route> }
@@ -34,8 +34,46 @@ pub fn Course.rings_in_reach(self, from: Junction) -> List<Ring> {
   @routes.keys().filter(ring => @can_reach(ring, from))
 }
 
+// Of rings that are equally near, this is the one that `Ring` names first.
+pub fn Course.nearest_ring(self, from: Junction) -> Ring? {
+  claim (result is not none) == @can_reach_a_ring(from)
+  claim if result is some(ring) { @is_nearest(ring, from) }
+
+  Ring.all.filter(ring => @can_reach(ring, from)).min_by(ring => @routes[ring].distances[from])
+}
+
+pub spec fn Course.is_nearest(self, ring: Ring, from: Junction) -> Bool {
+  @distance(ring, from) is some(least) and every other: Ring {
+    if @distance(other, from) is some(far) { least <= far }
+  }
+}
+
 pub fn Course.is_lost(self, arrival: Arrival) -> Bool {
   not @can_reach(arrival.rider.ring, arrival.lane.to)
+}
+
+// The rider on a lane, as it enters the junction ahead on the next beat. It only gives up then, so
+// that a way which has opened since its last beat still counts.
+pub fn Course.arrival(self, lane: Lane, rider: Rider) -> Arrival {
+  claim result.lane == lane and result.rider.ticket == rider.ticket
+  claim result.rider.gray_beats == if @is_lost(result) { rider.gray_beats + 1 } else { 0 }
+  claim if @is_due_to_give_up(rider, lane.to) {
+    @is_nearest(result.rider.ring, lane.to)
+  } else {
+    result.rider.ring == rider.ring
+  }
+
+  var ring = rider.ring
+  if rider.gray_beats >= most_gray_beats and not @can_reach(ring, lane.to) {
+    ring = @nearest_ring(lane.to) else ring
+  }
+
+  gray_beats = if @can_reach(ring, lane.to) { 0 } else { rider.gray_beats + 1 }
+  Arrival { rider: Rider { ..rider, ring, gray_beats }, lane }
+}
+
+pub spec fn Course.is_due_to_give_up(self, rider: Rider, at: Junction) -> Bool {
+  rider.gray_beats >= most_gray_beats and not @can_reach(rider.ring, at) and @can_reach_a_ring(at)
 }
 
 // A rider may leave by any track of its junction, or by its own ring if that stands there.

@@ -3,8 +3,12 @@ import ./mesh { Lane }
 // There's at most one brass ring of each name.
 pub type Ring = lagoon | lemon | mint | violet | cobalt
 
-// Tickets are given out in order, so a lower one belongs to an older rider.
-pub data Rider { ticket: Int, ring: Ring }
+// A rider gives up its ring after this many beats in a row with no way there.
+pub const most_gray_beats = 150
+
+// Tickets are given out in order, so a lower one belongs to an older rider. `gray_beats` is how
+// many beats in a row it has been lost for, up to and including its latest.
+pub data Rider { ticket: Int, ring: Ring, gray_beats: Int = 0 }
 
 // A rider who enters a junction by this lane.
 pub data Arrival { rider: Rider, lane: Lane }

@@ -59,19 +59,19 @@ pub fn Traffic.admit(edit self, lane: Lane, ring: Ring) -> Rider? {
   rider
 }
 
-// Takes every rider through the junction ahead of it, and returns what each did there.
+// Takes every rider through the junction ahead of it, and returns what each did there. Those who
+// give up do so first, so every rule here goes by their new rings.
 pub fn Traffic.beat(edit self, appeal: pure fn(Course, Arrival, Exit) -> Int) -> List<Move> {
   claim identical(@course, old @course)
 
   // Every rider that enters a junction leaves it, one to an exit.
   claim result.size == old @riders.size and contest.are_apart(result)
   claim every lane, rider in old @riders {
-    any move in result { move.arrival == Arrival { rider, lane } }
+    any move in result { move.arrival == @course.arrival(lane, rider) }
   }
 
   claim every move in result {
-    (old @riders).get(move.arrival.lane) == move.arrival.rider
-      and @course.allows(move.arrival, move.exit)
+    (old self).is_due(move.arrival) and @course.allows(move.arrival, move.exit)
   }
 
   // Each is then on the lane that it took, unless it took its ring, and nobody else is riding.
@@ -83,7 +83,7 @@ pub fn Traffic.beat(edit self, appeal: pure fn(Course, Arrival, Exit) -> Int) ->
   claim @won == old @won + result.count(move => move.exit is :ring(_))
   claim @joined == old @joined and @lifted_off == old @lifted_off
 
-  // A beat neither cuts a rider off from its ring, nor finds it a way there.
+  // Taking an exit neither cuts a rider off from its ring, nor finds it a way there.
   claim every move in result {
     if move.exit is :track(lane) {
       @course.is_lost(Arrival { ..move.arrival, lane }) == @course.is_lost(move.arrival)
@@ -108,8 +108,7 @@ pub fn Traffic.beat(edit self, appeal: pure fn(Course, Arrival, Exit) -> Int) ->
 
   // The eldest is at the head of the queue, where nobody can have taken the exit that it needs.
   prove every turn, move in moves {
-    @riders.get(moves[0].arrival.lane) == moves[0].arrival.rider
-      and (turn == 0 or not @is_eldest(move.arrival))
+    @is_due(moves[0].arrival) and (turn == 0 or not @is_eldest(move.arrival))
   }
 
   prove every turn, move in moves { yields_only_to_elders(@course, moves, move) } by {
@@ -149,10 +148,15 @@ proof fn earlier_is_older(course: Course, moves: [Move], turn: Int) {
   claim yields_only_to_elders(course, moves, moves[turn])
 }
 
+// This is one of the riders, as it will enter its junction on the next beat.
+pub spec fn Traffic.is_due(self, arrival: Arrival) -> Bool {
+  @riders.get(arrival.lane) is some(rider) and arrival == @course.arrival(arrival.lane, rider)
+}
+
 // The rider can reach its ring, and everyone else who can is younger.
 pub spec fn Traffic.is_eldest(self, arrival: Arrival) -> Bool {
   not @course.is_lost(arrival) and every lane, rider in @riders {
-    arrival.rider.ticket <= rider.ticket or @course.is_lost(Arrival { rider, lane })
+    arrival.rider.ticket <= rider.ticket or @course.is_lost(@course.arrival(lane, rider))
   }
 }
 
@@ -160,10 +164,12 @@ pub spec fn Traffic.is_eldest(self, arrival: Arrival) -> Bool {
 // them, so they mustn't take one that somebody needs.
 pub fn Traffic.queue(self) -> List<Arrival> {
   claim result.size == @riders.size
-  claim every arrival in result { @riders.get(arrival.lane) == arrival.rider }
-  claim every lane, rider in @riders { result.has(Arrival { rider, lane }) }
+  claim every arrival in result { @is_due(arrival) }
+  claim every lane, rider in @riders { result.has(@course.arrival(lane, rider)) }
   claim every i, a in result {
-    every j, b in result { i == j or a.lane != b.lane }
+    every j, b in result {
+      i == j or (a.lane != b.lane and a.rider.ticket != b.rider.ticket)
+    }
   }
 
   claim every i, a in result {
@@ -175,7 +181,7 @@ pub fn Traffic.queue(self) -> List<Arrival> {
   }
 
   @riders
-    .map((lane, rider) => Arrival { rider, lane })
+    .map((lane, rider) => @course.arrival(lane, rider))
     .sorted_by(arrival => (@course.is_lost(arrival), arrival.rider.ticket))
 }
 
@@ -212,13 +218,13 @@ pub fn Traffic.change_course(edit self, take course: Course) {
 }
 
 // Riders whose ring has gone pick another that they can reach. If there's none, they go on wanting
-// the old one, which may be put back. They keep their places and their ages.
+// the old one, which may be put back. They keep their places, their ages and their counts.
 pub fn Traffic.redirect(edit self) {
   claim identical(self, Traffic { ..old self, riders: @riders })
   claim @riders.size == old @riders.size
   claim every lane, rider in old @riders {
     @riders.get(lane) is some(now)
-      and now.ticket == rider.ticket
+      and now == Rider { ..rider, ring: now.ring }
       and if not @course.routes.has(rider.ring) and @course.can_reach_a_ring(lane.to) {
         @course.can_reach(now.ring, lane.to)
       } else {

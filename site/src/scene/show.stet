@@ -6,7 +6,7 @@ import ../fair/fair { Fair }
 import ../fair/passage { Passage }
 import ../fair/plan { Plan }
 import ../fair/taste
-import ../rules/rider { Arrival, Ring }
+import ../rules/rider { Ring }
 import ./leg { Leg }
 import ./marks { Spark }
 import ./paint { Instant, livery }
@@ -80,7 +80,9 @@ fn Show.move_on(edit self, bustle: Bustle) -> List<Passage> {
   claim every k, leg in @legs { shows(leg, result[k], @fair.plan) }
 
   // Unless everyone is lost, the crown is on the oldest rider who isn't.
-  claim if before.riders.any((lane, rider) => not before.course.is_lost(Arrival { rider, lane })) {
+  claim if before.riders.any(
+    (lane, rider) => not before.course.is_lost(before.course.arrival(lane, rider))
+  ) {
     before.is_eldest(result[0].arrival()) and identical(@eldest(), some(@legs[0]))
   } else {
     @eldest() is none
