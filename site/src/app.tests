@@ -231,6 +231,34 @@ test "a tent sends nobody until a track leads to a ring, as its hint says" {
   expect tab.texts(css("dd"))[2] != "0"
 }
 
+test "a stroke across a line is drawn bending to a junction, and riders turn there and win" {
+  set_time_limit(4m)
+  (tab, canvas) = (open_fair(), css("canvas"))
+  tab.set_gpu_drawing(false)
+  tab.resize(1280, 760)
+  tab.type("Fairground", "Empty field")
+  wait(100ms)
+  for (tool, from, to) in [
+    ("Track", (400.0, 380.0), (900.0, 380.0)),
+    ("Track", (580.0, 200.0), (580.0, 540.0)),
+    ("Tent", (580.0, 200.0), (580.0, 200.0)),
+    ("Ring", (890.0, 380.0), (890.0, 380.0)),
+  ] {
+    tab.click(tool)
+    tab.point_at(canvas, from.0, from.1)
+    tab.pointer_down()
+    tab.point_at(canvas, to.0, to.1)
+    tab.pointer_up()
+  }
+
+  // Just below the line, the track is to the left of where the hand went.
+  play_for(tab, 100ms)
+  expect brightness(tab.color_at(canvas, 563, 398))
+    > brightness(tab.color_at(canvas, 580, 398)) + 20
+  play_for(tab, 6s)
+  expect tab.texts(css("dd"))[2] != "0"
+}
+
 test "the wheel zooms about the pointer, and the right button builds nothing" {
   set_time_limit(2m)
   (tab, canvas) = (open_fair(), css("canvas"))
