@@ -2,37 +2,43 @@
 
 A fairground at night, drawn in the browser by WebGPU. Riders race along two-way tracks to brass rings, and no junction has room to wait. The oldest rider chooses first, and whoever loses an exit blushes and is flung down another. A ring takes one rider on each beat, so a popular one grows a whirlpool of near misses.
 
-Drag to lay tracks, hang rings, pitch tents for riders to come out of, pour in a swarm, or erase. Press a ring to make it the craze, or drag it and watch its crowd give chase. The oldest rider wears a crown, and those who are cut off from their rings turn gray. Scroll or pinch to zoom in on their faces, and drag with the right button or two fingers to look around. A press that's cancelled, or that turns out to begin a pinch, leaves no trace: the fair goes on as it would have without it. There are four ready-made fairgrounds, and an empty field. Undo goes back up to 50 steps, and brings back a drawing that another fairground replaced. Nothing is saved.
+Drag to lay tracks, hang rings, pitch tents for riders to come out of, pour in a swarm, or erase. Press a ring to make it the craze, or drag it and watch its crowd give chase. The oldest rider wears a crown, and those who are cut off from their rings turn gray. Scroll or pinch to zoom in on their faces, and drag with the right button or two fingers to look around. A press that's cancelled, or that turns out to begin a pinch, leaves no trace: the fair goes on as it would have without it. There are four ready-made fairgrounds, and an empty field. Undo goes back up to 50 steps, and brings back a drawing that another fairground replaced.
 
     stet run     # serves it, for a browser that has WebGPU
     stet prove   # proves the rules
     stet test    # runs the tests
 
-## Questions for the owner
+## Limits
 
-The spec doesn't settle these, so each stays as it was built.
+- A keyboard works the toolbar, but using a tool, moving a ring, zooming and looking around all need a pointer.
+- Nothing is saved, so a reload loses the drawing. There's no Redo.
+- A second finger, or a palm, takes back the whole stroke that's under way. Riders may then jump to where they'd have been without it.
+- A tent may be silent for minutes. On the ready-made fairgrounds, one has been for nearly two at the opening Crowd, and three at the largest.
 
-- **Should a keyboard be able to play?** It works the toolbar, but using a tool, moving a ring, zooming and looking around all need a pointer. The arrow keys could move a cursor over the field.
-- **Should a drawing be harder to lose?** A reload loses it, Undo has no Redo, and a second finger or a palm takes back the whole stroke that's under way, however long it is.
-- **Should tracks always join where they meet?** They join only near a junction. About one stroke in 20 crosses a line without joining it, and one in 8 that ends on a line stops short. Every crossing could get a junction.
-- **Should gray riders ever go home?** They ride until there's a way to their ring, so they can choke an island for good, even one that's given a new ring. With one lane spare, a tent may be silent for many minutes. Only erasing their tracks removes them.
-- **May gray riders choose last?** The spec has the oldest at each junction choose first. An old gray rider doesn't, so that the oldest who can reach its ring always gets closer. Behind a busy lane, it may wait for over half an hour.
-- **May a tent be silent for minutes?** On the ready-made fairgrounds, one has been for nearly two minutes at the opening Crowd, and three at the largest. Less patience would share the lanes more evenly, and interrupt the other tents more.
+## Where tracks meet
+
+- A stroke of Track joins every track that it begins on, crosses or ends on, its own included, however fast the hand moves. No two tracks cross without a junction, and junctions never overlap.
+- It joins a track by bending to that track's nearer end, and goes round by other junctions if something is in the way. Tracks that are already there are never split or moved, so laying one removes no rider.
+- A stroke that stays a whole track's length from all other tracks joins none. A click lays nothing, and Undo takes back a whole stroke in one step.
 
 ## When a ring is cut off
 
 - A tent sends riders only to rings that it can reach. If there's none, it sends nobody.
 - A swarm wants the craze where that can be reached, and otherwise a ring that can. Where none can, nobody joins.
 - People who are still waiting to join when their ring is cut off go home. So do those whose tent or tracks are taken away.
-- Those who are already riding turn gray. Each keeps riding, keeps its age and its ring, and heads for that ring once there's a way again.
-- Riders whose ring is erased turn gray too, if they can reach no other. They head for the first that comes within reach, or for their own if it's put back.
+- Those who are already riding turn gray. Each keeps riding, keeps its age, and heads for its ring if there's a way again before it gives up. No rider goes home.
+- After 150 gray beats in a row, which is a minute at the opening tempo, a rider gives up its ring. From its next beat it rides for the nearest that it can reach, counted in tracks from the junction that it's entering. A tie goes to the first of lagoon, lemon, mint, violet and cobalt, which is the order that rings are hung in.
+- It takes that ring's color, counts toward its crowd, and may take the crown. It doesn't go back to its old ring.
+- If it can reach no ring, it roams on, and gives up on the first beat after one comes within reach.
+- A beat that's ridden with a way to its ring starts the count afresh. No edit does.
+- Riders whose ring is erased pick another at once. If they can reach none they turn gray too, and head for the first that comes within reach, or for their own if it's put back.
 - Gray riders don't count toward the crowd that the Crowd slider asks for.
-- Gray riders roam all the tracks that they can reach, and while one is near, no newcomer sets off the wrong way and turns it back. They do choose last, so they can't get past a queue of other riders until it has a gap.
-- If gray riders fill every lane of an island, nobody can join there.
+- Gray riders roam all the tracks that they can reach, and while one is near, no newcomer sets off the wrong way and turns it back. They do choose last, so they may bunch behind a queue of other riders.
+- If gray riders fill every lane of an island, nobody can join there until they give up.
 
 ## How the tents share
 
-Every tent that can reach a ring goes on sending riders, unless Crowd is 0 or gray riders fill its island.
+Every tent that can reach a ring goes on sending riders, unless Crowd is 0. Gray riders who fill its island hold it up until they give up.
 
 - Riders come in parties. No new party gathers for a ring while its crowd, with those who are waiting to join, is as large as the slider asks. The craze's share is much the largest, so the whole crowd swells for a while when the craze moves on.
 - Empty tents get parties by lot, but one that has stood empty for 75 beats is next on its island.
@@ -41,15 +47,19 @@ Every tent that can reach a ring goes on sending riders, unless Crowd is 0 or gr
 
 ## What's proved
 
-These hold for any tracks, rings and riders. They're proved in site/src/rules, and fair/fair.stet carries them over to a whole beat of the fair, newcomers and all.
+These hold for any tracks, rings and riders. Those about riders are proved in site/src/rules, and fair/fair.stet carries them over to a whole beat of the fair, with its newcomers and those who give up on it.
 
 - Every rider that enters a junction leaves it on that beat, one to an exit. An exit is always left for the last to choose. A ring counts as one more exit of its junction, for its own riders.
 - A rider who can reach its ring is deflected only if older riders took every exit that leads closer.
 - On every beat, the oldest rider who can reach its ring takes it or gets one track closer. Distance is counted in tracks, by the shortest way, and a ring can be reached just when tracks lead there. Riders who can't reach their rings choose last, whatever their age, or they could spoil this.
 - Newcomers join only after the riders have chosen, by exits that none of them took. Each is younger than everyone who's riding.
 - Nobody joins for a ring that they can't reach at that moment. A newcomer who tries a lane is let onto it exactly when it's spare and their ring can be reached. A party that's given its turn sends someone if a lane toward its ring is spare.
-- While the tracks and rings stay as they are, no rider turns gray, or stops being gray.
-- A rider keeps its ring unless that's erased. It then picks another as soon as there's one that it can reach, and never one that it can't.
+- While the tracks and rings stay as they are, no rider turns gray, and none stops being gray except by giving up.
+- No rider is gray for more than 150 beats in a row while it can reach some ring. None gives up sooner, or gives up a ring that it can reach. One who gives up keeps its age, and rides for a ring that's as near as any.
+- A beat with a way to its ring starts a rider's count afresh, and no edit changes the count.
+- An edit changes a rider's ring only if that's erased. It then picks another as soon as there's one that it can reach, and never one that it can't.
+- No tool but the eraser removes a track, and an edit lifts off only those whose track has gone.
+- If no two tracks cross, none do after any stroke. That's because each new track is checked against all the others before it's laid. The proof shows that no stroke skips that check. The arithmetic that spots a crossing is only tested.
 - Everyone who has joined is still riding, has won a ring, or was lifted off a track that was taken away. Only joining counts as joining, and only taking a ring counts as winning.
 - An edit leaves nobody waiting in a tent that's gone, or at a junction that has no track.
 - The tracks and rings that the riders go by are those of the plan that's drawn, however that's been rebuilt.
@@ -62,12 +72,11 @@ The proofs stop in three places.
 - They don't say that any party gathers, stays, or is given its turn. That, and all else that the tents and swarms decide, is only tested.
 - They cover a beat or an edit that finishes. That none panics is only tested, apart from there always being an exit.
 
-No rule is left to a check at run time.
-
 ## What's only tested
 
-- **The tents,** on drawn fairgrounds of 12 junctions with up to four tents and no swarm. The tests hold them to the rules for sharing on every beat, though to the size of the crowd only where there's one ring. With no gray riders, each tent sends a winner within 200 beats, which is 80 seconds at the opening tempo, and none is shut out for more than 60. Gray riders slow them: the limit is 255 beats where they leave 20 lanes spare, and 2,250 where they leave one. The ready-made fairgrounds get 300 beats, at a Crowd of 1 and of 4.
-- **Who rides where:** which rings the tents and swarms pick, that gray riders roam and aren't counted, that whirlpools turn one way, the crazes and the layouts. Roaming is tested up to the Crowd that the page opens with, since above that a queue may never end. A gray rider gets 5,000 beats to ride every track, or 50,000 behind a lane that's nearly always full.
+- **Where tracks meet,** on drawn lines, zigzags and loops, measured by geometry that the tools don't share: that a stroke joins what it meets and nothing that it stays clear of, that nothing overlaps, and that a shaky click lays nothing. The ready-made fairgrounds are held to the same, both as they open and after 20 long strokes.
+- **The tents,** on drawn fairgrounds of 12 junctions with up to four tents and no swarm. The tests hold them to the rules for sharing on every beat, though to the size of the crowd only where there's one ring. With no gray riders, each tent sends a winner within 200 beats, which is 80 seconds at the opening tempo, and none is shut out for more than 60. Where gray riders fill every lane, the 200 beats count from when they give up. The ready-made fairgrounds get 300 beats, at a Crowd of 1 and of 4.
+- **Who rides where:** which rings the tents and swarms pick, that gray riders roam and aren't counted, how a tie between rings is broken, that whirlpools turn one way, the crazes and the layouts. Roaming is tested up to the Crowd that the page opens with. A rider who's still gray after 5,000 beats has to have ridden every track.
 - **Whole visits,** made up at random: that Undo gets back every drawing and has no empty steps, that only the pointer which began a stroke affects it, and that those who are drawn riding are just those who are. Zooming is tested in windows from 200 to 4,000 pixels on a side.
 - **The page,** in Chromium with a GPU that's drawn in software: the tools, Undo, Pause, the wheel, pinching, a cancelled press, and that the tracks, rings, tents, riders, blushes, tails, curls, sparks and crown are drawn where they should be.
 
@@ -75,6 +84,6 @@ Dragging with the right button is tested, but not in a browser. The frame rate h
 
 ## The code
 
-In site/src, rules/ has the proved rules, in whole numbers. fair/ gives the junctions places, decides who wants to ride and turns each beat into passages, scene/ draws it, and the files beside them are the page.
+In site/src, rules/ has the proved rules, in whole numbers. fair/ gives the junctions places, lays the tracks, decides who wants to ride and turns each beat into passages, scene/ draws it, and the files beside them are the page.
 
 The page uses Stet's look, icons, extra/gestures and extra/undo. It leaves extra/zoomable, which is for a picture that has edges, and the widgets for menus and tooltips, since a plain select and two titles do those jobs.
