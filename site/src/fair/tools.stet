@@ -54,12 +54,7 @@ pub fn Stroke.drag(edit self, from: Vec2, to: Vec2, edit plan: Plan) {
   claim if old self != :erasing { self != :erasing and builds_on(plan, old plan) }
 
   steps = ((to - from).length() / longest_step).ceil().to_int_clamped(1, Int.max_value())
-  for step in 1..=steps {
-    invariant if is_untangled(old plan) { is_untangled(plan) }
-    invariant if old self != :erasing { self != :erasing and builds_on(plan, old plan) }
-
-    @visit(from.mix(to, F32(step) / F32(steps)), edit plan)
-  }
+  for step in 1..=steps { @visit(from.mix(to, F32(step) / F32(steps)), edit plan) }
 }
 
 fn Stroke.visit(edit self, at: Vec2, edit plan: Plan) {
