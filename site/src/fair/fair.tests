@@ -160,9 +160,6 @@ fn lanes_around(ground: Plan, start: Junction) -> List<Lane> {
 
 type Spare = Int where 1 <= it <= 20
 
-// With more, the queue for a narrow track may never end, and gray riders choose last.
-type ModestBustle = Int where 0 <= it <= usual_bustle
-
 // Each rider has 5,000 beats to ride every track of its island, unless it stops being gray.
 fn expect_gray_riders_to_roam(take fair: Fair, bustle: Bustle) {
   var unridden = Map<Int, List<Lane>>()
@@ -186,7 +183,7 @@ test "on any fairground, each gray rider roams all the tracks that it can reach"
   sketch: Sketch,
   grass: Spot,
   spare: Spare,
-  bustle: ModestBustle,
+  bustle: Bustle,
 ) {
   expect_gray_riders_to_roam(haunted_fair(sketch, grass, spare), bustle)
 }
