@@ -11,9 +11,22 @@ Drag to lay tracks, hang rings, pitch tents for riders to come out of, pour in a
 ## Limits
 
 - A keyboard works the toolbar, but using a tool, moving a ring, zooming and looking around all need a pointer.
-- Nothing is saved, so a reload loses the drawing. There's no Redo.
+- There's no Redo.
+- There's room for 20 named fairgrounds, and a name has 1 to 40 characters.
+- A link holds up to 2,000 junctions.
 - A second finger, or a palm, takes back the whole stroke that's under way. Riders may then jump to where they'd have been without it.
 - A tent may be silent for minutes. On the ready-made fairgrounds, one has been for nearly two at the opening Crowd, and three at the largest.
+
+## Keeping and sending a drawing
+
+A drawing is its tracks, its tents, and its rings with their colors. It comes back with every junction within a hundredth of a track's length of its place, however often it's passed on. It opens in full swing, all in view, and the way up that it was drawn.
+
+- **The last drawing** is the one that was last changed, in any tab, by a finished stroke or by Undo. The page opens on it. Undo brings it back once a link or another fairground has replaced it.
+- **Save** keeps a copy under a name, which is trimmed of spaces. That copy changes only if it's saved over or deleted, and both ask first.
+- **Copy link** copies an address that holds the whole drawing. Once that drawing is edited, a reload gives the edited one.
+- A link that's cut short, garbled or too large is refused whole, and so is one that breaks a rule of drawings. The page says so, and opens as it would without it.
+- If the device won't keep something, the page says so, and what it kept before is safe. One unreadable fairground doesn't affect the others.
+- Saving, deleting and copying disturb no rider, and aren't steps of Undo.
 
 ## Where tracks meet
 
