@@ -16,6 +16,10 @@ pub type Plan {
 
 pub fn Plan.new() -> Plan { Plan {} }
 
+pub fn Plan.of(spots: List<Vec2>, mesh: Mesh, rings: Map<Ring, Junction>, tents: List<Junction>) -> Plan {
+  Plan { spots, mesh, rings, tents }
+}
+
 // ## Looking things up
 
 pub fn Plan.course(self) -> Course { Course(@mesh, @rings) }

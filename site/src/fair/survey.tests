@@ -3,6 +3,7 @@ import random { Rng }
 import shading { Vec2, direction, vec2 }
 import ../rules/mesh { Junction, Lane }
 import ./plan { Plan }
+import ./tools { Stroke, Tool }
 
 // The sizes that scene/tracks.stet draws, from the middle to the edge.
 const junction_radius: F32 = 0.19
@@ -60,6 +61,37 @@ pub fn overlaps(ground: Plan) -> List<Overlap> {
   }
 
   found
+}
+
+// Whether two plans have the same tracks, rings and tents, to within a hundredth of a track.
+pub fn is_same_drawing(a: Plan, b: Plan) -> Bool {
+  (ours, theirs) = (a.junctions(), b.junctions())
+  var twins = Map<Junction, Junction>()
+  for junction in ours {
+    twins[junction] = theirs.first_where(it => (b.spots[it] - a.spots[junction]).length() <= 0.01)
+      else return false
+  }
+
+  ours.size == theirs.size
+    and a.tracks().size == b.tracks().size
+    and a.tracks().all(track => b.mesh.has(Lane { from: twins[track.from], to: twins[track.to] }))
+    and a.tents.map(tent => twins[tent]).sorted() == b.tents.sorted()
+    and a.rings.size == b.rings.size
+    and a.rings.all((ring, junction) => b.rings.get(ring) == twins[junction])
+}
+
+pub fn draw(edit ground: Plan, tool: Tool, path: [Vec2]) {
+  var stroke = Stroke.begin(tool, path[0], edit ground)
+  for k in 1..path.size { stroke.drag(path[k - 1], path[k], edit ground) }
+}
+
+// Some strokes of every tool, around a place on the field.
+pub fn doodle(edit ground: Plan, edit rng: Rng, center: Vec2) {
+  for _ in 0..rng.between(0, 14) {
+    tool = rng.choice([Tool.track, :track, :track, :ring, :tent, :erase]) else panic("there are six")
+    path = scribble(edit rng, vec2(4, 3)).map(at => at + center)
+    draw(edit ground, tool, if tool == :track { path[..] } else { path[..rng.between(1, 2)] })
+  }
 }
 
 // A hand's path within `room` of the middle of the field. It's a line, a zigzag or a loop.
