@@ -7,6 +7,9 @@ import ./plan { Plan }
 // A junction and a track that doesn't end there are kept this far apart, so that they don't touch.
 const clearance: F32 = 0.35
 
+// No stroke has been seen to need a third of this. A drawing with a track of over 8 can't be kept.
+const longest_track: F32 = 7.9
+
 // A detour is sought this much farther out than the junction that it's bound for.
 const detour_room: F32 = 2.5
 
@@ -65,9 +68,11 @@ fn lay_if_clear(edit ground: Plan, lane: Lane) -> Bool {
   true
 }
 
-// The track is there already, or else would neither brush these junctions nor cross these tracks.
+// The track is there already, or else isn't too long, and would neither brush these junctions nor
+// cross these tracks.
 fn is_clear(ground: Plan, track: Lane, junctions: [Junction], tracks: [Lane]) -> Bool {
   if ground.mesh.has(track) { return true }
+  if (ground.spots[track.to] - ground.spots[track.from]).length() > longest_track { return false }
   others = junctions.filter(junction => not track.has_end(junction))
   others.all(junction => ground.distance_to(track, ground.spots[junction]) >= clearance)
     and tracks.all(other => not are_crossed(ground.spots, track, other))
