@@ -24,8 +24,15 @@ pub type Session {
 pub type Version { layout: Layout, plan: Plan, is_edited: Bool }
 
 // A use of a tool by one pointer, which is at `hand` on the field. `untouched` is the show as it
-// would be without that, which plays on unseen.
-data Work { tool: Tool, pointer: Int, hand: Vec2, stroke: Stroke, untouched: Show }
+// would be without that, which plays on unseen. `far_view` is the view that it had to zoom in from.
+data Work {
+  tool: Tool,
+  pointer: Int,
+  hand: Vec2,
+  stroke: Stroke,
+  untouched: Show,
+  far_view: Viewport?,
+}
 
 pub fn Session.new() -> Session { Session {} }
 
@@ -85,7 +92,9 @@ pub fn Session.press(edit self, event: PointerEvent, tool: Tool) {
   at = @outlook.place_under(event.x, event.y)
   var plan = copy @playing.fair.plan
   stroke = Stroke.begin(tool, at, edit plan)
-  @work = Work { tool, pointer: event.id, hand: at, stroke, untouched: @playing }
+  far_view = if @outlook.is_too_far_to_build() { some(@outlook) } else { none }
+  @work = Work { tool, pointer: event.id, hand: at, stroke, untouched: @playing, far_view }
+  @outlook.close_in(event.x, event.y)
   @build(plan)
   if stroke is :carrying(ring) { @playing.start_craze(ring) }
   @call_swarm()
@@ -123,6 +132,7 @@ pub fn Session.cancel(edit self, event: PointerEvent) {
 
 pub fn Session.zoom(edit self, event: PointerEvent) {
   @outlook.follow(gestures.wheel(event, always_zooms: true))
+  if @work is not none { @outlook.close_in(event.x, event.y) }
 }
 
 // A mouse or a pen may hover over the field while a finger is at work.
@@ -138,7 +148,9 @@ fn Session.finish_work(edit self) {
 // The first finger of a pinch wasn't meant to do anything. Putting back just the plan wouldn't
 // restore the riders that it erased, or call off its swarm or its craze.
 fn Session.abandon_work(edit self) {
-  if @work.take() is some(begun) { @playing = begun.untouched }
+  begun = @work.take() else return
+  if begun.far_view is some(earlier) { @outlook = earlier }
+  @playing = begun.untouched
 }
 
 fn Session.build(edit self, plan: Plan) {

@@ -41,6 +41,29 @@ test "a window that's resized during a stroke doesn't drag the tool across the f
   expect visit.playing.fair.plan.tracks() == []
 }
 
+// Two tents that are 100,000 tracks apart.
+fn vast_field() -> Session {
+  var visit = empty_field(), plan = Plan()
+  for x in [F32(-50_000), 50_000] { plan.pitch_tent(plan.junction_at(vec2(x, 0))) }
+  visit.start_show(plan)
+  visit
+}
+
+test "on a vast drawing, a tool zooms in to a pixel for each track, and stays that close" {
+  var visit = vast_field()
+  visit.press(mouse(474, 300), :track)
+  if each(false, true) { visit.zoom(PointerEvent { ..mouse(474, 300), dy: 500 }) }
+  visit.lift(mouse(574, 300))
+  expect 90 <= visit.playing.fair.plan.tracks().size <= 100
+}
+
+test "if that press is cancelled, the view is as it was" {
+  var visit = vast_field()
+  visit.press(mouse(474, 300), :track)
+  visit.cancel(mouse(474, 300))
+  expect visit.outlook == vast_field().outlook
+}
+
 // ## Tracks that meet
 
 // A line across the empty field, with a ring at its right end. A track is 49 pixels long here.

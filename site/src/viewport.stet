@@ -14,6 +14,9 @@ fn toolbar_height(size: Vec2) -> F32 {
 // The view takes in at least this much of the field each way, so that there's room to draw.
 const least_span: F32 = 12
 
+// In pixels to a track. A phone shows the whole field at this, and a window of no size gets it too.
+const least_scale: F32 = 0.001
+
 // `size` is the window's, in the pixels of CSS. `whole_scale` is that of the opening view.
 pub type Viewport { pub readonly size: Vec2, placement: Placement, whole_scale: F64 }
 
@@ -22,7 +25,7 @@ pub fn Viewport.new(size: Vec2, ground: Plan) -> Viewport {
   (low, high) = ground.bounds()
   span = (high - low + 2).max(vec2(least_span, least_span))
   room = vec2(size.x, max(size.y - heading_height - toolbar_height(size), size.y * 0.6))
-  scale = max(min(room.x / span.x, room.y / span.y), 1)
+  scale = max(min(room.x / span.x, room.y / span.y), least_scale)
   middle = (size + vec2(0, heading_height - toolbar_height(size))) / 2
   origin = middle - low.mix(high, 0.5) * scale
   placement = Placement { x: F64(origin.x), y: F64(origin.y), scale: F64(scale) }
@@ -40,6 +43,14 @@ pub fn Viewport.place_under(self, x: F64, y: F64) -> Vec2 {
 
 pub fn Viewport.camera(self) -> Camera2d {
   Camera2d { top_left: @place_under(0, 0), size: @size / F32(@placement.scale) }
+}
+
+// From farther out than a pixel to a track, a short drag would lay thousands of tracks.
+pub fn Viewport.is_too_far_to_build(self) -> Bool { @placement.scale < 1 }
+
+// Zooms in about a point of the window, if that's needed to build.
+pub fn Viewport.close_in(edit self, x: F64, y: F64) {
+  if @is_too_far_to_build() { @follow(Motion { x, y, scale: 1 / @placement.scale }) }
 }
 
 // The limits stretch to take in the opening view, or the first gesture would jump away from it.

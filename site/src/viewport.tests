@@ -7,6 +7,15 @@ test "on a phone, the whole fairground is clear of the heading and the toolbar" 
   expect phone.place_under(0, 90).y < low.y and high.y < phone.place_under(0, 645).y
 }
 
+test "a drawing is all in view on a phone, however far it reaches" {
+  var plan = Plan()
+  far = each(vec2(2100, 0), vec2(0, 700), vec2(65_536, 65_536))
+  for at in [far, -far] { plan.pitch_tent(plan.junction_at(at)) }
+  phone = Viewport(vec2(390, 780), plan)
+  (low, high) = (phone.place_under(-0.1, 83.9), phone.place_under(390.1, 630.1))
+  expect low.x < -far.x and low.y < -far.y and far.x < high.x and far.y < high.y
+}
+
 test "zooming keeps the place under the pointer where it is" {
   var outlook = Viewport(vec2(948, 600), Layout.carousels.plan())
   before = outlook.place_under(200, 100)
