@@ -29,6 +29,8 @@ table hint(choice: Tool) -> Str {
 }
 
 pub view Toolbar(edit visit: Session) {
+  live layout = if @visit.origin is :ready_made(it) { it } else { Layout.empty }
+
   <footer class="toolbar">
     <p class="hint">{hint(@tool)}</p>
     <div class="panel">
@@ -59,7 +61,7 @@ pub view Toolbar(edit visit: Session) {
       >
         <Icon name={icons.undo_2}/>
       </button>
-      <select aria-label="Fairground" value={@visit.layout} on.change={@visit.open(value)}>
+      <select aria-label="Fairground" value={@layout} on.change={@visit.open(value)}>
         for choice in Layout.all {
           <option value={choice.name}>{choice.title}</option>
         }

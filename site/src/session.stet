@@ -3,25 +3,36 @@ import shading { Vec2, vec2 }
 import extra/gestures
 import extra/undo
 import ./fair/box_office { Bustle }
+import ./fair/drawing { Drawing }
 import ./fair/layouts { Layout }
 import ./fair/plan { Plan }
 import ./fair/tools { Stroke, Tool }
+import ./keeping/code
 import ./scene/show { Show }
 import ./viewport { Viewport }
 
-// `is_edited` says that the plan has changed since its fairground opened.
+// Where the drawing on the field came from.
+pub type Origin = ready_made(Layout) | last | named(Text) | link
+
+// `drawing` is the code of what's on the field, without any stroke that's under way. `is_edited`
+// says that it has changed since it opened.
 pub type Session {
   pub readonly playing: Show = Show(Plan()),
   pub readonly outlook: Viewport = Viewport(vec2(0, 0), Plan()),
-  pub readonly layout: Layout = :carousels,
+  pub readonly origin: Origin = :ready_made(:carousels),
+  pub readonly drawing: Text? = none,
+  pub readonly last_change: Change? = none,
   pub readonly history: undo.History<Version> = undo.History<Version>.new(max_steps: 50),
   is_edited: Bool = false,
   pointers: gestures.Pointers = gestures.Pointers.new(),
   work: Work? = none,
 }
 
+// What a stroke or an Undo left on the field. `number` tells apart two that left the same drawing.
+pub data Change { number: Int, drawing: Text }
+
 // What Undo can go back to.
-pub type Version { layout: Layout, plan: Plan, is_edited: Bool }
+pub type Version { origin: Origin, plan: Plan, drawing: Text?, is_edited: Bool }
 
 // A use of a tool by one pointer, which is at `hand` on the field. `untouched` is the show as it
 // would be without that, which plays on unseen. `far_view` is the view that it had to zoom in from.
@@ -36,14 +47,35 @@ data Work {
 
 pub fn Session.new() -> Session { Session {} }
 
-// Only a fairground that's been edited is kept, so one Undo gets back to it from any later choice.
 pub fn Session.open(edit self, choice: Layout) {
-  @finish_work()
-  if @is_edited { @history.record(@version_of(@playing)) }
   var plan = choice.plan()
   if @outlook.size.y > @outlook.size.x { plan.turn() }
-  (@layout, @is_edited) = (choice, false)
+  @replace(:ready_made(choice), plan, code.write(Drawing.of(plan)))
+}
+
+// Changes nothing if the code is refused.
+pub fn Session.open_code(edit self, origin: Origin, drawing: Str, most_junctions: Int) {
+  @replace(origin, code.read(drawing, most_junctions).plan(), drawing)
+}
+
+// Only the visitor's own work is kept, so one Undo gets back to it from any later choice.
+fn Session.replace(edit self, origin: Origin, plan: Plan, drawing: Str) {
+  @finish_work()
+  if @is_edited or (@origin == :last and not @is_next_to_undo()) {
+    @history.record(@version_of(@playing))
+  }
+
+  (@origin, @drawing, @is_edited) = (origin, drawing, false)
   @start_show(plan)
+}
+
+// Whether Undo would bring back this very drawing. It leaves the history as it was.
+fn Session.is_next_to_undo(edit self) -> Bool {
+  var earlier = @version_of(@playing)
+  if not @history.undo(edit earlier) { return false }
+  is_same = earlier.drawing == @drawing
+  @history.redo(edit earlier)
+  is_same
 }
 
 fn Session.start_show(edit self, plan: Plan) {
@@ -51,12 +83,18 @@ fn Session.start_show(edit self, plan: Plan) {
 }
 
 fn Session.version_of(self, show: Show) -> Version {
-  Version { layout: @layout, plan: show.fair.plan, is_edited: @is_edited }
+  Version { origin: @origin, plan: show.fair.plan, drawing: @drawing, is_edited: @is_edited }
+}
+
+fn Session.note_change(edit self) {
+  drawing = code.write(Drawing.of(@playing.fair.plan))
+  @last_change = Change { number: (@last_change?.number else 0) + 1, drawing }
+  @drawing = drawing
 }
 
 fn Session.has_opened(self) -> Bool { @outlook.size.x > 0 }
 
-// The first fair opens here, since its layout depends on the window's shape.
+// A ready-made fair first opens here, since its layout depends on the window's shape.
 pub fn Session.fit_to(edit self, size: Vec2) {
   if size == @outlook.size { return }
 
@@ -64,7 +102,7 @@ pub fn Session.fit_to(edit self, size: Vec2) {
   if @work is not none { return @outlook.resize(size) }
   is_first = not @has_opened()
   @outlook = Viewport(size, @playing.fair.plan)
-  if is_first { @open(@layout) }
+  if is_first and @origin is :ready_made(layout) { @open(layout) }
 }
 
 pub fn Session.advance(edit self, beats: F32, bustle: Bustle) {
@@ -79,7 +117,8 @@ pub fn Session.take_back(edit self) {
 
   // With no edit left to take back, this is another fairground, where the riders have no place.
   if @is_edited { @build(earlier.plan) } else { @start_show(earlier.plan) }
-  (@layout, @is_edited) = (earlier.layout, earlier.is_edited)
+  (@origin, @is_edited) = (earlier.origin, earlier.is_edited)
+  @note_change()
 }
 
 // ## The pointer
@@ -143,6 +182,7 @@ fn Session.finish_work(edit self) {
   if done.untouched.fair.plan.looks_like(@playing.fair.plan) { return }
   @history.record(@version_of(done.untouched))
   @is_edited = true
+  @note_change()
 }
 
 // The first finger of a pinch wasn't meant to do anything. Putting back just the plan wouldn't

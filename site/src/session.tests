@@ -1,7 +1,8 @@
 import random
 import ./fair/box_office { usual_bustle }
 import ./fair/samples { minute }
-import ./fair/survey { overlaps, scribble }
+import ./fair/survey { is_same_drawing, overlaps, scribble }
+import ./keeping/samples as drawings
 import ./rules/rider { Ring }
 import ./rules/traffic { Traffic }
 
@@ -9,7 +10,7 @@ import ./rules/traffic { Traffic }
 
 // A track is 36 pixels long on this field, and its middle is at (474, 300).
 fn empty_field() -> Session {
-  var visit = Session { layout: :empty }
+  var visit = Session { origin: :ready_made(:empty) }
   visit.fit_to(vec2(948, 600))
   visit
 }
@@ -68,7 +69,7 @@ test "if that press is cancelled, the view is as it was" {
 
 // A line across the empty field, with a ring at its right end. A track is 49 pixels long here.
 fn line_with_ring() -> Session {
-  var visit = Session { layout: :empty }
+  var visit = Session { origin: :ready_made(:empty) }
   visit.fit_to(vec2(1280, 760))
   sweep(edit visit, :track, mouse(400, 380), mouse(900, 380))
   sweep(edit visit, :ring, mouse(890, 380), mouse(890, 380))
@@ -116,22 +117,22 @@ test "on each fairground, 20 long strokes overlap nothing, lift nobody off and c
   visit.fit_to(vec2(1280, 760))
   visit.open(Layout.all[each(0..Layout.all.size)])
   riders = copy visit.playing.fair.traffic.riders
-  var earlier = List<Drawing>()
+  var earlier = List<Picture>()
   for _ in 0..20 {
-    before = drawing(visit)
+    before = picture(visit)
     path = scribble(edit rng, vec2(600, 300) / 40).map(at => at * 40 + vec2(640, 380))
     events = path.map(at => mouse(F64(at.x), F64(at.y)))
     visit.press(events[0], :track)
     for event in events { visit.move(event) }
     visit.lift(events[events.size - 1])
-    if drawing(visit) != before { earlier.push(before) }
+    if picture(visit) != before { earlier.push(before) }
   }
 
   expect overlaps(visit.playing.fair.plan) == []
   expect visit.playing.fair.traffic.riders == riders
   for before in reverse earlier {
     visit.take_back()
-    expect drawing(visit) == before
+    expect picture(visit) == before
   }
 
   expect visit.playing.fair.traffic.riders == riders and not visit.history.can_undo()
@@ -150,7 +151,7 @@ test "Undo of an edit keeps the riders, and Undo of a choice brings none along" 
   visit.take_back()
   expect visit.playing.fair.traffic.riders == later and later.size != riding
   visit.take_back()
-  expect visit.layout == :empty and visit.playing.fair.traffic.riders.is_empty()
+  expect visit.origin == :ready_made(:empty) and visit.playing.fair.traffic.riders.is_empty()
   expect visit.playing.fair.plan.tracks().size == 8
 }
 
@@ -160,7 +161,7 @@ test "a stroke that's under way when another fairground is chosen is kept too" {
   visit.open(:bridges)
   visit.lift(mouse(300, 300))
   visit.take_back()
-  expect visit.layout == :empty and visit.playing.fair.plan.rings.size == 1
+  expect visit.origin == :ready_made(:empty) and visit.playing.fair.plan.rings.size == 1
 }
 
 test "a press before the first frame leaves nothing to undo" {
@@ -200,6 +201,86 @@ test "a swarm whose tracks were undone while paused doesn't turn up on the next 
   expect visit.playing.fair.traffic.joined == 0
 }
 
+// ## Drawings that are kept
+
+fn reopen(edit visit: Session, origin: Origin, drawing: Str) {
+  visit.open_code(origin, drawing, 2000)
+}
+
+fn crossroads_code() -> Text { code.write(Drawing.of(drawings.crossroads())) }
+
+fn edited_honeycomb() -> Text {
+  var visit = empty_field()
+  visit.open(:honeycomb)
+  sweep(edit visit, :track, mouse(100, 100), mouse(800, 500))
+  visit.drawing else panic("a fairground is open")
+}
+
+test "a drawing that's opened before the first frame is in full swing, and isn't turned" {
+  var visit = Session()
+  reopen(edit visit, :last, crossroads_code())
+  visit.fit_to(vec2(390, 780))
+  expect is_same_drawing(visit.playing.fair.plan, drawings.crossroads())
+  expect visit.playing.fair.traffic.won > 20
+  expect visit.last_change is none and not visit.history.can_undo()
+}
+
+test "two Undos get back from a stroke on a link to the last drawing, with riders of its own" {
+  var visit = Session()
+  reopen(edit visit, :last, crossroads_code())
+  opening = copy visit.playing.fair.traffic
+  reopen(edit visit, :link, edited_honeycomb())
+  visit.fit_to(vec2(948, 600))
+  sweep(edit visit, :track, mouse(100, 500), mouse(800, 100))
+  visit.take_back()
+  expect visit.last_change?.drawing == edited_honeycomb()
+  visit.take_back()
+  expect visit.last_change?.drawing == crossroads_code() and visit.playing.fair.traffic == opening
+  expect not visit.history.can_undo()
+}
+
+test "passing over the last drawing in the menu again and again makes one step of Undo" {
+  var visit = empty_field()
+  for _ in 0..3 {
+    reopen(edit visit, :last, crossroads_code())
+    visit.open(:empty)
+  }
+
+  visit.take_back()
+  expect visit.drawing == crossroads_code() and not visit.history.can_undo()
+}
+
+test "a stroke is no part of the drawing until it's finished, and never if it's taken back" {
+  var visit = line_with_ring()
+  before = (copy visit.drawing, copy visit.last_change)
+  visit.press(mouse(600, 380), :erase)
+  expect visit.playing.fair.plan.tracks().size < 9 and (visit.drawing, visit.last_change) == before
+  visit.cancel(mouse(600, 380))
+  expect (visit.drawing, visit.last_change) == before
+}
+
+test "each fairground with 20 long strokes has a short code, and is the same after ten passes" (
+  seed: u16,
+) {
+  set_time_limit(4m)
+  var visit = empty_field(), rng = random.new(seed)
+  visit.fit_to(vec2(1280, 760))
+  visit.open(Layout.all[each(0..Layout.all.size)])
+  for _ in 0..20 {
+    (from, to) = (mouse(20, 90 + rng.float() * 590), mouse(1260, 90 + rng.float() * 590))
+    sweep(edit visit, :track, from, to)
+  }
+
+  var ground = copy visit.playing.fair.plan
+  for _ in 0..10 {
+    text = code.write(Drawing.of(ground))
+    expect text == visit.drawing and text.size < 7000
+    ground = code.read(text, 2000).plan()
+  }
+
+  expect is_same_drawing(ground, visit.playing.fair.plan)
+}
+
 // ## While paused
 
 test "erasing every track leaves no rider in the picture, even before the next beat" {
@@ -222,7 +303,15 @@ data Point { column: Notch, row: Notch }
 
 fn Point.mouse(self) -> PointerEvent { mouse(364 + F64(@column) * 20, 190 + F64(@row) * 20) }
 
-type Deed = click(Tool, Point) | drag(Tool, Point, Point) | choose(Layout) | undo | watch
+type Deed =
+  | click(Tool, Point)
+  | drag(Tool, Point, Point)
+  | choose(Layout)
+  | open_last
+  | follow_link
+  | undo
+  | watch
+
 type Deeds = List<Deed> where it.size <= 16
 
 fn perform(edit visit: Session, deed: Deed) {
@@ -230,17 +319,19 @@ fn perform(edit visit: Session, deed: Deed) {
     :click(tool, at) => sweep(edit visit, tool, at.mouse(), at.mouse())
     :drag(tool, from, to) => sweep(edit visit, tool, from.mouse(), to.mouse())
     :choose(layout) => visit.open(layout)
+    :open_last => reopen(edit visit, :last, visit.last_change?.drawing else crossroads_code())
+    :follow_link => reopen(edit visit, :link, crossroads_code())
     :undo => visit.take_back()
     :watch => visit.advance(1, usual_bustle)
   }
 }
 
 // What a visitor can see of the plan.
-data Drawing { tracks: List<(Vec2, Vec2)>, rings: Map<Ring, Vec2>, tents: List<Vec2> }
+data Picture { tracks: List<(Vec2, Vec2)>, rings: Map<Ring, Vec2>, tents: List<Vec2> }
 
-fn drawing(visit: Session) -> Drawing {
+fn picture(visit: Session) -> Picture {
   ground = visit.playing.fair.plan
-  Drawing {
+  Picture {
     tracks: ground.tracks().map(lane => (ground.spots[lane.from], ground.spots[lane.to])),
     rings: Map.of(ground.rings.keys(), ring => (ring, ground.spots[ground.rings[ring]])),
     tents: ground.tents.map(tent => ground.spots[tent]),
@@ -251,20 +342,39 @@ test "in any visit, Undo gets back to each drawing that was made, and its fairgr
   deeds: Deeds,
 ) {
   set_time_limit(4m)
-  var visit = empty_field(), made = List<(Layout, Drawing)>()
+  var visit = empty_field(), made = List<(Origin, Picture)>()
   for deed in deeds {
-    before = (visit.layout, drawing(visit))
+    before = (visit.origin, picture(visit))
     perform(edit visit, deed)
-    after = (visit.layout, drawing(visit))
-    if after == before or deed is :choose(_) { continue }
+    after = (visit.origin, picture(visit))
+    if after == before or deed is :choose(_) | :open_last | :follow_link { continue }
     if deed != :undo { made.push(after) } else if made.last() == before { _ = made.pop() }
   }
 
   for wanted in reverse made {
-    while (visit.layout, drawing(visit)) != wanted {
+    while (visit.origin, picture(visit)) != wanted {
       expect visit.history.can_undo()
       visit.take_back()
     }
+  }
+}
+
+test "in any visit, the last drawing is what the latest real stroke or Undo left" (deeds: Deeds) {
+  set_time_limit(4m)
+  var visit = empty_field()
+  for deed in deeds {
+    (before, earlier, can_undo) = (picture(visit), copy visit.last_change, visit.history.can_undo())
+    perform(edit visit, deed)
+    is_change = match deed {
+      :click(_, _) | :drag(_, _, _) => picture(visit) != before
+      :undo => can_undo
+      else => false
+    }
+
+    expect (visit.last_change != earlier) == is_change
+    if is_change { expect visit.last_change?.drawing == visit.drawing }
+    kept = code.read(visit.drawing else "", 2000)
+    expect is_same_drawing(kept.plan(), visit.playing.fair.plan)
   }
 }
 
@@ -301,7 +411,7 @@ test "in any visit, a stroke does the same whatever other pointers and the windo
     busy.move(at.finger())
   }
 
-  expect drawing(busy) == drawing(calm)
+  expect picture(busy) == picture(calm)
   expect busy.playing.fair.traffic.riders == calm.playing.fair.traffic.riders
 }
 
@@ -324,10 +434,10 @@ test "in any visit, a stroke becomes a step of Undo just when it changes the dra
   set_time_limit(4m)
   var visit = empty_field()
   for deed in deeds {
-    (before, history) = (drawing(visit), copy visit.history)
+    (before, history) = (picture(visit), copy visit.history)
     perform(edit visit, deed)
     if deed is :click(_, _) | :drag(_, _, _) {
-      expect (visit.history == history) == (drawing(visit) == before)
+      expect (visit.history == history) == (picture(visit) == before)
     }
   }
 }
