@@ -3,13 +3,33 @@ import browser
 import gpu
 import graphics
 import shading { vec2 }
+import widgets/toasts
 import ./controls { Toolbar }
+import ./keeping/menu { FairgroundMenu }
+import ./keeping/shelf
 import ./scene/scene
 import ./session { Session }
 
 var visit = Session()
 var screen: HTMLCanvasElement? = none
 var has_gpu: Bool? = none
+
+task open_last_drawing { menu.open_last(edit @visit) }
+
+task keep_changes {
+  restart on @visit.last_change?.number
+
+  change = @visit.last_change else return
+  if not shelf.keep_last(change.drawing) { warn_unkept() }
+}
+
+// Every stroke may fail in the same way, and one notice at a time is enough.
+action warn_unkept() {
+  skip if running
+
+  toasts.show("This device couldn't keep your last drawing.", kind: :error, duration: 10s)
+  await sleep(10s)
+}
 
 // A browser may take its GPU away, as after a long sleep, and then have none for a while.
 task find_gpu {
@@ -55,7 +75,10 @@ view Page() {
       on.contextmenu={event.prevent_default()}
     ></canvas>
     <Marquee/>
-    <Toolbar visit={edit @visit}/>
+    <Toolbar visit={edit @visit}>
+      <FairgroundMenu visit={@visit} on.choose={menu.choose(edit @visit, value)}/>
+    </Toolbar>
+    <toasts.ToastList/>
     if @has_gpu == false {
       <p class="alert no-gpu">"This page needs a browser that has WebGPU."</p>
     }

@@ -1,7 +1,6 @@
 // The toolbar, and the settings that it changes.
 import icons { Icon }
 import ./fair/box_office { Bustle, usual_bustle }
-import ./fair/layouts { Layout }
 import ./fair/tools { Tool }
 import ./session { Session }
 
@@ -28,9 +27,7 @@ table hint(choice: Tool) -> Str {
   :erase => "Drag across tracks, rings and tents to take them away."
 }
 
-pub view Toolbar(edit visit: Session) {
-  live layout = if @visit.origin is :ready_made(it) { it } else { Layout.empty }
-
+pub view Toolbar(edit visit: Session, children: view()) {
   <footer class="toolbar">
     <p class="hint">{hint(@tool)}</p>
     <div class="panel">
@@ -61,11 +58,7 @@ pub view Toolbar(edit visit: Session) {
       >
         <Icon name={icons.undo_2}/>
       </button>
-      <select aria-label="Fairground" value={@layout} on.change={@visit.open(value)}>
-        for choice in Layout.all {
-          <option value={choice.name}>{choice.title}</option>
-        }
-      </select>
+      children()
     </div>
   </footer>
 }

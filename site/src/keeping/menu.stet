@@ -1,0 +1,53 @@
+// The Fairground menu, and the opening of what it lists.
+import widgets/toasts
+import ../fair/layouts { Layout }
+import ../session { Origin, Session }
+import ./shelf
+
+// Codes that wouldn't open. Their entries are disabled, or the arrow keys couldn't get past them.
+var unreadable = Set<Text>()
+
+// Returns false if there's none, or it can't be opened.
+pub fn open_last(edit visit: Session) -> ignorable Bool {
+  shelf.fetch_last() is some(drawing) and open_kept(edit visit, :last, drawing, "Your last drawing")
+}
+
+fn open_kept(edit visit: Session, origin: Origin, drawing: Str, title: Str) -> ignorable Bool {
+  visit.open_code(origin, drawing, shelf.most_junctions) catch _ {
+    @unreadable.add(drawing)
+    toasts.show("{title} can't be opened.", kind: :error, duration: 10s)
+    return false
+  }
+
+  true
+}
+
+pub fn choose(edit visit: Session, entry: Str) {
+  if Layout.from_name(entry) is some(layout) { return visit.open(layout) }
+  open_last(edit visit)
+}
+
+// An entry that's shown can't be chosen again. So one that's kept is shown only while it's just
+// what's on the field, and otherwise this is "".
+fn entry_for(visit: Session, last: Text?) -> Text {
+  match visit.origin {
+    :ready_made(layout) => layout.name
+    else => if visit.drawing == last { "last" } else { "" }
+  }
+}
+
+pub view FairgroundMenu(visit: Session, on.choose: Text) {
+  live shown = entry_for(visit, shelf.last)
+
+  <select aria-label="Fairground" value={@shown} on.change={on.choose(value)}>
+    if @shown == "" { <option value="" disabled>"This drawing"</option> }
+    if shelf.last is some(drawing) {
+      <option value="last" disabled={@unreadable.has(drawing)}>"Last drawing"</option>
+    }
+    <optgroup label="Ready-made">
+      for layout in Layout.all {
+        <option value={layout.name}>{layout.title}</option>
+      }
+    </optgroup>
+  </select>
+}

@@ -1,0 +1,97 @@
+import shading { vec2 }
+import test_tabs { css, open_blank_tab, wait }
+import ./fair/plan { Plan }
+import ./fair/survey { is_same_drawing }
+import ./keeping/code
+import ./keeping/samples { crossed_tracks, crossroads, grid }
+import ./keeping/visits {
+  code_of, counts, drag, draw_crossroads, last_drawing, open_field, opening_counts, plan_of, press,
+  reload, return_to_crossroads,
+}
+import ./viewport { Viewport }
+
+with test_tabs
+
+const couldnt_keep = "This device couldn't keep your last drawing."
+
+test "the page opens on the last drawing, even if another fairground was chosen since" {
+  set_time_limit(4m)
+  tab = open_field()
+  expect tab.value("Fairground") == "carousels" and tab.count(css("option[value=last]")) == 0
+  draw_crossroads(tab)
+  expect is_same_drawing(plan_of(last_drawing(tab)), crossroads())
+  for _ in 0..2 {
+    reload(tab)
+    expect tab.value("Fairground") == "last" and tab.is_disabled("Undo")
+    expect counts(tab)[0] != "0" and counts(tab)[2] != "0"
+    tab.type("Fairground", "Dodgems")
+  }
+
+  // The view is centered on the drawing, which moves the ring from (863, 380) to (879, 396).
+  tab.click("Pause")
+  tab.click("Undo")
+  tab.set_gpu_drawing(true)
+  wait(200ms)
+  expect counts(tab) == opening_counts(crossroads())
+  ring = tab.color_at(css("canvas"), 879, 396)
+  expect min(ring.g, ring.b) > max(170, ring.r + 30)
+}
+
+test "a stroke that's under way, taken back or undone isn't kept" {
+  set_time_limit(4m)
+  (tab, canvas) = (open_field(), css("canvas"))
+  draw_crossroads(tab)
+  tab.click("Erase")
+  tab.point_at(canvas, 720, 380)
+  tab.pointer_down()
+  reload(tab)
+  tab.pointer_up()
+  expect plan_of(last_drawing(tab)).tracks().size == 16
+
+  tab.click("Erase")
+  tab.finger_down(canvas, 720, 396)
+  tab.finger_down(canvas, 300, 300, finger: 2)
+  for finger in [1, 2] { tab.finger_up(finger: finger) }
+  reload(tab)
+  expect plan_of(last_drawing(tab)).tracks().size == 16
+
+  press(tab, "Erase", 720, 396)
+  expect plan_of(last_drawing(tab)).tracks().size < 16
+  tab.click("Undo")
+  reload(tab)
+  expect plan_of(last_drawing(tab)).tracks().size == 16
+}
+
+test "another tab's change leaves this field alone, and the menu opens whichever came last" {
+  tab = return_to_crossroads()
+  tab.store(:local, "fairground/last", code.write(grid(120)))
+  expect counts(tab) == opening_counts(crossroads()) and tab.value("Fairground") == ""
+  tab.type("Fairground", "Last drawing")
+  expect counts(tab) == opening_counts(grid(120).plan()) and tab.value("Fairground") == "last"
+  tab.click("Undo")
+  expect last_drawing(tab) == code_of(crossroads())
+}
+
+test "a last drawing that's damaged, breaks a rule or is huge is passed over, and left as it is" {
+  set_time_limit(2m)
+  tab = open_blank_tab()
+  text = each("", "\{\"tracks\": 3}", code.write(crossed_tracks()), code.write(grid(20_001)))
+  tab.store(:local, "fairground/last", text)
+  tab.visit("/")
+  expect tab.is_visible("Your last drawing can't be opened.")
+  expect tab.value("Fairground") == "carousels" and last_drawing(tab) == text
+}
+
+test "a full device is reported once for many strokes, and keeps what it had" {
+  set_time_limit(4m)
+  tab = open_field()
+  draw_crossroads(tab)
+  before = last_drawing(tab)
+  expect not tab.is_visible(couldnt_keep)
+  tab.set_storage_full(true)
+  for y in [250.0, 310.0] { drag(tab, "Track", (700, y), (900, y)) }
+  expect tab.count(css(".toast"), showing: couldnt_keep) == 1 and last_drawing(tab) == before
+  tab.set_storage_full(false)
+  tab.click("Undo")
+  expect plan_of(last_drawing(tab)).tracks().size == 16 + 4
+}
