@@ -32,6 +32,16 @@ main { color: #efe6d6; user-select: none; }
 .panel .segmented { background: #262044; }
 .panel .segmented [aria-pressed=true] { background: #e8b04a; color: #20140a; }
 
+/* Notices stay clear of the toolbar, and the fair can be seen playing behind a dialog. */
+.toasts { --toasts-inset: 6rem 1rem auto auto; }
+.toast, dialog { border: 1px solid #e8b04a44; background: #17132b; color: #efe6d6; }
+dialog { border-radius: 0.9rem; user-select: text; overflow-wrap: anywhere; }
+dialog::backdrop { background: #0e0c2066; backdrop-filter: none; }
+dialog h2 { font: italic 700 1.3rem/1.2 Georgia, serif; color: #ffd27d; }
+dialog h3 { font-size: 0.9rem; }
+dialog input { background-color: #262044; }
+dialog .list li { align-items: center; justify-content: space-between; padding-block: 0.15rem; }
+
 @media (max-width: 600px) {
   .marquee { padding: 0.5rem 1rem; }
   .marquee dl div { display: flex; gap: 0.4rem; align-items: baseline; }

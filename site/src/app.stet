@@ -3,9 +3,11 @@ import browser
 import gpu
 import graphics
 import shading { vec2 }
+import widgets/dialog
 import widgets/toasts
 import ./controls { Toolbar }
 import ./keeping/menu { FairgroundMenu }
+import ./keeping/saving { SaveButton }
 import ./keeping/shelf
 import ./scene/scene
 import ./session { Session }
@@ -77,7 +79,9 @@ view Page() {
     <Marquee/>
     <Toolbar visit={edit @visit}>
       <FairgroundMenu visit={@visit} on.choose={menu.choose(edit @visit, value)}/>
+      <SaveButton drawing={@visit.drawing}/>
     </Toolbar>
+    <dialog.ConfirmDialog/>
     <toasts.ToastList/>
     if @has_gpu == false {
       <p class="alert no-gpu">"This page needs a browser that has WebGPU."</p>

@@ -2,7 +2,9 @@
 import widgets/toasts
 import ../fair/layouts { Layout }
 import ../session { Origin, Session }
-import ./shelf
+import ./shelf { Saved }
+
+const named_entry = "named/"
 
 // Codes that wouldn't open. Their entries are disabled, or the arrow keys couldn't get past them.
 var unreadable = Set<Text>()
@@ -24,20 +26,26 @@ fn open_kept(edit visit: Session, origin: Origin, drawing: Str, title: Str) -> i
 
 pub fn choose(edit visit: Session, entry: Str) {
   if Layout.from_name(entry) is some(layout) { return visit.open(layout) }
-  open_last(edit visit)
+  if entry.strip_prefix(named_entry) is some(name) {
+    open_kept(edit visit, :named(name), shelf.fetch(name) else "", "“{name}”")
+  } else {
+    open_last(edit visit)
+  }
 }
 
 // An entry that's shown can't be chosen again. So one that's kept is shown only while it's just
 // what's on the field, and otherwise this is "".
-fn entry_for(visit: Session, last: Text?) -> Text {
+fn entry_for(visit: Session, last: Text?, named: [Saved]) -> Text {
   match visit.origin {
     :ready_made(layout) => layout.name
+    :named(name) if named.any(it => it.name == name and it.drawing == visit.drawing) =>
+      named_entry + name
     else => if visit.drawing == last { "last" } else { "" }
   }
 }
 
 pub view FairgroundMenu(visit: Session, on.choose: Text) {
-  live shown = entry_for(visit, shelf.last)
+  live shown = entry_for(visit, shelf.last, shelf.named)
 
   <select aria-label="Fairground" value={@shown} on.change={on.choose(value)}>
     if @shown == "" { <option value="" disabled>"This drawing"</option> }
@@ -49,5 +57,14 @@ pub view FairgroundMenu(visit: Session, on.choose: Text) {
         <option value={layout.name}>{layout.title}</option>
       }
     </optgroup>
+    if not shelf.named.is_empty() {
+      <optgroup label="Yours">
+        for saved in shelf.named {
+          <option value={named_entry + saved.name} disabled={@unreadable.has(saved.drawing)}>
+            {saved.name}
+          </option>
+        }
+      </optgroup>
+    }
   </select>
 }

@@ -1,28 +1,62 @@
 // What the device keeps. Each drawing has a key to itself, so a save that fails, a text that's
 // damaged or another tab's save can't touch the rest.
+import browser
 import storage
 import ./code
+import ./names
 
 // Opening a drawing that's much larger would hold up the page for many seconds.
 pub const most_junctions = 20_000
 
 const prefix = "fairground/"
 const last_key = "{prefix}last"
+const named_prefix = "{prefix}named/"
 
-// This is for the menu to list. Whatever opens or changes a drawing asks the device afresh.
+// Two tabs that save at once may go over the room, but only tampering could make this many.
+const most_listed = 10 * names.most_fairgrounds
+
+pub data Saved { key name: Text, drawing: Text }
+
+// These are for the menu to list. Whatever opens or changes a drawing asks the device afresh.
 pub var last = fetch_last()
+pub var named = fetch_all()
 
 live other_tabs = storage.watch(prefix, on.outside_change: look_again())
 
-fn look_again() { @last = fetch_last() }
+pub fn look_again() { (@last, @named) = (fetch_last(), fetch_all()) }
 
 pub fn fetch_last() -> Text? { Storage.get(:local, last_key) }
 
-// Returns whether it was kept.
+pub fn fetch(name: Str) -> Text? { Storage.get(:local, named_prefix + name) }
+
+pub fn fetch_names() -> List<Text> {
+  var found = Storage.keys(:local).filter_map(key => Text(try key.strip_prefix(named_prefix)))
+  found.retain(names.is_name)
+  found.truncate(most_listed)
+  alphabet = Collator(navigator.language)
+  found.sort_with((a, b) => alphabet.compare(a, b) < 0)
+  found
+}
+
+fn fetch_all() -> List<Saved> {
+  fetch_names().filter_map(name => Saved { name, drawing: try fetch(name) })
+}
+
+// These three return whether the device did as it was asked.
 pub fn keep_last(drawing: Str) -> Bool {
-  is_kept = would_open(drawing) and Storage.set(:local, last_key, drawing)
+  would_open(drawing) and write(last_key, drawing)
+}
+
+pub fn save(name: Str, drawing: Str) -> Bool {
+  would_open(drawing) and write(named_prefix + name, drawing)
+}
+
+pub fn delete(name: Str) -> Bool { write(named_prefix + name, none) }
+
+fn write(key: Str, text: Str?) -> Bool {
+  is_written = Storage.set(:local, key, text)
   look_again()
-  is_kept
+  is_written
 }
 
 // A drawing that opens is never replaced by one that wouldn't.

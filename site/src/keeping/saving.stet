@@ -1,0 +1,96 @@
+// The Save button, and its dialog, where named fairgrounds are saved and deleted.
+import icons { Icon }
+import widgets/dialog
+import widgets/toasts
+import ./names { most_characters, most_fairgrounds }
+import ./shelf
+
+pub view SaveButton(drawing: Text?) {
+  var is_open = false
+
+  <button
+    class="ghost icon"
+    aria-label="Save"
+    title="Save, or delete what's saved"
+    disabled={drawing is none}
+    on.click={shelf.look_again(); @is_open = true}
+  >
+    <Icon name={icons.save}/>
+  </button>
+  if @is_open and drawing is some(text) {
+    <SaveDialog drawing={text} on.close={@is_open = false}/>
+  }
+}
+
+view SaveDialog(drawing: Text, on.close) {
+  var typed = ""
+  var problem = ""
+
+  action submit() {
+    skip if running
+
+    name = names.tidy(@typed)
+    @problem = ""
+    if names.judge(name, shelf.fetch_names()) == :taken and not await may_replace(name) { return }
+
+    // Another tab may have taken the room while that question was up.
+    @problem = match names.judge(name, shelf.fetch_names()) {
+      :blank => "A fairground needs a name."
+      :too_long => "A name can have at most {most_characters} characters."
+      :no_room => "There's room for {most_fairgrounds} fairgrounds. Delete one, or save over one."
+      :new | :taken => if shelf.save(name, drawing) { "" } else { "This device couldn't save “{name}”." }
+    }
+
+    if @problem != "" { return }
+    toasts.show("Saved “{name}”.", kind: :success)
+    await on.close()
+  }
+
+  action delete(name: Text) {
+    skip if running
+
+    if not await may_delete(name) { return }
+    @problem = if shelf.delete(name) { "" } else { "This device couldn't delete “{name}”." }
+    Window.focus("name")
+  }
+
+  <dialog.Dialog class="keeping" aria-label="Save this fairground" on.close={on.close()}>
+    <h2>"Save this fairground"</h2>
+    <form on.submit={submit()}>
+      <label>"Name" <input id="name" autofocus autocomplete="off" value={edit @typed}/></label>
+      if @problem != "" { <p class="alert danger" role="alert">{@problem}</p> }
+      <footer>
+        <button type="button" on.click={on.close()}>"Close"</button>
+        <button class="primary">"Save"</button>
+      </footer>
+    </form>
+    if not shelf.named.is_empty() {
+      <h3>"Yours " <small class="muted">"{shelf.named.size} of {most_fairgrounds}"</small></h3>
+      <ul class="list">
+        for saved in shelf.named {
+          <li>
+            <span>{saved.name}</span>
+            <button
+              class="ghost icon"
+              aria-label="Delete {saved.name}"
+              title="Delete"
+              on.click={delete(saved.name)}
+            >
+              <Icon name={icons.trash_2}/>
+            </button>
+          </li>
+        }
+      </ul>
+    }
+  </dialog.Dialog>
+}
+
+fn may_replace(name: Str) -> Bool {
+  detail = "What's saved under that name will be lost."
+  await dialog.confirm("Save over “{name}”?", detail: detail, accept: "Save over", is_destructive: true)
+}
+
+fn may_delete(name: Str) -> Bool {
+  detail = "The field stays as it is."
+  await dialog.confirm("Delete “{name}”?", detail: detail, accept: "Delete", is_destructive: true)
+}
