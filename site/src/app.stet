@@ -2,27 +2,38 @@
 import browser
 import gpu
 import graphics
+import router
 import shading { vec2 }
 import widgets/dialog
 import widgets/toasts
 import ./controls { Toolbar }
 import ./keeping/menu { FairgroundMenu }
 import ./keeping/saving { SaveButton }
+import ./keeping/sending { BrowserCopier, Copier, CopyLinkButton }
 import ./keeping/shelf
 import ./scene/scene
 import ./session { Session }
+
+with Copier = BrowserCopier {}
 
 var visit = Session()
 var screen: HTMLCanvasElement? = none
 var has_gpu: Bool? = none
 
+// It opens even if a link is about to replace it, so that Undo can bring it back.
 task open_last_drawing { menu.open_last(edit @visit) }
+
+task follow_links {
+  restart on router.url
+
+  sending.open_link(edit @visit)
+}
 
 task keep_changes {
   restart on @visit.last_change?.number
 
   change = @visit.last_change else return
-  if not shelf.keep_last(change.drawing) { warn_unkept() }
+  if shelf.keep_last(change.drawing) { sending.forget_link() } else { warn_unkept() }
 }
 
 // Every stroke may fail in the same way, and one notice at a time is enough.
@@ -31,6 +42,11 @@ action warn_unkept() {
 
   toasts.show("This device couldn't keep your last drawing.", kind: :error, duration: 10s)
   await sleep(10s)
+}
+
+fn choose(entry: Str) {
+  menu.choose(edit @visit, entry)
+  if @visit.origin != :link { sending.forget_link() }
 }
 
 // A browser may take its GPU away, as after a long sleep, and then have none for a while.
@@ -78,8 +94,9 @@ view Page() {
     ></canvas>
     <Marquee/>
     <Toolbar visit={edit @visit}>
-      <FairgroundMenu visit={@visit} on.choose={menu.choose(edit @visit, value)}/>
+      <FairgroundMenu visit={@visit} on.choose={choose(value)}/>
       <SaveButton drawing={@visit.drawing}/>
+      <CopyLinkButton drawing={@visit.drawing}/>
     </Toolbar>
     <dialog.ConfirmDialog/>
     <toasts.ToastList/>

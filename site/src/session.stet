@@ -69,6 +69,8 @@ fn Session.replace(edit self, origin: Origin, plan: Plan, drawing: Str) {
   @start_show(plan)
 }
 
+pub fn Session.is_own_work(self) -> Bool { @is_edited or @origin == :last }
+
 // Whether Undo would bring back this very drawing. It leaves the history as it was.
 fn Session.is_next_to_undo(edit self) -> Bool {
   var earlier = @version_of(@playing)

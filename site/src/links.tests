@@ -1,0 +1,159 @@
+import shading { vec2 }
+import test_tabs { BrowserTab, css, open_tab, role, wait }
+import ./fair/drawing { Drawing }
+import ./fair/layouts { Layout }
+import ./fair/plan { Plan }
+import ./fair/survey { draw, is_same_drawing }
+import ./keeping/code
+import ./keeping/samples { crossed_tracks, crossroads, grid }
+import ./keeping/sending { Copier }
+import ./keeping/visits {
+  code_of, counts, drag, last_drawing, open_field, opening_counts, plan_of, press, reload,
+  return_to_crossroads,
+}
+
+with test_tabs
+
+const refused = "That link can't be opened."
+
+fn link_to(text: Str) -> Text { "/#drawing-{text}" }
+
+// The code in the link that the page copies, which is that of what's on its field.
+fn copy_code(tab: BrowserTab) -> Text {
+  tab.click("Copy link")
+  (page, some(text)) = (tab.copied() else "").cut_text("/#drawing-") else panic("it's no link")
+  expect page.starts_with("http")
+  text
+}
+
+fn edited_honeycomb() -> Plan {
+  var ground = Layout.honeycomb.plan()
+  draw(edit ground, :track, [vec2(-12, -7), vec2(9, 6)])
+  ground
+}
+
+test "a link carries a lemon ring and a tent on the grass to another device" {
+  set_time_limit(4m)
+  tab = open_field()
+  tab.type("Fairground", "Empty field")
+  for x in [400.0, 800.0] { press(tab, "Ring", x, 200) }
+  press(tab, "Erase", 400, 200)
+  press(tab, "Tent", 600, 500)
+  friend = open_field(link_to(copy_code(tab)), browser: "friend")
+  expect tab.is_visible("Link copied.") and tab.address() == "/"
+  ground = plan_of(copy_code(friend))
+  expect ground.rings.keys() == [:lemon] and ground.tents.size == 1 and ground.tracks() == []
+  expect counts(friend)[0] == "0" and last_drawing(friend) is none
+
+  // The view is centered on the two, which moves them 60 pixels left and 30 down.
+  friend.set_gpu_drawing(true)
+  wait(200ms)
+  (ring, tent) =
+    (friend.color_at(css("canvas"), 740, 230), friend.color_at(css("canvas"), 551, 541))
+  expect min(ring.r, ring.g) > max(170, ring.b + 30) and tent.r > max(tent.g, tent.b) + 50
+}
+
+test "a link opens in place of the last drawing, which Undo brings back, and a reload keeps an edit" {
+  set_time_limit(4m)
+  return_to_crossroads().close()
+  honeycomb = code_of(edited_honeycomb())
+  tab = open_field(link_to(honeycomb))
+  reload(tab)
+  expect copy_code(tab) == honeycomb and last_drawing(tab) == code_of(crossroads())
+  drag(tab, "Track", (200, 600), (900, 150))
+  for _ in 0..2 { tab.click("Undo") }
+  expect copy_code(tab) == code_of(crossroads()) and tab.is_disabled("Undo")
+
+  tab.visit(link_to(honeycomb))
+  wait(200ms)
+  drag(tab, "Track", (200, 600), (900, 150))
+  edited = copy_code(tab)
+  reload(tab)
+  expect copy_code(tab) == edited and edited != honeycomb and tab.address() == "/"
+}
+
+test "a reload after choosing another fairground doesn't go back to the link" {
+  tab = return_to_crossroads(link_to(code.write(grid(120))))
+  expect counts(tab) == opening_counts(grid(120).plan()) and not tab.is_visible(refused)
+  tab.type("Fairground", "Dodgems")
+  tab.reload()
+  expect counts(tab) == opening_counts(crossroads())
+}
+
+fn bad_links() -> List<Text> {
+  good = code.write(grid(120))
+  codes: List<Text> = [
+    "",
+    good[..good.size - 1],
+    "{good[..40]}%{good[41..]}",
+    code.write(crossed_tracks()),
+    code.write(Drawing { ..grid(120), tents: [3] }),
+    code.write(grid(2001)),
+  ]
+  codes.map(text => link_to(text))
+}
+
+test "a bad link is refused, and the page opens on the last drawing" {
+  tab = return_to_crossroads(bad_links()[each(0..6)])
+  expect tab.is_visible(refused) and counts(tab) == opening_counts(crossroads())
+  expect tab.address() == "/" and tab.is_disabled("Undo")
+}
+
+test "links that are pasted into an open tab open, or are refused, in the same way" {
+  tab = return_to_crossroads()
+  tab.visit(link_to(code.write(grid(120))))
+  expect counts(tab) == opening_counts(grid(120).plan())
+  tab.visit(bad_links()[1])
+  expect tab.is_visible(refused) and counts(tab) == opening_counts(crossroads())
+
+  // The page wasn't loaded again, or it would have nothing to undo.
+  expect not tab.is_disabled("Undo")
+}
+
+test "2,000 junctions go in a link, and 2,001 are too large for one but not for the device" {
+  set_time_limit(2m)
+  (largest, larger) = (code.write(grid(2000)), code.write(grid(2001)))
+  tab = open_tab(link_to(largest))
+  expect copy_code(tab) == largest
+
+  tab.store(:local, "fairground/last", larger)
+  tab.type("Fairground", "Last drawing")
+  tab.set_clipboard("untouched")
+  tab.click("Copy link")
+  expect tab.is_visible("This drawing is too large for a link, which holds up to 2,000 junctions.")
+  expect tab.copied() == "untouched"
+  tab.click("Save")
+  tab.type("Name", "Big")
+  tab.press("enter")
+  expect tab.stored(:local, "fairground/named/Big") == larger
+}
+
+test "in a tall window, a link opens the way up that it was drawn, and strokes join it" {
+  set_time_limit(4m)
+  tab = open_field()
+  tab.resize(390, 780)
+  tab.visit(link_to(code_of(crossroads())))
+  reload(tab)
+  expect is_same_drawing(plan_of(copy_code(tab)), crossroads())
+
+  // A track is 32.5 pixels long, and the long line is 368 pixels down.
+  drag(tab, "Track", (270, 270), (270, 470))
+  ground = plan_of(last_drawing(tab))
+  expect ground.junctions().size > 20
+  expect ground.junctions().all(junction => ground.course().can_reach(:lagoon, junction))
+}
+
+data StubbornCopier {}
+
+StubbornCopier is Copier {
+  fn copy_text(self, _text: Text) -> Copier.copy_text { :refused }
+}
+
+test "a link that the browser won't copy is shown, to be copied by hand"
+    with Copier = StubbornCopier {} {
+  tab = return_to_crossroads()
+  tab.press_in("Copy link", "enter")
+  expect tab.value("Link").ends_with(link_to(code_of(crossroads()))) and tab.is_focused("Link")
+  tab.press("escape")
+  expect tab.count(role(:dialog)) == 0 and tab.is_focused("Copy link")
+}
