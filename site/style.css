@@ -26,9 +26,10 @@ main { color: #efe6d6; user-select: none; }
   padding: 0.4rem 0.75rem; border: 1px solid #e8b04a44; border-radius: 0.9rem;
   background: #17132be6; pointer-events: auto;
 }
-.panel label { display: flex; gap: 0.4rem; align-items: center; font-size: 0.8rem; }
-.panel input { width: 5.5rem; }
-.panel select { width: auto; background-color: #262044; }
+.panel > label { display: flex; gap: 0.4rem; align-items: center; font-size: 0.8rem; }
+.panel > label input { width: 5.5rem; }
+.panel .together { display: flex; align-items: center; }
+.panel select { width: 10rem; margin-right: 0.25rem; text-overflow: ellipsis; background-color: #262044; }
 .panel .segmented { background: #262044; }
 .panel .segmented [aria-pressed=true] { background: #e8b04a; color: #20140a; }
 
@@ -40,11 +41,29 @@ dialog::backdrop { background: #0e0c2066; backdrop-filter: none; }
 dialog h2 { font: italic 700 1.3rem/1.2 Georgia, serif; color: #ffd27d; }
 dialog h3 { font-size: 0.9rem; }
 dialog input { background-color: #262044; }
-dialog .list li { align-items: center; justify-content: space-between; padding-block: 0.15rem; }
+dialog .list li { flex-wrap: nowrap; align-items: center; justify-content: space-between; padding-block: 0.15rem; }
+
+/* On a phone, upright or on its side, the controls close up so as to take no more rows. */
+@media (max-width: 1040px) {
+  .panel { column-gap: 0.4rem; padding-inline: 0.4rem; }
+  .panel > label input { width: 4.25rem; }
+  .panel select { width: 7.9rem; margin-right: 0; }
+}
 
 @media (max-width: 600px) {
   .marquee { padding: 0.5rem 1rem; }
   .marquee dl div { display: flex; gap: 0.4rem; align-items: baseline; }
   .marquee dd { font-size: 0.9rem; }
   .marquee p, .hint { font-size: 0.7rem; }
+}
+
+/* The sliders fill a row, which is lower than one that has a button in it. */
+@media (max-width: 450px) {
+  .panel > label { flex: 1 1 40%; margin-inline: 0.3rem; min-width: 0; }
+  .panel > label input { flex: 1; min-width: 0; }
+  .panel select { width: min(10rem, 100vw - 13.5rem); }
+}
+
+@media (max-width: 350px) {
+  .panel .segmented button { padding-inline: 0.5rem; }
 }

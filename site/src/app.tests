@@ -275,6 +275,32 @@ test "the wheel zooms about the pointer, and the right button builds nothing" {
   expect is_lagoon(tab.color_at(canvas, 474, 300)) and is_brass(tab.color_at(canvas, 474, 185))
 }
 
+// Each has a window's width, and how tall the toolbar was there before it had Save and Copy link.
+const with_a_mouse = [
+  (320, 111), (360, 111), (390, 119), (430, 119), (480, 83), (667, 83), (844, 47),
+]
+
+const with_a_finger = [
+  (320, 135), (360, 135), (390, 155), (430, 155), (540, 107), (844, 107), (932, 59),
+]
+
+test "on a phone the toolbar is no taller than it was, it all fits, and Undo is beside Pause" {
+  (tab, is_touched) = (open_blank_tab(), each(false, true))
+  if is_touched { tab.add_touch_screen() }
+  tab.store(:local, "fairground/named/{"W".repeat(40)}", "")
+  tab.visit("/")
+  for (width, height) in if is_touched { with_a_finger } else { with_a_mouse } {
+    tab.resize(width, 780)
+    expect tab.bounding_box(css(".panel")).height <= F64(height)
+    for box in tab.bounding_boxes(css(".panel :is(button, input, select)")) {
+      expect 0 <= box.x and box.x + box.width <= F64(width)
+    }
+
+    (pause, undo) = (tab.bounding_box("Pause"), tab.bounding_box("Undo"))
+    expect undo.y == pause.y and undo.x.is_near(pause.x + pause.width, 1)
+  }
+}
+
 // ## Fingers
 
 test "two fingers zoom and move the view, and so does the one that's left, and they build nothing" {

@@ -27,6 +27,7 @@ table hint(choice: Tool) -> Str {
   :erase => "Drag across tracks, rings and tents to take them away."
 }
 
+// `children` are the controls for choosing, keeping and sending a fairground.
 pub view Toolbar(edit visit: Session, children: view()) {
   <footer class="toolbar">
     <p class="hint">{hint(@tool)}</p>
@@ -40,25 +41,27 @@ pub view Toolbar(edit visit: Session, children: view()) {
       <label>
         "Tempo" <input type="range" min="30" max="360" step="30" value={edit @beats_a_minute}/>
       </label>
-      <button
-        class="ghost icon"
-        aria-label="Pause"
-        title="Pause"
-        aria-pressed={@is_paused}
-        on.click={@is_paused = not @is_paused}
-      >
-        <Icon name={if @is_paused { icons.play } else { icons.pause }}/>
-      </button>
-      <button
-        class="ghost icon"
-        aria-label="Undo"
-        title="Undo"
-        disabled={not @visit.history.can_undo()}
-        on.click={@visit.take_back()}
-      >
-        <Icon name={icons.undo_2}/>
-      </button>
-      children()
+      <div class="together">
+        <button
+          class="ghost icon"
+          aria-label="Pause"
+          title="Pause"
+          aria-pressed={@is_paused}
+          on.click={@is_paused = not @is_paused}
+        >
+          <Icon name={if @is_paused { icons.play } else { icons.pause }}/>
+        </button>
+        <button
+          class="ghost icon"
+          aria-label="Undo"
+          title="Undo"
+          disabled={not @visit.history.can_undo()}
+          on.click={@visit.take_back()}
+        >
+          <Icon name={icons.undo_2}/>
+        </button>
+      </div>
+      <div class="together">children()</div>
     </div>
   </footer>
 }

@@ -1,10 +1,13 @@
 import test_tabs { BrowserTab, css, open_tab, role, wait }
+import ./fair/box_office { usual_bustle }
+import ./fair/drawing { Drawing }
 import ./keeping/code
 import ./keeping/samples { crossroads, grid }
 import ./keeping/visits {
   code_of, counts, drag, draw_crossroads, last_drawing, open_field, opening_counts, plan_of, press,
   reload, return_to_crossroads,
 }
+import ./scene/show { Show }
 
 with test_tabs
 
@@ -40,6 +43,28 @@ test "a saved fairground is a copy, which the menu opens after any edit and Undo
   tab.click("Cancel")
   reload(tab)
   expect plan_of(saved(tab, "Loop")).tents.size == 1
+}
+
+test "a keyboard saves and deletes, and neither that nor a link disturbs a rider or Undo" {
+  set_time_limit(4m)
+  return_to_crossroads().close()
+  (tab, untouched) = (open_field(), Show(Drawing.of(crossroads()).plan()))
+  tab.press_in("Fairground", "tab")
+  for key in ["enter", "a"] { tab.press(key) }
+  wait(4s)
+  for key in ["enter", "tab", "enter"] { tab.press(key) }
+  expect listed(tab) == ["a"] and tab.copied() is not none
+
+  // From the name, Tab goes by Close and Save to the first Delete, whose question opens on Cancel.
+  for key in ["shift+tab", "enter", "tab", "tab", "tab", "enter", "tab", "enter", "escape"] {
+    tab.press(key)
+  }
+
+  expect listed(tab) == [] and tab.is_focused("Save") and tab.is_disabled("Undo")
+  var twin = copy untouched.fair
+  for _ in 0..10 { _ = twin.beat(usual_bustle) }
+  expect counts(tab)[0] == "{twin.traffic.riders.size}" and counts(tab)[2] == "{twin.traffic.won}"
+  expect twin.traffic.won > untouched.fair.traffic.won
 }
 
 test "a name is refused with the reason if it's blank or too long, or there's no room" {

@@ -16,7 +16,12 @@ pub type Plan {
 
 pub fn Plan.new() -> Plan { Plan {} }
 
-pub fn Plan.of(spots: List<Vec2>, mesh: Mesh, rings: Map<Ring, Junction>, tents: List<Junction>) -> Plan {
+pub fn Plan.of(
+  spots: List<Vec2>,
+  mesh: Mesh,
+  rings: Map<Ring, Junction>,
+  tents: List<Junction>,
+) -> Plan {
   Plan { spots, mesh, rings, tents }
 }
 

@@ -68,8 +68,8 @@ pub fn is_same_drawing(a: Plan, b: Plan) -> Bool {
   (ours, theirs) = (a.junctions(), b.junctions())
   var twins = Map<Junction, Junction>()
   for junction in ours {
-    twins[junction] = theirs.first_where(it => (b.spots[it] - a.spots[junction]).length() <= 0.01)
-      else return false
+    twins[junction] =
+      theirs.first_where(it => (b.spots[it] - a.spots[junction]).length() <= 0.01) else return false
   }
 
   ours.size == theirs.size
@@ -88,7 +88,8 @@ pub fn draw(edit ground: Plan, tool: Tool, path: [Vec2]) {
 // Some strokes of every tool, around a place on the field.
 pub fn doodle(edit ground: Plan, edit rng: Rng, center: Vec2) {
   for _ in 0..rng.between(0, 14) {
-    tool = rng.choice([Tool.track, :track, :track, :ring, :tent, :erase]) else panic("there are six")
+    tool =
+      rng.choice([Tool.track, :track, :track, :ring, :tent, :erase]) else panic("there are six")
     path = scribble(edit rng, vec2(4, 3)).map(at => at + center)
     draw(edit ground, tool, if tool == :track { path[..] } else { path[..rng.between(1, 2)] })
   }

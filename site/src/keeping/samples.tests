@@ -16,7 +16,8 @@ pub fn crossroads() -> Plan {
   ground
 }
 
-// Rows of 50 junctions, each joined to its neighbors, with a tent at the first and a ring beside it.
+// Rows of 50 junctions, each joined to its neighbors, with a tent at the first and a ring beside
+// it.
 pub fn grid(junctions: Int) -> Drawing {
   var drawn = Drawing { rings: Map.of([Ring.lagoon], ring => (ring, 3)), tents: [0] }
   for from in 0..junctions {

@@ -13,7 +13,10 @@ pub view SaveButton(drawing: Text?) {
     aria-label="Save"
     title="Save, or delete what's saved"
     disabled={drawing is none}
-    on.click={shelf.look_again(); @is_open = true}
+    on.click={
+      shelf.look_again()
+      @is_open = true
+    }
   >
     <Icon name={icons.save}/>
   </button>
@@ -38,7 +41,11 @@ view SaveDialog(drawing: Text, on.close) {
       :blank => "A fairground needs a name."
       :too_long => "A name can have at most {most_characters} characters."
       :no_room => "There's room for {most_fairgrounds} fairgrounds. Delete one, or save over one."
-      :new | :taken => if shelf.save(name, drawing) { "" } else { "This device couldn't save “{name}”." }
+      :new | :taken => if shelf.save(name, drawing) {
+        ""
+      } else {
+        "This device couldn't save “{name}”."
+      }
     }
 
     if @problem != "" { return }
@@ -54,7 +61,7 @@ view SaveDialog(drawing: Text, on.close) {
     Window.focus("name")
   }
 
-  <dialog.Dialog class="keeping" aria-label="Save this fairground" on.close={on.close()}>
+  <dialog.Dialog aria-label="Save this fairground" on.close={on.close()}>
     <h2>"Save this fairground"</h2>
     <form on.submit={submit()}>
       <label>"Name" <input id="name" autofocus autocomplete="off" value={edit @typed}/></label>
@@ -87,7 +94,12 @@ view SaveDialog(drawing: Text, on.close) {
 
 fn may_replace(name: Str) -> Bool {
   detail = "What's saved under that name will be lost."
-  await dialog.confirm("Save over “{name}”?", detail: detail, accept: "Save over", is_destructive: true)
+  await dialog.confirm(
+    "Save over “{name}”?",
+    detail: detail,
+    accept: "Save over",
+    is_destructive: true,
+  )
 }
 
 fn may_delete(name: Str) -> Bool {

@@ -9,9 +9,12 @@ import ./link
 import ./menu
 
 // A test's browser always copies, so this is here for a test to refuse.
-pub port Copier { copy_text(text: Text) within 1m -> copied | refused }
+pub port Copier {
+  copy_text(text: Text) within 1m -> copied | refused
+}
 
 pub data BrowserCopier {}
+
 pub BrowserCopier is Copier {
   fn copy_text(self, text: Text) -> Copier.copy_text {
     if await Clipboard.write(text) { :copied } else { :refused }

@@ -43,9 +43,7 @@ fn fetch_all() -> List<Saved> {
 }
 
 // These three return whether the device did as it was asked.
-pub fn keep_last(drawing: Str) -> Bool {
-  would_open(drawing) and write(last_key, drawing)
-}
+pub fn keep_last(drawing: Str) -> Bool { would_open(drawing) and write(last_key, drawing) }
 
 pub fn save(name: Str, drawing: Str) -> Bool {
   would_open(drawing) and write(named_prefix + name, drawing)
