@@ -1,9 +1,10 @@
 import shading { vec2 }
 import test_tabs { css, open_blank_tab, wait }
+import ./fair/drawing { Drawing, Point }
 import ./fair/plan { Plan }
 import ./fair/survey { is_same_drawing }
 import ./keeping/code
-import ./keeping/samples { crossed_tracks, crossroads, grid }
+import ./keeping/samples { built_up, crossed_tracks, crossroads, grid }
 import ./keeping/visits {
   code_of, counts, drag, draw_crossroads, last_drawing, open_field, opening_counts, plan_of, press,
   reload, return_to_crossroads,
@@ -80,6 +81,27 @@ test "a last drawing that's damaged, breaks a rule or is huge is passed over, an
   tab.visit("/")
   expect tab.is_visible("Your last drawing can't be opened.")
   expect tab.value("Fairground") == "carousels" and last_drawing(tab) == text
+}
+
+// This took minutes when each junction was looked for among all the tents.
+test "the largest drawing that the device keeps opens, even with a tent on every junction" {
+  set_time_limit(1m)
+  tab = open_blank_tab()
+  tab.store(:local, "fairground/last", code.write(built_up(grid(20_000))))
+  tab.visit("/")
+  expect tab.value("Fairground") == "last" and counts(tab)[0] != "0"
+}
+
+test "a tent beyond the edge of the field isn't kept in place of a drawing that opens" {
+  set_time_limit(2m)
+  (tab, edge) = (open_field(), 65_536 * 128)
+  text = code.write(Drawing { points: [Point { x: 0, y: edge }], tents: [0] })
+  tab.store(:local, "fairground/last", text)
+  tab.type("Fairground", "Last drawing")
+
+  // The edge is 676 pixels down the window.
+  press(tab, "Tent", 100, 700)
+  expect tab.is_visible(couldnt_keep) and last_drawing(tab) == text
 }
 
 test "a full device is reported once for many strokes, and keeps what it had" {

@@ -5,7 +5,7 @@ import ./fair/layouts { Layout }
 import ./fair/plan { Plan }
 import ./fair/survey { draw, is_same_drawing }
 import ./keeping/code
-import ./keeping/samples { crossed_tracks, crossroads, grid }
+import ./keeping/samples { built_up, crossed_tracks, crossroads, grid, starbursts }
 import ./keeping/sending { Copier }
 import ./keeping/visits {
   code_of, counts, drag, last_drawing, open_field, opening_counts, plan_of, press, reload,
@@ -126,6 +126,15 @@ test "2,000 junctions go in a link, and 2,001 are too large for one but not for 
   tab.type("Name", "Big")
   tab.press("enter")
   expect tab.stored(:local, "fairground/named/Big") == larger
+}
+
+test "the heaviest links open, and take a stroke from one side of the window to the other" {
+  set_time_limit(2m)
+  bare = each(grid(2000), Drawing { ..grid(2000), tracks: [] }, starbursts(28))
+  tab = open_field(link_to(code.write(built_up(bare))))
+  expect not tab.is_visible(refused)
+  drag(tab, "Track", (200, 340), (1100, 420))
+  expect plan_of(last_drawing(tab)).tracks().size > bare.tracks.size
 }
 
 test "in a tall window, a link opens the way up that it was drawn, and strokes join it" {

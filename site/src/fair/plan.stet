@@ -44,8 +44,10 @@ pub fn Plan.junctions(self) -> List<Junction> {
     if @mesh.has(lane) and 0 <= lane.from < @spots.size { result.has(lane.from) }
   }
 
+  // A link may have a tent on every junction, so this doesn't search them for each.
+  built = Set.of(@tents + @rings.values())
   List.filled_by(@spots.size, junction => Int(junction)).filter(junction => {
-    @is_built_on(junction) or (@mesh.neighbors.get(junction) is some(ends) and not ends.is_empty())
+    (@mesh.neighbors.get(junction) is some(ends) and not ends.is_empty()) or built.has(junction)
   })
 }
 

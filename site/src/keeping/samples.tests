@@ -1,5 +1,6 @@
 // Drawings to keep and send.
-import shading { vec2 }
+import math { tau }
+import shading { direction, vec2 }
 import ../fair/drawing { Drawing, Point }
 import ../fair/plan { Plan }
 import ../fair/survey { draw }
@@ -34,4 +35,28 @@ pub fn crossed_tracks() -> Drawing {
     points: [(0, 0), (256, 0), (0, 256), (256, 256)].map(((x, y)) => Point { x, y }),
     tracks: [Lane { from: 0, to: 3 }, Lane { from: 1, to: 2 }],
   }
+}
+
+// All five rings, and a tent on every other junction.
+pub fn built_up(take drawn: Drawing) -> Drawing {
+  drawn.rings = Map.of(Ring.all, ring => (ring, Int(ring)))
+  drawn.tents = List.filled_by(drawn.points.size - 5, k => k + 5)
+  drawn
+}
+
+// Hubs in a row, each with 70 spokes that are nearly as long as a track may be. The hubs come first.
+pub fn starbursts(count: Int) -> Drawing {
+  var drawn = Drawing { points: List.filled_by(count, hub => Point { x: hub * 17 * 128, y: 0 }) }
+  for hub in 0..count {
+    first = drawn.points.size
+    if hub > 0 { drawn.tracks.push(Lane { from: first - 70, to: first + 35 }) }
+    for spoke in 0..70 {
+      end = direction(F32(spoke) / 70 * tau) * 1020
+      (x, y) = (drawn.points[hub].x + end.x.to_int_clamped(), end.y.to_int_clamped())
+      drawn.points.push(Point { x, y })
+      drawn.tracks.push(Lane { from: hub, to: first + spoke })
+    }
+  }
+
+  drawn
 }
