@@ -16,6 +16,14 @@ import ./session { Session }
 
 with Copier = BrowserCopier {}
 
+// A named fairground changes only if it's saved over or deleted, and the visitor has said yes.
+claim never uses Storage.set except [shelf.keep_last, shelf.save, shelf.delete]
+claim before shelf.delete(name) { saving.may_delete(name) returned true }
+
+claim before shelf.save(name, _, is_replacing) {
+  not is_replacing or saving.may_replace(name) returned true
+}
+
 var visit = Session()
 var screen: HTMLCanvasElement? = none
 var has_gpu: Bool? = none
@@ -94,7 +102,7 @@ view Page() {
     ></canvas>
     <Marquee/>
     <Toolbar visit={edit @visit}>
-      <FairgroundMenu visit={@visit} on.choose={choose(value)}/>
+      <FairgroundMenu origin={@visit.origin} drawing={@visit.drawing} on.choose={choose(value)}/>
       <SaveButton drawing={@visit.drawing}/>
       <CopyLinkButton drawing={@visit.drawing}/>
     </Toolbar>

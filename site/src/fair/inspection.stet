@@ -15,7 +15,21 @@ const longest_track = 8 * notches_in_a_track
 
 const cell_size = 2 * notches_in_a_track
 
+// Every track, ring and tent is at junctions that are there, and no two buildings share one.
+pub spec fn is_well_founded(drawn: Drawing) -> Bool {
+  (every track in drawn.tracks { 0 <= track.from < track.to < drawn.points.size })
+    and are_apart(drawn.rings.values() + drawn.tents, drawn.points.size)
+}
+
+spec fn are_apart(junctions: [Junction], count: Int) -> Bool {
+  every k, junction in junctions {
+    0 <= junction < count and every earlier in 0..k { junctions[earlier] != junction }
+  }
+}
+
 pub fn keeps_the_rules(drawn: Drawing) -> Bool {
+  claim if result { is_well_founded(drawn) }
+
   drawn.points.all(is_on_the_field)
     and drawn.tracks.all(track => is_a_track(drawn, track))
     and has_room_for_buildings(drawn)
@@ -34,6 +48,10 @@ fn is_a_track(drawn: Drawing, track: Lane) -> Bool {
 
 // Each ring and each tent has a junction to itself.
 fn has_room_for_buildings(drawn: Drawing) -> Bool {
+  claim if result {
+    are_apart(drawn.rings.values() + drawn.tents, drawn.points.size)
+  }
+
   var taken = Set<Junction>()
   for junction in drawn.rings.values() + drawn.tents {
     if not (0 <= junction < drawn.points.size) or taken.has(junction) { return false }

@@ -6,7 +6,7 @@ import crc
 import cursor { Cursor }
 import leb128
 import ../fair/drawing { Drawing, Point }
-import ../fair/inspection { keeps_the_rules }
+import ../fair/inspection { is_well_founded, keeps_the_rules }
 import ../rules/mesh { Lane }
 import ../rules/rider { Ring }
 
@@ -19,6 +19,10 @@ pub type Refusal = garbled | too_large | breaks_a_rule
 pub fn write(drawn: Drawing) -> Text { seal(numbers_of(drawn)) }
 
 pub fn read(code: Str, most_junctions: Int) -> Drawing fails Refusal {
+  claim if succeeds {
+    result.points.size <= most_junctions and is_well_founded(result)
+  }
+
   body = unseal(code) else fail :garbled
   drawn = parse(body, most_junctions) catch cursor.Error(_) { fail :garbled }
   if not keeps_the_rules(drawn) { fail :breaks_a_rule }

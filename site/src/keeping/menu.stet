@@ -35,22 +35,21 @@ pub fn choose(edit visit: Session, entry: Str) {
 
 // An entry that's shown can't be chosen again. So one that's kept is shown only while it's just
 // what's on the field, and otherwise this is "".
-fn entry_for(visit: Session, last: Text?, named: [Saved]) -> Text {
-  match visit.origin {
+fn entry_for(origin: Origin, drawing: Text?, last: Text?, named: [Saved]) -> Text {
+  match origin {
     :ready_made(layout) => layout.name
-    :named(name) if named.any(it => it.name == name and it.drawing == visit.drawing) =>
-      named_entry + name
-    else => if visit.drawing == last { "last" } else { "" }
+    :named(name) if named.any(it => it.name == name and it.drawing == drawing) => named_entry + name
+    else => if drawing == last { "last" } else { "" }
   }
 }
 
-pub view FairgroundMenu(visit: Session, on.choose: Text) {
-  live shown = entry_for(visit, shelf.last, shelf.named)
+pub view FairgroundMenu(origin: Origin, drawing: Text?, on.choose: Text) {
+  live shown = entry_for(origin, drawing, shelf.last, shelf.named)
 
   <select aria-label="Fairground" value={@shown} on.change={on.choose(value)}>
     if @shown == "" { <option value="" disabled>"This drawing"</option> }
-    if shelf.last is some(drawing) {
-      <option value="last" disabled={@unreadable.has(drawing)}>"Last drawing"</option>
+    if shelf.last is some(kept) {
+      <option value="last" disabled={@unreadable.has(kept)}>"Last drawing"</option>
     }
     <optgroup label="Ready-made">
       for layout in Layout.all {

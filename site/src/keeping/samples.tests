@@ -44,7 +44,8 @@ pub fn built_up(take drawn: Drawing) -> Drawing {
   drawn
 }
 
-// Hubs in a row, each with 70 spokes that are nearly as long as a track may be. The hubs come first.
+// Hubs in a row, each with 70 spokes that are nearly as long as a track may be. The hubs come
+// first.
 pub fn starbursts(count: Int) -> Drawing {
   var drawn = Drawing { points: List.filled_by(count, hub => Point { x: hub * 17 * 128, y: 0 }) }
   for hub in 0..count {

@@ -34,21 +34,17 @@ view SaveDialog(drawing: Text, on.close) {
 
     name = names.tidy(@typed)
     @problem = ""
-    if names.judge(name, shelf.fetch_names()) == :taken and not await may_replace(name) { return }
-
-    // Another tab may have taken the room while that question was up.
-    @problem = match names.judge(name, shelf.fetch_names()) {
-      :blank => "A fairground needs a name."
-      :too_long => "A name can have at most {most_characters} characters."
-      :no_room => "There's room for {most_fairgrounds} fairgrounds. Delete one, or save over one."
-      :new | :taken => if shelf.save(name, drawing) {
-        ""
-      } else {
-        "This device couldn't save “{name}”."
-      }
+    var outcome = shelf.save(name, drawing, is_replacing: false)
+    if outcome == :refused(:taken) {
+      if not await may_replace(name) { return }
+      outcome = shelf.save(name, drawing, is_replacing: true)
     }
 
-    if @problem != "" { return }
+    if outcome != :saved {
+      @problem = reason(outcome, name)
+      return
+    }
+
     toasts.show("Saved “{name}”.", kind: :success)
     await on.close()
   }
@@ -92,7 +88,19 @@ view SaveDialog(drawing: Text, on.close) {
   </dialog.Dialog>
 }
 
+fn reason(outcome: shelf.Outcome, name: Str) -> Text {
+  match outcome {
+    :refused(:blank) => "A fairground needs a name."
+    :refused(:too_long) => "A name can have at most {most_characters} characters."
+    :refused(:no_room) =>
+      "There's room for {most_fairgrounds} fairgrounds. Delete one, or save over one."
+    else => "This device couldn't save “{name}”."
+  }
+}
+
 fn may_replace(name: Str) -> Bool {
+  claim if result { dialog.confirm returned true }
+
   detail = "What's saved under that name will be lost."
   await dialog.confirm(
     "Save over “{name}”?",
@@ -103,6 +111,8 @@ fn may_replace(name: Str) -> Bool {
 }
 
 fn may_delete(name: Str) -> Bool {
+  claim if result { dialog.confirm returned true }
+
   detail = "The field stays as it is."
   await dialog.confirm("Delete “{name}”?", detail: detail, accept: "Delete", is_destructive: true)
 }

@@ -16,6 +16,7 @@ const named_prefix = "{prefix}named/"
 const most_listed = 10 * names.most_fairgrounds
 
 pub data Saved { key name: Text, drawing: Text }
+pub type Outcome = saved | refused(names.Verdict) | failed
 
 // These are for the menu to list. Whatever opens or changes a drawing asks the device afresh.
 pub var last = fetch_last()
@@ -42,14 +43,31 @@ fn fetch_all() -> List<Saved> {
   fetch_names().filter_map(name => Saved { name, drawing: try fetch(name) })
 }
 
-// These three return whether the device did as it was asked.
-pub fn keep_last(drawing: Str) -> Bool { would_open(drawing) and write(last_key, drawing) }
+// Returns whether it was kept.
+pub fn keep_last(drawing: Str) -> Bool {
+  claim before Storage.set(_, key, text) { key == "fairground/last" and text == drawing }
 
-pub fn save(name: Str, drawing: Str) -> Bool {
-  would_open(drawing) and write(named_prefix + name, drawing)
+  would_open(drawing) and write(last_key, drawing)
 }
 
-pub fn delete(name: Str) -> Bool { write(named_prefix + name, none) }
+pub fn save(name: Str, drawing: Str, is_replacing: Bool = false) -> Outcome {
+  claim before Storage.set(_, key, text) { key == "fairground/named/" + name and text == drawing }
+  claim before Storage.set(_, _, _) {
+    last fetch_names() returned saved
+      and if saved.has(name) { is_replacing } else { saved.size < 20 }
+  }
+
+  verdict = names.judge(name, fetch_names())
+  if verdict != :new and not (verdict == :taken and is_replacing) { return :refused(verdict) }
+  if would_open(drawing) and write(named_prefix + name, drawing) { :saved } else { :failed }
+}
+
+// Returns whether it's gone.
+pub fn delete(name: Str) -> Bool {
+  claim before Storage.set(_, key, _) { key == "fairground/named/" + name }
+
+  write(named_prefix + name, none)
+}
 
 fn write(key: Str, text: Str?) -> Bool {
   is_written = Storage.set(:local, key, text)
