@@ -59,6 +59,9 @@ test "a junction has room for one ring or one tent" {
 test "the field has an edge" {
   edge = 65_536 * 128
   expect keeps_the_rules(by_hand([(-edge, -edge), (edge, edge)], []))
+  across = [(-edge, -edge), (-edge, 1024 - edge), (edge - 1024, edge), (edge, edge)]
+  expect keeps_the_rules(by_hand(across, [(0, 1), (2, 3)]))
+  expect not keeps_the_rules(by_hand(across, [(0, 3)]))
   far = each(edge + 1, -edge - 1, Int.max_value(), Int.min_value())
   expect not keeps_the_rules(by_hand([(0, 0), each((far, 0), (0, far))], [(0, 1)]))
 }

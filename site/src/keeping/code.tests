@@ -52,6 +52,14 @@ test "so is one of another version, or with counts and steps that can't be right
   expect read(seal([1, 1, 0, 0, most, 0, 0, 0, 0]), 2000) fails :breaks_a_rule
 }
 
+test "no text, and no numbers under a good checksum, make the reader panic" (
+  text: Text,
+  numbers: List<Int>,
+) {
+  expect read(text, 2000) fails :garbled
+  _ = read(seal([version] + numbers), 2000) catch _ { return }
+}
+
 test "a code that's tampered with and sealed again is refused, or opens a sound fair" (
   at: u8,
   number: Int,
