@@ -2,7 +2,7 @@
 
 A fairground at night, drawn in the browser by WebGPU. Riders race along two-way tracks to brass rings, and no junction has room to wait. The oldest rider chooses first, and whoever loses an exit blushes and is flung down another. A ring takes one rider on each beat, so a popular one grows a whirlpool of near misses.
 
-Drag to lay tracks, hang rings, pitch tents for riders to come out of, pour in a swarm, or erase. Press a ring to make it the craze, or drag it and watch its crowd give chase. The oldest rider wears a crown, and those who are cut off from their rings turn gray. Scroll or pinch to zoom in on their faces, and drag with the right button or two fingers to look around. A press that's cancelled, or that turns out to begin a pinch, leaves no trace: the fair goes on as it would have without it. There are four ready-made fairgrounds, and an empty field. Undo goes back up to 50 steps, and brings back a drawing that another fairground replaced.
+Drag to lay tracks, hang rings, pitch tents for riders to come out of, pour in a swarm, or erase. Press a ring to make it the craze, or drag it and watch its crowd give chase. The oldest rider wears a crown, and those who are cut off from their rings turn gray. Scroll or pinch to zoom in on their faces, and drag with the right button or two fingers to look around. A press that's cancelled, or that turns out to begin a pinch, leaves no trace: the fair goes on as it would have without it. There are four ready-made fairgrounds, and an empty field. Undo goes back up to 50 steps, and brings back a drawing that another fairground replaced. The page opens on your last drawing. Save keeps a drawing under a name, and Copy link sends it to a friend.
 
     stet run     # serves it, for a browser that has WebGPU
     stet prove   # proves the rules
@@ -12,8 +12,10 @@ Drag to lay tracks, hang rings, pitch tents for riders to come out of, pour in a
 
 - A keyboard works the toolbar, but using a tool, moving a ring, zooming and looking around all need a pointer.
 - There's no Redo.
-- There's room for 20 named fairgrounds, and a name has 1 to 40 characters.
-- A link holds up to 2,000 junctions.
+- There's room for 20 named fairgrounds. A name has 1 to 40 characters, where an emoji or an accented letter is one, and "Loop" and "loop" are two names. Two tabs that save in the same instant may get a 21st in.
+- A link holds up to 2,000 junctions. A ready-made fairground with 20 long strokes takes under 8,000 characters.
+- The device keeps a drawing of up to 20,000 junctions, all within 65,536 tracks of the middle of the field. Past that, the page says that it couldn't, and holds on to what it had. Without these limits, something on the device could freeze the page.
+- Drawings are kept in the browser's local storage, so clearing the site's data loses them, and a browser that's killed may lose its last minute of saves.
 - A second finger, or a palm, takes back the whole stroke that's under way. Riders may then jump to where they'd have been without it.
 - A tent may be silent for minutes. On the ready-made fairgrounds, one has been for nearly two at the opening Crowd, and three at the largest.
 
@@ -22,9 +24,12 @@ Drag to lay tracks, hang rings, pitch tents for riders to come out of, pour in a
 A drawing is its tracks, its tents, and its rings with their colors. It comes back with every junction within a hundredth of a track's length of its place, however often it's passed on. It opens in full swing, all in view, and the way up that it was drawn.
 
 - **The last drawing** is the one that was last changed, in any tab, by a finished stroke or by Undo. The page opens on it. Undo brings it back once a link or another fairground has replaced it.
-- **Save** keeps a copy under a name, which is trimmed of spaces. That copy changes only if it's saved over or deleted, and both ask first.
+- **Save** keeps a copy under a name, which is trimmed of spaces. Its dialog also lists those copies, to delete them. One changes only if it's saved over or deleted, and both ask first.
 - **Copy link** copies an address that holds the whole drawing. Once that drawing is edited, a reload gives the edited one.
-- A link that's cut short, garbled or too large is refused whole, and so is one that breaks a rule of drawings. The page says so, and opens as it would without it.
+- A link that's cut short, garbled or too large is refused whole, and so is one that breaks a rule of drawings. The page says so, and opens as it would without it. If such a link is pasted over the visitor's own drawing, that stays on the field.
+- The rules of drawings are those that the tools keep. No tracks cross, and none is over 8 ordinary lengths long. A junction is at least 0.6 of a track from any other, and 0.28 from a track that doesn't end there. It has one ring or one tent at most.
+- The Fairground menu goes on naming a ready-made fairground that's been edited. Any other edited drawing shows as "Last drawing", so its name can be chosen again. One that isn't kept, such as a link's, shows as "This drawing".
+- A drawing may be so large that a track is less than a pixel long. A tool then zooms in that far as it's pressed.
 - If the device won't keep something, the page says so, and what it kept before is safe. One unreadable fairground doesn't affect the others.
 - Saving, deleting and copying disturb no rider, and aren't steps of Undo.
 
@@ -79,7 +84,14 @@ These hold for any tracks, rings and riders. Those about riders are proved in si
 - On each beat, the picture is handed one leg for each rider and each newcomer, through the junctions that it really passed. The leg is marked as deflected, gray or winning just when the rider is. The leg that's picked for the crown is that of the oldest rider who can reach its ring.
 - No leg is on a track that isn't there, even just after an edit.
 
-The proofs stop in three places.
+These hold for what's kept and sent.
+
+- The page writes to the device only to keep the last drawing, to save or to delete, and each of those writes its own entry and no other.
+- It deletes a named fairground only after a yes to the question about that name. It saves under a name that it has just found on the device only after such a yes, and under a new one only if it found fewer than 20. Finding the names is only tested.
+- The check of a name passes it just when it's neither empty nor too long, and either is there already or has room.
+- A link or a kept drawing is read only if it's within its limit of junctions, its tracks, rings and tents are all at junctions that it has, and no two rings or tents share one.
+
+The proofs about riders stop in three places.
 
 - They end at the plan and the legs. Turning those into curves, colors and pixels is only tested. After an edit, those who are still riding keep their colors until the next beat, and old curls and sparks fade as usual.
 - They don't say that any party gathers, stays, or is given its turn. That, and all else that the tents and swarms decide, is only tested.
@@ -91,12 +103,13 @@ The proofs stop in three places.
 - **The tents,** on drawn fairgrounds of 12 junctions with up to four tents and no swarm. The tests hold them to the rules for sharing on every beat, though to the size of the crowd only where there's one ring. With no gray riders, each tent sends a winner within 200 beats, which is 80 seconds at the opening tempo, and none is shut out for more than 60. Where gray riders fill every lane, the 200 beats count from when they give up. The ready-made fairgrounds get 300 beats, at a Crowd of 1 and of 4.
 - **Who rides where:** which rings the tents and swarms pick, that gray riders roam and aren't counted, how a tie between rings is broken, that whirlpools turn one way, the crazes and the layouts. A rider who's still gray after 5,000 beats has to have ridden every track.
 - **Whole visits,** made up at random: that Undo gets back every drawing and has no empty steps, that only the pointer which began a stroke affects it, and that those who are drawn riding are just those who are. Zooming is tested in windows from 200 to 4,000 pixels on a side.
+- **Keeping and sending:** that drawn fairgrounds come back the same, near the middle of the field and at its edge, and that a code is refused if it's cut anywhere or has any one character changed. The check for crossings and overlaps is compared with a plain one that measures every pair. It's also run before each drawing is kept or sent, so nothing is written that wouldn't open. That reading never panics is tested on made-up and tampered codes, and that it doesn't freeze on the heaviest drawings that we could think of. The page's tests cover reloads, two tabs, a full device, damaged entries, the keyboard and a phone's toolbar.
 - **The page,** in Chromium with a GPU that's drawn in software: the tools, Undo, Pause, the wheel, pinching, a cancelled press, and that the tracks, rings, tents, riders, blushes, tails, curls, sparks and crown are drawn where they should be.
 
 Dragging with the right button is tested, but not in a browser. The frame rate hasn't been measured on a real GPU.
 
 ## The code
 
-In site/src, rules/ has the proved rules, in whole numbers. fair/ gives the junctions places, lays the tracks, decides who wants to ride and turns each beat into passages, scene/ draws it, and the files beside them are the page.
+In site/src, rules/ has the proved rules, in whole numbers. fair/ gives the junctions places, lays the tracks, decides who wants to ride and turns each beat into passages, scene/ draws it, keeping/ writes a drawing as text for the device or a link, and the files beside them are the page.
 
-The page uses Stet's look, icons, extra/gestures and extra/undo. It leaves extra/zoomable, which is for a picture that has edges, and the widgets for menus and tooltips, since a plain select and two titles do those jobs.
+The page uses Stet's look, icons, extra/gestures and extra/undo, and the widgets for dialogs and toasts. It leaves extra/zoomable, which is for a picture that has edges, and the widgets for menus and tooltips, since a plain select and a few titles do those jobs.
