@@ -89,7 +89,7 @@ These hold for what's kept and sent.
 - The page writes to the device only to keep the last drawing, to save or to delete, and each of those writes its own entry and no other.
 - It deletes a named fairground only after a yes to the question about that name. It saves under a name that it has just found on the device only after such a yes, and under a new one only if it found fewer than 20. Finding the names is only tested.
 - The check of a name passes it just when it's neither empty nor too long, and either is there already or has room.
-- A link or a kept drawing is read only if it's within its limit of junctions, its tracks, rings and tents are all at junctions that it has, and no two rings or tents share one.
+- A link or a kept drawing is read only if it's within its limit of junctions, its tracks, rings and tents are all at junctions that it has, and no two rings or tents share one. That a good one is accepted, and the rules about distances and crossings, are only tested.
 
 The proofs about riders stop in three places.
 
