@@ -2,7 +2,7 @@
 
 A fairground at night, drawn in the browser by WebGPU. Riders race along two-way tracks to brass rings, and no junction has room to wait. The oldest rider chooses first, and whoever loses an exit blushes and is flung down another. A ring takes one rider on each beat, so a popular one grows a whirlpool of near misses.
 
-Drag to lay tracks, hang rings, pitch tents for riders to come out of, pour in a swarm, or erase. Press a ring to make it the craze, or drag it and watch its crowd give chase. The oldest rider wears a crown, and those who are cut off from their rings turn gray. Scroll or pinch to zoom in on their faces, and drag with the right button or two fingers to look around. A press that's cancelled, or that turns out to begin a pinch, leaves no trace: the fair goes on as it would have without it. There are four ready-made fairgrounds, and an empty field. Undo goes back up to 50 steps, and brings back a drawing that another fairground replaced. The page opens on your last drawing. Save keeps a drawing under a name, and Copy link sends it to a friend.
+Drag to lay tracks, hang rings, pitch tents for riders to come out of, pour in a swarm, erase, or give one rider a golden pass. Press a ring to make it the craze, or drag it and watch its crowd give chase. The oldest rider wears a crown, and those who are cut off from their rings turn gray. Scroll or pinch to zoom in on their faces, and drag with the right button or two fingers to look around. A press that's cancelled, or that turns out to begin a pinch, leaves no trace: the fair goes on as it would have without it. There are four ready-made fairgrounds, and an empty field. Undo goes back up to 50 steps, and brings back a drawing that another fairground replaced. The page opens on your last drawing. Save keeps a drawing under a name, and Copy link sends it to a friend.
 
     stet run     # serves it, for a browser that has WebGPU
     stet prove   # proves the rules
@@ -18,6 +18,19 @@ Drag to lay tracks, hang rings, pitch tents for riders to come out of, pour in a
 - Drawings are kept in the browser's local storage, so clearing the site's data loses them, and a browser that's killed may lose its last minute of saves.
 - A second finger, or a palm, takes back the whole stroke that's under way. Riders may then jump to where they'd have been without it.
 - A tent may be silent for minutes. On the ready-made fairgrounds, one has been for nearly two at the opening Crowd, and three at the largest.
+
+## The golden pass
+
+**A question for the owner.** The ticket has the holder go ahead of older riders, and SPEC.md has the oldest rider with a reachable ring get closer on every beat. Both can't hold when those two need the very same exit. The spec's rule is kept there, so the crown's wearer takes the exit and the holder blushes. Should the pass beat the crown too?
+
+- A press with Pass gives the pass to the rider who's drawn nearest, within half a track, whether the fair is playing or paused. Pressing the holder takes it away. If nobody is that close, nothing happens. This tool picks up no ring.
+- At most one rider has the pass, and it never passes to another by itself. In a fair where it has never been given, it changes nobody's ride.
+- From its next beat, the holder chooses before older riders, at junctions and at its ring. A beat runs from the middle of one track to the middle of the next, so a rider who's past the middle has already chosen at the junction ahead.
+- The holder gives way to the crown's wearer only if that rider has just one exit that leads closer. If either of them has another, both get closer.
+- The holder keeps its age, its color and its ring, and turns gray and gives up as anyone does. While it's gray no exit is any use to it, so it goes ahead of other gray riders only.
+- It keeps the pass until it wins, is lifted off, or another fairground opens. One who's on the way into its ring can still be given the pass, or lose it.
+- The holder rides inside a golden star, which is never less than 44 pixels across. Its win gets a burst of gold.
+- Giving the pass isn't a change to the drawing or a step of Undo, and it's never kept or sent.
 
 ## Keeping and sending a drawing
 
