@@ -10,6 +10,7 @@ import ./tracks { rail_offset }
 // `from`, `at` and `to` are the places of three junctions. `lane` is the one that the rider leaves
 // by, or that a winner came in by. `quirk` is the rider's own number from 0 to 1.
 pub data Leg {
+  ticket: Int,
   from: Vec2,
   at: Vec2,
   to: Vec2,

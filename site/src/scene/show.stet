@@ -59,8 +59,10 @@ pub fn Show.instant(self, pixel: F32) -> Instant {
   Instant { phase: @phase, turn, pixel }
 }
 
-// The leg of the oldest rider who can reach its ring. Legs are in the order that riders chose in.
-pub fn Show.eldest(self) -> Leg? { @legs.first_where(leg => leg.outcome is not :lost | :joined) }
+// The leg of the oldest rider who can reach its ring.
+pub fn Show.eldest(self) -> Leg? {
+  @legs.filter(leg => leg.outcome is not :lost | :joined).min_by(leg => leg.ticket)
+}
 
 fn Show.beat(edit self, bustle: Bustle) {
   @tails = @legs.map(leg => Tail { leg, age: 1 })
@@ -83,7 +85,9 @@ fn Show.move_on(edit self, bustle: Bustle) -> List<Passage> {
   claim if before.riders.any(
     (lane, rider) => not before.course.is_lost(before.course.arrival(lane, rider))
   ) {
-    before.is_eldest(result[0].arrival()) and identical(@eldest(), some(@legs[0]))
+    any k, leg in @legs {
+      before.is_eldest(result[k].arrival()) and identical(@eldest(), some(leg))
+    }
   } else {
     @eldest() is none
   }
@@ -93,9 +97,10 @@ fn Show.move_on(edit self, bustle: Bustle) -> List<Passage> {
   passages
 }
 
-// The leg goes by the places of the passage's three junctions, and has its outcome.
+// The leg goes by the places of the passage's three junctions, and has its rider and its outcome.
 spec fn shows(leg: Leg, passage: Passage, plan: Plan) -> Bool {
-  leg.outcome == passage.outcome
+  leg.ticket == passage.rider.ticket
+    and leg.outcome == passage.outcome
     and leg.lane == passage.lane()
     and identical(some(leg.from), plan.spots.get(passage.from))
     and identical(some(leg.at), plan.spots.get(passage.at))
@@ -124,6 +129,7 @@ fn Show.leg_of(self, passage: Passage) -> Leg {
   spots = @fair.plan.spots
   color = livery(passage.rider.ring)
   Leg {
+    ticket: passage.rider.ticket,
     from: spots[passage.from],
     at: spots[passage.at],
     to: spots[passage.to],

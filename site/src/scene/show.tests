@@ -13,6 +13,13 @@ test "the crown is on the oldest rider, who's never deflected" {
   }
 }
 
+test "the crown goes by age, whatever order the riders chose in" {
+  var show = Show(Layout.bridges.plan())
+  crowned = show.eldest() else panic("nobody rides")
+  show.legs.reverse()
+  expect show.eldest() == crowned
+}
+
 test "riders who are cut off are painted gray, and the rest aren't" {
   var show = Show(Layout.bridges.plan())
   var plan = copy show.fair.plan
