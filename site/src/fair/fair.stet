@@ -6,8 +6,8 @@ import ../rules/rider { Ring }
 import ../rules/traffic { Traffic }
 import ./box_office { BoxOffice, Bustle, Party }
 import ./passage {
-  Passage, are_newcomers, begin_with_eldest, favor_elders, give_up_in_time, lead_to, start_from,
-  yields_as_its_move_did,
+  Passage, are_newcomers, begin_with_eldest_or_holder, favor_elders, give_up_in_time, lead_to,
+  start_from, yields_as_its_move_did,
 }
 import ./plan { Plan }
 import ./taste
@@ -29,6 +29,7 @@ pub type Fair {
 
 pub fn Fair.new(take ground: Plan, seed: Int = 1) -> Fair {
   claim identical(result.plan, old ground) and result.traffic.joined == 0
+  claim result.traffic.pass is none
 
   Fair { traffic: Traffic(ground.course()), plan: ground, office: BoxOffice(seed) }
 }
@@ -37,6 +38,7 @@ pub fn Fair.new(take ground: Plan, seed: Int = 1) -> Fair {
 pub fn Fair.rebuild(edit self, take plan: Plan) {
   claim identical(@plan, old plan)
   claim @traffic.joined == old @traffic.joined and @traffic.won == old @traffic.won
+  claim @traffic.pass == old @traffic.pass
 
   // Only those whose track has gone are lifted off, and the rest keep their lanes and their ages.
   claim every lane: Lane {
@@ -81,6 +83,16 @@ pub fn Fair.rebuild(edit self, take plan: Plan) {
   @plan = plan
 }
 
+// Only this moves the pass, and it changes nothing else.
+pub fn Fair.toggle_pass(edit self, ticket: Int) {
+  require ticket < @traffic.joined
+  claim @traffic.pass == if old @traffic.pass == ticket { none } else { some(ticket) }
+  claim identical(self, Fair { ..old self, traffic: @traffic })
+  claim identical(@traffic.riders, old @traffic.riders) and @traffic.joined == old @traffic.joined
+
+  @traffic.toggle_pass(ticket)
+}
+
 // Gathers a party at each junction near a place. It wants the craze if it can reach that, and
 // otherwise a ring that it can.
 pub fn Fair.call_swarm(edit self, at: Vec2) {
@@ -96,12 +108,14 @@ pub fn Fair.call_swarm(edit self, at: Vec2) {
 // Those who are riding choose their exits first, and newcomers get only what's spare.
 pub fn Fair.beat(edit self, bustle: Bustle) -> List<Passage> {
   claim identical(@plan, old @plan) and identical(@traffic.course, old @traffic.course)
+  claim @traffic.pass == old @traffic.pass
 
-  // Every rider goes through its junction, and gives way only to older riders, never to a newcomer.
+  // Every rider goes through its junction, and gives way only to older riders and the holder of the
+  // pass, never to a newcomer.
   spec riding = old @traffic.riders.size
   claim result.size >= riding and start_from(old @traffic, result[..riding])
   claim favor_elders(old @traffic, result[..riding])
-  claim begin_with_eldest(old @traffic, result[..riding])
+  claim begin_with_eldest_or_holder(old @traffic, result[..riding])
   claim give_up_in_time(old @traffic, result[..riding])
 
   // The rest are newcomers, who are younger than them all.
@@ -134,18 +148,18 @@ pub fn Fair.beat(edit self, bustle: Bustle) -> List<Passage> {
 
 fn Fair.move_riders(edit self) -> List<Passage> {
   claim identical(self, Fair { ..old self, traffic: @traffic })
-  claim identical(@traffic.course, old @traffic.course)
+  claim identical(@traffic.course, old @traffic.course) and @traffic.pass == old @traffic.pass
   claim @traffic.joined == old @traffic.joined and @traffic.lifted_off == old @traffic.lifted_off
   claim start_from(old @traffic, result) and lead_to(@traffic, result)
-  claim favor_elders(old @traffic, result) and begin_with_eldest(old @traffic, result)
+  claim favor_elders(old @traffic, result) and begin_with_eldest_or_holder(old @traffic, result)
   claim give_up_in_time(old @traffic, result)
   claim every ride in result { ride.has_true_outcome(@traffic.course) }
 
   moves =
     @traffic.beat((course, arrival, exit) => taste.appeal(@plan, course, arrival, exit, @beats))
   rides = moves.map(move => Passage.of(move, @traffic.course))
-  prove every turn, ride in rides { ride.yields_only_to_elders(rides, @traffic.course) } by {
-    yields_as_its_move_did(@traffic.course, moves, rides, turn)
+  prove every turn, ride in rides { ride.yields_only_by_right(rides, old @traffic) } by {
+    yields_as_its_move_did(old @traffic, moves, rides, turn)
   }
 
   rides
@@ -189,6 +203,7 @@ fn let_in(edit party: Party, edit riding: Traffic, edit passages: List<Passage>)
   proved require lead_to(riding, passages)
   spec before = old passages.size
   claim identical(riding.course, old riding.course) and riding.lifted_off == old riding.lifted_off
+  claim riding.pass == old riding.pass
   claim passages.size >= before and identical(passages[..before], (old passages)[..])
   claim are_newcomers(passages[before..], old riding.joined)
   claim riding.joined == old riding.joined + passages.size - before

@@ -3,7 +3,7 @@
 import ../rules/course { Course }
 import ../rules/mesh { Junction, Lane }
 import ../rules/rider { Arrival, Exit, Move, Rider }
-import ../rules/traffic { Traffic, yields_only_to_elders }
+import ../rules/traffic { Traffic }
 
 pub type Outcome = joined | closer | deflected | lost | won
 
@@ -93,11 +93,11 @@ pub spec fn lead_to(traffic: Traffic, passages: [Passage]) -> Bool {
     and traffic.riders.size == passages.count(passage => passage.outcome != :won)
 }
 
-// If it's deflected, every exit that leads closer went to an older rider among these.
-pub spec fn Passage.yields_only_to_elders(self, rides: [Passage], course: Course) -> Bool {
+// If it's deflected, every exit that leads closer went to one of these who has the right of way.
+pub spec fn Passage.yields_only_by_right(self, rides: [Passage], traffic: Traffic) -> Bool {
   @outcome != :deflected or every exit: Exit {
-    if course.allows(@arrival(), exit) and course.gets_closer(@arrival(), exit) {
-      any rival in rides { rival.exit() == exit and rival.rider.ticket < @rider.ticket }
+    if traffic.course.allows(@arrival(), exit) and traffic.course.gets_closer(@arrival(), exit) {
+      any rival in rides { rival.exit() == exit and traffic.has_right_of_way(rival.arrival(), @arrival()) }
     }
   }
 }
@@ -105,24 +105,24 @@ pub spec fn Passage.yields_only_to_elders(self, rides: [Passage], course: Course
 // That holds, and the oldest rider who can reach its ring gets closer.
 pub spec fn favor_elders(traffic: Traffic, rides: [Passage]) -> Bool {
   every ride in rides {
-    ride.yields_only_to_elders(rides, traffic.course)
+    ride.yields_only_by_right(rides, traffic)
       and if traffic.is_eldest(ride.arrival()) { ride.outcome is :closer | :won }
   }
 }
 
-// The first is the oldest rider's who can reach its ring, if anyone can. The crown goes by this.
-pub spec fn begin_with_eldest(traffic: Traffic, rides: [Passage]) -> Bool {
+// If anyone can reach their ring, the first is the oldest rider's who can, or the holder's.
+pub spec fn begin_with_eldest_or_holder(traffic: Traffic, rides: [Passage]) -> Bool {
   every ride in rides {
-    ride.outcome == :lost or traffic.is_eldest(rides[0].arrival())
+    ride.outcome == :lost or traffic.is_eldest(rides[0].arrival()) or traffic.pass == rides[0].rider.ticket
   }
 }
 
-pub proof fn yields_as_its_move_did(course: Course, moves: [Move], rides: [Passage], turn: Int) {
-  require 0 <= turn < moves.size == rides.size and rides[turn].has_true_outcome(course)
+pub proof fn yields_as_its_move_did(traffic: Traffic, moves: [Move], rides: [Passage], turn: Int) {
+  require 0 <= turn < moves.size == rides.size and rides[turn].has_true_outcome(traffic.course)
   require every i, move in moves {
     rides[i].arrival() == move.arrival and rides[i].exit() == move.exit
   }
 
-  require yields_only_to_elders(course, moves, moves[turn])
-  claim rides[turn].yields_only_to_elders(rides, course)
+  require traffic.yields_only_by_right(moves, moves[turn])
+  claim rides[turn].yields_only_by_right(rides, traffic)
 }

@@ -112,6 +112,22 @@ pub fn Course.exits(self, arrival: Arrival) -> List<Exit> {
   exits
 }
 
+// Whether more than one exit leads closer.
+pub fn Course.has_choice(self, arrival: Arrival) -> Bool {
+  claim result == any one: Exit {
+    any other: Exit {
+      one != other
+        and @allows(arrival, one)
+        and @gets_closer(arrival, one)
+        and @allows(arrival, other)
+        and @gets_closer(arrival, other)
+    }
+  }
+
+  closer = @exits(arrival).filter(exit => @is_progress(arrival, exit))
+  closer.any(exit => exit != closer[0])
+}
+
 // ## What a distance means
 
 // The rules are stated by `distance`, `can_reach` and `is_lost`, which these lemmas tie to the

@@ -5,13 +5,15 @@ import ./course { Course, exit_keeps_reach }
 import ./mesh { Lane }
 import ./rider { Arrival, Exit, Move, Rider, Ring }
 
-// Riders are kept by their lanes, so no two can ever share one.
+// Riders are kept by their lanes, so no two can ever share one. `pass` is the ticket that the
+// golden pass was given to. No ticket is used twice, so once that rider has gone, nobody has it.
 pub type Traffic {
   pub readonly course: Course,
   pub readonly riders: Map<Lane, Rider> = Map(),
   pub readonly joined: Int = 0,
   pub readonly won: Int = 0,
   pub readonly lifted_off: Int = 0,
+  pub readonly pass: Int? = none,
 }
   // Every rider is on a track.
   claim every lane, _ in @riders { @course.mesh.has(lane) }
@@ -22,12 +24,28 @@ pub type Traffic {
     every other_lane, other in @riders { lane == other_lane or rider.ticket != other.ticket }
   }
   claim every _, rider in @riders { rider.ticket < @joined }
+  // At most one rider has the pass, and no newcomer will find that it has it.
+  claim every lane, rider in @riders {
+    every other_lane, other in @riders {
+      lane == other_lane or not (@pass == rider.ticket and @pass == other.ticket)
+    }
+  }
+  claim if @pass is some(ticket) { ticket < @joined }
 
 pub fn Traffic.new(take course: Course) -> Traffic {
   claim identical(result.course, old course) and result.riders.is_empty()
-  claim result.joined == 0 and result.won == 0 and result.lifted_off == 0
+  claim result.joined == 0 and result.won == 0 and result.lifted_off == 0 and result.pass is none
 
   Traffic { course }
+}
+
+// Moves the pass to the rider who has this ticket, or takes it away if it's there already.
+pub fn Traffic.toggle_pass(edit self, ticket: Int) {
+  require ticket < @joined
+  claim @pass == if old @pass == ticket { none } else { some(ticket) }
+  claim identical(self, Traffic { ..old self, pass: @pass })
+
+  @pass = if @pass == ticket { none } else { some(ticket) }
 }
 
 // Lets a newcomer onto a lane, if it's spare and their ring can be reached.
@@ -62,7 +80,7 @@ pub fn Traffic.admit(edit self, lane: Lane, ring: Ring) -> Rider? {
 // Takes every rider through the junction ahead of it, and returns what each did there. Those who
 // give up do so first, so every rule here goes by their new rings.
 pub fn Traffic.beat(edit self, appeal: pure fn(Course, Arrival, Exit) -> Int) -> List<Move> {
-  claim identical(@course, old @course)
+  claim identical(@course, old @course) and @pass == old @pass
 
   // Every rider that enters a junction leaves it, one to an exit.
   claim result.size == old @riders.size and contest.are_apart(result)
@@ -90,29 +108,28 @@ pub fn Traffic.beat(edit self, appeal: pure fn(Course, Arrival, Exit) -> Int) ->
     }
   }
 
-  // The oldest chooses first: if a rider is deflected, every exit that would have taken it closer
-  // went to someone older.
-  claim every move in result { yields_only_to_elders(@course, result, move) }
+  // If a rider is deflected, every exit that would have taken it closer went to someone who has the
+  // right of way over it.
+  claim every move in result { (old self).yields_only_by_right(result, move) }
 
-  // The oldest rider whose ring can be reached takes it, or gets closer to it.
+  // The oldest rider whose ring can be reached takes it, or gets closer to it, whoever has the
+  // pass.
   claim every move in result {
     if (old self).is_eldest(move.arrival) { @course.gets_closer(move.arrival, move.exit) }
   }
 
-  // The moves are in the order of choosing, so the first is that rider's, unless everyone is lost.
+  // The moves are in the order of choosing, so the first is that rider's or the holder's, unless
+  // everyone is lost.
   claim every move in result {
-    @course.is_lost(move.arrival) or (old self).is_eldest(result[0].arrival)
+    @course.is_lost(move.arrival)
+      or (old self).is_eldest(result[0].arrival)
+      or @pass == result[0].arrival.rider.ticket
   }
 
   moves = contest.hold(@course, @queue(), (arrival, exit) => appeal(@course, arrival, exit))
 
-  // The eldest is at the head of the queue, where nobody can have taken the exit that it needs.
-  prove every turn, move in moves {
-    @is_due(moves[0].arrival) and (turn == 0 or not @is_eldest(move.arrival))
-  }
-
-  prove every turn, move in moves { yields_only_to_elders(@course, moves, move) } by {
-    earlier_is_older(@course, moves, turn)
+  prove every turn, move in moves { @yields_only_by_right(moves, move) } by {
+    earlier_has_right_of_way(self, moves, turn)
   }
 
   // Without this step, the proof that nobody turns gray takes a long search.
@@ -129,23 +146,34 @@ pub fn Traffic.beat(edit self, appeal: pure fn(Course, Arrival, Exit) -> Int) ->
   moves
 }
 
-pub spec fn yields_only_to_elders(course: Course, moves: [Move], move: Move) -> Bool {
-  course.is_progress(move.arrival, move.exit) or every exit: Exit {
-    if course.allows(move.arrival, exit) and course.is_progress(move.arrival, exit) {
+// The older rider has it, unless one has the pass. The holder has it over everyone but an eldest
+// who has just one way to get closer. A lost rider never has it.
+pub spec fn Traffic.has_right_of_way(self, rival: Arrival, over: Arrival) -> Bool {
+  not @course.is_lost(rival)
+    and if @pass == over.rider.ticket {
+      @is_eldest(rival) and not @course.has_choice(rival)
+    } else {
+      rival.rider.ticket < over.rider.ticket or @pass == rival.rider.ticket
+    }
+}
+
+pub spec fn Traffic.yields_only_by_right(self, moves: [Move], move: Move) -> Bool {
+  @course.is_progress(move.arrival, move.exit) or every exit: Exit {
+    if @course.allows(move.arrival, exit) and @course.is_progress(move.arrival, exit) {
       any rival in moves {
-        rival.exit == exit and rival.arrival.rider.ticket < move.arrival.rider.ticket
+        rival.exit == exit and @has_right_of_way(rival.arrival, move.arrival)
       }
     }
   }
 }
 
-proof fn earlier_is_older(course: Course, moves: [Move], turn: Int) {
-  require 0 <= turn < moves.size and contest.is_fair(course, moves, turn)
-  require course.is_lost(moves[turn].arrival) or every earlier in 0..turn {
-    moves[earlier].arrival.rider.ticket < moves[turn].arrival.rider.ticket
+proof fn earlier_has_right_of_way(traffic: Traffic, moves: [Move], turn: Int) {
+  require 0 <= turn < moves.size and contest.is_fair(traffic.course, moves, turn)
+  require traffic.course.is_lost(moves[turn].arrival) or every earlier in 0..turn {
+    traffic.has_right_of_way(moves[earlier].arrival, moves[turn].arrival)
   }
 
-  claim yields_only_to_elders(course, moves, moves[turn])
+  claim traffic.yields_only_by_right(moves, moves[turn])
 }
 
 // This is one of the riders, as it will enter its junction on the next beat.
@@ -161,7 +189,8 @@ pub spec fn Traffic.is_eldest(self, arrival: Arrival) -> Bool {
 }
 
 // The order in which riders choose: by age, but with the lost ones last. No exit is any use to
-// them, so they mustn't take one that somebody needs.
+// them, so they mustn't take one that somebody needs. The holder of the pass goes ahead of its
+// elders. But the eldest has to get closer, so it stays in front unless it has an exit to spare.
 pub fn Traffic.queue(self) -> List<Arrival> {
   claim result.size == @riders.size
   claim every arrival in result { @is_due(arrival) }
@@ -174,15 +203,31 @@ pub fn Traffic.queue(self) -> List<Arrival> {
 
   claim every i, a in result {
     every j, b in result {
-      if i < j and not @course.is_lost(b) {
-        not @course.is_lost(a) and a.rider.ticket < b.rider.ticket
+      if i < j and not @course.is_lost(b) { @has_right_of_way(a, b) }
+    }
+  }
+
+  // The pass changes nobody's place but the holder's.
+  claim every i, a in result {
+    every j, b in result {
+      if i < j and @pass != a.rider.ticket and @pass != b.rider.ticket {
+        (@course.is_lost(a), a.rider.ticket) < (@course.is_lost(b), b.rider.ticket)
       }
     }
   }
 
-  @riders
-    .map((lane, rider) => @course.arrival(lane, rider))
-    .sorted_by(arrival => (@course.is_lost(arrival), arrival.rider.ticket))
+  arrivals = @riders.map((lane, rider) => @course.arrival(lane, rider))
+  eldest = arrivals.filter(it => not @course.is_lost(it)).min_by(it => it.rider.ticket)
+  in_front = if eldest is some(it) and not @course.has_choice(it) {
+    some(it.rider.ticket)
+  } else {
+    none
+  }
+
+  arrivals.sorted_by(arrival => {
+    ticket = arrival.rider.ticket
+    (@course.is_lost(arrival), in_front != ticket, @pass != ticket, ticket)
+  })
 }
 
 fn riders_after(moves: [Move]) -> Map<Lane, Rider> {
@@ -207,6 +252,7 @@ fn riders_after(moves: [Move]) -> Map<Lane, Rider> {
 // Changes the tracks and the rings. A rider whose track has gone is lifted off.
 pub fn Traffic.change_course(edit self, take course: Course) {
   claim identical(@course, old course) and @joined == old @joined and @won == old @won
+  claim @pass == old @pass
   claim every lane: Lane {
     @riders.get(lane) == if @course.mesh.has(lane) { (old @riders).get(lane) } else { none }
   }
