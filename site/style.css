@@ -44,7 +44,8 @@ dialog input { background-color: #262044; }
 dialog .list li { flex-wrap: nowrap; align-items: center; justify-content: space-between; padding-block: 0.15rem; }
 
 /* On a phone, upright or on its side, the controls close up so as to take no more rows. */
-@media (max-width: 1040px) {
+@media (max-width: 1100px) {
+  .panel .segmented button { padding-inline: 0.375rem; }
   .panel { column-gap: 0.4rem; padding-inline: 0.4rem; }
   .panel > label input { width: 4.25rem; }
   .panel select { width: 7.9rem; margin-right: 0; }
@@ -57,13 +58,14 @@ dialog .list li { flex-wrap: nowrap; align-items: center; justify-content: space
   .marquee p, .hint { font-size: 0.7rem; }
 }
 
-/* The sliders fill a row, which is lower than one that has a button in it. */
+/* The tools fill a row. So do the sliders, which is lower than one that has a button in it. */
 @media (max-width: 450px) {
+  .panel .segmented, .panel .segmented button { flex-grow: 1; }
   .panel > label { flex: 1 1 40%; margin-inline: 0.3rem; min-width: 0; }
   .panel > label input { flex: 1; min-width: 0; }
   .panel select { width: min(10rem, 100vw - 13.5rem); }
 }
 
 @media (max-width: 350px) {
-  .panel .segmented button { padding-inline: 0.5rem; }
+  .panel .segmented button { padding-inline: 0.2rem; }
 }

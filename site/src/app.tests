@@ -301,6 +301,22 @@ test "on a phone the toolbar is no taller than it was, it all fits, and Undo is 
   }
 }
 
+test "on a phone all six tools are in view, and the hint for Pass takes no more room than others" {
+  tab = open_blank_tab()
+  if each(false, true) { tab.add_touch_screen() }
+  tab.visit("/")
+  expect tab.texts(css(".segmented button")) == ["Track", "Ring", "Tent", "Swarm", "Erase", "Pass"]
+  for width in [320, 360, 390, 430] {
+    tab.resize(width, 780)
+    tab.click("Erase")
+    height = tab.bounding_box(css(".toolbar")).height
+    tab.click("Pass")
+    expect tab.is_visible("Press a rider to let it jump the queue with a golden pass.")
+    expect tab.bounding_box(css(".toolbar")).height == height
+    expect not tab.overflows_horizontally(css(".segmented"))
+  }
+}
+
 // ## Fingers
 
 test "two fingers zoom and move the view, and so does the one that's left, and they build nothing" {
@@ -354,7 +370,7 @@ test "whatever the tool, a press that's cancelled or begins a pinch leaves the r
   tab.set_gpu_drawing(false)
 
   // Each press lasts for one beat, and begins on the lemon ring or on the rim of its wheel.
-  for tool in ["Track", "Ring", "Tent", "Swarm", "Erase"] {
+  for tool in ["Track", "Ring", "Tent", "Swarm", "Erase", "Pass"] {
     tab.click(tool)
     for (x, y) in [on_screen(vec2(-10.8, 2.2)), on_screen(vec2(-14.8, 2.2))] {
       tab.finger_down(canvas, x, y)
@@ -370,7 +386,7 @@ test "whatever the tool, a press that's cancelled or begins a pinch leaves the r
   }
 
   wait(4s)
-  expect tab.texts(css("dd")) == heading_after(head_start + 20)
+  expect tab.texts(css("dd")) == heading_after(head_start + 22)
   expect tab.is_disabled("Undo")
 }
 

@@ -138,6 +138,7 @@ pub fn Session.press(edit self, event: PointerEvent, tool: Tool) {
   @outlook.close_in(event.x, event.y)
   @build(plan)
   if stroke is :carrying(ring) { @playing.start_craze(ring) }
+  if tool == :pass { @playing.toggle_pass_near(at) }
   @call_swarm()
 }
 
@@ -188,7 +189,7 @@ fn Session.finish_work(edit self) {
 }
 
 // The first finger of a pinch wasn't meant to do anything. Putting back just the plan wouldn't
-// restore the riders that it erased, or call off its swarm or its craze.
+// restore the riders that it erased, call off its swarm or its craze, or return the pass.
 fn Session.abandon_work(edit self) {
   begun = @work.take() else return
   if begun.far_view is some(earlier) { @outlook = earlier }

@@ -1,10 +1,12 @@
 import random
 import ./fair/box_office { usual_bustle }
+import ./fair/passage { Outcome }
 import ./fair/samples { minute }
 import ./fair/survey { is_same_drawing, overlaps, scribble }
 import ./keeping/samples as drawings
 import ./rules/rider { Ring }
 import ./rules/traffic { Traffic }
+import ./scene/leg { Leg }
 
 // ## Helpers
 
@@ -295,6 +297,161 @@ test "erasing every track leaves no rider in the picture, even before the next b
   expect visit.playing.eldest() is none
 }
 
+// ## The pass
+
+// A track is 49.33 pixels long here too. It's paused this far through a beat.
+const paused_at: F32 = 0.75
+
+fn the_fork() -> Session {
+  var visit = Session { origin: :ready_made(:empty) }
+  visit.fit_to(vec2(1280, 760))
+  sweep(edit visit, :track, mouse(200, 380), mouse(1100, 380))
+  sweep(edit visit, :track, mouse(355, 225), mouse(355, 380))
+  for at in [mouse(200, 380), mouse(355, 225)] { sweep(edit visit, :tent, at, at) }
+  sweep(edit visit, :ring, mouse(1080, 380), mouse(1080, 380))
+  visit.advance(30 + paused_at, 10)
+  visit
+}
+
+fn pointer_at(visit: Session, place: Vec2) -> PointerEvent {
+  camera = visit.outlook.camera()
+  at = (place - camera.top_left) * (visit.outlook.size.x / camera.size.x)
+  mouse(F64(at.x), F64(at.y))
+}
+
+fn tap(edit visit: Session, tool: Tool, place: Vec2) {
+  at = pointer_at(visit, place)
+  sweep(edit visit, tool, at, at)
+}
+
+fn holder(visit: Session) -> Int? { visit.playing.holder()?.ticket }
+
+// The rider who's leaving the junction that's this many tracks from the ring.
+fn on_the_long_line(visit: Session, tracks: Int) -> Leg {
+  course = visit.playing.fair.traffic.course
+  visit.playing.legs.first_where(leg => course.distance(:lagoon, leg.lane.from) == tracks)
+    else panic("the line is full")
+}
+
+fn give_pass(edit visit: Session, tracks: Int) -> Int {
+  leg = on_the_long_line(visit, tracks)
+  tap(edit visit, :pass, leg.place(paused_at))
+  leg.ticket
+}
+
+fn outcome_of(visit: Session, ticket: Int) -> Outcome? {
+  visit.playing.legs.first_where(leg => leg.ticket == ticket)?.outcome
+}
+
+test "at the fork, the younger of two goes on if it has the pass, and rides 14 tracks to win" {
+  var visit = the_fork(), meetings = 0
+  course = copy visit.playing.fair.traffic.course
+  expect visit.playing.fair.plan.tracks().size == 20 and visit.playing.fair.traffic.won > 0
+  for _ in 0..40 {
+    visit.advance(1, 10)
+    [older, younger] = visit.playing.legs
+        .filter(leg => course.distance(:lagoon, leg.lane.to) == 14)
+        .sorted_by(leg => leg.ticket)
+      else continue
+    meetings += 1
+    var alone = copy visit, helped = copy visit
+    alone.advance(1, 10)
+    expect outcome_of(alone, older.ticket) == :closer
+    expect outcome_of(alone, younger.ticket) == :deflected
+
+    tap(edit helped, :pass, younger.place(paused_at))
+    for tracks in 0..14 {
+      helped.advance(1, 10)
+      expect holder(helped) == younger.ticket and outcome_of(helped, younger.ticket) == :closer
+      expect helped.playing.holder()?.livery == younger.livery
+      if tracks == 0 { expect outcome_of(helped, older.ticket) == :deflected }
+    }
+
+    helped.advance(1, 10)
+    expect helped.playing.holder()?.outcome == :won
+    helped.advance(1, 10)
+    expect holder(helped) is none
+  }
+
+  expect meetings > 20
+}
+
+test "while paused, the pass is given, moves, outlasts a press on the grass and is taken away" {
+  var visit = the_fork()
+  first = give_pass(edit visit, 5)
+  expect holder(visit) == first
+  second = give_pass(edit visit, 6)
+  expect holder(visit) == second and second != first
+  sweep(edit visit, :pass, mouse(700, 600), mouse(700, 600))
+  expect holder(visit) == second
+  _ = give_pass(edit visit, 6)
+  expect holder(visit) is none
+}
+
+test "a press reaches half a track from where a rider is drawn, and picks the nearer of two" {
+  var visit = the_fork()
+  ahead = on_the_long_line(visit, 5)
+  tap(edit visit, :pass, ahead.place(paused_at) + vec2(0, 0.51))
+  expect holder(visit) is none
+  tap(edit visit, :pass, ahead.place(paused_at) + vec2(0, 0.49))
+  expect holder(visit) == ahead.ticket
+
+  visit.open(:carousels)
+  visit.advance(paused_at, usual_bustle)
+  for leg in copy visit.playing.legs {
+    tap(edit visit, :pass, leg.place(paused_at))
+    expect holder(visit) == leg.ticket
+  }
+}
+
+test "a drag with the pass moves no ring, and hands the pass to nobody else" {
+  var visit = the_fork()
+  before = copy visit.playing.fair.plan
+  visit.press(mouse(1080, 380), :pass)
+  pressed = holder(visit)
+  visit.move(mouse(800, 380))
+  visit.lift(mouse(800, 380))
+  expect visit.playing.fair.plan == before
+  expect holder(visit) == pressed
+}
+
+test "the pass goes with a holder who's lifted off or a fair that's replaced, and no other edit" {
+  var visit = the_fork()
+  _ = give_pass(edit visit, 5)
+  leg = on_the_long_line(visit, 5)
+  tap(edit visit, :erase, leg.at.mix(leg.to, 0.5))
+  visit.take_back()
+  for _ in 0..60 {
+    expect holder(visit) is none
+    visit.advance(1, 10)
+  }
+
+  another = give_pass(edit visit, 5)
+  sweep(edit visit, :erase, mouse(200, 380), mouse(200, 380))
+  expect visit.playing.fair.plan.tents.size == 1 and holder(visit) == another
+  visit.open(:dodgems)
+  expect visit.playing.fair.traffic.pass is none
+}
+
+test "a press that's cancelled or begins a pinch leaves the pass where it was" {
+  var visit = the_fork()
+  first = give_pass(edit visit, 5)
+  pressed = on_the_long_line(visit, each(5, 8))
+  finger = PointerEvent { ..pointer_at(visit, pressed.place(paused_at)), id: 2, touch: true }
+  visit.press(finger, :pass)
+  expect holder(visit) != first
+  if each(false, true) { visit.advance(2, 10) }
+  if each(false, true) {
+    visit.cancel(finger)
+  } else {
+    second_finger = PointerEvent { ..finger, x: finger.x + 50, id: 3 }
+    visit.press(second_finger, :pass)
+    for lifted in [finger, second_finger] { visit.lift(lifted) }
+  }
+
+  expect holder(visit) == first
+}
+
 // ## Any visit
 
 // One of a grid of points, 20 pixels apart, around the middle of the window.
@@ -439,5 +596,21 @@ test "in any visit, a stroke becomes a step of Undo just when it changes the dra
     if deed is :click(_, _) | :drag(_, _, _) {
       expect (visit.history == history) == (picture(visit) == before)
     }
+  }
+}
+
+test "in any visit, only a press with the pass gives it to anyone" (pick: u8, deeds: Deeds) {
+  set_time_limit(4m)
+  var visit = empty_field()
+  visit.open(:bridges)
+  visit.advance(paused_at, usual_bustle)
+  tap(edit visit, :pass, visit.playing.legs[Int(pick) % visit.playing.legs.size].place(paused_at))
+  expect holder(visit) is not none
+  for deed in deeds {
+    before = holder(visit)
+    perform(edit visit, deed)
+    if deed is :click(:pass, _) | :drag(:pass, _, _) { continue }
+    expect holder(visit) is none or holder(visit) == before
+    if deed is :choose(_) | :open_last | :follow_link { expect holder(visit) is none }
   }
 }

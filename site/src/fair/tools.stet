@@ -5,7 +5,7 @@ import ../rules/rider { Ring }
 import ./laying { builds_on, is_untangled, junction_for, lay_between }
 import ./plan { Plan }
 
-pub type Tool = track | ring | tent | swarm | erase
+pub type Tool = track | ring | tent | swarm | erase | pass
 
 // A press this close to a junction is meant for it.
 pub const snap: F32 = 0.62
@@ -19,12 +19,13 @@ const longest_step: F32 = 0.15
 // the hand has gone a step.
 pub type Stroke = poised(Vec2) | laying(Junction) | carrying(Ring) | erasing | idle
 
-// Any tool but the eraser picks up a ring that's pressed.
+// Any tool but the eraser and the pass picks up a ring that's pressed.
 pub fn Stroke.begin(tool: Tool, at: Vec2, edit plan: Plan) -> Stroke {
   claim if is_untangled(old plan) { is_untangled(plan) }
   claim if tool != :erase { result != :erasing and builds_on(plan, old plan) }
+  claim if tool == :pass { result == :idle and identical(plan, old plan) }
 
-  if tool != :erase and plan.ring_near(at, snap) is some(ring) { return :carrying(ring) }
+  if tool is not :erase | :pass and plan.ring_near(at, snap) is some(ring) { return :carrying(ring) }
   match tool {
     :track => :poised(at)
     :ring => {
@@ -40,7 +41,7 @@ pub fn Stroke.begin(tool: Tool, at: Vec2, edit plan: Plan) -> Stroke {
       plan.pitch_tent(junction)
       :idle
     }
-    :swarm => :idle
+    :swarm | :pass => :idle
     :erase => {
       plan.erase(at, eraser_radius)
       :erasing

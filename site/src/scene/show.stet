@@ -16,6 +16,9 @@ import ./trails { Curl, Tail }
 pub const head_start = 70
 const beats_in_a_turn = 240
 
+// A press with the pass is meant for a rider who's drawn this close to it.
+const reach_of_pass: F32 = 0.5
+
 // `blushes` has each rider's, by its ticket, as it will be when this beat ends.
 pub type Show {
   pub readonly fair: Fair,
@@ -54,6 +57,12 @@ pub fn Show.call_swarm(edit self, at: Vec2) { @fair.call_swarm(at) }
 
 pub fn Show.start_craze(edit self, ring: Ring) { @fair.office.start_craze(ring) }
 
+// Gives the pass to the rider who's drawn nearest to a place, or takes it away if that's the holder.
+pub fn Show.toggle_pass_near(edit self, at: Vec2) {
+  nearest = @legs.min_by(leg => (leg.place(@phase) - at).length()) else return
+  if (nearest.place(@phase) - at).length() <= reach_of_pass { @fair.toggle_pass(nearest.ticket) }
+}
+
 pub fn Show.instant(self, pixel: F32) -> Instant {
   turn = (F32(@fair.beats % beats_in_a_turn) + @phase) / beats_in_a_turn * tau
   Instant { phase: @phase, turn, pixel }
@@ -63,6 +72,9 @@ pub fn Show.instant(self, pixel: F32) -> Instant {
 pub fn Show.eldest(self) -> Leg? {
   @legs.filter(leg => leg.outcome is not :lost | :joined).min_by(leg => leg.ticket)
 }
+
+// The leg of the rider who has the pass. A winner has it until it has vanished into its ring.
+pub fn Show.holder(self) -> Leg? { @legs.first_where(leg => @fair.traffic.pass == leg.ticket) }
 
 fn Show.beat(edit self, bustle: Bustle) {
   @tails = @legs.map(leg => Tail { leg, age: 1 })
