@@ -17,7 +17,7 @@ table label(choice: Tool) -> Str {
   :tent  => "Tent"
   :swarm => "Swarm"
   :erase => "Erase"
-  :pass => "Pass"
+  :pass  => "Pass"
 }
 
 table hint(choice: Tool) -> Str {
@@ -26,7 +26,7 @@ table hint(choice: Tool) -> Str {
   :tent  => "Press a junction to pitch a tent. If it can't reach a ring, it sends nobody."
   :swarm => "Hold over the tracks to pour in riders, wherever an exit is spare."
   :erase => "Drag across tracks, rings and tents to take them away."
-  :pass => "Press a rider to let it jump the queue with a golden pass."
+  :pass  => "Press a rider to let it jump the queue with a golden pass."
 }
 
 // `children` are the controls for choosing, keeping and sending a fairground.

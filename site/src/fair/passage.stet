@@ -97,7 +97,9 @@ pub spec fn lead_to(traffic: Traffic, passages: [Passage]) -> Bool {
 pub spec fn Passage.yields_only_by_right(self, rides: [Passage], traffic: Traffic) -> Bool {
   @outcome != :deflected or every exit: Exit {
     if traffic.course.allows(@arrival(), exit) and traffic.course.gets_closer(@arrival(), exit) {
-      any rival in rides { rival.exit() == exit and traffic.has_right_of_way(rival.arrival(), @arrival()) }
+      any rival in rides {
+        rival.exit() == exit and traffic.has_right_of_way(rival.arrival(), @arrival())
+      }
     }
   }
 }
@@ -113,7 +115,9 @@ pub spec fn favor_elders(traffic: Traffic, rides: [Passage]) -> Bool {
 // If anyone can reach their ring, the first is the oldest rider's who can, or the holder's.
 pub spec fn begin_with_eldest_or_holder(traffic: Traffic, rides: [Passage]) -> Bool {
   every ride in rides {
-    ride.outcome == :lost or traffic.is_eldest(rides[0].arrival()) or traffic.pass == rides[0].rider.ticket
+    ride.outcome == :lost
+      or traffic.is_eldest(rides[0].arrival())
+      or traffic.pass == rides[0].rider.ticket
   }
 }
 

@@ -25,7 +25,10 @@ pub fn Stroke.begin(tool: Tool, at: Vec2, edit plan: Plan) -> Stroke {
   claim if tool != :erase { result != :erasing and builds_on(plan, old plan) }
   claim if tool == :pass { result == :idle and identical(plan, old plan) }
 
-  if tool is not :erase | :pass and plan.ring_near(at, snap) is some(ring) { return :carrying(ring) }
+  if tool is not :erase | :pass and plan.ring_near(at, snap) is some(ring) {
+    return :carrying(ring)
+  }
+
   match tool {
     :track => :poised(at)
     :ring => {

@@ -3,6 +3,7 @@ import shading { Rgb, Rgba, Vec2, exp, rgb, saturate }
 import ../rules/rider { Ring }
 
 pub const brass = rgb(1, 0.56, 0.13)
+pub const gold = rgb(1, 0.36, 0.015)
 pub const lamplight = rgb(1, 0.68, 0.34)
 
 // No ring is red or pink, so that color always means a deflection.

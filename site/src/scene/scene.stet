@@ -8,6 +8,7 @@ import ./film
 import ./lawn
 import ./marks
 import ./paint { Instant, livery }
+import ./star
 import ./rings { Beacon }
 import ./riders
 import ./show { Show }
@@ -18,15 +19,16 @@ import ./trails
 pub fn draw(canvas: HTMLCanvasElement, show: Show, camera: Camera2d) {
   var frame = Frame.new(canvas)
   now = show.instant(camera.size.y / F32(frame.height))
+  css_pixel = camera.size.y / F32(max(canvas.client_height, 1))
   light = frame.render_to_texture(frame.width, frame.height, transparent, (edit pass) => {
     pass.camera = camera
-    draw_fair(edit pass, show, now)
+    draw_fair(edit pass, show, now, css_pixel)
   })
 
   film.develop(frame, light)
 }
 
-fn draw_fair(edit pass: RenderPass, show: Show, now: Instant) {
+fn draw_fair(edit pass: RenderPass, show: Show, now: Instant, css_pixel: F32) {
   beacons = gpu.Buffer.of(show.fair.plan.rings.map((ring, junction) => {
     Beacon { at: show.fair.plan.spots[junction], color: livery(ring), spin: taste.spin(ring) }
   }))
@@ -39,5 +41,6 @@ fn draw_fair(edit pass: RenderPass, show: Show, now: Instant) {
   riders.draw(edit pass, show.legs, now)
   rings.draw_hoops(edit pass, beacons, now)
   tents.draw(edit pass, show.fair, now)
+  if show.holder() is some(holder) { star.draw(edit pass, holder, now, css_pixel) }
   if show.eldest() is some(eldest) { marks.draw_crown(edit pass, eldest, now) }
 }

@@ -57,7 +57,8 @@ pub fn Show.call_swarm(edit self, at: Vec2) { @fair.call_swarm(at) }
 
 pub fn Show.start_craze(edit self, ring: Ring) { @fair.office.start_craze(ring) }
 
-// Gives the pass to the rider who's drawn nearest to a place, or takes it away if that's the holder.
+// Gives the pass to the rider who's drawn nearest to a place, or takes it away if that's the
+// holder.
 pub fn Show.toggle_pass_near(edit self, at: Vec2) {
   nearest = @legs.min_by(leg => (leg.place(@phase) - at).length()) else return
   if (nearest.place(@phase) - at).length() <= reach_of_pass { @fair.toggle_pass(nearest.ticket) }

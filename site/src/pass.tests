@@ -1,0 +1,120 @@
+// The golden pass, as the page shows it.
+import math { tau }
+import shading { Vec2, direction, vec2 }
+import test_tabs { BrowserTab, css, open_blank_tab, wait }
+import ./fair/box_office { usual_bustle }
+import ./keeping/visits { last_drawing }
+import ./session { Session }
+
+with test_tabs
+
+const phone = vec2(390, 780)
+
+// The page's fair is paused this far through its first beat.
+const paused_at: F32 = 0.25
+
+fn open_paused(tab: BrowserTab) {
+  tab.visit("/")
+  wait(100ms)
+  tab.click("Pause")
+  tab.click("Pass")
+}
+
+fn carousels_on_a_phone() -> BrowserTab {
+  tab = open_blank_tab()
+  tab.add_gpu()
+  tab.add_touch_screen()
+  tab.set_gpu_drawing(false)
+  tab.resize(390, 780)
+  tab.set_frame_rate(20)
+  open_paused(tab)
+  tab
+}
+
+// The page's fair always begins the same way, so another can say where its riders are.
+fn twin() -> Session {
+  var visit = Session()
+  visit.fit_to(phone)
+  visit.advance(paused_at, usual_bustle)
+  visit
+}
+
+fn on_screen(visit: Session, place: Vec2) -> Vec2 {
+  camera = visit.outlook.camera()
+  (place - camera.top_left) * (phone.x / camera.size.x)
+}
+
+// The leftmost and the rightmost of those who are being flung round the whirlpool.
+fn two_in_the_whirlpool(visit: Session) -> (Vec2, Vec2) {
+  flung = visit.playing.legs.filter(leg => leg.outcome == :deflected and leg.at.length() < 2.5)
+  places =
+    flung.map(leg => on_screen(visit, leg.place(paused_at))).sorted_by(at => at.x.to_int_clamped())
+  (places[0], places[places.size - 1])
+}
+
+fn tap(tab: BrowserTab, at: Vec2) {
+  tab.finger_down(css("canvas"), F64(at.x), F64(at.y))
+  tab.finger_up()
+}
+
+// The test's GPU is slow, so it draws only when it's asked to.
+fn draw(tab: BrowserTab) {
+  tab.set_gpu_drawing(true)
+  wait(100ms)
+  tab.set_gpu_drawing(false)
+}
+
+fn is_gold(tab: BrowserTab, at: Vec2) -> Bool {
+  color = tab.color_at(css("canvas"), F64(at.x), F64(at.y))
+  color.r > 225 and color.g > 170 and color.b < 130
+}
+
+// Whether there's gold at five tips, each 20 pixels from a point of the window.
+fn has_star(tab: BrowserTab, at: Vec2) -> Bool {
+  List
+    .filled_by(5, tip => direction((F32(tip) / 5 - 0.25) * tau))
+    .all(way => is_gold(tab, at + way * 20))
+}
+
+test "on a phone, the holder is in a large star at once, and nobody else is" {
+  set_time_limit(2m)
+  (tab, visit) = (carousels_on_a_phone(), twin())
+  (first, second) = two_in_the_whirlpool(visit)
+  crowned = on_screen(visit, (visit.playing.eldest() else panic("nobody rides")).place(paused_at))
+  grass = vec2(30, 400)
+  presses: List<(Vec2, Vec2?)> = [(first, first), (second, second), (grass, second), (second, none)]
+  for (pressed, marked) in presses {
+    tap(tab, pressed)
+    draw(tab)
+    for at in [first, second, crowned] { expect has_star(tab, at) == (marked == at) }
+  }
+}
+
+test "the star stays on its rider when a pinch begins on another" {
+  set_time_limit(2m)
+  tab = carousels_on_a_phone()
+  (first, second) = two_in_the_whirlpool(twin())
+  tap(tab, first)
+  tab.finger_down(css("canvas"), F64(second.x), F64(second.y))
+  tab.finger_down(css("canvas"), 30, 400, finger: 2)
+  for finger in [1, 2] { tab.finger_up(finger: finger) }
+  draw(tab)
+  expect has_star(tab, first) and not has_star(tab, second)
+}
+
+test "the pass is in no link, no step of Undo and nothing that's kept" {
+  set_time_limit(2m)
+  tab = carousels_on_a_phone()
+  (rider, _) = two_in_the_whirlpool(twin())
+  tab.click("Copy link")
+  link = tab.copied() else panic("nothing was copied")
+  tap(tab, rider)
+  tab.click("Copy link")
+  draw(tab)
+  expect has_star(tab, rider) and tab.copied() == link and tab.is_disabled("Undo")
+  expect not tab.texts(css("option")).has("Last drawing") and last_drawing(tab) is none
+
+  open_paused(tab)
+  draw(tab)
+  expect not has_star(tab, rider)
+}
