@@ -118,3 +118,25 @@ test "the pass is in no link, no step of Undo and nothing that's kept" {
   draw(tab)
   expect not has_star(tab, rider)
 }
+
+test "gold bursts out of the whirlpool when the holder wins, and not when others do" {
+  set_time_limit(2m)
+  (tab, is_given) = (carousels_on_a_phone(), each(true, false))
+  var visit = twin()
+  (rider, _) = two_in_the_whirlpool(visit)
+  if is_given { tap(tab, rider) }
+  visit.press(PointerEvent { x: F64(rider.x), y: F64(rider.y), id: 1 }, :pass)
+
+  // That rider won three quarters of a beat before the picture, so a spark has flown 69% of its
+  // way.
+  tab.click("Pause")
+  wait(1700ms)
+  draw(tab)
+  visit.advance(4.5, usual_bustle)
+  in_the_open = visit.playing.sparks
+    .filter(spark => spark.flight.length() > 4.5)
+    .map(spark => spark.from + spark.flight * 0.69)
+    .filter(place => visit.playing.legs.all(leg => (leg.place(0.75) - place).length() > 0.5))
+  expect in_the_open.size >= 5
+  for place in in_the_open { expect is_gold(tab, on_screen(visit, place)) == is_given }
+}

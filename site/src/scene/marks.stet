@@ -3,14 +3,16 @@ import gpu
 import graphics { RenderPass }
 import shading { Quad, Rgb, Rgba, Vec2, abs, black, direction, fract, mix, random, saturate, vec2 }
 import ./leg { Leg }
-import ./paint { Instant, brass, coat, glow, lamplight, shine }
+import ./paint { Instant, brass, coat, glow, gold, lamplight, shine }
 
 const sparks_in_a_burst = 14
+const sparks_of_gold = 60
 pub const beats_of_sparks: F32 = 3
+const beats_of_flight: F32 = 2.3
 
 // A spark flies from `from` for the length of `flight`. It's `age` beats since its rider's last leg
 // began.
-pub data Spark { from: Vec2, flight: Vec2, color: Rgb, age: F32 = 0 }
+pub data Spark { from: Vec2, flight: Vec2, color: Rgb, radius: F32 = 0.2, age: F32 = 0 }
 
 pub fn burst(winner: Leg) -> List<Spark> {
   List.filled_by(sparks_in_a_burst, k => Spark {
@@ -20,11 +22,23 @@ pub fn burst(winner: Leg) -> List<Spark> {
   })
 }
 
+// This is thrown as the winner's leg ends, since it may gain the pass or lose it until then. So its
+// sparks are old enough to fly at once. They go far, to get clear of a whirlpool.
+pub fn burst_of_gold(winner: Leg) -> List<Spark> {
+  List.filled_by(sparks_of_gold, k => Spark {
+    from: winner.at,
+    flight: direction(F32(k) * 2.4) * mix(2, 5.5, random(k)),
+    color: gold,
+    radius: 0.7,
+    age: beats_of_sparks - beats_of_flight,
+  })
+}
+
 pub fn draw_sparks(edit pass: RenderPass, sparks: [Spark], now: Instant) {
   pass.draw_quads(
     gpu.Buffer.of(sparks),
     :add,
-    spark => Quad.square(spark.from + spark.flight * (1 - spark.left(now).powi(3)), 0.2),
+    spark => Quad.square(spark.from + spark.flight * (1 - spark.left(now).powi(3)), spark.radius),
     (pixel, spark) => {
       (at, left) = ((pixel.uv * 2 - 1).abs(), spark.left(now))
       star = saturate(1 - at.length()) * glow(at.x * at.y, 0.04)
@@ -34,7 +48,9 @@ pub fn draw_sparks(edit pass: RenderPass, sparks: [Spark], now: Instant) {
 }
 
 // How much of its life the spark has left, from 1 to 0.
-fn Spark.left(self, now: Instant) -> F32 { saturate((beats_of_sparks - @age - now.phase) / 2.3) }
+fn Spark.left(self, now: Instant) -> F32 {
+  saturate((beats_of_sparks - @age - now.phase) / beats_of_flight)
+}
 
 pub fn draw_crown(edit pass: RenderPass, eldest: Leg, now: Instant) {
   pass.draw_quads(

@@ -79,12 +79,14 @@ pub fn Show.holder(self) -> Leg? { @legs.first_where(leg => @fair.traffic.pass =
 
 fn Show.beat(edit self, bustle: Bustle) {
   @tails = @legs.map(leg => Tail { leg, age: 1 })
+  holder = @holder()
   passages = @move_on(bustle)
   @tails.append(@legs.map(leg => Tail { leg, age: 0 }))
   for edit curl in @curls { curl.age += 1 }
   @curls.retain(curl => not curl.has_faded())
   for ring in Ring.all { @shed_curls(ring, passages) }
   @throw_sparks()
+  if holder is some(leg) and leg.outcome == :won { @sparks.append(marks.burst_of_gold(leg)) }
   @blushes = Map.of(passages, passage => (passage.rider.ticket, @blush_after(passage)))
 }
 
