@@ -6,8 +6,8 @@ import ../rules/rider { Ring }
 import ../rules/traffic { Traffic }
 import ./box_office { BoxOffice, Bustle, Party }
 import ./passage {
-  Passage, are_newcomers, begin_with_eldest_or_holder, favor_elders, give_up_in_time, lead_to,
-  start_from, yields_as_its_move_did,
+  Passage, are_newcomers, favor_elders, give_up_in_time, lead_to, oldest_is_eldest, start_from,
+  yields_as_its_move_did,
 }
 import ./plan { Plan }
 import ./taste
@@ -115,7 +115,7 @@ pub fn Fair.beat(edit self, bustle: Bustle) -> List<Passage> {
   spec riding = old @traffic.riders.size
   claim result.size >= riding and start_from(old @traffic, result[..riding])
   claim favor_elders(old @traffic, result[..riding])
-  claim begin_with_eldest_or_holder(old @traffic, result[..riding])
+  claim oldest_is_eldest(old @traffic, result[..riding])
   claim give_up_in_time(old @traffic, result[..riding])
 
   // The rest are newcomers, who are younger than them all.
@@ -151,7 +151,7 @@ fn Fair.move_riders(edit self) -> List<Passage> {
   claim identical(@traffic.course, old @traffic.course) and @traffic.pass == old @traffic.pass
   claim @traffic.joined == old @traffic.joined and @traffic.lifted_off == old @traffic.lifted_off
   claim start_from(old @traffic, result) and lead_to(@traffic, result)
-  claim favor_elders(old @traffic, result) and begin_with_eldest_or_holder(old @traffic, result)
+  claim favor_elders(old @traffic, result) and oldest_is_eldest(old @traffic, result)
   claim give_up_in_time(old @traffic, result)
   claim every ride in result { ride.has_true_outcome(@traffic.course) }
 

@@ -112,12 +112,13 @@ pub spec fn favor_elders(traffic: Traffic, rides: [Passage]) -> Bool {
   }
 }
 
-// If anyone can reach their ring, the first is the oldest rider's who can, or the holder's.
-pub spec fn begin_with_eldest_or_holder(traffic: Traffic, rides: [Passage]) -> Bool {
+// The oldest of those that aren't gray is the oldest rider's who can reach its ring. The crown goes
+// by this.
+pub spec fn oldest_is_eldest(traffic: Traffic, rides: [Passage]) -> Bool {
   every ride in rides {
-    ride.outcome == :lost
-      or traffic.is_eldest(rides[0].arrival())
-      or traffic.pass == rides[0].rider.ticket
+    traffic.is_eldest(ride.arrival()) or ride.outcome == :lost or any other in rides {
+      other.outcome != :lost and other.rider.ticket < ride.rider.ticket
+    }
   }
 }
 

@@ -118,15 +118,26 @@ pub fn Traffic.beat(edit self, appeal: pure fn(Course, Arrival, Exit) -> Int) ->
     if (old self).is_eldest(move.arrival) { @course.gets_closer(move.arrival, move.exit) }
   }
 
-  // The moves are in the order of choosing, so the first is that rider's or the holder's, unless
-  // everyone is lost.
+  // That rider can be told from the moves alone, whatever order they're in.
   claim every move in result {
-    @course.is_lost(move.arrival)
-      or (old self).is_eldest(result[0].arrival)
-      or @pass == result[0].arrival.rider.ticket
+    (old self).is_eldest(move.arrival) or @course.is_lost(move.arrival) or any other in result {
+      not @course.is_lost(other.arrival) and other.arrival.rider.ticket < move.arrival.rider.ticket
+    }
   }
 
-  moves = contest.hold(@course, @queue(), (arrival, exit) => appeal(@course, arrival, exit))
+  queue = @queue()
+  moves = contest.hold(@course, queue, (arrival, exit) => appeal(@course, arrival, exit))
+
+  // Only the holder can be ahead of the eldest, and it can't take both of the eldest's ways.
+  prove every turn, move in moves {
+    if turn > 0 and @is_eldest(move.arrival) { turn == 1 and @course.has_choice(move.arrival) }
+  } by {
+    only_holder_is_ahead(self, queue, turn)
+  }
+
+  prove every move in moves {
+    if @is_eldest(move.arrival) { @course.is_progress(move.arrival, move.exit) }
+  }
 
   prove every turn, move in moves { @yields_only_by_right(moves, move) } by {
     earlier_has_right_of_way(self, moves, turn)
@@ -151,10 +162,16 @@ pub fn Traffic.beat(edit self, appeal: pure fn(Course, Arrival, Exit) -> Int) ->
 pub spec fn Traffic.has_right_of_way(self, rival: Arrival, over: Arrival) -> Bool {
   not @course.is_lost(rival)
     and if @pass == over.rider.ticket {
-      @is_eldest(rival) and not @course.has_choice(rival)
+      @is_eldest_with_one_way(rival)
+    } else if @pass == rival.rider.ticket {
+      not @is_eldest_with_one_way(over)
     } else {
-      rival.rider.ticket < over.rider.ticket or @pass == rival.rider.ticket
+      rival.rider.ticket < over.rider.ticket
     }
+}
+
+pub spec fn Traffic.is_eldest_with_one_way(self, arrival: Arrival) -> Bool {
+  @is_eldest(arrival) and not @course.has_choice(arrival)
 }
 
 pub spec fn Traffic.yields_only_by_right(self, moves: [Move], move: Move) -> Bool {
@@ -174,6 +191,25 @@ proof fn earlier_has_right_of_way(traffic: Traffic, moves: [Move], turn: Int) {
   }
 
   claim traffic.yields_only_by_right(moves, moves[turn])
+}
+
+proof fn only_holder_is_ahead(traffic: Traffic, queue: [Arrival], turn: Int) {
+  require 0 <= turn < queue.size and every arrival in queue { traffic.is_due(arrival) }
+  require every i, a in queue {
+    every j, b in queue { i == j or a.rider.ticket != b.rider.ticket }
+  }
+
+  require traffic.course.is_lost(queue[turn])
+    or every earlier in 0..turn { traffic.has_right_of_way(queue[earlier], queue[turn]) }
+
+  claim if turn > 0 and traffic.is_eldest(queue[turn]) {
+    turn == 1 and traffic.course.has_choice(queue[turn])
+  }
+
+  if turn > 0 and traffic.is_eldest(queue[turn]) {
+    prove traffic.pass == queue[0].rider.ticket
+    prove traffic.pass == queue[turn - 1].rider.ticket
+  }
 }
 
 // This is one of the riders, as it will enter its junction on the next beat.
@@ -204,6 +240,12 @@ pub fn Traffic.queue(self) -> List<Arrival> {
   claim every i, a in result {
     every j, b in result {
       if i < j and not @course.is_lost(b) { @has_right_of_way(a, b) }
+    }
+  }
+
+  claim every arrival in result {
+    @is_eldest(arrival) or @course.is_lost(arrival) or any other in result {
+      not @course.is_lost(other) and other.rider.ticket < arrival.rider.ticket
     }
   }
 

@@ -3,10 +3,11 @@ import math { tau }
 import shading { Vec2, gray, random }
 import ../fair/box_office { Bustle, usual_bustle }
 import ../fair/fair { Fair }
-import ../fair/passage { Passage }
+import ../fair/passage { Passage, are_newcomers, oldest_is_eldest, start_from }
 import ../fair/plan { Plan }
 import ../fair/taste
 import ../rules/rider { Ring }
+import ../rules/traffic { Traffic }
 import ./leg { Leg }
 import ./marks { Spark }
 import ./paint { Instant, livery }
@@ -33,12 +34,16 @@ pub type Show {
   claim every leg in @legs { @fair.plan.mesh.has(leg.lane) }
 
 pub fn Show.new(take plan: Plan) -> Show {
+  claim result.fair.traffic.pass is none
+
   var show = Show { fair: Fair(plan) }
   show.advance(head_start, usual_bustle)
   show
 }
 
 pub fn Show.advance(edit self, beats: F32, bustle: Bustle) {
+  claim @fair.traffic.pass == old @fair.traffic.pass
+
   @phase += beats
   while @phase >= 1 {
     @phase -= 1
@@ -48,6 +53,8 @@ pub fn Show.advance(edit self, beats: F32, bustle: Bustle) {
 
 // Those who are lifted off leave the picture at once, since the fair may be paused.
 pub fn Show.rebuild(edit self, take plan: Plan) {
+  claim @fair.traffic.pass == old @fair.traffic.pass
+
   @legs.retain(leg => plan.mesh.has(leg.lane))
   @tails.retain(tail => plan.mesh.has(tail.leg.lane))
   @fair.rebuild(plan)
@@ -60,6 +67,9 @@ pub fn Show.start_craze(edit self, ring: Ring) { @fair.office.start_craze(ring) 
 // Gives the pass to the rider who's drawn nearest to a place, or takes it away if that's the
 // holder.
 pub fn Show.toggle_pass_near(edit self, at: Vec2) {
+  claim identical(@fair.plan, old @fair.plan)
+    and identical(@fair.traffic.riders, old @fair.traffic.riders)
+
   nearest = @legs.min_by(leg => (leg.place(@phase) - at).length()) else return
   if (nearest.place(@phase) - at).length() <= reach_of_pass { @fair.toggle_pass(nearest.ticket) }
 }
@@ -71,6 +81,8 @@ pub fn Show.instant(self, pixel: F32) -> Instant {
 
 // The leg of the oldest rider who can reach its ring.
 pub fn Show.eldest(self) -> Leg? {
+  claim is_oldest_under_way(result, @legs)
+
   @legs.filter(leg => leg.outcome is not :lost | :joined).min_by(leg => leg.ticket)
 }
 
@@ -93,23 +105,76 @@ fn Show.beat(edit self, bustle: Bustle) {
 // Runs a beat of the fair, and gives each of its passages a leg.
 fn Show.move_on(edit self, bustle: Bustle) -> List<Passage> {
   spec before = old @fair.traffic
-  claim @legs.size == result.size
+  claim @legs.size == result.size and @fair.traffic.pass == before.pass
   claim every k, leg in @legs { shows(leg, result[k], @fair.plan) }
-
-  // Unless everyone is lost, the crown is on the oldest rider who isn't.
-  claim if before.riders.any(
-    (lane, rider) => not before.course.is_lost(before.course.arrival(lane, rider))
-  ) {
-    any k, leg in @legs {
-      before.is_eldest(result[k].arrival()) and identical(@eldest(), some(leg))
-    }
-  } else {
-    @eldest() is none
-  }
+  claim crowns_the_eldest(@eldest(), before, result, @legs)
 
   passages = @fair.beat(bustle)
   @legs = passages.map(passage => @leg_of(passage))
+  prove every k, leg in @legs { shows(leg, passages[k], @fair.plan) }
+  proof crown_goes_by_age(@eldest(), before, passages, @legs)
   passages
+}
+
+// Unless everyone is lost, the crown is on the oldest rider who isn't.
+spec fn crowns_the_eldest(
+  crowned: Leg?,
+  before: Traffic,
+  passages: [Passage],
+  legs: [Leg],
+) -> Bool {
+  if crowned is some(wearer) {
+    any k, leg in legs {
+      identical(leg, wearer)
+        and k < passages.size
+        and before.is_due(passages[k].arrival())
+        and before.is_eldest(passages[k].arrival())
+    }
+  } else {
+    every lane, rider in before.riders { before.course.is_lost(before.course.arrival(lane, rider)) }
+  }
+}
+
+// The oldest of those whose legs are neither gray nor new is the eldest of the beat.
+proof fn crown_goes_by_age(crowned: Leg?, before: Traffic, passages: [Passage], legs: [Leg]) {
+  spec riding = before.riders.size
+
+  require passages.size >= riding and start_from(before, passages[..riding])
+  require are_newcomers(passages[riding..], before.joined)
+  require oldest_is_eldest(before, passages[..riding])
+  require every passage in passages { passage.has_true_outcome(before.course) }
+  require legs.size == passages.size and every k, leg in legs {
+    leg.ticket == passages[k].rider.ticket and leg.outcome == passages[k].outcome
+  }
+
+  require is_oldest_under_way(crowned, legs)
+
+  claim crowns_the_eldest(crowned, before, passages, legs)
+
+  prove every k, leg in legs {
+    leg.outcome is :lost | :joined
+      or (k < riding
+        and before.is_due(passages[k].arrival())
+        and not before.course.is_lost(passages[k].arrival()))
+  }
+
+  prove every lane, rider in before.riders {
+    before.course.is_lost(before.course.arrival(lane, rider)) or any leg in legs {
+      leg.ticket == rider.ticket and leg.outcome is not :lost | :joined
+    }
+  }
+}
+
+spec fn is_oldest_under_way(crowned: Leg?, legs: [Leg]) -> Bool {
+  if crowned is some(oldest) {
+    oldest.outcome is not :lost | :joined
+      and (any leg in legs { identical(leg, oldest) })
+      and every leg in legs {
+        leg.outcome is :lost | :joined or oldest.ticket <= leg.ticket
+      }
+  } else {
+    every leg in legs { leg.outcome is :lost | :joined }
+  }
 }
 
 // The leg goes by the places of the passage's three junctions, and has its rider and its outcome.
