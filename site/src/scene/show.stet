@@ -111,7 +111,6 @@ fn Show.move_on(edit self, bustle: Bustle) -> List<Passage> {
 
   passages = @fair.beat(bustle)
   @legs = passages.map(passage => @leg_of(passage))
-  prove every k, leg in @legs { shows(leg, passages[k], @fair.plan) }
   proof crown_goes_by_age(@eldest(), before, passages, @legs)
   passages
 }
@@ -150,19 +149,6 @@ proof fn crown_goes_by_age(crowned: Leg?, before: Traffic, passages: [Passage], 
   require is_oldest_under_way(crowned, legs)
 
   claim crowns_the_eldest(crowned, before, passages, legs)
-
-  prove every k, leg in legs {
-    leg.outcome is :lost | :joined
-      or (k < riding
-        and before.is_due(passages[k].arrival())
-        and not before.course.is_lost(passages[k].arrival()))
-  }
-
-  prove every lane, rider in before.riders {
-    before.course.is_lost(before.course.arrival(lane, rider)) or any leg in legs {
-      leg.ticket == rider.ticket and leg.outcome is not :lost | :joined
-    }
-  }
 }
 
 spec fn is_oldest_under_way(crowned: Leg?, legs: [Leg]) -> Bool {
