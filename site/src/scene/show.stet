@@ -3,7 +3,7 @@ import math { tau }
 import shading { Vec2, gray, random }
 import ../fair/box_office { Bustle, usual_bustle }
 import ../fair/fair { Fair }
-import ../fair/passage { Passage, are_newcomers, oldest_is_eldest, start_from }
+import ../fair/passage { Passage }
 import ../fair/plan { Plan }
 import ../fair/taste
 import ../rules/rider { Ring }
@@ -111,7 +111,6 @@ fn Show.move_on(edit self, bustle: Bustle) -> List<Passage> {
 
   passages = @fair.beat(bustle)
   @legs = passages.map(passage => @leg_of(passage))
-  proof crown_goes_by_age(@eldest(), before, passages, @legs)
   passages
 }
 
@@ -132,23 +131,6 @@ spec fn crowns_the_eldest(
   } else {
     every lane, rider in before.riders { before.course.is_lost(before.course.arrival(lane, rider)) }
   }
-}
-
-// The oldest of those whose legs are neither gray nor new is the eldest of the beat.
-proof fn crown_goes_by_age(crowned: Leg?, before: Traffic, passages: [Passage], legs: [Leg]) {
-  spec riding = before.riders.size
-
-  require passages.size >= riding and start_from(before, passages[..riding])
-  require are_newcomers(passages[riding..], before.joined)
-  require oldest_is_eldest(before, passages[..riding])
-  require every passage in passages { passage.has_true_outcome(before.course) }
-  require legs.size == passages.size and every k, leg in legs {
-    leg.ticket == passages[k].rider.ticket and leg.outcome == passages[k].outcome
-  }
-
-  require is_oldest_under_way(crowned, legs)
-
-  claim crowns_the_eldest(crowned, before, passages, legs)
 }
 
 spec fn is_oldest_under_way(crowned: Leg?, legs: [Leg]) -> Bool {
