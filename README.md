@@ -21,11 +21,11 @@ Drag to lay tracks, hang rings, pitch tents for riders to come out of, pour in a
 
 ## The golden pass
 
-**A question for the owner.** The ticket has the holder go ahead of older riders, and SPEC.md has the oldest rider with a reachable ring get closer on every beat. Both can't hold when those two need the very same exit. The spec's rule is kept there, so the crown's wearer takes the exit and the holder blushes. Should the pass beat the crown too?
+**A question for the owner.** The ticket has the holder go ahead of older riders, and SPEC.md has the oldest rider with a reachable ring get closer on every beat. Both can't hold when those two need the very same exit. The spec's rule is kept there, so the crown's wearer takes the exit and the holder blushes. That mostly costs the holder a few beats, but in a full whirlpool it has cost as many as 124. Should the pass beat the crown too?
 
 - A press with Pass gives the pass to the rider who's drawn nearest, within half a track, whether the fair is playing or paused. Pressing the holder takes it away. If nobody is that close, nothing happens. This tool picks up no ring.
 - At most one rider has the pass, and it never passes to another by itself. In a fair where it has never been given, it changes nobody's ride.
-- From its next beat, the holder chooses before older riders, at junctions and at its ring. A beat runs from the middle of one track to the middle of the next, so a rider who's past the middle has already chosen at the junction ahead.
+- From its next beat, the holder chooses before older riders, at junctions and at its ring. A beat runs from the middle of one track to the middle of the next, so a rider who's past the middle has already chosen at the junction ahead, and is lifted off only if the track that it chose is erased.
 - The holder gives way to the crown's wearer only if that rider has just one exit that leads closer. If either of them has another, both get closer.
 - The holder keeps its age, its color and its ring, and turns gray and gives up as anyone does. While it's gray no exit is any use to it, so it goes ahead of other gray riders only.
 - It keeps the pass until it wins, is lifted off, or another fairground opens. One who's on the way into its ring can still be given the pass, or lose it.
@@ -81,8 +81,10 @@ Every tent that can reach a ring goes on sending riders, unless Crowd is 0. Gray
 These hold for any tracks, rings and riders. Those about riders are proved in site/src/rules, and fair/fair.stet carries them over to a whole beat of the fair, with its newcomers and those who give up on it.
 
 - Every rider that enters a junction leaves it on that beat, one to an exit. An exit is always left for the last to choose. A ring counts as one more exit of its junction, for its own riders.
-- A rider who can reach its ring is deflected only if older riders took every exit that leads closer.
-- On every beat, the oldest rider who can reach its ring takes it or gets one track closer. Distance is counted in tracks, by the shortest way, and a ring can be reached just when tracks lead there. Riders who can't reach their rings choose last, whatever their age, or they could spoil this.
+- A rider who can reach its ring is deflected only if older riders or the holder of the pass took every exit that leads closer. The holder is deflected only if it has just one such exit, and that went to the oldest rider who can reach its ring, who had no other either.
+- On every beat, the oldest rider who can reach its ring takes it or gets one track closer, whoever has the pass. Distance is counted in tracks, by the shortest way, and a ring can be reached just when tracks lead there. Riders who can't reach their rings choose last, whatever their age, and even with the pass, or they could spoil this.
+- At most one rider has the pass. A new fair has no holder, no beat or edit moves the pass, and no newcomer has it. Giving it changes no rider, and the Pass tool begins no stroke and leaves the plan as it was.
+- The pass changes nobody's place in the order of choosing but the holder's. So where nobody has it, riders choose by age, with the gray ones last, as they always did.
 - Newcomers join only after the riders have chosen, by exits that none of them took. Each is younger than everyone who's riding.
 - Nobody joins for a ring that they can't reach at that moment. A newcomer who tries a lane is let onto it exactly when it's spare and their ring can be reached. A party that's given its turn sends someone if a lane toward its ring is spare.
 - While the tracks and rings stay as they are, no rider turns gray, and none stops being gray except by giving up.
@@ -115,6 +117,7 @@ The proofs about riders stop in three places.
 - **Where tracks meet,** on drawn lines, zigzags and loops, measured by geometry that the tools don't share: that a stroke joins what it meets and nothing that it stays clear of, that nothing overlaps, and that a shaky click lays nothing. Nothing overlaps on the ready-made fairgrounds either, as they open or after 20 long strokes, which Undo takes back one by one.
 - **The tents,** on drawn fairgrounds of 12 junctions with up to four tents and no swarm. The tests hold them to the rules for sharing on every beat, though to the size of the crowd only where there's one ring. With no gray riders, each tent sends a winner within 200 beats, which is 80 seconds at the opening tempo, and none is shut out for more than 60. Where gray riders fill every lane, the 200 beats count from when they give up. The ready-made fairgrounds get 300 beats, at a Crowd of 1 and of 4.
 - **Who rides where:** which rings the tents and swarms pick, that gray riders roam and aren't counted, how a tie between rings is broken, that whirlpools turn one way, the crazes and the layouts. A rider who's still gray after 5,000 beats has to have ridden every track.
+- **The pass:** which rider a press picks, that a pinch or a cancelled press leaves it where it was, that it's in no link or step of Undo, that a gray holder goes ahead of other gray riders, and that its star and its burst of gold are drawn, on a phone's screen. Without it, the first 300 beats of each ready-made fairground, with some tracks cut partway, match a checksum that was taken before there was a pass. Nothing proves that a holder wins soon.
 - **Whole visits,** made up at random: that Undo gets back every drawing and has no empty steps, that only the pointer which began a stroke affects it, and that those who are drawn riding are just those who are. Zooming is tested in windows from 200 to 4,000 pixels on a side.
 - **Keeping and sending:** that drawn fairgrounds come back the same, near the middle of the field and at its edge, and that a code is refused if it's cut anywhere or has any one character changed. The check for crossings and overlaps is compared with a plain one that measures every pair. It's also run before each drawing is kept or sent, so nothing is written that wouldn't open. That reading never panics is tested on made-up and tampered codes, and that it doesn't freeze on the heaviest drawings that we could think of. The page's tests cover reloads, two tabs, a full device, damaged entries, the keyboard and a phone's toolbar.
 - **The page,** in Chromium with a GPU that's drawn in software: the tools, Undo, Pause, the wheel, pinching, a cancelled press, and that the tracks, rings, tents, riders, blushes, tails, curls, sparks and crown are drawn where they should be.
