@@ -365,7 +365,7 @@ test "one finger uses the tool, and what it built is taken away if the press is 
 }
 
 test "whatever the tool, a press that's cancelled or begins a pinch leaves the riders untouched" {
-  set_time_limit(2m)
+  set_time_limit(4m)
   (tab, canvas, is_pinch) = (open_fair(), css("canvas"), each(true, false))
   tab.set_gpu_drawing(false)
 

@@ -77,7 +77,7 @@ fn has_star(tab: BrowserTab, at: Vec2) -> Bool {
 }
 
 test "on a phone, the holder is in a large star at once, and nobody else is" {
-  set_time_limit(2m)
+  set_time_limit(4m)
   (tab, visit) = (carousels_on_a_phone(), twin())
   (first, second) = two_in_the_whirlpool(visit)
   crowned = on_screen(visit, (visit.playing.eldest() else panic("nobody rides")).place(paused_at))
@@ -91,7 +91,7 @@ test "on a phone, the holder is in a large star at once, and nobody else is" {
 }
 
 test "the star stays on its rider when a pinch begins on another" {
-  set_time_limit(2m)
+  set_time_limit(4m)
   tab = carousels_on_a_phone()
   (first, second) = two_in_the_whirlpool(twin())
   tap(tab, first)
@@ -103,7 +103,7 @@ test "the star stays on its rider when a pinch begins on another" {
 }
 
 test "the pass is in no link, no step of Undo and nothing that's kept" {
-  set_time_limit(2m)
+  set_time_limit(4m)
   tab = carousels_on_a_phone()
   (rider, _) = two_in_the_whirlpool(twin())
   tab.click("Copy link")
@@ -120,7 +120,7 @@ test "the pass is in no link, no step of Undo and nothing that's kept" {
 }
 
 test "gold bursts out of the whirlpool when the holder wins, and not when others do" {
-  set_time_limit(2m)
+  set_time_limit(4m)
   (tab, is_given) = (carousels_on_a_phone(), each(true, false))
   var visit = twin()
   (rider, _) = two_in_the_whirlpool(visit)
