@@ -78,39 +78,63 @@ Every tent that can reach a ring goes on sending riders, unless Crowd is 0. Gray
 
 ## What's proved
 
-These hold for any tracks, rings and riders. Those about riders are proved in site/src/rules, and fair/fair.stet carries them over to a whole beat of the fair, with its newcomers and those who give up on it.
+These hold for any tracks, rings and riders. A lane is one direction of a track. An exit is a lane out of a junction, or a rider's own ring if it hangs there. The eldest is the oldest rider who can reach its ring.
 
-- Every rider that enters a junction leaves it on that beat, one to an exit. An exit is always left for the last to choose. A ring counts as one more exit of its junction, for its own riders.
-- A rider who can reach its ring is deflected only if older riders or the holder of the pass took every exit that leads closer. The holder is deflected only if it has just one such exit, and that went to the oldest rider who can reach its ring, who had no other either.
-- On every beat, the oldest rider who can reach its ring takes it or gets one track closer, whoever has the pass. Distance is counted in tracks, by the shortest way, and a ring can be reached just when tracks lead there. Riders who can't reach their rings choose last, whatever their age, and even with the pass, or they could spoil this.
-- At most one rider has the pass. A new fair has no holder, no beat or edit moves the pass, and no newcomer has it. Giving it changes no rider, and the Pass tool begins no stroke and leaves the plan as it was.
-- The pass changes nobody's place in the order of choosing but the holder's. So where nobody has it, riders choose by age, with the gray ones last, as they always did.
+**At a junction**
+
+- Every rider that enters a junction leaves it on that beat, one to an exit. An exit is always left for the last to choose.
+- On every beat, the eldest takes its ring or gets one track closer, whoever has the pass. Distance is counted in tracks, by the shortest way, and a ring can be reached just when tracks lead there.
+- A rider who can reach its ring is deflected only if older riders or the holder of the pass took every exit that leads closer.
+- Riders choose by age, with the gray ones last. The pass changes nobody's place in that order but the holder's, and never puts a gray rider ahead of one who can reach its ring.
+
+**The pass**
+
+- At most one rider has the pass. A new fair has no holder, no newcomer has it, and no beat or edit moves it.
+- A holder who can reach its ring is deflected only if it has just one exit that leads closer, and the eldest, who had no other either, took that.
+- Giving the pass changes nothing else about any rider, and nothing in the drawing.
+
+**Joining and leaving**
+
 - Newcomers join only after the riders have chosen, by exits that none of them took. Each is younger than everyone who's riding.
-- Nobody joins for a ring that they can't reach at that moment. A newcomer who tries a lane is let onto it exactly when it's spare and their ring can be reached. A party that's given its turn sends someone if a lane toward its ring is spare.
-- While the tracks and rings stay as they are, no rider turns gray, and none stops being gray except by giving up.
-- No rider is gray for more than 150 beats in a row while it can reach some ring. None gives up sooner, or gives up a ring that it can reach. One who gives up keeps its age, and rides for a ring that's as near as any.
-- A beat with a way to its ring starts a rider's count afresh, and no edit changes the count.
-- An edit changes a rider's ring only if that's erased. It then picks another as soon as there's one that it can reach, and never one that it can't.
-- No tool but the eraser removes a track, and an edit lifts off only those whose track has gone.
-- If no two tracks cross, none do after any stroke. That's because each new track is checked against all the others before it's laid. The proof shows that no stroke skips that check. The arithmetic that spots a crossing is only tested.
-- Everyone who has joined is still riding, has won a ring, or was lifted off a track that was taken away. Only joining counts as joining, and only taking a ring counts as winning.
-- An edit leaves nobody waiting in a tent that's gone, or at a junction that has no track.
-- The tracks and rings that the riders go by are those of the plan that's drawn, however that's been rebuilt.
-- On each beat, the picture is handed one leg for each rider and each newcomer, through the junctions that it really passed. The leg is marked as deflected, gray or winning just when the rider is. The leg that's picked for the crown is that of the oldest rider who can reach its ring.
-- No leg is on a track that isn't there, even just after an edit.
+- Nobody joins for a ring that they can't reach at that moment. Otherwise, a newcomer who tries a spare lane is let onto it.
+- When a waiting party is given its turn, it sends someone if a lane toward its ring is spare.
+- Everyone who has joined is still riding, has won a ring, or was lifted off by an edit. Only taking a ring counts as winning.
 
-These hold for what's kept and sent.
+**Gray riders**
+
+- While the tracks and rings stay as they are, no rider turns gray, and none stops being gray except by giving up.
+- No rider is gray for more than 150 beats in a row while it can reach some ring. None gives up before its time, though it's only tested that this is the full 150.
+- Nobody gives up a ring that they can reach. One who gives up keeps its age, and rides for a ring that's as near as any.
+- A beat with a way to its ring starts a rider's count of gray beats afresh, and no edit changes that count.
+
+**Edits**
+
+- Riders always go by the drawing's current tracks and rings.
+- No tool but the eraser removes a track.
+- An edit lifts off a rider just when it removes the last track that the rider chose, and that rider leaves the picture at once. A rider chooses half a track before each junction, so this isn't always the track that it's drawn on. It can be left over a gap, or vanish from a track that's still there.
+- An edit changes a rider's ring only if that's erased. It then picks another as soon as there's one that it can reach, and never one that it can't.
+- An edit leaves nobody waiting in a tent that's gone, or at a junction that has no track.
+- If no two tracks cross, none do after any stroke. That's because every new track is checked against all the others before it's laid. The arithmetic that spots a crossing is only tested.
+
+**What's drawn**
+
+- On each beat, the picture is told which junctions each rider really passed, and whether it was deflected, is gray or won. The crown is given to the eldest.
+
+**Keeping and sending**
 
 - The page writes to the device only to keep the last drawing, to save or to delete, and each of those writes its own entry and no other.
-- It deletes a named fairground only after a yes to the question about that name. It saves under a name that it has just found on the device only after such a yes, and under a new one only if it found fewer than 20. Finding the names is only tested.
-- The check of a name passes it just when it's neither empty nor too long, and either is there already or has room.
-- A link or a kept drawing is read only if it's within its limit of junctions, its tracks, rings and tents are all at junctions that it has, and no two rings or tents share one. That a good one is accepted, and the rules about distances and crossings, are only tested.
+- It deletes a named fairground only after a yes. It saves over a name that it finds on the device only after a yes, and under a new name only if it finds fewer than 20. Finding the names, and the wording of the questions, are only tested.
+- A name passes its check just when it's neither empty nor too long, and either it's saved already or there's room for another.
+- A link or a kept drawing opens only if its tracks, rings and tents are all at junctions that it has, and no two rings or tents share one. Nor does it open if it has too many junctions, though it's only tested that the limits are 2,000 and 20,000. That a good one opens, and the rules about distances and crossings, are only tested too.
 
-The proofs about riders stop in three places.
+**Where the proofs stop.** These are only tested:
 
-- They end at the plan and the legs. Turning those into curves, colors and pixels is only tested. After an edit, those who are still riding keep their colors until the next beat, and old curls and sparks fade as usual.
-- They don't say that any party gathers, stays, or is given its turn. That, and all else that the tents and swarms decide, is only tested.
-- They cover a beat or an edit that finishes. That none panics is only tested, apart from there always being an exit.
+- Turning a beat into curves, colors and pixels. After an edit, riders keep their colors until the next beat, and old curls and sparks fade as usual.
+- That any party gathers, stays or is given its turn, and all else that the tents and swarms decide.
+- Undo, a cancelled press, and which drawing is opened, saved or kept as the last. So nothing proves that a drawing can be got back once another has replaced it.
+- That no beat or edit panics, apart from there always being an exit. The proofs cover those that finish.
+
+The proofs about riders are in site/src/rules, and fair/fair.stet carries them over to a whole beat of the fair.
 
 ## What's only tested
 
