@@ -1,5 +1,5 @@
 import shading { vec2 }
-import test_tabs { BrowserTab, css, open_tab, role, wait }
+import test_tabs { css, open_tab, role, wait }
 import ./fair/drawing { Drawing }
 import ./fair/layouts { Layout }
 import ./fair/plan { Plan }
@@ -8,23 +8,13 @@ import ./keeping/code
 import ./keeping/samples { built_up, crossed_tracks, crossroads, grid, starbursts }
 import ./keeping/sending { Copier }
 import ./keeping/visits {
-  code_of, counts, drag, last_drawing, open_field, opening_counts, plan_of, press, reload,
-  return_to_crossroads,
+  code_of, copy_code, counts, drag, last_drawing, link_to, open_field, opening_counts, plan_of,
+  press, reload, return_to_crossroads,
 }
 
 with test_tabs
 
 const refused = "That link can't be opened."
-
-fn link_to(text: Str) -> Text { "/#drawing-{text}" }
-
-// The code in the link that the page copies, which is that of what's on its field.
-fn copy_code(tab: BrowserTab) -> Text {
-  tab.click("Copy link")
-  (page, some(text)) = (tab.copied() else "").cut_text("/#drawing-") else panic("it's no link")
-  expect page.starts_with("http")
-  text
-}
 
 fn edited_honeycomb() -> Plan {
   var ground = Layout.honeycomb.plan()

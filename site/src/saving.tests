@@ -5,17 +5,11 @@ import ./keeping/code
 import ./keeping/samples { crossroads, grid }
 import ./keeping/visits {
   code_of, counts, drag, draw_crossroads, last_drawing, open_field, opening_counts, plan_of, press,
-  reload, return_to_crossroads,
+  reload, return_to_crossroads, save_as,
 }
 import ./scene/show { Show }
 
 with test_tabs
-
-fn save_as(tab: BrowserTab, name: Str) {
-  if tab.count(role(:dialog)) == 0 { tab.click("Save") }
-  tab.type("Name", name)
-  tab.press_in("Name", "enter")
-}
 
 fn saved(tab: BrowserTab, name: Str) -> Text? { tab.stored(:local, "fairground/named/{name}") }
 

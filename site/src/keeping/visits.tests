@@ -1,5 +1,5 @@
 // Steps and questions for the tests of the page's keeping and sending.
-import test_tabs { BrowserTab, css, open_blank_tab, wait }
+import test_tabs { BrowserTab, css, open_blank_tab, role, wait }
 import ../fair/drawing { Drawing }
 import ../fair/plan { Plan }
 import ../scene/show { Show }
@@ -40,6 +40,24 @@ pub fn draw_crossroads(tab: BrowserTab) {
   press(tab, "Tent", 580, 200)
   press(tab, "Ring", 890, 380)
 }
+
+pub fn save_as(tab: BrowserTab, name: Str) {
+  if tab.count(role(:dialog)) == 0 { tab.click("Save") }
+  tab.type("Name", name)
+  tab.press_in("Name", "enter")
+}
+
+pub fn link_to(text: Str) -> Text { "/#drawing-{text}" }
+
+// The code in the link that the page copies, which is that of what's on its field.
+pub fn copy_code(tab: BrowserTab) -> Text {
+  tab.click("Copy link")
+  (page, some(text)) = (tab.copied() else "").cut_text("/#drawing-") else panic("it's no link")
+  expect page.starts_with("http")
+  text
+}
+
+pub fn count_tracks(tab: BrowserTab) -> Int { plan_of(copy_code(tab)).tracks().size }
 
 pub fn code_of(ground: Plan) -> Text { code.write(Drawing.of(ground)) }
 

@@ -1,0 +1,49 @@
+// Undo, once a link or another fairground has opened in place of the last drawing.
+import test_tabs { BrowserTab }
+import ./fair/layouts { Layout }
+import ./keeping/samples { crossroads }
+import ./keeping/visits {
+  code_of, count_tracks, drag, draw_crossroads, last_drawing, link_to, open_field, reload, save_as,
+}
+
+with test_tabs
+
+// This leaves 521 of Dodgems' 534 tracks, and 349 of Honeycomb's 358.
+fn cut(tab: BrowserTab) { drag(tab, "Erase", (600, 300), (600, 450)) }
+
+fn tracks_after_undo(tab: BrowserTab) -> Int {
+  tab.click("Undo")
+  count_tracks(tab)
+}
+
+// ## A last drawing that an Undo made
+
+test "Undo brings back a saved fairground that was edited, saved over and put right by Undo" {
+  set_time_limit(4m)
+  tab = open_field()
+  draw_crossroads(tab)
+  save_as(tab, "Loop")
+  tab.type("Fairground", "Dodgems")
+  cut(tab)
+  reload(tab)
+  tab.type("Fairground", "Loop")
+  drag(tab, "Erase", (500, 396), (800, 396))
+  expect count_tracks(tab) == 6
+  save_as(tab, "Loop")
+  tab.click("Save over")
+  expect tracks_after_undo(tab) == 16
+
+  tab.type("Fairground", "Honeycomb")
+  expect tracks_after_undo(tab) == 16 and last_drawing(tab) == code_of(crossroads())
+  expect tracks_after_undo(tab) == 521
+}
+
+test "Undo brings back a link's drawing that was edited and put right by Undo" {
+  set_time_limit(4m)
+  tab = open_field(link_to(code_of(Layout.honeycomb.plan())))
+  cut(tab)
+  tab.click("Undo")
+  tab.type("Fairground", "Dodgems")
+  expect not tab.is_disabled("Undo")
+  expect tracks_after_undo(tab) == 358 and tab.is_disabled("Undo")
+}
