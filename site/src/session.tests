@@ -535,6 +535,24 @@ test "in any visit, the last drawing is what the latest real stroke or Undo left
   }
 }
 
+test "in any visit, one Undo brings back the last drawing, whatever opens in its place" (
+  deeds: Deeds,
+) {
+  set_time_limit(4m)
+  var visit = empty_field()
+  for deed in deeds {
+    perform(edit visit, deed)
+    last = visit.last_change?.drawing else continue
+    for opening in [Deed.choose(:empty), :follow_link] {
+      var later = copy visit
+      perform(edit later, opening)
+      if later.drawing == last { continue }
+      later.take_back()
+      expect later.drawing == last
+    }
+  }
+}
+
 // What may happen during a finger's stroke, without beginning a pinch.
 type Distraction = hover(Point) | release(Point) | lose(Point) | resize(Notch, Notch)
 
