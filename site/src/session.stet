@@ -15,7 +15,7 @@ import ./viewport { Viewport }
 pub type Origin = ready_made(Layout) | last | named(Text) | link
 
 // `drawing` is the code of what's on the field, without any stroke that's under way. `is_edited`
-// says that it has changed since it opened.
+// says that it has changed since it opened, and `is_own_work` that it has been the last drawing.
 pub type Session {
   pub readonly playing: Show = Show(Plan()),
   pub readonly outlook: Viewport = Viewport(vec2(0, 0), Plan()),
@@ -23,6 +23,7 @@ pub type Session {
   pub readonly drawing: Text? = none,
   pub readonly last_change: Change? = none,
   pub readonly history: undo.History<Version> = undo.History<Version>.new(max_steps: 50),
+  pub readonly is_own_work: Bool = false,
   is_edited: Bool = false,
   pointers: gestures.Pointers = gestures.Pointers.new(),
   work: Work? = none,
@@ -61,15 +62,15 @@ pub fn Session.open_code(edit self, origin: Origin, drawing: Str, most_junctions
 // Only the visitor's own work is kept, so one Undo gets back to it from any later choice.
 fn Session.replace(edit self, origin: Origin, plan: Plan, drawing: Str) {
   @finish_work()
-  if @is_edited or (@origin == :last and not @is_next_to_undo()) {
+  is_reopened = drawing == @drawing
+  if @is_edited or (@is_own_work and not is_reopened and not @is_next_to_undo()) {
     @history.record(@version_of(@playing))
   }
 
+  @is_own_work = origin == :last or (@is_own_work and is_reopened)
   (@origin, @drawing, @is_edited) = (origin, drawing, false)
   @start_show(plan)
 }
-
-pub fn Session.is_own_work(self) -> Bool { @is_edited or @origin == :last }
 
 // Whether Undo would bring back this very drawing. It leaves the history as it was.
 fn Session.is_next_to_undo(edit self) -> Bool {
@@ -91,7 +92,7 @@ fn Session.version_of(self, show: Show) -> Version {
 fn Session.note_change(edit self) {
   drawing = code.write(Drawing.of(@playing.fair.plan))
   @last_change = Change { number: (@last_change?.number else 0) + 1, drawing }
-  @drawing = drawing
+  (@drawing, @is_own_work) = (drawing, true)
 }
 
 fn Session.has_opened(self) -> Bool { @outlook.size.x > 0 }

@@ -252,6 +252,25 @@ test "passing over the last drawing in the menu again and again makes one step o
   expect visit.drawing == crossroads_code() and not visit.history.can_undo()
 }
 
+test "a drawing that Undo left is one step when it's replaced, and none if it only opens again" {
+  var visit = empty_field()
+  reopen(edit visit, :link, crossroads_code())
+  sweep(edit visit, :tent, mouse(100, 100), mouse(100, 100))
+  visit.take_back()
+  reopen(edit visit, each(Origin.last, :link), crossroads_code())
+  expect not visit.history.can_undo()
+  visit.open(:empty)
+  visit.take_back()
+  expect visit.drawing == crossroads_code() and not visit.history.can_undo()
+}
+
+test "a link's drawing that was never edited is no step of Undo" {
+  var visit = empty_field()
+  for _ in 0..2 { reopen(edit visit, :link, crossroads_code()) }
+  visit.open(:empty)
+  expect not visit.history.can_undo()
+}
+
 test "a stroke is no part of the drawing until it's finished, and never if it's taken back" {
   var visit = line_with_ring()
   before = (copy visit.drawing, copy visit.last_change)
