@@ -47,3 +47,32 @@ test "Undo brings back a link's drawing that was edited and put right by Undo" {
   expect not tab.is_disabled("Undo")
   expect tracks_after_undo(tab) == 358 and tab.is_disabled("Undo")
 }
+
+// ## A last drawing that another tab made
+
+test "Undo brings back what another tab edited, and then this tab's own drawing" {
+  set_time_limit(4m)
+  first = open_field()
+  draw_crossroads(first)
+  reload(first)
+  second = open_field()
+  second.type("Fairground", "Honeycomb")
+  cut(second)
+  second.close()
+
+  first.type("Fairground", "Dodgems")
+  expect tracks_after_undo(first) == 349
+  expect tracks_after_undo(first) == 16 and last_drawing(first) == code_of(crossroads())
+}
+
+test "Undo goes back from an edit of a link that's pasted into an older tab, to another's drawing" {
+  set_time_limit(4m)
+  (first, second) = (open_field(), open_field())
+  draw_crossroads(second)
+  second.close()
+
+  first.visit(link_to(code_of(Layout.honeycomb.plan())))
+  cut(first)
+  expect tracks_after_undo(first) == 358 and not first.is_disabled("Undo")
+  expect tracks_after_undo(first) == 16 and last_drawing(first) == code_of(crossroads())
+}
