@@ -1,9 +1,11 @@
 // Undo, once a link or another fairground has opened in place of the last drawing.
-import test_tabs { BrowserTab }
+import test_tabs { BrowserTab, open_blank_tab }
 import ./fair/layouts { Layout }
-import ./keeping/samples { crossroads }
+import ./keeping/code
+import ./keeping/samples { crossroads, grid }
 import ./keeping/visits {
-  code_of, count_tracks, drag, draw_crossroads, last_drawing, link_to, open_field, reload, save_as,
+  code_of, copy_code, count_tracks, drag, draw_crossroads, last_drawing, link_to, open_field,
+  reload, save_as,
 }
 
 with test_tabs
@@ -75,4 +77,61 @@ test "Undo goes back from an edit of a link that's pasted into an older tab, to 
   cut(first)
   expect tracks_after_undo(first) == 358 and not first.is_disabled("Undo")
   expect tracks_after_undo(first) == 16 and last_drawing(first) == code_of(crossroads())
+}
+
+// ## Any visit, beside another tab
+
+// There are few, so that a link is often to a drawing that's been the last.
+type Sample = Int where 0 <= it < 3
+
+fn sample(number: Int) -> Text { code.write(grid(4 + number)) }
+
+// A tab that's frozen doesn't hear of another's changes.
+type Step =
+  | choose_empty
+  | choose_saved
+  | choose_last
+  | paste(Sample)
+  | change_elsewhere(Sample, is_heard: Bool)
+  | undo
+
+type Steps = List<Step> where it.size <= 12
+
+fn take_step(tab: BrowserTab, step: Step) {
+  match step {
+    :choose_empty => tab.type("Fairground", "Empty field")
+    :choose_saved => tab.type("Fairground", "Saved")
+    :choose_last => tab.type("Fairground", "Last drawing")
+    :paste(number) => tab.visit(link_to(sample(number)))
+    :change_elsewhere(number, is_heard) =>
+      tab.store(:local, "fairground/last", sample(number), is_heard: is_heard)
+    :undo => if not tab.is_disabled("Undo") { tab.click("Undo") }
+  }
+}
+
+test "whatever another tab does, Undo brings back the last drawing, and only ones that have been" (
+  earlier: Steps,
+  opening: Sample?,
+  change_since: Sample?,
+) {
+  set_time_limit(4m)
+  tab = open_blank_tab()
+  tab.store(:local, "fairground/last", sample(3))
+  tab.store(:local, "fairground/named/Saved", sample(0))
+  tab.visit("/")
+  var own: List<Text> = [sample(3)]
+  for step in earlier {
+    take_step(tab, step)
+    if step is :change_elsewhere(number, _) { own.push(sample(number)) }
+    expect last_drawing(tab) is some(kept) and own.has(kept)
+  }
+
+  // A menu tells the page nothing if what it shows is chosen again.
+  if opening is none and tab.value("Fairground") == "empty" { take_step(tab, :choose_saved) }
+  take_step(tab, if opening is some(number) { :paste(number) } else { :choose_empty })
+  if change_since is some(number) { take_step(tab, :change_elsewhere(number, is_heard: true)) }
+  last = last_drawing(tab)
+  if copy_code(tab) == last { return }
+  take_step(tab, :undo)
+  expect copy_code(tab) == last and last_drawing(tab) == last
 }
