@@ -36,14 +36,14 @@ Drag to lay tracks, hang rings, pitch tents for riders to come out of, pour in a
 
 A drawing is its tracks, its tents, and its rings with their colors. It comes back with every junction within a hundredth of a track's length of its place, however often it's passed on. It opens in full swing, all in view, and the way up that it was drawn.
 
-- **The last drawing** is the one that was last changed, in any tab, by a finished stroke or by Undo. The page opens on it. Undo brings it back once a link or another fairground has replaced it.
+- **The last drawing** is the one that was last changed, in any tab, by a finished stroke or by Undo. The page opens on it. Once a link or another fairground has opened, one Undo brings it back, unless it's the very drawing that opened. That holds even if another tab changes it in the meantime, and further Undos go on through this tab's own earlier work. A link's drawing that was never edited is no step of Undo.
 - **Save** keeps a copy under a name, which is trimmed of spaces. Its dialog also lists those copies, to delete them. One changes only if it's saved over or deleted, and both ask first.
 - **Copy link** copies an address that holds the whole drawing. Once that drawing is edited, a reload gives the edited one.
 - A link that's cut short, garbled or too large is refused whole, and so is one that breaks a rule of drawings. The page says so, and opens as it would without it. If such a link is pasted over the visitor's own drawing, that stays on the field.
 - The rules of drawings are those that the tools keep. No tracks cross, and none is over 8 ordinary lengths long. A junction is at least 0.6 of a track from any other, and 0.28 from a track that doesn't end there. It has one ring or one tent at most.
 - The Fairground menu goes on naming a ready-made fairground that's been edited. Any other edited drawing shows as "Last drawing", so its name can be chosen again. One that isn't kept, such as a link's, shows as "This drawing".
 - A drawing may be so large that a track is less than a pixel long. A tool then zooms in that far as it's pressed.
-- If the device won't keep something, the page says so, and what it kept before is safe. One unreadable fairground doesn't affect the others.
+- If the device won't keep something, the page says so, and what it kept before is safe. Undo still brings back the newer drawing first. One unreadable fairground doesn't affect the others.
 - Saving, deleting and copying disturb no rider, and aren't steps of Undo.
 
 ## Where tracks meet
@@ -142,7 +142,7 @@ The proofs about riders are in site/src/rules, and fair/fair.stet carries them o
 - **The tents,** on drawn fairgrounds of 12 junctions with up to four tents and no swarm. The tests hold them to the rules for sharing on every beat, though to the size of the crowd only where there's one ring. With no gray riders, each tent sends a winner within 200 beats, which is 80 seconds at the opening tempo, and none is shut out for more than 60. Where gray riders fill every lane, the 200 beats count from when they give up. The ready-made fairgrounds get 300 beats, at a Crowd of 1 and of 4.
 - **Who rides where:** which rings the tents and swarms pick, that gray riders roam and aren't counted, how a tie between rings is broken, that whirlpools turn one way, the crazes and the layouts. A rider who's still gray after 5,000 beats has to have ridden every track.
 - **The pass:** which rider a press picks, that a pinch or a cancelled press leaves it where it was, that it's in no link or step of Undo, that a gray holder goes ahead of other gray riders, and that its star and its burst of gold are drawn, on a phone's screen. Without it, the first 300 beats of each ready-made fairground, with some tracks cut partway, match a checksum that was taken before there was a pass. Nothing proves that a holder wins soon.
-- **Whole visits,** made up at random: that Undo gets back every drawing and has no empty steps, that only the pointer which began a stroke affects it, and that those who are drawn riding are just those who are. Zooming is tested in windows from 200 to 4,000 pixels on a side.
+- **Whole visits,** made up at random: that Undo gets back every drawing, that one Undo gets back the last drawing whatever opens and whatever another tab has kept, that a stroke which changes nothing is no step, that only the pointer which began a stroke affects it, and that those who are drawn riding are just those who are. Zooming is tested in windows from 200 to 4,000 pixels on a side.
 - **Keeping and sending:** that drawn fairgrounds come back the same, near the middle of the field and at its edge, and that a code is refused if it's cut anywhere or has any one character changed. The check for crossings and overlaps is compared with a plain one that measures every pair. It's also run before each drawing is kept or sent, so nothing is written that wouldn't open. That reading never panics is tested on made-up and tampered codes, and that it doesn't freeze on the heaviest drawings that we could think of. The page's tests cover reloads, two tabs, a full device, damaged entries, the keyboard and a phone's toolbar.
 - **The page,** in Chromium with a GPU that's drawn in software: the tools, Undo, Pause, the wheel, pinching, a cancelled press, and that the tracks, rings, tents, riders, blushes, tails, curls, sparks and crown are drawn where they should be.
 

@@ -35,7 +35,17 @@ task follow_links {
   restart on router.url
 
   sending.open_link(edit @visit)
+  catch_up()
 }
+
+task follow_other_tabs {
+  restart on shelf.last
+
+  catch_up()
+}
+
+// A frozen tab misses what others do, so whatever opens or changes a drawing calls this too.
+fn catch_up() { @visit.hear_of_last(shelf.fetch_newest(), shelf.most_junctions) }
 
 task keep_changes {
   restart on @visit.last_change?.number
@@ -54,7 +64,18 @@ action warn_unkept() {
 
 fn choose(entry: Str) {
   menu.choose(edit @visit, entry)
+  catch_up()
   if @visit.origin != :link { sending.forget_link() }
+}
+
+fn lift(event: PointerEvent) {
+  catch_up()
+  @visit.lift(event)
+}
+
+fn undo() {
+  catch_up()
+  @visit.take_back()
 }
 
 // A browser may take its GPU away, as after a long sleep, and then have none for a while.
@@ -95,13 +116,13 @@ view Page() {
       on.mount={@screen = element}
       on.pointerdown={@visit.press(event, controls.tool)}
       on.pointermove={@visit.move(event)}
-      on.pointerup={@visit.lift(event)}
+      on.pointerup={lift(event)}
       on.pointercancel={@visit.cancel(event)}
       on.wheel.prevent={@visit.zoom(event)}
       on.contextmenu={event.prevent_default()}
     ></canvas>
     <Marquee/>
-    <Toolbar visit={edit @visit}>
+    <Toolbar can_undo={@visit.can_take_back()} on.undo={undo()}>
       <FairgroundMenu origin={@visit.origin} drawing={@visit.drawing} on.choose={choose(value)}/>
       <SaveButton drawing={@visit.drawing}/>
       <CopyLinkButton drawing={@visit.drawing}/>

@@ -2,7 +2,6 @@
 import icons { Icon }
 import ./fair/box_office { Bustle, usual_bustle }
 import ./fair/tools { Tool }
-import ./session { Session }
 
 pub var tool = Tool.track
 pub var bustle: Bustle = usual_bustle
@@ -30,7 +29,7 @@ table hint(choice: Tool) -> Str {
 }
 
 // `children` are the controls for choosing, keeping and sending a fairground.
-pub view Toolbar(edit visit: Session, children: view()) {
+pub view Toolbar(can_undo: Bool, children: view(), on.undo) {
   <footer class="toolbar">
     <p class="hint">{hint(@tool)}</p>
     <div class="panel">
@@ -57,8 +56,8 @@ pub view Toolbar(edit visit: Session, children: view()) {
           class="ghost icon"
           aria-label="Undo"
           title="Undo"
-          disabled={not @visit.history.can_undo()}
-          on.click={@visit.take_back()}
+          disabled={not can_undo}
+          on.click={on.undo()}
         >
           <Icon name={icons.undo_2}/>
         </button>

@@ -5,7 +5,7 @@ import ./keeping/code
 import ./keeping/samples { crossroads, grid }
 import ./keeping/visits {
   code_of, copy_code, count_tracks, drag, draw_crossroads, last_drawing, link_to, open_field,
-  reload, save_as,
+  reload, return_to_crossroads, save_as,
 }
 
 with test_tabs
@@ -79,6 +79,50 @@ test "Undo goes back from an edit of a link that's pasted into an older tab, to 
   expect tracks_after_undo(first) == 16 and last_drawing(first) == code_of(crossroads())
 }
 
+fn change_elsewhere(tab: BrowserTab, drawing: Str, is_heard: Bool = true) {
+  tab.store(:local, "fairground/last", drawing, is_heard: is_heard)
+}
+
+test "changes that another tab makes after a fairground has opened are one step, even unheard" {
+  set_time_limit(4m)
+  return_to_crossroads().close()
+  (tab, is_heard, is_cut) = (open_field(), each(true, false), each(true, false))
+  tab.type("Fairground", "Honeycomb")
+  for number in 0..3 { change_elsewhere(tab, sample(number), is_heard: is_heard) }
+  if is_cut {
+    cut(tab)
+    expect tracks_after_undo(tab) == 358
+  }
+
+  tab.click("Undo")
+  expect copy_code(tab) == sample(2)
+  expect tracks_after_undo(tab) == 16 and tab.is_disabled("Undo")
+}
+
+test "another tab's drawing is no step of Undo until something opens here, nor if it's damaged" {
+  set_time_limit(4m)
+  tab = open_field()
+  change_elsewhere(tab, sample(0), is_heard: each(true, false))
+  expect tab.is_disabled("Undo")
+  tab.type("Fairground", "Empty field")
+  expect not tab.is_disabled("Undo")
+  change_elsewhere(tab, "\{ junk")
+  expect tab.is_disabled("Undo")
+}
+
+test "a drawing that a full device wouldn't keep is still the one that Undo brings back" {
+  set_time_limit(4m)
+  return_to_crossroads().close()
+  tab = open_field()
+  tab.set_storage_full(true)
+  drag(tab, "Track", (700, 250), (900, 250))
+  unkept = copy_code(tab)
+  tab.type("Fairground", "Empty field")
+  tab.click("Undo")
+  expect copy_code(tab) == unkept and unkept != last_drawing(tab)
+  expect tracks_after_undo(tab) == 16 and tab.is_disabled("Undo")
+}
+
 // ## Any visit, beside another tab
 
 // There are few, so that a link is often to a drawing that's been the last.
@@ -103,8 +147,7 @@ fn take_step(tab: BrowserTab, step: Step) {
     :choose_saved => tab.type("Fairground", "Saved")
     :choose_last => tab.type("Fairground", "Last drawing")
     :paste(number) => tab.visit(link_to(sample(number)))
-    :change_elsewhere(number, is_heard) =>
-      tab.store(:local, "fairground/last", sample(number), is_heard: is_heard)
+    :change_elsewhere(number, is_heard) => change_elsewhere(tab, sample(number), is_heard: is_heard)
     :undo => if not tab.is_disabled("Undo") { tab.click("Undo") }
   }
 }

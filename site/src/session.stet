@@ -16,6 +16,10 @@ pub type Origin = ready_made(Layout) | last | named(Text) | link
 
 // `drawing` is the code of what's on the field, without any stroke that's under way. `is_edited`
 // says that it has changed since it opened, and `is_own_work` that it has been the last drawing.
+//
+// A link or a fairground `is_standing_in` for the last drawing from when it opens until a stroke or
+// an Undo. If the history doesn't lead straight back to the last drawing, that's `displaced`. It's
+// kept apart until it's needed, since another tab may change it again.
 pub type Session {
   pub readonly playing: Show = Show(Plan()),
   pub readonly outlook: Viewport = Viewport(vec2(0, 0), Plan()),
@@ -25,6 +29,8 @@ pub type Session {
   pub readonly history: undo.History<Version> = undo.History<Version>.new(max_steps: 50),
   pub readonly is_own_work: Bool = false,
   is_edited: Bool = false,
+  is_standing_in: Bool = false,
+  displaced: Version? = none,
   pointers: gestures.Pointers = gestures.Pointers.new(),
   work: Work? = none,
 }
@@ -49,9 +55,14 @@ data Work {
 pub fn Session.new() -> Session { Session {} }
 
 pub fn Session.open(edit self, choice: Layout) {
+  plan = @lay_out(choice)
+  @replace(:ready_made(choice), plan, code.write(Drawing.of(plan)))
+}
+
+fn Session.lay_out(self, choice: Layout) -> Plan {
   var plan = choice.plan()
   if @outlook.size.y > @outlook.size.x { plan.turn() }
-  @replace(:ready_made(choice), plan, code.write(Drawing.of(plan)))
+  plan
 }
 
 // Changes nothing if the code is refused.
@@ -63,20 +74,37 @@ pub fn Session.open_code(edit self, origin: Origin, drawing: Str, most_junctions
 fn Session.replace(edit self, origin: Origin, plan: Plan, drawing: Str) {
   @finish_work()
   is_reopened = drawing == @drawing
-  if @is_edited or (@is_own_work and not is_reopened and not @is_next_to_undo()) {
+  if @is_edited or (@is_own_work and not is_reopened and not @is_next_to_undo(copy @drawing)) {
     @history.record(@version_of(@playing))
   }
 
   @is_own_work = origin == :last or (@is_own_work and is_reopened)
+  (@is_standing_in, @displaced) = (origin != :last, none)
   (@origin, @drawing, @is_edited) = (origin, drawing, false)
   @start_show(plan)
 }
 
-// Whether Undo would bring back this very drawing. It leaves the history as it was.
-fn Session.is_next_to_undo(edit self) -> Bool {
+// Takes note of the device's last drawing, which any tab may have made. One that can't be opened is
+// no step of Undo.
+pub fn Session.hear_of_last(edit self, last: Text?, most_junctions: Int) {
+  if not @is_standing_in or last == @displaced?.drawing { return }
+  @displaced = none
+  drawing = last else return
+  if last == @drawing or @is_next_to_undo(last) { return }
+  drawn = code.read(drawing, most_junctions) catch _ { return }
+  @displaced = Version { origin: :last, plan: drawn.plan(), drawing, is_edited: false }
+}
+
+// Whatever changes the drawing calls this first, since the device is about to lose the last one.
+fn Session.record_displaced(edit self) {
+  if @displaced.take() is some(last) { @history.record(last) }
+}
+
+// Whether the history leads straight back to a drawing. It leaves the history as it was.
+fn Session.is_next_to_undo(edit self, drawing: Text?) -> Bool {
   var earlier = @version_of(@playing)
   if not @history.undo(edit earlier) { return false }
-  is_same = earlier.drawing == @drawing
+  is_same = earlier.drawing == drawing
   @history.redo(edit earlier)
   is_same
 }
@@ -92,7 +120,7 @@ fn Session.version_of(self, show: Show) -> Version {
 fn Session.note_change(edit self) {
   drawing = code.write(Drawing.of(@playing.fair.plan))
   @last_change = Change { number: (@last_change?.number else 0) + 1, drawing }
-  (@drawing, @is_own_work) = (drawing, true)
+  (@drawing, @is_own_work, @is_standing_in) = (drawing, true, false)
 }
 
 fn Session.has_opened(self) -> Bool { @outlook.size.x > 0 }
@@ -105,7 +133,11 @@ pub fn Session.fit_to(edit self, size: Vec2) {
   if @work is not none { return @outlook.resize(size) }
   is_first = not @has_opened()
   @outlook = Viewport(size, @playing.fair.plan)
-  if is_first and @origin is :ready_made(layout) { @open(layout) }
+  if is_first and @origin is :ready_made(layout) {
+    plan = @lay_out(layout)
+    @drawing = code.write(Drawing.of(plan))
+    @start_show(plan)
+  }
 }
 
 pub fn Session.advance(edit self, beats: F32, bustle: Bustle) {
@@ -114,9 +146,13 @@ pub fn Session.advance(edit self, beats: F32, bustle: Bustle) {
   if edit @work is some(begun) { begun.untouched.advance(beats, bustle) }
 }
 
+pub fn Session.can_take_back(self) -> Bool { @displaced is not none or @history.can_undo() }
+
 pub fn Session.take_back(edit self) {
+  if @work is not none { return }
+  @record_displaced()
   var earlier = @version_of(@playing)
-  if @work is not none or not @history.undo(edit earlier) { return }
+  if not @history.undo(edit earlier) { return }
 
   // With no edit left to take back, this is another fairground, where the riders have no place.
   if @is_edited { @build(earlier.plan) } else { @start_show(earlier.plan) }
@@ -184,6 +220,7 @@ fn Session.holds_tool(self, event: PointerEvent) -> Bool { @work?.pointer == eve
 fn Session.finish_work(edit self) {
   done = @work.take() else return
   if done.untouched.fair.plan.looks_like(@playing.fair.plan) { return }
+  @record_displaced()
   @history.record(@version_of(done.untouched))
   @is_edited = true
   @note_change()

@@ -22,11 +22,20 @@ pub type Outcome = saved | refused(names.Verdict) | failed
 pub var last = fetch_last()
 pub var named = fetch_all()
 
+// The last drawing that the device held on to, when it wouldn't keep a newer one of this tab's.
+var outdated: Text? = none
+
 live other_tabs = storage.watch(prefix, on.outside_change: look_again())
 
 pub fn look_again() { (@last, @named) = (fetch_last(), fetch_all()) }
 
 pub fn fetch_last() -> Text? { Storage.get(:local, last_key) }
+
+// The last drawing on the device, unless this tab has made a newer one that wasn't kept.
+pub fn fetch_newest() -> Text? {
+  found = fetch_last()
+  if found == @outdated { none } else { found }
+}
 
 pub fn fetch(name: Str) -> Text? { Storage.get(:local, named_prefix + name) }
 
@@ -47,7 +56,9 @@ fn fetch_all() -> List<Saved> {
 pub fn keep_last(drawing: Str) -> Bool {
   claim before Storage.set(_, key, text) { key == "fairground/last" and text == drawing }
 
-  would_open(drawing) and write(last_key, drawing)
+  is_kept = would_open(drawing) and write(last_key, drawing)
+  @outdated = if is_kept { none } else { fetch_last() }
+  is_kept
 }
 
 pub fn save(name: Str, drawing: Str, is_replacing: Bool = false) -> Outcome {
