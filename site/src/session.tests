@@ -2,7 +2,7 @@ import random
 import ./fair/box_office { usual_bustle }
 import ./fair/passage { Outcome }
 import ./fair/samples { minute }
-import ./fair/survey { is_same_drawing, overlaps, scribble }
+import ./fair/survey { anywhere, draw, is_same_drawing, overlaps, scribble }
 import ./keeping/samples as drawings
 import ./rules/rider { Ring }
 import ./rules/traffic { Traffic }
@@ -469,6 +469,78 @@ test "a press that's cancelled or begins a pinch leaves the pass where it was" {
   }
 
   expect holder(visit) == first
+}
+
+// ## A hand that slips
+
+type Pixels = Int where -8 <= it <= 8
+type Slips = List<(Pixels, Pixels)> where it.size <= 4
+
+// From the least that the view allows, which is 12 pixels to a track, to the most, which is 240.
+type Zoom = Int where -2 <= it <= 2
+
+// The crossroads in full swing, and a press at a whole pixel within a track of one of its
+// junctions.
+fn press_on_crossroads(seed: u16, zoom: Zoom, is_finger: Bool) -> (Session, PointerEvent) {
+  var visit = empty_field(), rng = random.new(seed)
+  reopen(edit visit, :link, crossroads_code())
+  visit.outlook.follow(gestures.Motion { x: 474, y: 300, scale: 2.7.powi(zoom) })
+  ground = visit.playing.fair.plan
+  junction =
+    rng.choice(ground.junctions() + ground.rings.values() + ground.tents) else panic("it has some")
+  at = pointer_at(visit, ground.spots[junction] + anywhere(edit rng, vec2(1, 1)))
+  (visit, PointerEvent { x: at.x.round(), y: at.y.round(), id: 1, touch: is_finger })
+}
+
+fn moved_by(press: PointerEvent, dx: Int, dy: Int) -> PointerEvent {
+  PointerEvent { ..press, x: press.x + F64(dx), y: press.y + F64(dy) }
+}
+
+test "with any tool and at any zoom, a press that slips by up to 8 pixels does as a still one" (
+  seed: u16,
+  zoom: Zoom,
+  is_finger: Bool,
+  slips: Slips,
+) {
+  set_time_limit(4m)
+  (opened, press) = press_on_crossroads(seed, zoom, is_finger)
+  tool = Tool.all[each(0..Tool.all.size)]
+  var still = copy opened, shaky = copy opened, hand = press
+  still.press(press, tool)
+  shaky.press(press, tool)
+  for (dx, dy) in slips + [(0, -8), (8, 0)] {
+    if dx * dx + dy * dy > 64 { continue }
+    hand = moved_by(press, dx, dy)
+    shaky.move(hand)
+    still.advance(1, usual_bustle)
+    shaky.advance(1, usual_bustle)
+  }
+
+  still.lift(press)
+  shaky.lift(hand)
+  expect picture(shaky) == picture(still) and shaky.last_change == still.last_change
+  expect shaky.history == still.history and shaky.outlook == still.outlook
+  (fair, twin) = (shaky.playing.fair, still.playing.fair)
+  expect fair.traffic == twin.traffic and fair.office.parties == twin.office.parties
+  expect fair.office.craze == twin.office.craze
+}
+
+test "one that goes any farther is a drag along all of its path, even if it comes back" (
+  seed: u16,
+  zoom: Zoom,
+  is_finger: Bool,
+  before: Slips,
+  after: Slips,
+) {
+  set_time_limit(4m)
+  (opened, press) = press_on_crossroads(seed, zoom, is_finger)
+  tool = each(Tool.track, :ring, :erase)
+  path = (before + [(8, 1)] + after).map(((dx, dy)) => moved_by(press, dx, dy))
+  var visit = copy opened, ground = copy opened.playing.fair.plan
+  visit.press(press, tool)
+  for hand in path { visit.move(hand) }
+  draw(edit ground, tool, ([press] + path).map(it => opened.outlook.place_under(it.x, it.y)))
+  expect visit.playing.fair.plan == ground
 }
 
 // ## Any visit
