@@ -2,7 +2,7 @@
 
 A fairground at night, drawn in the browser by WebGPU. Riders race along two-way tracks to brass rings, and no junction has room to wait. The oldest rider chooses first, and whoever loses an exit blushes and is flung down another. A ring takes one rider on each beat, so a popular one grows a whirlpool of near misses.
 
-Drag to lay tracks, hang rings, pitch tents for riders to come out of, pour in a swarm, erase, or give one rider a golden pass. Press a ring to make it the craze, or drag it and watch its crowd give chase. The oldest rider wears a crown, and those who are cut off from their rings turn gray. Scroll or pinch to zoom in on their faces, and drag with the right button or two fingers to look around. A press that's cancelled, or that turns out to begin a pinch, leaves no trace: the fair goes on as it would have without it. There are four ready-made fairgrounds, and an empty field. Undo goes back up to 50 steps, and brings back a drawing that another fairground replaced. The page opens on your last drawing. Save keeps a drawing under a name, and Copy link sends it to a friend.
+Drag to lay tracks, hang rings, pitch tents for riders to come out of, pour in a swarm, erase, or give one rider a golden pass. Press a ring to make it the craze, or drag it and watch its crowd give chase. The oldest rider wears a crown, and those who are cut off from their rings turn gray. Scroll or pinch to zoom in on their faces, and drag with the right button or two fingers to look around. A press that stays within 8 pixels of where it began does just what a still one does, with any tool and at any zoom, and one that goes farther is a drag from where it began. A press that's cancelled, or that turns out to begin a pinch, leaves no trace: the fair goes on as it would have without it. There are four ready-made fairgrounds, and an empty field. Undo goes back up to 50 steps, and brings back a drawing that another fairground replaced. The page opens on your last drawing. Save keeps a drawing under a name, and Copy link sends it to a friend.
 
     stet run     # serves it, for a browser that has WebGPU
     stet prove   # proves the rules
@@ -139,6 +139,7 @@ The proofs about riders are in site/src/rules, and fair/fair.stet carries them o
 ## What's only tested
 
 - **Where tracks meet,** on drawn lines, zigzags and loops, measured by geometry that the tools don't share: that a stroke joins what it meets and nothing that it stays clear of, that nothing overlaps, and that a shaky click lays nothing. Nothing overlaps on the ready-made fairgrounds either, as they open or after 20 long strokes, which Undo takes back one by one.
+- **A press that slips,** with every tool, by mouse and by finger, from 12 to 240 pixels to a track: that it does what a still one does, and that a longer drag follows all of its path.
 - **The tents,** on drawn fairgrounds of 12 junctions with up to four tents and no swarm. The tests hold them to the rules for sharing on every beat, though to the size of the crowd only where there's one ring. With no gray riders, each tent sends a winner within 200 beats, which is 80 seconds at the opening tempo, and none is shut out for more than 60. Where gray riders fill every lane, the 200 beats count from when they give up. The ready-made fairgrounds get 300 beats, at a Crowd of 1 and of 4.
 - **Who rides where:** which rings the tents and swarms pick, that gray riders roam and aren't counted, how a tie between rings is broken, that whirlpools turn one way, the crazes and the layouts. A rider who's still gray after 5,000 beats has to have ridden every track.
 - **The pass:** which rider a press picks, that a pinch or a cancelled press leaves it where it was, that it's in no link or step of Undo, that a gray holder goes ahead of other gray riders, and that its star and its burst of gold are drawn, on a phone's screen. Without it, the first 300 beats of each ready-made fairground, with some tracks cut partway, match a checksum that was taken before there was a pass. Nothing proves that a holder wins soon.

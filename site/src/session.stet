@@ -11,6 +11,9 @@ import ./keeping/code
 import ./scene/show { Show }
 import ./viewport { Viewport }
 
+// A press is no drag while it stays within this many pixels of where it began.
+const most_slip = 8.0
+
 // Where the drawing on the field came from.
 pub type Origin = ready_made(Layout) | last | named(Text) | link
 
@@ -41,12 +44,15 @@ pub data Change { number: Int, drawing: Text }
 // What Undo can go back to.
 pub type Version { origin: Origin, plan: Plan, drawing: Text?, is_edited: Bool }
 
-// A use of a tool by one pointer, which is at `hand` on the field. `untouched` is the show as it
-// would be without that, which plays on unseen. `far_view` is the view that it had to zoom in from.
+// A use of a tool by one pointer. The tool is at `hand` on the field, and stays there until the
+// press `is_drag`, so `ahead` is the pointer's path since. `untouched` is the show as it would be
+// without that, which plays on unseen. `far_view` is the view that it had to zoom in from.
 data Work {
   tool: Tool,
-  pointer: Int,
+  press: PointerEvent,
   hand: Vec2,
+  is_drag: Bool = false,
+  ahead: List<Vec2> = [],
   stroke: Stroke,
   untouched: Show,
   far_view: Viewport?,
@@ -171,7 +177,7 @@ pub fn Session.press(edit self, event: PointerEvent, tool: Tool) {
   var plan = copy @playing.fair.plan
   stroke = Stroke.begin(tool, at, edit plan)
   far_view = if @outlook.is_too_far_to_build() { some(@outlook) } else { none }
-  @work = Work { tool, pointer: event.id, hand: at, stroke, untouched: @playing, far_view }
+  @work = Work { tool, press: event, hand: at, stroke, untouched: @playing, far_view }
   @outlook.close_in(event.x, event.y)
   @build(plan)
   if stroke is :carrying(ring) { @playing.start_craze(ring) }
@@ -181,17 +187,29 @@ pub fn Session.press(edit self, event: PointerEvent, tool: Tool) {
 
 pub fn Session.move(edit self, event: PointerEvent) {
   if @pointers.move(event) is some(motion) and @work is none { @outlook.follow(motion) }
-  if @holds_tool(event) { @drag_tool(event) }
+  if not @holds_tool(event) { return }
+  @extend_path(event)
+  @drag_tool(event)
 }
 
-fn Session.drag_tool(edit self, event: PointerEvent) {
+fn Session.extend_path(edit self, event: PointerEvent) {
   at = @outlook.place_under(event.x, event.y)
+  if edit @work is some(begun) { begun.ahead.push(at) }
+}
+
+// Once the pointer has gone too far for a slip, the tool follows all of its path.
+fn Session.drag_tool(edit self, event: PointerEvent) {
+  edit begun = @work else return
+  (dx, dy) = (event.x - begun.press.x, event.y - begun.press.y)
+  if dx * dx + dy * dy > most_slip * most_slip { begun.is_drag = true }
+  if not begun.is_drag { return }
   var plan = copy @playing.fair.plan
-  if edit @work is some(begun) {
+  for at in begun.ahead {
     begun.stroke.drag(begun.hand, at, edit plan)
     begun.hand = at
   }
 
+  begun.ahead.clear()
   @build(plan)
 }
 
@@ -200,7 +218,8 @@ pub fn Session.lift(edit self, event: PointerEvent) {
   if not @holds_tool(event) { return }
 
   // A flick may be lifted beyond its last move, and on a track that it's meant to join.
-  if @work?.stroke is some(:poised(_) | :laying(_)) { @drag_tool(event) }
+  if @work?.stroke is some(:poised(_) | :laying(_)) { @extend_path(event) }
+  @drag_tool(event)
   @finish_work()
 }
 
@@ -215,7 +234,7 @@ pub fn Session.zoom(edit self, event: PointerEvent) {
 }
 
 // A mouse or a pen may hover over the field while a finger is at work.
-fn Session.holds_tool(self, event: PointerEvent) -> Bool { @work?.pointer == event.id }
+fn Session.holds_tool(self, event: PointerEvent) -> Bool { @work?.press.id == event.id }
 
 fn Session.finish_work(edit self) {
   done = @work.take() else return

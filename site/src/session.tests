@@ -40,7 +40,7 @@ test "a window that's resized during a stroke doesn't drag the tool across the f
   visit.zoom(PointerEvent { ..mouse(474, 300), dy: -500 })
   visit.press(mouse(900, 300), :track)
   visit.fit_to(vec2(948, 601))
-  visit.move(mouse(901, 300))
+  visit.move(mouse(910, 300))
   expect visit.playing.fair.plan.tracks() == []
 }
 
