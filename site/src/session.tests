@@ -1,9 +1,12 @@
 import random
+import shading { direction }
 import ./fair/box_office { usual_bustle }
 import ./fair/passage { Outcome }
 import ./fair/samples { minute }
-import ./fair/survey { anywhere, draw, is_same_drawing, overlaps, scribble }
+import ./fair/sketches { island_of }
+import ./fair/survey { anywhere, doodle, draw, is_same_drawing, overlaps, scribble }
 import ./keeping/samples as drawings
+import ./rules/mesh { Junction }
 import ./rules/rider { Ring }
 import ./rules/traffic { Traffic }
 import ./scene/leg { Leg }
@@ -109,6 +112,59 @@ test "a flick joins the line that it's lifted on, though its last move fell shor
   visit.move(mouse(685, 310))
   visit.lift(mouse(685, 380))
   expect minute_with_tent(visit, mouse(685, 240)).won > 50
+}
+
+// The sizes that scene/ draws, from the middle to the outside of the brass and of the scallops.
+const ring_radius: F32 = 0.56
+const tent_radius: F32 = 0.619
+
+// The junctions of the rings and tents that are drawn over a place.
+fn buildings_under(ground: Plan, place: Vec2) -> List<Junction> {
+  ground.rings.values().filter(it => (ground.spots[it] - place).length() <= ring_radius)
+    + ground.tents.filter(it => (ground.spots[it] - place).length() <= tent_radius)
+}
+
+// A field with some rings and tents, which may be loose, on tracks, or crowded by them.
+fn doodled_field(edit rng: random.Rng) -> Session {
+  var visit = empty_field(), ground = Plan()
+  doodle(edit ground, edit rng, vec2(0, 0))
+  for _ in 0..6 {
+    tool = if rng.chance(0.5) { Tool.ring } else { :tent }
+    draw(edit ground, tool, [anywhere(edit rng, vec2(4, 3))])
+    if rng.chance(0.3) {
+      draw(edit ground, :erase, scribble(edit rng, vec2(4, 3))[..2])
+    }
+  }
+
+  visit.build(ground)
+  visit
+}
+
+test "whatever is drawn, a track joins every ring and tent that it ends on, and nothing overlaps" (
+  seed: u32,
+) {
+  set_time_limit(4m)
+  var rng = random.new(seed)
+  field = doodled_field(edit rng)
+  before = field.playing.fair.plan
+  starts = before.junctions().filter(it => before.ring_near(before.spots[it], 0.63) is none)
+  for goal in before.rings.values() + before.tents {
+    var visit = copy field
+    start = rng.choice(starts) else return
+    end = before.spots[goal] + direction(F32(rng.float() * 7)) * F32(rng.float().sqrt() * 0.62)
+    if (end - before.spots[start]).length() < 0.25 { continue }
+    visit.press(pointer_at(visit, before.spots[start]), :track)
+    if rng.chance(0.3) {
+      for at in scribble(edit rng, vec2(4, 3)) { visit.move(pointer_at(visit, at)) }
+    }
+
+    visit.lift(pointer_at(visit, end))
+    ground = visit.playing.fair.plan
+    joined = island_of(ground, start)
+    expect buildings_under(before, end).filter(junction => not joined.has(junction)) == []
+    expect overlaps(ground) == [] and ground.rings == before.rings
+    expect is_same_drawing(code.read(code.write(Drawing.of(ground)), 2000).plan(), ground)
+  }
 }
 
 test "on each fairground, 20 long strokes overlap nothing, lift nobody off and can be undone" (
