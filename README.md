@@ -2,7 +2,7 @@
 
 A fairground at night, drawn in the browser by WebGPU. Riders race along two-way tracks to brass rings, and no junction has room to wait. The oldest rider chooses first, and whoever loses an exit blushes and is flung down another. A ring takes one rider on each beat, so a popular one grows a whirlpool of near misses.
 
-Drag to lay tracks, hang rings, pitch tents for riders to come out of, pour in a swarm, erase, or give one rider a golden pass. Press a ring to make it the craze, or drag it and watch its crowd give chase. The oldest rider wears a crown, and those who are cut off from their rings turn gray. Scroll or pinch to zoom in on their faces, and drag with the right button or two fingers to look around. A press that stays within 8 pixels of where it began does just what a still one does, with any tool and at any zoom, and one that goes farther is a drag from where it began. A press that's cancelled, or that turns out to begin a pinch, leaves no trace: the fair goes on as it would have without it. There are four ready-made fairgrounds, and an empty field. Undo goes back up to 50 steps, and brings back a drawing that another fairground replaced. The page opens on your last drawing. Save keeps a drawing under a name, and Copy link sends it to a friend.
+Drag to lay tracks, hang rings, pitch tents for riders to come out of, pour in a swarm, erase, or give one rider a golden pass. Press a ring to make it the craze, or drag it and watch its crowd give chase. The oldest rider wears a crown, and those who are cut off from their rings turn gray. Scroll or pinch to zoom in on their faces, and drag with the right button or two fingers to look around. With any tool and at any zoom, a press that stays within 8 pixels of where it began does just what a still one does, and one that goes farther is a drag from where it began. A press that's cancelled, or that turns out to begin a pinch, leaves no trace: the fair goes on as it would have without it. There are four ready-made fairgrounds, and an empty field. Undo goes back up to 50 steps, and brings back a drawing that another fairground replaced. The page opens on your last drawing. Save keeps a drawing under a name, and Copy link sends it to a friend.
 
     stet run     # serves it, for a browser that has WebGPU
     stet prove   # proves the rules
@@ -50,6 +50,7 @@ A drawing is its tracks, its tents, and its rings with their colors. It comes ba
 
 - A stroke of Track joins every track that it begins on, crosses or ends on, its own included, however fast the hand moves. No two tracks cross without a junction, and junctions never overlap.
 - It joins a track by bending to that track's nearer end, and goes round by other junctions if something is in the way. Tracks that are already there are never split or moved, so laying one removes no rider.
+- A stroke that ends anywhere on a ring, brass included, or on a tent joins its junction as it's lifted. Where two of them overlap, it joins both. One that begins on a ring picks that up.
 - A stroke that stays a whole track's length from all other tracks joins none. A click lays nothing, and Undo takes back a whole stroke in one step.
 
 ## When a ring is cut off
@@ -138,7 +139,7 @@ The proofs about riders are in site/src/rules, and fair/fair.stet carries them o
 
 ## What's only tested
 
-- **Where tracks meet,** on drawn lines, zigzags and loops, measured by geometry that the tools don't share: that a stroke joins what it meets and nothing that it stays clear of, that nothing overlaps, and that a shaky click lays nothing. Nothing overlaps on the ready-made fairgrounds either, as they open or after 20 long strokes, which Undo takes back one by one.
+- **Where tracks meet,** on drawn lines, zigzags and loops, measured by geometry that the tools don't share: that a stroke joins what it meets and nothing that it stays clear of, that it joins the rings and tents that it ends on, that nothing overlaps, and that a shaky click lays nothing. Nothing overlaps on the ready-made fairgrounds either, as they open or after 20 long strokes, which Undo takes back one by one.
 - **A press that slips,** with every tool, by mouse and by finger, from 12 to 240 pixels to a track: that it does what a still one does, and that a longer drag follows all of its path.
 - **The tents,** on drawn fairgrounds of 12 junctions with up to four tents and no swarm. The tests hold them to the rules for sharing on every beat, though to the size of the crowd only where there's one ring. With no gray riders, each tent sends a winner within 200 beats, which is 80 seconds at the opening tempo, and none is shut out for more than 60. Where gray riders fill every lane, the 200 beats count from when they give up. The ready-made fairgrounds get 300 beats, at a Crowd of 1 and of 4.
 - **Who rides where:** which rings the tents and swarms pick, that gray riders roam and aren't counted, how a tie between rings is broken, that whirlpools turn one way, the crazes and the layouts. A rider who's still gray after 5,000 beats has to have ridden every track.

@@ -238,6 +238,12 @@ fn Session.holds_tool(self, event: PointerEvent) -> Bool { @work?.press.id == ev
 
 fn Session.finish_work(edit self) {
   done = @work.take() else return
+  if done.is_drag {
+    var plan = copy @playing.fair.plan
+    done.stroke.finish(done.hand, edit plan)
+    @build(plan)
+  }
+
   if done.untouched.fair.plan.looks_like(@playing.fair.plan) { return }
   @record_displaced()
   @history.record(@version_of(done.untouched))

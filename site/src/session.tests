@@ -6,7 +6,7 @@ import ./fair/samples { minute }
 import ./fair/sketches { island_of }
 import ./fair/survey { anywhere, doodle, draw, is_same_drawing, overlaps, scribble }
 import ./keeping/samples as drawings
-import ./rules/mesh { Junction }
+import ./rules/mesh { Junction, Lane }
 import ./rules/rider { Ring }
 import ./rules/traffic { Traffic }
 import ./scene/leg { Leg }
@@ -112,6 +112,25 @@ test "a flick joins the line that it's lifted on, though its last move fell shor
   visit.move(mouse(685, 310))
   visit.lift(mouse(685, 380))
   expect minute_with_tent(visit, mouse(685, 240)).won > 50
+}
+
+test "close up, a short drag onto a ring's brass joins it, and a slip onto it doesn't" {
+  var visit = empty_field()
+  sweep(edit visit, :ring, mouse(474, 300), mouse(474, 300))
+  visit.outlook.follow(gestures.Motion { x: 474, y: 300, scale: 100 })
+
+  // A track is 240 pixels long, so the brass ends at 608, and a press past 623 picks up nothing.
+  sweep(edit visit, :track, mouse(625, 300), mouse(617, 300))
+  expect visit.playing.fair.plan.tracks() == []
+  sweep(edit visit, :track, mouse(625, 300), mouse(605, 300))
+  expect visit.playing.fair.plan.tracks() == [Lane { from: 0, to: 1 }]
+}
+
+test "a track that only passes over a ring's brass doesn't join it" {
+  var visit = empty_field()
+  sweep(edit visit, :ring, mouse(474, 300), mouse(474, 300))
+  sweep(edit visit, :track, mouse(418, 320), mouse(600, 320))
+  expect visit.playing.fair.plan.mesh.exits(0) == []
 }
 
 // The sizes that scene/ draws, from the middle to the outside of the brass and of the scallops.

@@ -67,6 +67,11 @@ pub fn Plan.ring_near(self, at: Vec2, reach: F32) -> Ring? {
   Ring.all.first_where(ring => @rings.get(ring) == junction)
 }
 
+// The junctions within reach of a place that have a ring or a tent.
+pub fn Plan.buildings_near(self, at: Vec2, reach: F32) -> List<Junction> {
+  (@rings.values() + @tents).filter(junction => (@spots[junction] - at).length() < reach)
+}
+
 pub fn Plan.heading(self, lane: Lane) -> Vec2 {
   (@spots[lane.to] - @spots[lane.from]).normalize_or_zero()
 }

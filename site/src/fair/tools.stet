@@ -7,7 +7,7 @@ import ./plan { Plan }
 
 pub type Tool = track | ring | tent | swarm | erase | pass
 
-// A press this close to a junction is meant for it.
+// A press this close to a junction is meant for it. No ring or tent is drawn any wider.
 pub const snap: F32 = 0.62
 pub const eraser_radius: F32 = 0.45
 
@@ -61,6 +61,21 @@ pub fn Stroke.drag(edit self, from: Vec2, to: Vec2, edit plan: Plan) {
   for step in 1..=steps { @visit(from.mix(to, F32(step) / F32(steps)), edit plan) }
 }
 
+// Ends a drag. A track goes on to any ring or tent that it ends on, and to both if they overlap.
+pub fn Stroke.finish(self, at: Vec2, edit plan: Plan) {
+  claim builds_on(plan, old plan)
+
+  for building in plan.buildings_near(at, snap) {
+    last = match self {
+      :poised(start) => first_junction(start, edit plan)
+      :laying(end) => end
+      else => return
+    }
+
+    _ = lay_between(edit plan, last, building)
+  }
+}
+
 fn Stroke.visit(edit self, at: Vec2, edit plan: Plan) {
   claim if is_untangled(old plan) { is_untangled(plan) }
   claim if old self != :erasing { self != :erasing and builds_on(plan, old plan) }
@@ -68,7 +83,7 @@ fn Stroke.visit(edit self, at: Vec2, edit plan: Plan) {
   match self {
     :poised(start) => {
       if (at - start).length() < longest_step { return }
-      first = plan.end_of_track_near(start, touch) else junction_for(edit plan, start, reach: snap)
+      first = first_junction(start, edit plan)
       self = :laying(lay_toward(at, first, edit plan))
     }
     :laying(last) => self = :laying(lay_toward(at, last, edit plan))
@@ -78,6 +93,10 @@ fn Stroke.visit(edit self, at: Vec2, edit plan: Plan) {
     :erasing => plan.erase(at, eraser_radius)
     :idle => {}
   }
+}
+
+fn first_junction(start: Vec2, edit plan: Plan) -> Junction {
+  plan.end_of_track_near(start, touch) else junction_for(edit plan, start, reach: snap)
 }
 
 // The track goes on to the nearer end of a track that the pointer touches, or to a junction that it
