@@ -133,6 +133,18 @@ test "a track that only passes over a ring's brass doesn't join it" {
   expect visit.playing.fair.plan.mesh.exits(0) == []
 }
 
+test "a track goes round a link's long track to a ring whose brass hangs over that" {
+  var visit = empty_field(), ground = Plan()
+  ground.join(ground.junction_at(vec2(-3.9, 0)), ground.junction_at(vec2(3.9, 0)))
+  (ring, tent) = (ground.junction_at(vec2(0, 0.29)), ground.junction_at(vec2(0, -1.3)))
+  ground.place_ring(:lagoon, ring)
+  ground.pitch_tent(tent)
+  visit.build(ground)
+  sweep(edit visit, :track, pointer_at(visit, vec2(0, -1.3)), pointer_at(visit, vec2(0, -0.26)))
+  expect island_of(visit.playing.fair.plan, tent).has(ring)
+  expect overlaps(visit.playing.fair.plan) == []
+}
+
 // The sizes that scene/ draws, from the middle to the outside of the brass and of the scallops.
 const ring_radius: F32 = 0.56
 const tent_radius: F32 = 0.619
@@ -143,10 +155,26 @@ fn buildings_under(ground: Plan, place: Vec2) -> List<Junction> {
     + ground.tents.filter(it => (ground.spots[it] - place).length() <= tent_radius)
 }
 
+// Tracks of any length that a link may have, which is far more than the tools lay.
+fn scatter_tracks(edit ground: Plan, edit rng: random.Rng) {
+  for _ in 0..rng.between(2, 30) {
+    var next = copy ground
+    from = next.junction_at(anywhere(edit rng, vec2(6, 5)), reach: 1)
+    next.join(from, next.junction_at(anywhere(edit rng, vec2(6, 5)), reach: 1))
+    linked = code.read(code.write(Drawing.of(next)), 2000) catch _ { continue }
+    ground = linked.plan()
+  }
+}
+
 // A field with some rings and tents, which may be loose, on tracks, or crowded by them.
-fn doodled_field(edit rng: random.Rng) -> Session {
+fn doodled_field(edit rng: random.Rng, is_linked: Bool) -> Session {
   var visit = empty_field(), ground = Plan()
-  doodle(edit ground, edit rng, vec2(0, 0))
+  if is_linked {
+    scatter_tracks(edit ground, edit rng)
+  } else {
+    doodle(edit ground, edit rng, vec2(0, 0))
+  }
+
   for _ in 0..6 {
     tool = if rng.chance(0.5) { Tool.ring } else { :tent }
     draw(edit ground, tool, [anywhere(edit rng, vec2(4, 3))])
@@ -164,7 +192,7 @@ test "whatever is drawn, a track joins every ring and tent that it ends on, and 
 ) {
   set_time_limit(4m)
   var rng = random.new(seed)
-  field = doodled_field(edit rng)
+  field = doodled_field(edit rng, is_linked: each(false, true))
   before = field.playing.fair.plan
   starts = before.junctions().filter(it => before.ring_near(before.spots[it], 0.63) is none)
   for goal in before.rings.values() + before.tents {

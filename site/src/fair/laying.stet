@@ -8,9 +8,9 @@ import ./plan { Plan }
 const clearance: F32 = 0.35
 
 // No stroke has been seen to need a third of this. A drawing with a track of over 8 can't be kept.
-const longest_track: F32 = 7.9
+pub const longest_track: F32 = 7.9
 
-// A detour is sought this much farther out than the junction that it's bound for.
+// A detour is usually sought this much farther out than the junction that it's bound for.
 const detour_room: F32 = 2.5
 
 // Every track runs between two places on the field, and no two cross.
@@ -45,11 +45,11 @@ pub fn junction_for(edit ground: Plan, at: Vec2, reach: F32) -> Junction {
 
 // Joins two junctions: by one track if nothing is in the way, and otherwise by way of others.
 // Returns the junction that it got to.
-pub fn lay_between(edit ground: Plan, from: Junction, to: Junction) -> Junction {
+pub fn lay_between(edit ground: Plan, from: Junction, to: Junction, room: F32 = detour_room) -> Junction {
   claim builds_on(ground, old ground)
 
   if from == to or lay_if_clear(edit ground, Lane { from, to }) { return to }
-  for lane in detour(ground, from, to) {
+  for lane in detour(ground, from, to, room) {
     if not lay_if_clear(edit ground, lane) { return lane.from }
     if lane.to == to { return to }
   }
@@ -102,9 +102,9 @@ fn is_shorter(a: Way, b: Way) -> Bool { a.estimate < b.estimate }
 
 // The shortest way between two junctions, by tracks that are there or could be. It's empty if
 // there's none close by.
-fn detour(ground: Plan, from: Junction, to: Junction) -> List<Lane> {
+fn detour(ground: Plan, from: Junction, to: Junction, room: F32) -> List<Lane> {
   (spots, center) = (ground.spots, ground.spots[from])
-  reach = (spots[to] - center).length() + detour_room
+  reach = (spots[to] - center).length() + room
   stops = (ground.junctions() + [from, to]).filter(it => (spots[it] - center).length() < reach)
   tracks = ground.tracks().filter(track => ground.distance_to(track, center) < reach)
 

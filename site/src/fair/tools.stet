@@ -2,7 +2,7 @@
 import shading { Vec2 }
 import ../rules/mesh { Junction }
 import ../rules/rider { Ring }
-import ./laying { builds_on, is_untangled, junction_for, lay_between }
+import ./laying { builds_on, is_untangled, junction_for, lay_between, longest_track }
 import ./plan { Plan }
 
 pub type Tool = track | ring | tent | swarm | erase | pass
@@ -72,7 +72,8 @@ pub fn Stroke.finish(self, at: Vec2, edit plan: Plan) {
       else => return
     }
 
-    _ = lay_between(edit plan, last, building)
+    // There's no later step to make up for a miss, so this looks round even the longest track.
+    _ = lay_between(edit plan, last, building, room: longest_track)
   }
 }
 
