@@ -1,0 +1,63 @@
+// Where a drawing is in the window as it opens.
+import shading { Vec2, vec2 }
+import test_tabs { BrowserTab, css, open_blank_tab, wait }
+import ./fair/layouts { Layout }
+import ./fair/plan { Plan }
+import ./fair/survey { draw }
+import ./keeping/visits { code_of, last_drawing, link_to, plan_of, press }
+
+with test_tabs
+
+// A tent is drawn this far out from its junction, which is farther than a ring or a track is.
+const radius: F32 = 0.62
+
+fn open_window(width: Int, height: Int, is_touched: Bool) -> BrowserTab {
+  tab = open_blank_tab()
+  tab.add_gpu()
+  if is_touched { tab.add_touch_screen() }
+  tab.set_gpu_drawing(false)
+  tab.set_frame_rate(10)
+  tab.resize(width, height)
+  tab
+}
+
+// The place that's under a point of the window as a link opens, which is where a new tent stands.
+fn place_under(tab: BrowserTab, ground: Plan, x: F64, y: F64) -> Vec2 {
+  tab.visit(link_to(code_of(ground)))
+  wait(200ms)
+  press(tab, "Tent", x, y)
+  tab.click("Track")
+  pitched = plan_of(last_drawing(tab))
+  added = pitched.tents
+    .map(tent => pitched.spots[tent])
+    .filter(at => { ground.nearest(ground.tents, at, 0.1) is none })
+
+  added.first() else panic("there's something in the way")
+}
+
+// The junctions that aren't wholly inside the window and above the toolbar, with its hint.
+fn out_of_view(tab: BrowserTab, ground: Plan) -> List<Vec2> {
+  low = place_under(tab, ground, 0, 0) + radius
+  (window, toolbar) = (tab.bounding_box(css("canvas")), tab.bounding_box(css(".toolbar")))
+  high = place_under(tab, ground, window.width - 1, toolbar.y) - radius
+  ground.junctions().map(it => ground.spots[it]).filter(at => at.max(low).min(high) != at)
+}
+
+// A line down the middle of the empty field at 1280 by 760, from a tent to a ring.
+fn upright_line() -> Plan {
+  var ground = Plan()
+  (top, foot) = (vec2(0, -260) / 49.33, vec2(0, 260) / 49.33)
+  draw(edit ground, :track, [top, foot])
+  draw(edit ground, :tent, [top])
+  draw(edit ground, :ring, [foot])
+  ground
+}
+
+test "on a phone, either way up, a drawing opens above the toolbar" {
+  set_time_limit(4m)
+  (width, height) = each((844, 390), (852, 393), (734, 340), (390, 780))
+  tab = open_window(width, height, is_touched: true)
+  var carousels = Layout.carousels.plan()
+  if height > width { carousels.turn() }
+  for ground in [upright_line(), carousels] { expect out_of_view(tab, ground) == [] }
+}
