@@ -61,3 +61,23 @@ test "on a phone, either way up, a drawing opens above the toolbar" {
   if height > width { carousels.turn() }
   for ground in [upright_line(), carousels] { expect out_of_view(tab, ground) == [] }
 }
+
+type Width = Int where 320 <= it < 1280
+type Height = Int where 320 <= it <= 1000
+type Reach = Int where 2 <= it <= 2000
+
+test "in any window, by mouse or by finger, a drawing of any shape opens above the toolbar" (
+  width: Width,
+  height: Height,
+  is_touched: Bool,
+  across: Reach,
+  down: Reach,
+) {
+  set_time_limit(4m)
+  var ground = Plan()
+  for at in [vec2(F32(across), 0), vec2(0, F32(down))] {
+    for side in [at, -at] { ground.pitch_tent(ground.junction_at(side)) }
+  }
+
+  expect out_of_view(open_window(width, height, is_touched), ground) == []
+}
