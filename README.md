@@ -34,7 +34,9 @@ Drag to lay tracks, hang rings, pitch tents for riders to come out of, pour in a
 
 ## Keeping and sending a drawing
 
-A drawing is its tracks, its tents, and its rings with their colors. It comes back with every junction within a hundredth of a track's length of its place, however often it's passed on. It opens in full swing, all in view, and the way up that it was drawn.
+A drawing is its tracks, its tents, and its rings with their colors. It comes back with every junction within a hundredth of a track's length of its place, however often it's passed on. It opens in full swing, and the way up that it was drawn.
+
+In any window of at least 320 pixels each way, every track, tent and ring opens inside the window and above the toolbar. It clears the toolbar's line of hints too, except in a window of 1280 by 760 or more, where that may lie over the foot of a tall drawing. In a low window it may reach under the heading.
 
 - **The last drawing** is the one that was last changed, in any tab, by a finished stroke or by Undo. The page opens on it. Once a link or another fairground has opened, one Undo brings it back, unless it's the very drawing that opened. That holds even if another tab changes it in the meantime, and further Undos go on through this tab's own earlier work. A link's drawing that was never edited is no step of Undo.
 - **Save** keeps a copy under a name, which is trimmed of spaces. Its dialog also lists those copies, to delete them. One changes only if it's saved over or deleted, and both ask first.
@@ -146,6 +148,7 @@ The proofs about riders are in site/src/rules, and fair/fair.stet carries them o
 - **The pass:** which rider a press picks, that a pinch or a cancelled press leaves it where it was, that it's in no link or step of Undo, that a gray holder goes ahead of other gray riders, and that its star and its burst of gold are drawn, on a phone's screen. Without it, the first 300 beats of each ready-made fairground, with some tracks cut partway, match a checksum that was taken before there was a pass. Nothing proves that a holder wins soon.
 - **Whole visits,** made up at random: that Undo gets back every drawing, that one Undo gets back the last drawing whatever opens and whatever another tab has kept, that a stroke which changes nothing is no step, that only the pointer which began a stroke affects it, and that those who are drawn riding are just those who are. Zooming is tested in windows from 200 to 4,000 pixels on a side.
 - **Keeping and sending:** that drawn fairgrounds come back the same, near the middle of the field and at its edge, and that a code is refused if it's cut anywhere or has any one character changed. The check for crossings and overlaps is compared with a plain one that measures every pair. It's also run before each drawing is kept or sent, so nothing is written that wouldn't open. That reading never panics is tested on made-up and tampered codes, and that it doesn't freeze on the heaviest drawings that we could think of. The page's tests cover reloads, two tabs, a full device, damaged entries, the keyboard and a phone's toolbar.
+- **The opening view:** that drawings of any shape open above the toolbar, in windows from 320 to 4,000 pixels on a side. About 60 of those are tried in Chromium against the real toolbar, by mouse and by emulated touch.
 - **The page,** in Chromium with a GPU that's drawn in software: the tools, Undo, Pause, the wheel, pinching, a cancelled press, and that the tracks, rings, tents, riders, blushes, tails, curls, sparks and crown are drawn where they should be.
 
 Dragging with the right button is tested, but not in a browser. The frame rate hasn't been measured on a real GPU.

@@ -1,5 +1,7 @@
 // The toolbar, and the settings that it changes.
 import icons { Icon }
+import page
+import shading { Vec2 }
 import ./fair/box_office { Bustle, usual_bustle }
 import ./fair/tools { Tool }
 
@@ -26,6 +28,14 @@ table hint(choice: Tool) -> Str {
   :swarm => "Hold over the tracks to pour in riders, wherever an exit is spare."
   :erase => "Drag across tracks, rings and tents to take them away."
   :pass  => "Press a rider to let it jump the queue with a golden pass."
+}
+
+// How much of the window's foot a drawing has to open clear of. A large window leaves out the hint,
+// so as to keep its usual view.
+pub fn toolbar_height(size: Vec2) -> F32 {
+  is_large = size.x >= 1280 and size.y >= 760
+  box = page.rect(if is_large { ".panel" } else { ".toolbar" }) else panic("there's no toolbar")
+  size.y - F32(box.y)
 }
 
 // `children` are the controls for choosing, keeping and sending a fairground.

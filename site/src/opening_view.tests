@@ -1,4 +1,5 @@
 // Where a drawing is in the window as it opens.
+import random
 import shading { Vec2, vec2 }
 import test_tabs { BrowserTab, css, open_blank_tab, wait }
 import ./fair/layouts { Layout }
@@ -37,9 +38,13 @@ fn place_under(tab: BrowserTab, ground: Plan, x: F64, y: F64) -> Vec2 {
 
 // The junctions that aren't wholly inside the window and above the toolbar, with its hint.
 fn out_of_view(tab: BrowserTab, ground: Plan) -> List<Vec2> {
-  low = place_under(tab, ground, 0, 0) + radius
+  corner = place_under(tab, ground, 0, 0)
   (window, toolbar) = (tab.bounding_box(css("canvas")), tab.bounding_box(css(".toolbar")))
-  high = place_under(tab, ground, window.width - 1, toolbar.y) - radius
+
+  // The window's very edge can't be pressed, so that's worked out from the pixel before it.
+  across = place_under(tab, ground, window.width - 1, toolbar.y.floor()) - corner
+  pixel = across.x / F32(window.width - 1)
+  (low, high) = (corner + radius, corner + vec2(F32(window.width), F32(toolbar.y)) * pixel - radius)
   ground.junctions().map(it => ground.spots[it]).filter(at => at.max(low).min(high) != at)
 }
 
@@ -62,22 +67,35 @@ test "on a phone, either way up, a drawing opens above the toolbar" {
   for ground in [upright_line(), carousels] { expect out_of_view(tab, ground) == [] }
 }
 
-type Width = Int where 320 <= it < 1280
-type Height = Int where 320 <= it <= 1000
-type Reach = Int where 2 <= it <= 2000
-
-test "in any window, by mouse or by finger, a drawing of any shape opens above the toolbar" (
-  width: Width,
-  height: Height,
-  is_touched: Bool,
-  across: Reach,
-  down: Reach,
-) {
-  set_time_limit(4m)
+fn diamond(across: Int, down: Int) -> Plan {
   var ground = Plan()
   for at in [vec2(F32(across), 0), vec2(0, F32(down))] {
     for side in [at, -at] { ground.pitch_tent(ground.junction_at(side)) }
   }
 
-  expect out_of_view(open_window(width, height, is_touched), ground) == []
+  ground
+}
+
+// A tab takes seconds to open, so one is resized many times. viewport.tests tries far more sizes.
+test "in any window, by mouse or by finger, a drawing of any shape opens above the toolbar" {
+  set_time_limit(8m)
+  tab = open_window(320, 320, is_touched: each(false, true))
+  for ground in [diamond(2, 2), diamond(76, 19)] { expect out_of_view(tab, ground) == [] }
+  var rng = random.new(1)
+  for _ in 0..25 {
+    tab.resize(rng.between(320, 1279), rng.between(320, if rng.chance(0.5) { 450 } else { 1000 }))
+    reach = if rng.chance(0.5) { 20 } else { 2000 }
+    expect out_of_view(tab, diamond(rng.between(2, reach), rng.between(2, reach))) == []
+  }
+}
+
+// The usual view runs from 84 pixels down to 676, which is 1,002 tracks here.
+test "at 1280 by 760, even a very tall drawing has the usual view, and is above the controls" {
+  set_time_limit(4m)
+  var ground = Plan()
+  for y in [F32(-500), 500] { ground.pitch_tent(ground.junction_at(vec2(0, y))) }
+  tab = open_window(1280, 760, is_touched: each(false, true))
+  expect place_under(tab, ground, 100, 84).y.is_near(-501, 0.02)
+  expect place_under(tab, ground, 100, 676).y.is_near(501, 0.02)
+  expect tab.bounding_box(css(".panel")).y > 676
 }

@@ -32,9 +32,9 @@ fn carousels_on_a_phone() -> BrowserTab {
 }
 
 // The page's fair always begins the same way, so another can say where its riders are.
-fn twin() -> Session {
+fn twin(tab: BrowserTab) -> Session {
   var visit = Session()
-  visit.fit_to(phone)
+  visit.fit_to(phone, toolbar_height: phone.y - F32(tab.bounding_box(css(".toolbar")).y))
   visit.advance(paused_at, usual_bustle)
   visit
 }
@@ -78,7 +78,8 @@ fn has_star(tab: BrowserTab, at: Vec2) -> Bool {
 
 test "on a phone, the holder is in a large star at once, and nobody else is" {
   set_time_limit(4m)
-  (tab, visit) = (carousels_on_a_phone(), twin())
+  tab = carousels_on_a_phone()
+  visit = twin(tab)
   (first, second) = two_in_the_whirlpool(visit)
   crowned = on_screen(visit, (visit.playing.eldest() else panic("nobody rides")).place(paused_at))
   grass = vec2(30, 400)
@@ -93,7 +94,7 @@ test "on a phone, the holder is in a large star at once, and nobody else is" {
 test "the star stays on its rider when a pinch begins on another" {
   set_time_limit(4m)
   tab = carousels_on_a_phone()
-  (first, second) = two_in_the_whirlpool(twin())
+  (first, second) = two_in_the_whirlpool(twin(tab))
   tap(tab, first)
   tab.finger_down(css("canvas"), F64(second.x), F64(second.y))
   tab.finger_down(css("canvas"), 30, 400, finger: 2)
@@ -105,7 +106,7 @@ test "the star stays on its rider when a pinch begins on another" {
 test "the pass is in no link, no step of Undo and nothing that's kept" {
   set_time_limit(4m)
   tab = carousels_on_a_phone()
-  (rider, _) = two_in_the_whirlpool(twin())
+  (rider, _) = two_in_the_whirlpool(twin(tab))
   tab.click("Copy link")
   link = tab.copied() else panic("nothing was copied")
   tap(tab, rider)
@@ -122,7 +123,7 @@ test "the pass is in no link, no step of Undo and nothing that's kept" {
 test "gold bursts out of the whirlpool when the holder wins, and not when others do" {
   set_time_limit(4m)
   (tab, is_given) = (carousels_on_a_phone(), each(true, false))
-  var visit = twin()
+  var visit = twin(tab)
   (rider, _) = two_in_the_whirlpool(visit)
   if is_given { tap(tab, rider) }
   visit.press(PointerEvent { x: F64(rider.x), y: F64(rider.y), id: 1 }, :pass)

@@ -34,6 +34,7 @@ pub type Session {
   is_edited: Bool = false,
   is_standing_in: Bool = false,
   displaced: Version? = none,
+  toolbar_height: F32 = 0,
   pointers: gestures.Pointers = gestures.Pointers.new(),
   work: Work? = none,
 }
@@ -116,7 +117,8 @@ fn Session.is_next_to_undo(edit self, drawing: Text?) -> Bool {
 }
 
 fn Session.start_show(edit self, plan: Plan) {
-  (@outlook, @playing) = (Viewport(@outlook.size, plan), Show(plan))
+  (@outlook, @playing) =
+    (Viewport(@outlook.size, plan, toolbar_height: @toolbar_height), Show(plan))
 }
 
 fn Session.version_of(self, show: Show) -> Version {
@@ -131,14 +133,16 @@ fn Session.note_change(edit self) {
 
 fn Session.has_opened(self) -> Bool { @outlook.size.x > 0 }
 
-// A ready-made fair first opens here, since its layout depends on the window's shape.
-pub fn Session.fit_to(edit self, size: Vec2) {
+// A ready-made fair first opens here, since its layout depends on the window's shape. The toolbar's
+// height changes with the tool's hint, so that alone doesn't move the view.
+pub fn Session.fit_to(edit self, size: Vec2, toolbar_height: F32 = 0) {
+  @toolbar_height = toolbar_height
   if size == @outlook.size { return }
 
   // Fitting the view afresh would slide the field under the tool.
   if @work is not none { return @outlook.resize(size) }
   is_first = not @has_opened()
-  @outlook = Viewport(size, @playing.fair.plan)
+  @outlook = Viewport(size, @playing.fair.plan, toolbar_height: toolbar_height)
   if is_first and @origin is :ready_made(layout) {
     plan = @lay_out(layout)
     @drawing = code.write(Drawing.of(plan))

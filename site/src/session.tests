@@ -47,6 +47,16 @@ test "a window that's resized during a stroke doesn't drag the tool across the f
   expect visit.playing.fair.plan.tracks() == []
 }
 
+test "a hint that makes the toolbar taller leaves the view alone, until something else opens" {
+  var visit = empty_field()
+  visit.open(:honeycomb)
+  before = copy visit.outlook
+  visit.fit_to(vec2(948, 600), toolbar_height: 200)
+  expect visit.outlook == before
+  visit.open(:honeycomb)
+  expect visit.playing.fair.plan.bounds().1.y < visit.outlook.place_under(0, 400).y
+}
+
 // Two tents that are 100,000 tracks apart.
 fn vast_field() -> Session {
   var visit = empty_field(), plan = Plan()

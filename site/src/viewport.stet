@@ -6,28 +6,41 @@ import ./fair/plan { Plan }
 // The heading covers about this many pixels of the window's height.
 const heading_height: F32 = 84
 
-// The toolbar wraps in a narrow window, and then covers more.
-fn toolbar_height(size: Vec2) -> F32 {
+// The usual view leaves this much for the toolbar, which wraps in a narrow window.
+fn room_for_toolbar(size: Vec2) -> F32 {
   if size.x < 840 { 150 } else { 84 }
 }
 
 // The view takes in at least this much of the field each way, so that there's room to draw.
 const least_span: F32 = 12
 
+// Nothing at a junction is drawn farther out than a ring's bulbs.
+const overhang: F32 = 0.75
+
 // In pixels to a track. A phone shows the whole field at this, and a window of no size gets it too.
-const least_scale: F32 = 0.001
+const least_scale: F32 = 0.0001
 
 // `size` is the window's, in the pixels of CSS. `whole_scale` is that of the opening view.
 pub type Viewport { pub readonly size: Vec2, placement: Placement, whole_scale: F64 }
 
-// A view of the whole fairground.
-pub fn Viewport.new(size: Vec2, ground: Plan) -> Viewport {
+// A view of the whole fairground. It's the usual one, unless the toolbar would cover some of that.
+pub fn Viewport.new(size: Vec2, ground: Plan, toolbar_height: F32 = 0) -> Viewport {
   (low, high) = ground.bounds()
+  height = max(size.y - heading_height - room_for_toolbar(size), size.y * 0.6)
+  usual = framing(size, low, high, height, (size.y + heading_height - room_for_toolbar(size)) / 2)
+  foot = size.y - toolbar_height
+  if high.y + overhang <= usual.place_under(0, F64(foot)).y { return usual }
+
+  // In a low window the drawing reaches under the heading, which can be seen and pressed through.
+  clear = max(foot - heading_height, foot * 0.6)
+  framing(size, low, high, clear, foot - clear / 2)
+}
+
+// Fits all from `low` to `high` into a band across the window, whose middle is this far down.
+fn framing(size: Vec2, low: Vec2, high: Vec2, height: F32, middle: F32) -> Viewport {
   span = (high - low + 2).max(vec2(least_span, least_span))
-  room = vec2(size.x, max(size.y - heading_height - toolbar_height(size), size.y * 0.6))
-  scale = max(min(room.x / span.x, room.y / span.y), least_scale)
-  middle = (size + vec2(0, heading_height - toolbar_height(size))) / 2
-  origin = middle - low.mix(high, 0.5) * scale
+  scale = max(min(size.x / span.x, height / span.y), least_scale)
+  origin = vec2(size.x / 2, middle) - low.mix(high, 0.5) * scale
   placement = Placement { x: F64(origin.x), y: F64(origin.y), scale: F64(scale) }
   Viewport { size, placement, whole_scale: placement.scale }
 }

@@ -56,3 +56,37 @@ test "in a huge window, zooming in doesn't zoom out" {
   outlook.follow(Motion { x: 100, y: 100, scale: 1.2 })
   expect outlook.camera().size.x <= before
 }
+
+type Roomy = Int where 320 <= it <= 4000
+type Toolbar = Int where 0 <= it <= 240
+type Far = Int where -65_536 <= it <= 65_536
+
+test "whatever the window, the toolbar and the drawing, it all opens in the one, above the other" (
+  width: Roomy,
+  height: Roomy,
+  toolbar: Toolbar,
+  places: List<(Far, Far)>,
+) {
+  var plan = Plan()
+  spread: F32 = each(0.0002, 0.01, 1)
+  for (x, y) in places {
+    plan.pitch_tent(plan.junction_at(vec2(F32(x), F32(y)) * spread))
+  }
+
+  outlook = Viewport(vec2(F32(width), F32(height)), plan, toolbar_height: F32(toolbar))
+  low = outlook.place_under(0, 0) + 0.62
+  high = outlook.place_under(F64(width), F64(height - toolbar)) - 0.62
+  expect plan.spots.filter(at => at.max(low).min(high) != at) == []
+}
+
+test "the whole field opens above the toolbar in the smallest window" {
+  var plan = Plan()
+  for y in [F32(-65_536), 65_536] { plan.pitch_tent(plan.junction_at(vec2(0, y))) }
+  outlook = Viewport(vec2(320, 320), plan, toolbar_height: 190)
+  expect outlook.place_under(0, 0).y < -65_536.62 and 65_536.62 < outlook.place_under(0, 130).y
+}
+
+test "a toolbar that fits in the room that's left for it leaves the usual view" {
+  (size, plan) = (vec2(1280, 760), Layout.all[each(0..Layout.all.size)].plan())
+  expect Viewport(size, plan, toolbar_height: 84) == Viewport(size, plan)
+}
