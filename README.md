@@ -21,12 +21,10 @@ Drag to lay tracks, hang rings, pitch tents for riders to come out of, pour in a
 
 ## The golden pass
 
-**A question for the owner.** The ticket has the holder go ahead of older riders, and SPEC.md has the oldest rider with a reachable ring get closer on every beat. Both can't hold when those two need the very same exit. The spec's rule is kept there, so the crown's wearer takes the exit and the holder blushes. That mostly costs the holder a few beats, but in a full whirlpool it has cost as many as 124. Should the pass beat the crown too?
-
 - A press with Pass gives the pass to the rider who's drawn nearest, within half a track, whether the fair is playing or paused. Pressing the holder takes it away. If nobody is that close, nothing happens. This tool picks up no ring.
 - At most one rider has the pass, and it never passes to another by itself. In a fair where it has never been given, it changes nobody's ride.
 - From its next beat, the holder chooses before older riders, at junctions and at its ring. A beat runs from the middle of one track to the middle of the next, so a rider who's past the middle has already chosen at the junction ahead, and is lifted off only if the track that it chose is erased.
-- The holder gives way to the crown's wearer only if that rider has just one exit that leads closer. If either of them has another, both get closer.
+- The pass doesn't beat the crown. If the holder and the crown's wearer each have just one exit that leads closer, and it's the same one, the wearer takes it and the holder blushes. If either of them has another, both get closer. This mostly costs a holder a few beats, but in a full whirlpool it can cost minutes.
 - The holder keeps its age, its color and its ring, and turns gray and gives up as anyone does. While it's gray no exit is any use to it, so it goes ahead of other gray riders only.
 - It keeps the pass until it wins, is lifted off, or another fairground opens. One who's on the way into its ring can still be given the pass, or lose it.
 - The holder rides inside a golden star, which is never less than 44 pixels across. Its win gets a burst of gold.
