@@ -45,7 +45,9 @@ task follow_other_tabs {
 }
 
 // A frozen tab misses what others do, so whatever opens or changes a drawing calls this too.
-fn catch_up() { @visit.hear_of_last(shelf.fetch_newest(), shelf.most_junctions) }
+fn catch_up() {
+  @visit.hear_of_last(shelf.fetch_newest(), shelf.most_junctions)
+}
 
 task keep_changes {
   restart on @visit.last_change?.number

@@ -2,7 +2,7 @@
 import test_tabs { BrowserTab, open_blank_tab }
 import ./fair/layouts { Layout }
 import ./keeping/code
-import ./keeping/samples { crossroads, grid }
+import ./keeping/samples { built_up, crossroads, grid }
 import ./keeping/visits {
   code_of, copy_code, count_tracks, drag, draw_crossroads, last_drawing, link_to, open_field,
   reload, return_to_crossroads, save_as,
@@ -121,6 +121,15 @@ test "a drawing that a full device wouldn't keep is still the one that Undo brin
   tab.click("Undo")
   expect copy_code(tab) == unkept and unkept != last_drawing(tab)
   expect tracks_after_undo(tab) == 16 and tab.is_disabled("Undo")
+}
+
+test "Undo brings back the largest drawing that another tab can keep" {
+  set_time_limit(2m)
+  (tab, largest) = (return_to_crossroads(), code.write(built_up(grid(20_000))))
+  tab.type("Fairground", "Empty field")
+  change_elsewhere(tab, largest)
+  tab.click("Undo")
+  expect tab.value("Fairground") == "last" and last_drawing(tab) == largest
 }
 
 // ## Any visit, beside another tab

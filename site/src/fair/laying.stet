@@ -45,7 +45,12 @@ pub fn junction_for(edit ground: Plan, at: Vec2, reach: F32) -> Junction {
 
 // Joins two junctions: by one track if nothing is in the way, and otherwise by way of others.
 // Returns the junction that it got to.
-pub fn lay_between(edit ground: Plan, from: Junction, to: Junction, room: F32 = detour_room) -> Junction {
+pub fn lay_between(
+  edit ground: Plan,
+  from: Junction,
+  to: Junction,
+  room: F32 = detour_room,
+) -> Junction {
   claim builds_on(ground, old ground)
 
   if from == to or lay_if_clear(edit ground, Lane { from, to }) { return to }
