@@ -140,7 +140,7 @@ The proofs about riders are in site/src/rules, and fair/fair.stet carries them o
 ## What's only tested
 
 - **Where tracks meet,** on drawn lines, zigzags and loops, measured by geometry that the tools don't share: that a stroke joins what it meets and nothing that it stays clear of, that it joins the rings and tents that it ends on, that nothing overlaps, and that a shaky click lays nothing. Nothing overlaps on the ready-made fairgrounds either, as they open or after 20 long strokes, which Undo takes back one by one.
-- **A press that slips,** with every tool, by mouse and by finger, from 12 to 240 pixels to a track: that it does what a still one does, and that a longer drag follows all of its path.
+- **A press that slips,** with every tool, by mouse and by finger, from 12 to 240 pixels to a track: that it does what a still one does, and that a longer drag of Track, Ring or Erase follows all of its path.
 - **The tents,** on drawn fairgrounds of 12 junctions with up to four tents and no swarm. The tests hold them to the rules for sharing on every beat, though to the size of the crowd only where there's one ring. With no gray riders, each tent sends a winner within 200 beats, which is 80 seconds at the opening tempo, and none is shut out for more than 60. Where gray riders fill every lane, the 200 beats count from when they give up. The ready-made fairgrounds get 300 beats, at a Crowd of 1 and of 4.
 - **Who rides where:** which rings the tents and swarms pick, that gray riders roam and aren't counted, how a tie between rings is broken, that whirlpools turn one way, the crazes and the layouts. A rider who's still gray after 5,000 beats has to have ridden every track.
 - **The pass:** which rider a press picks, that a pinch or a cancelled press leaves it where it was, that it's in no link or step of Undo, that a gray holder goes ahead of other gray riders, and that its star and its burst of gold are drawn, on a phone's screen. Without it, the first 300 beats of each ready-made fairground, with some tracks cut partway, match a checksum that was taken before there was a pass. Nothing proves that a holder wins soon.
