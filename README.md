@@ -12,12 +12,14 @@ Drag to lay tracks, hang rings, pitch tents for riders to come out of, pour in a
 
 - A keyboard works the toolbar, but using a tool, moving a ring, zooming and looking around all need a pointer.
 - There's no Redo.
-- There's room for 20 named fairgrounds. A name has 1 to 40 characters, where an emoji or an accented letter is one, and "Loop" and "loop" are two names. Two tabs that save in the same instant may get a 21st in.
+- There's room for 20 named fairgrounds. A name has 1 to 40 characters, where an emoji or an accented letter is one, and names that only look alike, such as "Loop" and "loop", are two names. Two tabs that save in the same instant may get a 21st in.
 - A link holds up to 2,000 junctions. A ready-made fairground with 20 long strokes takes under 8,000 characters.
 - The device keeps a drawing of up to 20,000 junctions, all within 65,536 tracks of the middle of the field. Past that, the page says that it couldn't, and holds on to what it had. Without these limits, something on the device could freeze the page.
 - Drawings are kept in the browser's local storage, so clearing the site's data loses them, and a browser that's killed may lose its last minute of saves.
 - A second finger, or a palm, takes back the whole stroke that's under way. Riders may then jump to where they'd have been without it.
-- A tent may be silent for minutes. On the ready-made fairgrounds, one has been for nearly two at the opening Crowd, and three at the largest.
+- A tent may be silent for minutes. On the ready-made fairgrounds, one has been for nearly two at the opening Crowd, and three at the largest. On an edited one it can be silent for over five.
+- The eraser takes seconds on the largest drawings.
+- Resizing the window resets the zoom, and the opening view always takes in the middle of the field.
 
 ## The golden pass
 
@@ -36,10 +38,10 @@ A drawing is its tracks, its tents, and its rings with their colors. It comes ba
 
 In any window of at least 320 pixels each way, every track, tent and ring opens inside the window and above the toolbar. It clears the toolbar's line of hints too, except in a window of 1280 by 760 or more, where that may lie over the foot of a tall drawing. In a low window it may reach under the heading.
 
-- **The last drawing** is the one that was last changed, in any tab, by a finished stroke or by Undo. The page opens on it. Once a link or another fairground has opened, one Undo brings it back, unless it's the very drawing that opened. That holds even if another tab changes it in the meantime, and further Undos go on through this tab's own earlier work. A link's drawing that was never edited is no step of Undo.
+- **The last drawing** is the one that was last changed, in any tab, by a finished stroke or by Undo. The page opens on it. Once a link or another fairground has opened, one Undo brings it back, unless it's the very drawing that opened. That holds even if another tab changes it in the meantime, and further Undos go on through this tab's own earlier work. Undo doesn't bring back a link or a fairground that was only looked at. Choosing "Last drawing" just after editing it costs one empty Undo. Two tabs that edit in turn overwrite each other's last drawing.
 - **Save** keeps a copy under a name, which is trimmed of spaces. Its dialog also lists those copies, to delete them. One changes only if it's saved over or deleted, and both ask first.
 - **Copy link** copies an address that holds the whole drawing. Once that drawing is edited, a reload gives the edited one.
-- A link that's cut short, garbled or too large is refused whole, and so is one that breaks a rule of drawings. The page says so, and opens as it would without it. If such a link is pasted over the visitor's own drawing, that stays on the field.
+- A link that's cut short, garbled or too large is refused whole, and so is one that breaks a rule of drawings. The page says so, and opens as it would without it. Pasted over an edited drawing or the last drawing, it leaves that on the field. Pasted over any other fairground, even a saved one, it opens the last drawing, or Carousels if there's none.
 - The rules of drawings are those that the tools keep. No tracks cross, and none is over 8 ordinary lengths long. A junction is at least 0.6 of a track from any other, and 0.28 from a track that doesn't end there. It has one ring or one tent at most.
 - The Fairground menu goes on naming a ready-made fairground that's been edited. Any other edited drawing shows as "Last drawing", so its name can be chosen again. One that isn't kept, such as a link's, shows as "This drawing".
 - A drawing may be so large that a track is less than a pixel long. A tool then zooms in that far as it's pressed.
