@@ -4,6 +4,10 @@ import ./fair/box_office { usual_bustle }
 import ./fair/layouts { Layout }
 import ./fair/fair { Fair }
 import ./fair/passage { Outcome }
+import ./helpers/colors { brightness, is_brass, is_dark, is_lagoon, is_mint, is_red, is_rosy }
+import ./helpers/tabs {
+  carousels_counts, counts, drag, draw_crossroads, open_field, play_and_draw, press, small_window,
+}
 import ./rules/rider { Ring }
 import ./scene/paint { livery }
 import ./scene/show { Show, head_start }
@@ -12,16 +16,6 @@ with test_tabs
 
 // ## Helpers
 
-fn open_fair() -> BrowserTab {
-  tab = open_blank_tab()
-  tab.add_gpu()
-  tab.resize(948, 600)
-  tab.set_frame_rate(20)
-  tab.visit("/")
-  wait(100ms)
-  tab
-}
-
 // With their margins the carousels are 31.6 tracks wide, so a track is 30 pixels long.
 fn on_screen(place: Vec2) -> (F64, F64) { (474 + F64(place.x) * 30, 300 + F64(place.y) * 30) }
 
@@ -29,16 +23,6 @@ fn color_at(tab: BrowserTab, place: Vec2) -> TestColor {
   (x, y) = on_screen(place)
   tab.color_at(css("canvas"), x, y)
 }
-
-fn brightness(color: TestColor) -> Int { color.r + color.g + color.b }
-fn is_dark(color: TestColor) -> Bool { brightness(color) < 130 }
-fn is_brass(color: TestColor) -> Bool { color.r > 200 and color.r > color.g > color.b + 20 }
-fn is_lagoon(color: TestColor) -> Bool { min(color.g, color.b) > max(170, color.r + 30) }
-fn is_mint(color: TestColor) -> Bool { color.g > max(170, max(color.r, color.b) + 40) }
-
-// A curl is this color even in the shade between the whirlpool's arms.
-fn is_rosy(color: TestColor) -> Bool { color.r > max(75, color.g + 15) }
-fn is_red(color: TestColor) -> Bool { color.r > max(color.g, color.b) + 50 }
 
 // ## The fairground
 
@@ -50,7 +34,7 @@ test "a browser with no GPU is told what it needs" {
 
 test "the tracks, junctions, rings and tents are drawn where the plan has them" {
   set_time_limit(2m)
-  tab = open_fair()
+  tab = open_field(device: small_window, is_drawn: true)
   expect is_dark(color_at(tab, vec2(13, 5)))
 
   // These are a junction on the rim of the left wheel, a track beside it, and the lawn outside.
@@ -87,18 +71,10 @@ fn skin_at(tab: BrowserTab, place: Vec2) -> TestColor {
 
 fn vividness(c: TestColor) -> Int { max(c.r, max(c.g, c.b)) - min(c.r, min(c.g, c.b)) }
 
-// The test's GPU is slow, so this draws only the last two frames.
-fn play_for(tab: BrowserTab, time: Duration) {
-  tab.set_gpu_drawing(false)
-  wait(time - 100ms)
-  tab.set_gpu_drawing(true)
-  wait(100ms)
-}
-
 test "riders are drawn on their lanes, in their ring's color or blushing" {
   set_time_limit(2m)
-  tab = open_fair()
-  play_for(tab, 300ms)
+  tab = open_field(device: small_window)
+  play_and_draw(tab, 300ms)
   (flung, homing) =
     (places_after(head_start, :lagoon, :deflected), places_after(head_start, :lagoon, :closer))
   expect flung.size > 30 and homing.size > 30
@@ -109,7 +85,7 @@ test "riders are drawn on their lanes, in their ring's color or blushing" {
 
 test "a short tail is drawn behind each rider, in its color" {
   set_time_limit(2m)
-  (tab, twin) = (open_fair(), Show(Layout.carousels.plan()))
+  (tab, twin) = (open_field(device: small_window, is_drawn: true), Show(Layout.carousels.plan()))
 
   // These are on the last legs of mint riders, and clear of anyone's face. A bare track is purple.
   behind = twin.tails
@@ -127,7 +103,7 @@ test "a short tail is drawn behind each rider, in its color" {
 
 test "curls fill the gaps between the riders around a crowded ring, and not a quiet one" {
   set_time_limit(2m)
-  tab = open_fair()
+  tab = open_field(device: small_window, is_drawn: true)
   circle = List.filled_by(12, k => shading.direction(F32(k) * 0.5236 + 0.26) * 1.45)
   expect circle.count(offset => is_rosy(color_at(tab, offset))) >= 8
   expect circle.count(offset => is_rosy(color_at(tab, vec2(-10.8, 2.2) + offset))) <= 1
@@ -135,7 +111,7 @@ test "curls fill the gaps between the riders around a crowded ring, and not a qu
 
 test "the oldest rider wears a crown, and a winner's sparks fly" {
   set_time_limit(2m)
-  (tab, twin) = (open_fair(), Show(Layout.carousels.plan()))
+  (tab, twin) = (open_field(device: small_window, is_drawn: true), Show(Layout.carousels.plan()))
   eldest = twin.eldest() else panic("nobody rides")
   expect is_brass(color_at(tab, eldest.place(0.25) - vec2(0, 0.22)))
 
@@ -148,65 +124,47 @@ test "the oldest rider wears a crown, and a winner's sparks fly" {
 
 // ## The controls
 
-fn sweep(tab: BrowserTab, tool: Str, from: F64, to: F64) {
-  tab.click(tool)
-  tab.point_at(css("canvas"), from, 300)
-  tab.pointer_down()
-  tab.point_at(css("canvas"), to, 300)
-  tab.pointer_up()
-}
-
-// What the heading should show on the page's first fair, if nobody has touched that.
-fn heading_after(beats: Int) -> List<Text> {
-  var twin = Fair(Layout.carousels.plan())
-  for _ in 1..beats { _ = twin.beat(usual_bustle) }
-  deflected = twin.beat(usual_bustle).count(passage => passage.outcome == :deflected)
-  ["{twin.traffic.riders.size}", "{deflected}", "{twin.traffic.won}"]
-}
-
 test "the heading counts the riders, and Pause holds them still" {
   set_time_limit(2m)
-  tab = open_fair()
+  tab = open_field(device: small_window)
   tab.click("Pause")
-  play_for(tab, 1s)
-  expect tab.texts(css("dd")) == heading_after(head_start)
+  play_and_draw(tab, 1s)
+  expect counts(tab) == carousels_counts(head_start)
 }
 
 test "a visitor builds a ride on the empty field, erases its ring and takes that back" {
   set_time_limit(8m)
-  tab = open_fair()
-  tab.set_gpu_drawing(false)
+  tab = open_field(device: small_window)
   tab.type("Fairground", "Empty field")
   tab.type("Tempo", "360")
-  sweep(tab, "Track", 400, 560)
-  sweep(tab, "Ring", 400, 400)
-  sweep(tab, "Swarm", 555, 555)
+  drag(tab, "Track", (400, 300), (560, 300))
+  press(tab, "Ring", 400, 300)
+  press(tab, "Swarm", 555, 300)
   expect tab.is_visible("Hold over the tracks to pour in riders, wherever an exit is spare.")
-  play_for(tab, 8s)
-  expect tab.texts(css("dd")) == ["0", "0", "16"]
+  play_and_draw(tab, 8s)
+  expect counts(tab) == ["0", "0", "16"]
   expect is_lagoon(tab.color_at(css("canvas"), 400, 300))
 
-  sweep(tab, "Erase", 400, 400)
-  play_for(tab, 100ms)
+  press(tab, "Erase", 400, 300)
+  play_and_draw(tab)
   expect is_dark(tab.color_at(css("canvas"), 400, 300))
   tab.click("Undo")
-  play_for(tab, 100ms)
+  play_and_draw(tab)
   expect is_lagoon(tab.color_at(css("canvas"), 400, 300))
 }
 
 test "Undo brings back a drawing that another fairground replaced" {
   set_time_limit(2m)
-  tab = open_fair()
-  tab.set_gpu_drawing(false)
+  tab = open_field(device: small_window)
   tab.type("Fairground", "Empty field")
-  sweep(tab, "Ring", 400, 400)
+  press(tab, "Ring", 400, 300)
 
   // Each press of an arrow key opens another.
   for _ in 0..2 { tab.press_in("Fairground", "up") }
   expect tab.value("Fairground") == "honeycomb" and not tab.is_disabled("Undo")
   tab.click("Undo")
-  play_for(tab, 100ms)
-  expect tab.value("Fairground") == "empty" and tab.texts(css("dd")) == ["0", "0", "0"]
+  play_and_draw(tab)
+  expect tab.value("Fairground") == "empty" and counts(tab) == ["0", "0", "0"]
 
   // The view is now centered between the ring and the middle of the field.
   expect is_lagoon(tab.color_at(css("canvas"), 437, 300))
@@ -214,64 +172,47 @@ test "Undo brings back a drawing that another fairground replaced" {
 
 test "a tent sends nobody until a track leads to a ring, as its hint says" {
   set_time_limit(2m)
-  tab = open_fair()
-  tab.set_gpu_drawing(false)
+  tab = open_field(device: small_window)
   tab.type("Fairground", "Empty field")
-  sweep(tab, "Track", 300, 420)
-  sweep(tab, "Ring", 520, 520)
-  sweep(tab, "Tent", 300, 300)
+  drag(tab, "Track", (300, 300), (420, 300))
+  press(tab, "Ring", 520, 300)
+  press(tab, "Tent", 300, 300)
   expect tab.is_visible(
     "Press a junction to pitch a tent. If it can't reach a ring, it sends nobody."
   )
   wait(2s)
-  expect tab.texts(css("dd")) == ["0", "0", "0"]
+  expect counts(tab) == ["0", "0", "0"]
 
-  sweep(tab, "Track", 410, 520)
+  drag(tab, "Track", (410, 300), (520, 300))
   wait(4s)
-  expect tab.texts(css("dd"))[2] != "0"
+  expect counts(tab)[2] != "0"
 }
 
 test "a stroke across a line is drawn bending to a junction, and riders turn there and win" {
   set_time_limit(4m)
-  (tab, canvas) = (open_fair(), css("canvas"))
-  tab.set_gpu_drawing(false)
-  tab.resize(1280, 760)
-  tab.type("Fairground", "Empty field")
-  wait(100ms)
-  for (tool, from, to) in [
-    ("Track", (400.0, 380.0), (900.0, 380.0)),
-    ("Track", (580.0, 200.0), (580.0, 540.0)),
-    ("Tent", (580.0, 200.0), (580.0, 200.0)),
-    ("Ring", (890.0, 380.0), (890.0, 380.0)),
-  ] {
-    tab.click(tool)
-    tab.point_at(canvas, from.0, from.1)
-    tab.pointer_down()
-    tab.point_at(canvas, to.0, to.1)
-    tab.pointer_up()
-  }
+  (tab, canvas) = (open_field(), css("canvas"))
+  draw_crossroads(tab)
 
   // Just below the line, the track is to the left of where the hand went.
-  play_for(tab, 100ms)
+  play_and_draw(tab)
   expect brightness(tab.color_at(canvas, 563, 398))
     > brightness(tab.color_at(canvas, 580, 398)) + 20
-  play_for(tab, 6s)
-  expect tab.texts(css("dd"))[2] != "0"
+  play_and_draw(tab, 6s)
+  expect counts(tab)[2] != "0"
 }
 
 test "the wheel zooms about the pointer, and the right button builds nothing" {
   set_time_limit(2m)
-  (tab, canvas) = (open_fair(), css("canvas"))
-  tab.set_gpu_drawing(false)
+  (tab, canvas) = (open_field(device: small_window), css("canvas"))
   tab.type("Fairground", "Empty field")
   tab.click("Ring")
   tab.right_click(canvas)
   expect tab.is_disabled("Undo")
 
   // The wheel is turned over the middle of the window, until a track is 240 pixels long.
-  sweep(tab, "Ring", 474, 474)
+  press(tab, "Ring", 474, 300)
   for _ in 0..8 { tab.scroll_by(canvas, 0, -500) }
-  play_for(tab, 100ms)
+  play_and_draw(tab)
   expect is_lagoon(tab.color_at(canvas, 474, 300)) and is_brass(tab.color_at(canvas, 474, 185))
 }
 
@@ -321,8 +262,7 @@ test "on a phone all six tools are in view, and the hint for Pass takes no more 
 
 test "two fingers zoom and move the view, and so does the one that's left, and they build nothing" {
   set_time_limit(2m)
-  (tab, canvas) = (open_fair(), css("canvas"))
-  tab.set_gpu_drawing(false)
+  (tab, canvas) = (open_field(device: small_window), css("canvas"))
 
   // Later in the beat, riders would cover the rings.
   tab.click("Pause")
@@ -333,7 +273,7 @@ test "two fingers zoom and move the view, and so does the one that's left, and t
   tab.finger_up()
   tab.finger_move(canvas, 214, 400, finger: 2)
   tab.finger_up(finger: 2)
-  play_for(tab, 100ms)
+  play_and_draw(tab)
 
   // The middle of the field is now at (114, 400), and a track is 60 pixels long.
   expect is_lagoon(tab.color_at(canvas, 114, 400)) and is_brass(tab.color_at(canvas, 114, 371))
@@ -343,31 +283,28 @@ test "two fingers zoom and move the view, and so does the one that's left, and t
 
 test "one finger uses the tool, and what it built is taken away if the press is cancelled" {
   set_time_limit(2m)
-  (tab, canvas) = (open_fair(), css("canvas"))
-  tab.set_gpu_drawing(false)
+  (tab, canvas) = (open_field(device: small_window), css("canvas"))
   tab.type("Fairground", "Empty field")
   tab.click("Ring")
   tab.finger_down(canvas, 300, 300)
   tab.finger_up()
   tab.finger_down(canvas, 600, 300)
-  play_for(tab, 100ms)
+  play_and_draw(tab)
   expect not is_dark(tab.color_at(canvas, 600, 300))
 
   // The finger is forgotten too, or the next press would be the second of a pinch.
   tab.cancel_touch()
-  play_for(tab, 100ms)
+  play_and_draw(tab)
   expect is_lagoon(tab.color_at(canvas, 300, 300)) and is_dark(tab.color_at(canvas, 600, 300))
-  tab.set_gpu_drawing(false)
   tab.click("Undo")
   expect tab.is_disabled("Undo")
-  sweep(tab, "Track", 300, 420)
+  drag(tab, "Track", (300, 300), (420, 300))
   expect not tab.is_disabled("Undo")
 }
 
 test "whatever the tool, a press that's cancelled or begins a pinch leaves the riders untouched" {
   set_time_limit(4m)
-  (tab, canvas, is_pinch) = (open_fair(), css("canvas"), each(true, false))
-  tab.set_gpu_drawing(false)
+  (tab, canvas, is_pinch) = (open_field(device: small_window), css("canvas"), each(true, false))
 
   // Each press lasts for one beat, and begins on the lemon ring or on the rim of its wheel.
   for tool in ["Track", "Ring", "Tent", "Swarm", "Erase", "Pass"] {
@@ -386,14 +323,13 @@ test "whatever the tool, a press that's cancelled or begins a pinch leaves the r
   }
 
   wait(4s)
-  expect tab.texts(css("dd")) == heading_after(head_start + 22)
+  expect counts(tab) == carousels_counts(head_start + 22)
   expect tab.is_disabled("Undo")
 }
 
 test "a mouse that moves while a finger holds the eraser on the grass erases nothing" {
   set_time_limit(2m)
-  (tab, canvas) = (open_fair(), css("canvas"))
-  tab.set_gpu_drawing(false)
+  (tab, canvas) = (open_field(device: small_window), css("canvas"))
   tab.click("Erase")
   tab.finger_down(canvas, 20, 200)
   tab.point_at(canvas, 900, 300)

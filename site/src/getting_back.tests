@@ -2,16 +2,13 @@
 import test_tabs { BrowserTab, open_blank_tab }
 import ./fair/layouts { Layout }
 import ./keeping/code
-import ./keeping/samples { built_up, crossroads, grid }
-import ./keeping/visits {
-  code_of, copy_code, count_tracks, drag, draw_crossroads, last_drawing, link_to, open_field,
-  reload, return_to_crossroads, save_as,
+import ./keeping/samples { built_up, code_of, crossroads, grid }
+import ./helpers/tabs {
+  copy_code, count_tracks, cut, drag, draw_crossroads, last_drawing, link_to, open_field, reload,
+  return_to_crossroads, save_as,
 }
 
 with test_tabs
-
-// This leaves 521 of Dodgems' 534 tracks, and 349 of Honeycomb's 358.
-fn cut(tab: BrowserTab) { drag(tab, "Erase", (600, 300), (600, 450)) }
 
 fn tracks_after_undo(tab: BrowserTab) -> Int {
   tab.click("Undo")

@@ -1,6 +1,6 @@
 // A stroke of Track that ends on a ring or a tent. A track is 49.33 pixels long on the empty field.
 import test_tabs { BrowserTab, wait }
-import ./keeping/visits { copy_code, count_tracks, counts, drag, open_field, press }
+import ./helpers/tabs { copy_code, count_tracks, counts, drag, open_field, press }
 
 with test_tabs
 

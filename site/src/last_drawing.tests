@@ -3,10 +3,11 @@ import test_tabs { css, open_blank_tab, wait }
 import ./fair/drawing { Drawing, Point }
 import ./fair/plan { Plan }
 import ./fair/survey { is_same_drawing }
+import ./helpers/colors { is_lagoon }
 import ./keeping/code
-import ./keeping/samples { built_up, crossed_tracks, crossroads, grid }
-import ./keeping/visits {
-  code_of, counts, drag, draw_crossroads, last_drawing, open_field, opening_counts, plan_of, press,
+import ./keeping/samples { built_up, code_of, crossed_tracks, crossroads, grid, plan_of }
+import ./helpers/tabs {
+  counts, drag, draw_crossroads, last_drawing, open_field, opening_counts, play_and_draw, press,
   reload, return_to_crossroads,
 }
 import ./viewport { Viewport }
@@ -31,11 +32,9 @@ test "the page opens on the last drawing, even if another fairground was chosen 
   // The view is centered on the drawing, which moves the ring from (863, 380) to (879, 396).
   tab.click("Pause")
   tab.click("Undo")
-  tab.set_gpu_drawing(true)
-  wait(200ms)
+  play_and_draw(tab, 200ms)
   expect counts(tab) == opening_counts(crossroads())
-  ring = tab.color_at(css("canvas"), 879, 396)
-  expect min(ring.g, ring.b) > max(170, ring.r + 30)
+  expect is_lagoon(tab.color_at(css("canvas"), 879, 396))
 }
 
 test "a stroke that's under way, taken back or undone isn't kept" {

@@ -4,12 +4,15 @@ import ./fair/drawing { Drawing }
 import ./fair/layouts { Layout }
 import ./fair/plan { Plan }
 import ./fair/survey { draw, is_same_drawing }
+import ./helpers/colors { is_red }
 import ./keeping/code
-import ./keeping/samples { built_up, crossed_tracks, crossroads, grid, starbursts }
+import ./keeping/samples {
+  built_up, code_of, crossed_tracks, crossroads, grid, plan_of, starbursts,
+}
 import ./keeping/sending { Copier }
-import ./keeping/visits {
-  code_of, copy_code, counts, drag, last_drawing, link_to, open_field, opening_counts, plan_of,
-  press, reload, return_to_crossroads,
+import ./helpers/tabs {
+  Device, copy_code, counts, drag, last_drawing, link_to, open_field, opening_counts, play_and_draw,
+  press, reload, return_to_crossroads, save_as,
 }
 
 with test_tabs
@@ -29,18 +32,17 @@ test "a link carries a lemon ring and a tent on the grass to another device" {
   for x in [400.0, 800.0] { press(tab, "Ring", x, 200) }
   press(tab, "Erase", 400, 200)
   press(tab, "Tent", 600, 500)
-  friend = open_field(link_to(copy_code(tab)), browser: "friend")
+  friend = open_field(link_to(copy_code(tab)), device: Device { name: "friend" })
   expect tab.is_visible("Link copied.") and tab.address() == "/"
   ground = plan_of(copy_code(friend))
   expect ground.rings.keys() == [:lemon] and ground.tents.size == 1 and ground.tracks() == []
   expect counts(friend)[0] == "0" and last_drawing(friend) is none
 
   // The view is centered on the two, which moves them 60 pixels left and 30 down.
-  friend.set_gpu_drawing(true)
-  wait(200ms)
+  play_and_draw(friend, 200ms)
   (ring, tent) =
     (friend.color_at(css("canvas"), 740, 230), friend.color_at(css("canvas"), 551, 541))
-  expect min(ring.r, ring.g) > max(170, ring.b + 30) and tent.r > max(tent.g, tent.b) + 50
+  expect min(ring.r, ring.g) > max(170, ring.b + 30) and is_red(tent)
 }
 
 test "a link opens in place of the last drawing, which Undo brings back, and a reload keeps an edit" {
@@ -112,9 +114,7 @@ test "2,000 junctions go in a link, and 2,001 are too large for one but not for 
   tab.click("Copy link")
   expect tab.is_visible("This drawing is too large for a link, which holds up to 2,000 junctions.")
   expect tab.copied() == "untouched"
-  tab.click("Save")
-  tab.type("Name", "Big")
-  tab.press("enter")
+  save_as(tab, "Big")
   expect tab.stored(:local, "fairground/named/Big") == larger
 }
 

@@ -5,22 +5,13 @@ import test_tabs { BrowserTab, css, open_blank_tab, wait }
 import ./fair/layouts { Layout }
 import ./fair/plan { Plan }
 import ./fair/survey { draw }
-import ./keeping/visits { code_of, last_drawing, link_to, plan_of, press }
+import ./keeping/samples { code_of, plan_of }
+import ./helpers/tabs { Device, last_drawing, link_to, press, set_up_tab }
 
 with test_tabs
 
 // A tent is drawn this far out from its junction, which is farther than a ring or a track is.
 const radius: F32 = 0.62
-
-fn open_window(width: Int, height: Int, is_touched: Bool) -> BrowserTab {
-  tab = open_blank_tab()
-  tab.add_gpu()
-  if is_touched { tab.add_touch_screen() }
-  tab.set_gpu_drawing(false)
-  tab.set_frame_rate(10)
-  tab.resize(width, height)
-  tab
-}
 
 // The place that's under a point of the window as a link opens, which is where a new tent stands.
 fn place_under(tab: BrowserTab, ground: Plan, x: F64, y: F64) -> Vec2 {
@@ -61,7 +52,7 @@ fn upright_line() -> Plan {
 test "on a phone, either way up, a drawing opens above the toolbar" {
   set_time_limit(4m)
   (width, height) = each((844, 390), (852, 393), (734, 340), (390, 780))
-  tab = open_window(width, height, is_touched: true)
+  tab = set_up_tab(Device { width, height, is_touched: true })
   var carousels = Layout.carousels.plan()
   if height > width { carousels.turn() }
   for ground in [upright_line(), carousels] { expect out_of_view(tab, ground) == [] }
@@ -79,7 +70,7 @@ fn diamond(across: Int, down: Int) -> Plan {
 // A tab takes seconds to open, so one is resized many times. viewport.tests tries far more sizes.
 test "in any window, by mouse or by finger, a drawing of any shape opens above the toolbar" {
   set_time_limit(8m)
-  tab = open_window(320, 320, is_touched: each(false, true))
+  tab = set_up_tab(Device { width: 320, height: 320, is_touched: each(false, true) })
   for ground in [diamond(2, 2), diamond(76, 19)] { expect out_of_view(tab, ground) == [] }
   var rng = random.new(1)
   for _ in 0..25 {
@@ -94,7 +85,7 @@ test "at 1280 by 760, even a very tall drawing has the usual view, and is above 
   set_time_limit(4m)
   var ground = Plan()
   for y in [F32(-500), 500] { ground.pitch_tent(ground.junction_at(vec2(0, y))) }
-  tab = open_window(1280, 760, is_touched: each(false, true))
+  tab = set_up_tab(Device { is_touched: each(false, true) })
   expect place_under(tab, ground, 100, 84).y.is_near(-501, 0.02)
   expect place_under(tab, ground, 100, 676).y.is_near(501, 0.02)
   expect tab.bounding_box(css(".panel")).y > 676

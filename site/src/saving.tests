@@ -2,10 +2,10 @@ import test_tabs { BrowserTab, css, open_tab, role, wait }
 import ./fair/box_office { usual_bustle }
 import ./fair/drawing { Drawing }
 import ./keeping/code
-import ./keeping/samples { crossroads, grid }
-import ./keeping/visits {
-  code_of, counts, drag, draw_crossroads, last_drawing, open_field, opening_counts, plan_of, press,
-  reload, return_to_crossroads, save_as,
+import ./keeping/samples { code_of, crossroads, grid, plan_of }
+import ./helpers/tabs {
+  counts, drag, draw_crossroads, last_drawing, open_field, opening_counts, press, reload,
+  return_to_crossroads, save_as,
 }
 import ./scene/show { Show }
 

@@ -1,9 +1,7 @@
 // A press that slips a little is still a press.
 import test_tabs { css }
-import ./keeping/samples { crossroads }
-import ./keeping/visits {
-  code_of, copy_code, count_tracks, drag, draw_crossroads, open_field, reload,
-}
+import ./keeping/samples { code_of, crossroads }
+import ./helpers/tabs { copy_code, count_tracks, drag, draw_crossroads, open_field, reload }
 
 with test_tabs
 

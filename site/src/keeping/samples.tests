@@ -6,6 +6,11 @@ import ../fair/plan { Plan }
 import ../fair/survey { draw }
 import ../rules/mesh { Lane }
 import ../rules/rider { Ring }
+import ./code
+
+pub fn code_of(ground: Plan) -> Text { code.write(Drawing.of(ground)) }
+
+pub fn plan_of(text: Str?) -> Plan { code.read(text else "", 20_000).plan() }
 
 // The ticket's crossroads. A track is 49.33 pixels long in its window.
 pub fn crossroads() -> Plan {
