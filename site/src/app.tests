@@ -188,6 +188,18 @@ test "a tent sends nobody until a track leads to a ring, as its hint says" {
   expect counts(tab)[2] != "0"
 }
 
+test "at a Crowd of 0 the tents are shut, and they open when it's raised" {
+  set_time_limit(4m)
+  tab = open_field()
+  tab.type("Crowd", "0")
+  draw_crossroads(tab)
+  wait(10s)
+  expect counts(tab) == ["0", "0", "0"]
+  tab.type("Crowd", "4")
+  wait(10s)
+  expect counts(tab)[2] != "0"
+}
+
 test "a stroke across a line is drawn bending to a junction, and riders turn there and win" {
   set_time_limit(4m)
   (tab, canvas) = (open_field(), css("canvas"))

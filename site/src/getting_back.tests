@@ -2,10 +2,10 @@
 import test_tabs { BrowserTab, open_blank_tab }
 import ./fair/layouts { Layout }
 import ./keeping/code
-import ./keeping/samples { built_up, code_of, crossroads, grid }
+import ./keeping/samples { built_up, code_of, crossroads, grid, plan_of }
 import ./helpers/tabs {
-  copy_code, count_tracks, cut, drag, draw_crossroads, last_drawing, link_to, open_field, reload,
-  return_to_crossroads, save_as,
+  copy_code, count_tracks, cut, drag, draw_crossroads, last_drawing, link_to, open_field, press,
+  reload, return_to_crossroads, save_as,
 }
 
 with test_tabs
@@ -13,6 +13,47 @@ with test_tabs
 fn tracks_after_undo(tab: BrowserTab) -> Int {
   tab.click("Undo")
   count_tracks(tab)
+}
+
+// ## What's a step
+
+test "choosing the last drawing just after editing it costs one empty Undo" {
+  set_time_limit(4m)
+  tab = open_field()
+  draw_crossroads(tab)
+  tab.type("Fairground", "Last drawing")
+  tab.click("Undo")
+  expect copy_code(tab) == code_of(crossroads()) and tab.value("Fairground") == "empty"
+  expect tracks_after_undo(tab) == 16 and plan_of(copy_code(tab)).rings.is_empty()
+}
+
+test "Undo goes back 50 steps, and no more" {
+  set_time_limit(4m)
+  tab = open_field()
+  tab.type("Fairground", "Empty field")
+  for k in 0..52 {
+    press(tab, "Tent", F64(100 + k % 13 * 60), F64(300 + k / 13 * 60))
+  }
+
+  expect plan_of(copy_code(tab)).tents.size == 52
+  for _ in 0..50 {
+    expect not tab.is_disabled("Undo")
+    tab.click("Undo")
+  }
+
+  expect tab.is_disabled("Undo") and plan_of(copy_code(tab)).tents.size == 2
+}
+
+test "Ring on a tent and Tent on a ring change nothing, and are no steps" {
+  set_time_limit(4m)
+  tab = open_field()
+  draw_crossroads(tab)
+  before = copy_code(tab)
+  press(tab, "Ring", 580, 200)
+  expect copy_code(tab) == before
+  press(tab, "Tent", 863, 380)
+  expect copy_code(tab) == before
+  expect tracks_after_undo(tab) == 16 and plan_of(copy_code(tab)).rings.is_empty()
 }
 
 // ## A last drawing that an Undo made

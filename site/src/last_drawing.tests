@@ -7,8 +7,8 @@ import ./helpers/colors { is_lagoon }
 import ./keeping/code
 import ./keeping/samples { built_up, code_of, crossed_tracks, crossroads, grid, plan_of }
 import ./helpers/tabs {
-  counts, drag, draw_crossroads, last_drawing, open_field, opening_counts, play_and_draw, press,
-  reload, return_to_crossroads,
+  count_tracks, counts, cut, drag, draw_crossroads, last_drawing, open_field, opening_counts,
+  play_and_draw, press, reload, return_to_crossroads,
 }
 import ./viewport { Viewport }
 
@@ -70,6 +70,23 @@ test "another tab's change leaves this field alone, and the menu opens whichever
   expect counts(tab) == opening_counts(grid(120).plan()) and tab.value("Fairground") == "last"
   tab.click("Undo")
   expect last_drawing(tab) == code_of(crossroads())
+}
+
+test "two tabs that edit in turn overwrite each other's last drawing" {
+  set_time_limit(4m)
+  first = open_field()
+  draw_crossroads(first)
+  second = open_field()
+  second.type("Fairground", "Honeycomb")
+  cut(second)
+
+  drag(first, "Erase", (500, 396), (800, 396))
+  expect count_tracks(first) == 6
+  first.click("Undo")
+  expect count_tracks(first) == 16 and last_drawing(first) == code_of(crossroads())
+  expect count_tracks(second) == 349
+  reload(second)
+  expect count_tracks(second) == 16
 }
 
 test "a last drawing that's damaged, breaks a rule or is huge is passed over, and left as it is" {

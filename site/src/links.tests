@@ -11,8 +11,8 @@ import ./keeping/samples {
 }
 import ./keeping/sending { Copier }
 import ./helpers/tabs {
-  Device, copy_code, counts, drag, last_drawing, link_to, open_field, opening_counts, play_and_draw,
-  press, reload, return_to_crossroads, save_as,
+  Device, copy_code, count_tracks, counts, cut, drag, last_drawing, link_to, open_field,
+  opening_counts, play_and_draw, press, reload, return_to_crossroads, save_as,
 }
 
 with test_tabs
@@ -100,6 +100,32 @@ test "links that are pasted into an open tab open, or are refused, in the same w
 
   // The page wasn't loaded again, or it would have nothing to undo.
   expect not tab.is_disabled("Undo")
+}
+
+test "a bad link leaves an edited fairground alone, and takes an unedited one off the field" {
+  set_time_limit(4m)
+  tab = open_field()
+  tab.type("Fairground", "Dodgems")
+  tab.visit(link_to("abc"))
+  expect tab.is_visible(refused) and tab.is_disabled("Undo")
+  expect tab.value("Fairground") == "carousels" and count_tracks(tab) == 600
+
+  tab.type("Fairground", "Dodgems")
+  cut(tab)
+  tab.visit(link_to("abc"))
+  expect tab.value("Fairground") == "dodgems" and count_tracks(tab) == 521
+
+  tab.type("Fairground", "Honeycomb")
+  tab.visit(link_to("abc"))
+  expect tab.value("Fairground") == "last" and count_tracks(tab) == 521
+}
+
+test "a bad link takes even a saved fairground off the field, if that's unedited" {
+  tab = return_to_crossroads()
+  tab.store(:local, "fairground/named/Grid", code.write(grid(120)))
+  tab.type("Fairground", "Grid")
+  tab.visit(link_to("abc"))
+  expect tab.value("Fairground") == "last" and copy_code(tab) == code_of(crossroads())
 }
 
 test "2,000 junctions go in a link, and 2,001 are too large for one but not for the device" {

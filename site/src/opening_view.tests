@@ -6,7 +6,9 @@ import ./fair/layouts { Layout }
 import ./fair/plan { Plan }
 import ./fair/survey { draw }
 import ./keeping/samples { code_of, plan_of }
-import ./helpers/tabs { Device, last_drawing, link_to, press, set_up_tab }
+import ./helpers/tabs {
+  Device, count_tracks, drag, last_drawing, link_to, open_field, press, set_up_tab,
+}
 
 with test_tabs
 
@@ -89,4 +91,18 @@ test "at 1280 by 760, even a very tall drawing has the usual view, and is above 
   expect place_under(tab, ground, 100, 84).y.is_near(-501, 0.02)
   expect place_under(tab, ground, 100, 676).y.is_near(501, 0.02)
   expect tab.bounding_box(css(".panel")).y > 676
+}
+
+test "resizing the window resets the zoom" {
+  set_time_limit(4m)
+  tab = open_field()
+  tab.type("Fairground", "Empty field")
+  for _ in 0..8 { tab.scroll_by(css("canvas"), 0, -500) }
+  drag(tab, "Track", (400, 380), (900, 380))
+  expect count_tracks(tab) == 2
+  tab.click("Undo")
+  tab.resize(1281, 760)
+  wait(200ms)
+  drag(tab, "Track", (400, 380), (900, 380))
+  expect count_tracks(tab) == 9
 }

@@ -91,6 +91,16 @@ test "names are listed alphabetically, and none takes the place of the menu's ow
   expect counts(tab) == opening_counts(crossroads())
 }
 
+test "names that only look alike are two names" {
+  tab = open_field()
+  for name in ["Big loop", "Big  loop"] {
+    save_as(tab, name)
+    expect tab.count(role(:dialog)) == 0 and saved(tab, name) is not none
+  }
+
+  expect listed(tab).size == 2
+}
+
 test "deleting asks first, and leaves the field and the other fairgrounds as they are" {
   tab = return_to_crossroads()
   for name in ["A", "B"] { save_as(tab, name) }
