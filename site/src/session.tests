@@ -5,27 +5,32 @@ import ./fair/passage { Outcome }
 import ./fair/samples { minute }
 import ./fair/sketches { island_of }
 import ./fair/survey { anywhere, doodle, draw, is_same_drawing, overlaps, scribble }
-import ./keeping/samples as drawings
+import ./helpers/deeds { Deed, Deeds, GridLine, GridPoint, perform }
+import ./helpers/sessions {
+  Picture, line_with_ring, mouse, picture, pointer_at, reopen, sweep, tap,
+}
+import ./keeping/samples as drawings { code_of, crossroads }
 import ./rules/mesh { Junction, Lane }
-import ./rules/rider { Ring }
 import ./rules/traffic { Traffic }
 import ./scene/leg { Leg }
 
-// ## Helpers
+// ## For tests in other files, which can't reach inside a session
 
-// A track is 36 pixels long on this field, and its middle is at (474, 300).
-fn empty_field() -> Session {
+// In this window a track is 36 pixels long, and the middle of the field is at (474, 300). In one of
+// 1280 by 760 it's 49.33 long.
+pub fn empty_field(size: Vec2 = vec2(948, 600)) -> Session {
   var visit = Session { origin: :ready_made(:empty) }
-  visit.fit_to(vec2(948, 600))
+  visit.fit_to(size)
   visit
 }
 
-fn mouse(x: F64, y: F64) -> PointerEvent { PointerEvent { x, y, id: 1 } }
+// Unlike a link, this rounds no place and leaves the view alone.
+pub fn put_on_field(edit visit: Session, ground: Plan) { visit.build(ground) }
 
-fn sweep(edit visit: Session, tool: Tool, from: PointerEvent, to: PointerEvent) {
-  visit.press(from, tool)
-  visit.move(to)
-  visit.lift(to)
+// Zooms about the middle of the window.
+pub fn zoom_by(edit visit: Session, scale: F64) {
+  middle = visit.outlook.size / 2
+  visit.outlook.follow(gestures.Motion { x: F64(middle.x), y: F64(middle.y), scale })
 }
 
 // ## The view
@@ -35,7 +40,7 @@ test "a drag with the right button moves the view, and builds nothing" {
   (from, to) = (PointerEvent { ..mouse(474, 300), button: 2 }, mouse(600, 200))
   sweep(edit visit, Tool.all[each(0..Tool.all.size)], from, to)
   expect visit.outlook.place_under(600, 200).length() < 0.001
-  expect visit.playing.fair.plan == Plan() and not visit.history.can_undo()
+  expect visit.playing.fair.plan == Plan() and not visit.can_take_back()
 }
 
 test "a window that's resized during a stroke doesn't drag the tool across the field" {
@@ -61,7 +66,7 @@ test "a hint that makes the toolbar taller leaves the view alone, until somethin
 fn vast_field() -> Session {
   var visit = empty_field(), plan = Plan()
   for x in [F32(-50_000), 50_000] { plan.pitch_tent(plan.junction_at(vec2(x, 0))) }
-  visit.start_show(plan)
+  reopen(edit visit, :link, code_of(plan))
   visit
 }
 
@@ -81,15 +86,6 @@ test "if that press is cancelled, the view is as it was" {
 }
 
 // ## Tracks that meet
-
-// A line across the empty field, with a ring at its right end. A track is 49 pixels long here.
-fn line_with_ring() -> Session {
-  var visit = Session { origin: :ready_made(:empty) }
-  visit.fit_to(vec2(1280, 760))
-  sweep(edit visit, :track, mouse(400, 380), mouse(900, 380))
-  sweep(edit visit, :ring, mouse(890, 380), mouse(890, 380))
-  visit
-}
 
 fn minute_with_tent(take visit: Session, at: PointerEvent) -> Traffic {
   sweep(edit visit, :tent, at, at)
@@ -127,7 +123,7 @@ test "a flick joins the line that it's lifted on, though its last move fell shor
 test "close up, a short drag onto a ring's brass joins it, and a slip onto it doesn't" {
   var visit = empty_field()
   sweep(edit visit, :ring, mouse(474, 300), mouse(474, 300))
-  visit.outlook.follow(gestures.Motion { x: 474, y: 300, scale: 100 })
+  zoom_by(edit visit, 100)
 
   // A track is 240 pixels long, so the brass ends at 608, and a press past 623 picks up nothing.
   sweep(edit visit, :track, mouse(625, 300), mouse(617, 300))
@@ -149,7 +145,7 @@ test "a track goes round a link's long track to a ring whose brass hangs over th
   (ring, tent) = (ground.junction_at(vec2(0, 0.29)), ground.junction_at(vec2(0, -1.3)))
   ground.place_ring(:lagoon, ring)
   ground.pitch_tent(tent)
-  visit.build(ground)
+  put_on_field(edit visit, ground)
   sweep(edit visit, :track, pointer_at(visit, vec2(0, -1.3)), pointer_at(visit, vec2(0, -0.26)))
   expect island_of(visit.playing.fair.plan, tent).has(ring)
   expect overlaps(visit.playing.fair.plan) == []
@@ -171,7 +167,7 @@ fn scatter_tracks(edit ground: Plan, edit rng: random.Rng) {
     var next = copy ground
     from = next.junction_at(anywhere(edit rng, vec2(6, 5)), reach: 1)
     next.join(from, next.junction_at(anywhere(edit rng, vec2(6, 5)), reach: 1))
-    linked = code.read(code.write(Drawing.of(next)), 2000) catch _ { continue }
+    linked = code.read(code_of(next), 2000) catch _ { continue }
     ground = linked.plan()
   }
 }
@@ -193,7 +189,7 @@ fn doodled_field(edit rng: random.Rng, is_linked: Bool) -> Session {
     }
   }
 
-  visit.build(ground)
+  put_on_field(edit visit, ground)
   visit
 }
 
@@ -220,7 +216,7 @@ test "whatever is drawn, a track joins every ring and tent that it ends on, and 
     joined = island_of(ground, start)
     expect buildings_under(before, end).filter(junction => not joined.has(junction)) == []
     expect overlaps(ground) == [] and ground.rings == before.rings
-    expect is_same_drawing(code.read(code.write(Drawing.of(ground)), 2000).plan(), ground)
+    expect is_same_drawing(code.read(code_of(ground), 2000).plan(), ground)
   }
 }
 
@@ -228,8 +224,7 @@ test "on each fairground, 20 long strokes overlap nothing, lift nobody off and c
   seed: u16,
 ) {
   set_time_limit(4m)
-  var visit = empty_field(), rng = random.new(seed)
-  visit.fit_to(vec2(1280, 760))
+  var visit = empty_field(vec2(1280, 760)), rng = random.new(seed)
   visit.open(Layout.all[each(0..Layout.all.size)])
   riders = copy visit.playing.fair.traffic.riders
   var earlier = List<Picture>()
@@ -250,7 +245,7 @@ test "on each fairground, 20 long strokes overlap nothing, lift nobody off and c
     expect picture(visit) == before
   }
 
-  expect visit.playing.fair.traffic.riders == riders and not visit.history.can_undo()
+  expect visit.playing.fair.traffic.riders == riders and not visit.can_take_back()
 }
 
 // ## Undo
@@ -283,7 +278,7 @@ test "a press before the first frame leaves nothing to undo" {
   var visit = Session()
   sweep(edit visit, :track, mouse(300, 300), mouse(310, 300))
   visit.fit_to(vec2(948, 600))
-  expect not visit.history.can_undo()
+  expect not visit.can_take_back()
 }
 
 test "clicks that lay no track don't push a real stroke out of Undo" {
@@ -291,7 +286,7 @@ test "clicks that lay no track don't push a real stroke out of Undo" {
   sweep(edit visit, :track, mouse(300, 300), mouse(600, 300))
   for _ in 0..50 { sweep(edit visit, :track, mouse(300, 150), mouse(300, 150)) }
   visit.take_back()
-  expect visit.playing.fair.plan.tracks().size == 0 and not visit.history.can_undo()
+  expect visit.playing.fair.plan.tracks().size == 0 and not visit.can_take_back()
 }
 
 test "nobody comes out of a tent that Undo has taken away" {
@@ -318,12 +313,6 @@ test "a swarm whose tracks were undone while paused doesn't turn up on the next 
 
 // ## Drawings that are kept
 
-fn reopen(edit visit: Session, origin: Origin, drawing: Str) {
-  visit.open_code(origin, drawing, 2000)
-}
-
-fn crossroads_code() -> Text { code.write(Drawing.of(drawings.crossroads())) }
-
 fn edited_honeycomb() -> Text {
   var visit = empty_field()
   visit.open(:honeycomb)
@@ -333,16 +322,16 @@ fn edited_honeycomb() -> Text {
 
 test "a drawing that's opened before the first frame is in full swing, and isn't turned" {
   var visit = Session()
-  reopen(edit visit, :last, crossroads_code())
+  reopen(edit visit, :last, code_of(crossroads()))
   visit.fit_to(vec2(390, 780))
-  expect is_same_drawing(visit.playing.fair.plan, drawings.crossroads())
+  expect is_same_drawing(visit.playing.fair.plan, crossroads())
   expect visit.playing.fair.traffic.won > 20
-  expect visit.last_change is none and not visit.history.can_undo()
+  expect visit.last_change is none and not visit.can_take_back()
 }
 
 test "two Undos get back from a stroke on a link to the last drawing, with riders of its own" {
   var visit = Session()
-  reopen(edit visit, :last, crossroads_code())
+  reopen(edit visit, :last, code_of(crossroads()))
   opening = copy visit.playing.fair.traffic
   reopen(edit visit, :link, edited_honeycomb())
   visit.fit_to(vec2(948, 600))
@@ -350,38 +339,39 @@ test "two Undos get back from a stroke on a link to the last drawing, with rider
   visit.take_back()
   expect visit.last_change?.drawing == edited_honeycomb()
   visit.take_back()
-  expect visit.last_change?.drawing == crossroads_code() and visit.playing.fair.traffic == opening
-  expect not visit.history.can_undo()
+  expect visit.last_change?.drawing == code_of(crossroads())
+    and visit.playing.fair.traffic == opening
+  expect not visit.can_take_back()
 }
 
 test "passing over the last drawing in the menu again and again makes one step of Undo" {
   var visit = empty_field()
   for _ in 0..3 {
-    reopen(edit visit, :last, crossroads_code())
+    reopen(edit visit, :last, code_of(crossroads()))
     visit.open(:empty)
   }
 
   visit.take_back()
-  expect visit.drawing == crossroads_code() and not visit.history.can_undo()
+  expect visit.drawing == code_of(crossroads()) and not visit.can_take_back()
 }
 
 test "a drawing that Undo left is one step when it's replaced, and none if it only opens again" {
   var visit = empty_field()
-  reopen(edit visit, :link, crossroads_code())
+  reopen(edit visit, :link, code_of(crossroads()))
   sweep(edit visit, :tent, mouse(100, 100), mouse(100, 100))
   visit.take_back()
-  reopen(edit visit, each(Origin.last, :link), crossroads_code())
-  expect not visit.history.can_undo()
+  reopen(edit visit, each(Origin.last, :link), code_of(crossroads()))
+  expect not visit.can_take_back()
   visit.open(:empty)
   visit.take_back()
-  expect visit.drawing == crossroads_code() and not visit.history.can_undo()
+  expect visit.drawing == code_of(crossroads()) and not visit.can_take_back()
 }
 
 test "a link's drawing that was never edited is no step of Undo" {
   var visit = empty_field()
-  for _ in 0..2 { reopen(edit visit, :link, crossroads_code()) }
+  for _ in 0..2 { reopen(edit visit, :link, code_of(crossroads())) }
   visit.open(:empty)
-  expect not visit.history.can_undo()
+  expect not visit.can_take_back()
 }
 
 test "a stroke is no part of the drawing until it's finished, and never if it's taken back" {
@@ -397,8 +387,7 @@ test "each fairground with 20 long strokes has a short code, and is the same aft
   seed: u16,
 ) {
   set_time_limit(4m)
-  var visit = empty_field(), rng = random.new(seed)
-  visit.fit_to(vec2(1280, 760))
+  var visit = empty_field(vec2(1280, 760)), rng = random.new(seed)
   visit.open(Layout.all[each(0..Layout.all.size)])
   for _ in 0..20 {
     (from, to) = (mouse(20, 90 + rng.float() * 590), mouse(1260, 90 + rng.float() * 590))
@@ -407,7 +396,7 @@ test "each fairground with 20 long strokes has a short code, and is the same aft
 
   var ground = copy visit.playing.fair.plan
   for _ in 0..10 {
-    text = code.write(Drawing.of(ground))
+    text = code_of(ground)
     expect text == visit.drawing and text.size < 7000
     ground = code.read(text, 2000).plan()
   }
@@ -435,25 +424,13 @@ test "erasing every track leaves no rider in the picture, even before the next b
 const paused_at: F32 = 0.75
 
 fn the_fork() -> Session {
-  var visit = Session { origin: :ready_made(:empty) }
-  visit.fit_to(vec2(1280, 760))
+  var visit = empty_field(vec2(1280, 760))
   sweep(edit visit, :track, mouse(200, 380), mouse(1100, 380))
   sweep(edit visit, :track, mouse(355, 225), mouse(355, 380))
   for at in [mouse(200, 380), mouse(355, 225)] { sweep(edit visit, :tent, at, at) }
   sweep(edit visit, :ring, mouse(1080, 380), mouse(1080, 380))
   visit.advance(30 + paused_at, 10)
   visit
-}
-
-fn pointer_at(visit: Session, place: Vec2) -> PointerEvent {
-  camera = visit.outlook.camera()
-  at = (place - camera.top_left) * (visit.outlook.size.x / camera.size.x)
-  mouse(F64(at.x), F64(at.y))
-}
-
-fn tap(edit visit: Session, tool: Tool, place: Vec2) {
-  at = pointer_at(visit, place)
-  sweep(edit visit, tool, at, at)
 }
 
 fn holder(visit: Session) -> Int? { visit.playing.holder()?.ticket }
@@ -596,8 +573,8 @@ type Zoom = Int where -2 <= it <= 2
 // junctions.
 fn press_on_crossroads(seed: u16, zoom: Zoom, is_finger: Bool) -> (Session, PointerEvent) {
   var visit = empty_field(), rng = random.new(seed)
-  reopen(edit visit, :link, crossroads_code())
-  visit.outlook.follow(gestures.Motion { x: 474, y: 300, scale: 2.7.powi(zoom) })
+  reopen(edit visit, :link, code_of(crossroads()))
+  zoom_by(edit visit, 2.7.powi(zoom))
   ground = visit.playing.fair.plan
   junction =
     rng.choice(ground.junctions() + ground.rings.values() + ground.tents) else panic("it has some")
@@ -658,47 +635,6 @@ test "one that goes any farther is a drag along all of its path, even if it come
 
 // ## Any visit
 
-// One of a grid of points, 20 pixels apart, around the middle of the window.
-type Notch = Int where 0 <= it < 12
-data Point { column: Notch, row: Notch }
-
-fn Point.mouse(self) -> PointerEvent { mouse(364 + F64(@column) * 20, 190 + F64(@row) * 20) }
-
-type Deed =
-  | click(Tool, Point)
-  | drag(Tool, Point, Point)
-  | choose(Layout)
-  | open_last
-  | follow_link
-  | undo
-  | watch
-
-type Deeds = List<Deed> where it.size <= 16
-
-fn perform(edit visit: Session, deed: Deed) {
-  match deed {
-    :click(tool, at) => sweep(edit visit, tool, at.mouse(), at.mouse())
-    :drag(tool, from, to) => sweep(edit visit, tool, from.mouse(), to.mouse())
-    :choose(layout) => visit.open(layout)
-    :open_last => reopen(edit visit, :last, visit.last_change?.drawing else crossroads_code())
-    :follow_link => reopen(edit visit, :link, crossroads_code())
-    :undo => visit.take_back()
-    :watch => visit.advance(1, usual_bustle)
-  }
-}
-
-// What a visitor can see of the plan.
-data Picture { tracks: List<(Vec2, Vec2)>, rings: Map<Ring, Vec2>, tents: List<Vec2> }
-
-fn picture(visit: Session) -> Picture {
-  ground = visit.playing.fair.plan
-  Picture {
-    tracks: ground.tracks().map(lane => (ground.spots[lane.from], ground.spots[lane.to])),
-    rings: Map.of(ground.rings.keys(), ring => (ring, ground.spots[ground.rings[ring]])),
-    tents: ground.tents.map(tent => ground.spots[tent]),
-  }
-}
-
 test "in any visit, Undo gets back to each drawing that was made, and its fairground" (
   deeds: Deeds,
 ) {
@@ -714,7 +650,7 @@ test "in any visit, Undo gets back to each drawing that was made, and its fairgr
 
   for wanted in reverse made {
     while (visit.origin, picture(visit)) != wanted {
-      expect visit.history.can_undo()
+      expect visit.can_take_back()
       visit.take_back()
     }
   }
@@ -724,7 +660,7 @@ test "in any visit, the last drawing is what the latest real stroke or Undo left
   set_time_limit(4m)
   var visit = empty_field()
   for deed in deeds {
-    (before, earlier, can_undo) = (picture(visit), copy visit.last_change, visit.history.can_undo())
+    (before, earlier, can_undo) = (picture(visit), copy visit.last_change, visit.can_take_back())
     perform(edit visit, deed)
     is_change = match deed {
       :click(_, _) | :drag(_, _, _) => picture(visit) != before
@@ -758,7 +694,11 @@ test "in any visit, one Undo brings back the last drawing, whatever opens in its
 }
 
 // What may happen during a finger's stroke, without beginning a pinch.
-type Distraction = hover(Point) | release(Point) | lose(Point) | resize(Notch, Notch)
+type Distraction =
+  | hover(GridPoint)
+  | release(GridPoint)
+  | lose(GridPoint)
+  | resize(GridLine, GridLine)
 
 fn distract(edit visit: Session, distraction: Distraction) {
   match distraction {
@@ -769,13 +709,11 @@ fn distract(edit visit: Session, distraction: Distraction) {
   }
 }
 
-fn Point.finger(self) -> PointerEvent { PointerEvent { ..@mouse(), id: 2, touch: true } }
-
 test "in any visit, a stroke does the same whatever other pointers and the window do" (
   deeds: Deeds,
   tool: Tool,
-  start: Point,
-  path: List<(Distraction, Point)>,
+  start: GridPoint,
+  path: List<(Distraction, GridPoint)>,
 ) {
   set_time_limit(4m)
   var calm = empty_field()
