@@ -1,8 +1,8 @@
 import shading { Vec2 }
 import test_tabs { BrowserTab, TestColor, css, open_blank_tab, open_tab, wait }
 import ./fair/box_office { usual_bustle }
-import ./fair/layouts { Layout }
 import ./fair/fair { Fair }
+import ./fair/layouts { Layout }
 import ./fair/passage { Outcome }
 import ./helpers/colors { brightness, is_brass, is_dark, is_lagoon, is_mint, is_red, is_rosy }
 import ./helpers/tabs {
@@ -151,23 +151,6 @@ test "a visitor builds a ride on the empty field, erases its ring and takes that
   tab.click("Undo")
   play_and_draw(tab)
   expect is_lagoon(tab.color_at(css("canvas"), 400, 300))
-}
-
-test "Undo brings back a drawing that another fairground replaced" {
-  set_time_limit(2m)
-  tab = open_field(device: small_window)
-  tab.type("Fairground", "Empty field")
-  press(tab, "Ring", 400, 300)
-
-  // Each press of an arrow key opens another.
-  for _ in 0..2 { tab.press_in("Fairground", "up") }
-  expect tab.value("Fairground") == "honeycomb" and not tab.is_disabled("Undo")
-  tab.click("Undo")
-  play_and_draw(tab)
-  expect tab.value("Fairground") == "empty" and counts(tab) == ["0", "0", "0"]
-
-  // The view is now centered between the ring and the middle of the field.
-  expect is_lagoon(tab.color_at(css("canvas"), 437, 300))
 }
 
 test "a tent sends nobody until a track leads to a ring, as its hint says" {

@@ -1,22 +1,64 @@
+// The last drawing: what becomes it, and how the page opens on it.
 import shading { vec2 }
-import test_tabs { css, open_blank_tab, wait }
+import test_tabs { css, open_blank_tab }
 import ./fair/drawing { Drawing, Point }
-import ./fair/plan { Plan }
 import ./fair/survey { is_same_drawing }
 import ./helpers/colors { is_lagoon }
-import ./keeping/code
-import ./keeping/samples { built_up, code_of, crossed_tracks, crossroads, grid, plan_of }
+import ./helpers/deeds { Deeds, perform }
+import ./helpers/sessions { line_with_ring, mouse, picture, reopen }
 import ./helpers/tabs {
   count_tracks, counts, cut, drag, draw_crossroads, last_drawing, open_field, opening_counts,
   play_and_draw, press, reload, return_to_crossroads,
 }
-import ./viewport { Viewport }
-
-with test_tabs
+import ./keeping/code
+import ./keeping/samples { built_up, code_of, crossed_tracks, crossroads, grid, plan_of }
+import ./session { Session, empty_field }
 
 const couldnt_keep = "This device couldn't keep your last drawing."
 
-test "the page opens on the last drawing, even if another fairground was chosen since" {
+// ## In a session
+
+test "a drawing that's opened before the first frame is in full swing, and isn't turned" {
+  var visit = Session()
+  reopen(edit visit, :last, code_of(crossroads()))
+  visit.fit_to(vec2(390, 780))
+  expect is_same_drawing(visit.playing.fair.plan, crossroads())
+  expect visit.playing.fair.traffic.won > 20
+  expect visit.last_change is none and not visit.can_take_back()
+}
+
+test "a stroke is no part of the drawing until it's finished, and never if it's taken back" {
+  var visit = line_with_ring()
+  before = (copy visit.drawing, copy visit.last_change)
+  visit.press(mouse(600, 380), :erase)
+  expect visit.playing.fair.plan.tracks().size < 9 and (visit.drawing, visit.last_change) == before
+  visit.cancel(mouse(600, 380))
+  expect (visit.drawing, visit.last_change) == before
+}
+
+test "in any visit, the last drawing is what the latest real stroke or Undo left" (deeds: Deeds) {
+  set_time_limit(4m)
+  var visit = empty_field()
+  for deed in deeds {
+    (before, earlier, can_undo) = (picture(visit), copy visit.last_change, visit.can_take_back())
+    perform(edit visit, deed)
+    is_change = match deed {
+      :click(_, _) | :drag(_, _, _) => picture(visit) != before
+      :undo => can_undo
+      else => false
+    }
+
+    expect (visit.last_change != earlier) == is_change
+    if is_change { expect visit.last_change?.drawing == visit.drawing }
+    kept = code.read(visit.drawing else "", 2000)
+    expect is_same_drawing(kept.plan(), visit.playing.fair.plan)
+  }
+}
+
+// ## On the page
+
+test "the page opens on the last drawing, even if another fairground was chosen since"
+    with test_tabs {
   set_time_limit(4m)
   tab = open_field()
   expect tab.value("Fairground") == "carousels" and tab.count(css("option[value=last]")) == 0
@@ -37,7 +79,7 @@ test "the page opens on the last drawing, even if another fairground was chosen 
   expect is_lagoon(tab.color_at(css("canvas"), 879, 396))
 }
 
-test "a stroke that's under way, taken back or undone isn't kept" {
+test "a stroke that's under way, taken back or undone isn't kept" with test_tabs {
   set_time_limit(4m)
   (tab, canvas) = (open_field(), css("canvas"))
   draw_crossroads(tab)
@@ -62,7 +104,8 @@ test "a stroke that's under way, taken back or undone isn't kept" {
   expect plan_of(last_drawing(tab)).tracks().size == 16
 }
 
-test "another tab's change leaves this field alone, and the menu opens whichever came last" {
+test "another tab's change leaves this field alone, and the menu opens whichever came last"
+    with test_tabs {
   tab = return_to_crossroads()
   tab.store(:local, "fairground/last", code.write(grid(120)))
   expect counts(tab) == opening_counts(crossroads()) and tab.value("Fairground") == ""
@@ -72,7 +115,7 @@ test "another tab's change leaves this field alone, and the menu opens whichever
   expect last_drawing(tab) == code_of(crossroads())
 }
 
-test "two tabs that edit in turn overwrite each other's last drawing" {
+test "two tabs that edit in turn overwrite each other's last drawing" with test_tabs {
   set_time_limit(4m)
   first = open_field()
   draw_crossroads(first)
@@ -89,7 +132,8 @@ test "two tabs that edit in turn overwrite each other's last drawing" {
   expect count_tracks(second) == 16
 }
 
-test "a last drawing that's damaged, breaks a rule or is huge is passed over, and left as it is" {
+test "a last drawing that's damaged, breaks a rule or is huge is passed over, and left as it is"
+    with test_tabs {
   set_time_limit(2m)
   tab = open_blank_tab()
   text = each("", "\{\"tracks\": 3}", code.write(crossed_tracks()), code.write(grid(20_001)))
@@ -99,8 +143,9 @@ test "a last drawing that's damaged, breaks a rule or is huge is passed over, an
   expect tab.value("Fairground") == "carousels" and last_drawing(tab) == text
 }
 
-// This took minutes when each junction was looked for among all the tents.
-test "the largest drawing that the device keeps opens, even with a tent on every junction" {
+// This would take minutes if each junction were looked for among all the tents.
+test "the largest drawing that the device keeps opens, even with a tent on every junction"
+    with test_tabs {
   set_time_limit(1m)
   tab = open_blank_tab()
   tab.store(:local, "fairground/last", code.write(built_up(grid(20_000))))
@@ -108,7 +153,8 @@ test "the largest drawing that the device keeps opens, even with a tent on every
   expect tab.value("Fairground") == "last" and counts(tab)[0] != "0"
 }
 
-test "a tent beyond the edge of the field isn't kept in place of a drawing that opens" {
+test "a tent beyond the edge of the field isn't kept in place of a drawing that opens"
+    with test_tabs {
   set_time_limit(2m)
   (tab, edge) = (open_field(), 65_536 * 128)
   text = code.write(Drawing { points: [Point { x: 0, y: edge }], tents: [0] })
@@ -120,7 +166,7 @@ test "a tent beyond the edge of the field isn't kept in place of a drawing that 
   expect tab.is_visible(couldnt_keep) and last_drawing(tab) == text
 }
 
-test "a full device is reported once for many strokes, and keeps what it had" {
+test "a full device is reported once for many strokes, and keeps what it had" with test_tabs {
   set_time_limit(4m)
   tab = open_field()
   draw_crossroads(tab)

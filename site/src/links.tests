@@ -1,3 +1,5 @@
+// Links: copying one, opening one, and refusing a bad one.
+import random
 import shading { vec2 }
 import test_tabs { css, open_tab, role, wait }
 import ./fair/drawing { Drawing }
@@ -5,17 +7,17 @@ import ./fair/layouts { Layout }
 import ./fair/plan { Plan }
 import ./fair/survey { draw, is_same_drawing }
 import ./helpers/colors { is_red }
+import ./helpers/sessions { mouse, sweep }
+import ./helpers/tabs {
+  Device, copy_code, count_tracks, counts, cut, drag, last_drawing, link_to, open_field,
+  opening_counts, play_and_draw, press, reload, return_to_crossroads, save_as,
+}
 import ./keeping/code
 import ./keeping/samples {
   built_up, code_of, crossed_tracks, crossroads, grid, plan_of, starbursts,
 }
 import ./keeping/sending { Copier }
-import ./helpers/tabs {
-  Device, copy_code, count_tracks, counts, cut, drag, last_drawing, link_to, open_field,
-  opening_counts, play_and_draw, press, reload, return_to_crossroads, save_as,
-}
-
-with test_tabs
+import ./session { empty_field }
 
 const refused = "That link can't be opened."
 
@@ -25,7 +27,7 @@ fn edited_honeycomb() -> Plan {
   ground
 }
 
-test "a link carries a lemon ring and a tent on the grass to another device" {
+test "a link carries a lemon ring and a tent on the grass to another device" with test_tabs {
   set_time_limit(4m)
   tab = open_field()
   tab.type("Fairground", "Empty field")
@@ -45,7 +47,8 @@ test "a link carries a lemon ring and a tent on the grass to another device" {
   expect min(ring.r, ring.g) > max(170, ring.b + 30) and is_red(tent)
 }
 
-test "a link opens in place of the last drawing, which Undo brings back, and a reload keeps an edit" {
+test "a link opens in place of the last drawing, which Undo brings back, and a reload keeps an edit"
+    with test_tabs {
   set_time_limit(4m)
   return_to_crossroads().close()
   honeycomb = code_of(edited_honeycomb())
@@ -64,7 +67,7 @@ test "a link opens in place of the last drawing, which Undo brings back, and a r
   expect copy_code(tab) == edited and edited != honeycomb and tab.address() == "/"
 }
 
-test "a reload after choosing another fairground doesn't go back to the link" {
+test "a reload after choosing another fairground doesn't go back to the link" with test_tabs {
   tab = return_to_crossroads(link_to(code.write(grid(120))))
   expect counts(tab) == opening_counts(grid(120).plan()) and not tab.is_visible(refused)
   tab.type("Fairground", "Dodgems")
@@ -85,13 +88,13 @@ fn bad_links() -> List<Text> {
   codes.map(text => link_to(text))
 }
 
-test "a bad link is refused, and the page opens on the last drawing" {
+test "a bad link is refused, and the page opens on the last drawing" with test_tabs {
   tab = return_to_crossroads(bad_links()[each(0..6)])
   expect tab.is_visible(refused) and counts(tab) == opening_counts(crossroads())
   expect tab.address() == "/" and tab.is_disabled("Undo")
 }
 
-test "links that are pasted into an open tab open, or are refused, in the same way" {
+test "links that are pasted into an open tab open, or are refused, in the same way" with test_tabs {
   tab = return_to_crossroads()
   tab.visit(link_to(code.write(grid(120))))
   expect counts(tab) == opening_counts(grid(120).plan())
@@ -102,7 +105,8 @@ test "links that are pasted into an open tab open, or are refused, in the same w
   expect not tab.is_disabled("Undo")
 }
 
-test "a bad link leaves an edited fairground alone, and takes an unedited one off the field" {
+test "a bad link leaves an edited fairground alone, and takes an unedited one off the field"
+    with test_tabs {
   set_time_limit(4m)
   tab = open_field()
   tab.type("Fairground", "Dodgems")
@@ -120,7 +124,7 @@ test "a bad link leaves an edited fairground alone, and takes an unedited one of
   expect tab.value("Fairground") == "last" and count_tracks(tab) == 521
 }
 
-test "a bad link takes even a saved fairground off the field, if that's unedited" {
+test "a bad link takes even a saved fairground off the field, if that's unedited" with test_tabs {
   tab = return_to_crossroads()
   tab.store(:local, "fairground/named/Grid", code.write(grid(120)))
   tab.type("Fairground", "Grid")
@@ -128,7 +132,29 @@ test "a bad link takes even a saved fairground off the field, if that's unedited
   expect tab.value("Fairground") == "last" and copy_code(tab) == code_of(crossroads())
 }
 
-test "2,000 junctions go in a link, and 2,001 are too large for one but not for the device" {
+test "each fairground with 20 long strokes has a short code, and is the same after ten passes" (
+  seed: u16,
+) {
+  set_time_limit(4m)
+  var visit = empty_field(vec2(1280, 760)), rng = random.new(seed)
+  visit.open(Layout.all[each(0..Layout.all.size)])
+  for _ in 0..20 {
+    (from, to) = (mouse(20, 90 + rng.float() * 590), mouse(1260, 90 + rng.float() * 590))
+    sweep(edit visit, :track, from, to)
+  }
+
+  var ground = copy visit.playing.fair.plan
+  for _ in 0..10 {
+    text = code_of(ground)
+    expect text == visit.drawing and text.size < 7000
+    ground = code.read(text, 2000).plan()
+  }
+
+  expect is_same_drawing(ground, visit.playing.fair.plan)
+}
+
+test "2,000 junctions go in a link, and 2,001 are too large for one but not for the device"
+    with test_tabs {
   set_time_limit(2m)
   (largest, larger) = (code.write(grid(2000)), code.write(grid(2001)))
   tab = open_tab(link_to(largest))
@@ -144,7 +170,8 @@ test "2,000 junctions go in a link, and 2,001 are too large for one but not for 
   expect tab.stored(:local, "fairground/named/Big") == larger
 }
 
-test "the heaviest links open, and take a stroke from one side of the window to the other" {
+test "the heaviest links open, and take a stroke from one side of the window to the other"
+    with test_tabs {
   set_time_limit(2m)
   bare = each(grid(2000), Drawing { ..grid(2000), tracks: [] }, starbursts(28))
   tab = open_field(link_to(code.write(built_up(bare))))
@@ -153,7 +180,8 @@ test "the heaviest links open, and take a stroke from one side of the window to 
   expect plan_of(last_drawing(tab)).tracks().size > bare.tracks.size
 }
 
-test "in a tall window, a link opens the way up that it was drawn, and strokes join it" {
+test "in a tall window, a link opens the way up that it was drawn, and strokes join it"
+    with test_tabs {
   set_time_limit(4m)
   tab = open_field()
   tab.resize(390, 780)
@@ -175,7 +203,7 @@ StubbornCopier is Copier {
 }
 
 test "a link that the browser won't copy is shown, to be copied by hand"
-    with Copier = StubbornCopier {} {
+    with test_tabs, Copier = StubbornCopier {} {
   tab = return_to_crossroads()
   tab.press_in("Copy link", "enter")
   expect tab.value("Link").ends_with(link_to(code_of(crossroads()))) and tab.is_focused("Link")

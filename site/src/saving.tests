@@ -1,3 +1,4 @@
+// Named fairgrounds: saving, listing and deleting them.
 import test_tabs { BrowserTab, css, open_tab, role, wait }
 import ./fair/box_office { usual_bustle }
 import ./fair/drawing { Drawing }

@@ -5,7 +5,7 @@ import ./fair/passage { Outcome }
 import ./fair/samples { minute }
 import ./fair/sketches { island_of }
 import ./fair/survey { anywhere, doodle, draw, is_same_drawing, overlaps, scribble }
-import ./helpers/deeds { Deed, Deeds, GridLine, GridPoint, perform }
+import ./helpers/deeds { Deeds, GridLine, GridPoint, perform }
 import ./helpers/sessions {
   Picture, line_with_ring, mouse, picture, pointer_at, reopen, sweep, tap,
 }
@@ -248,162 +248,6 @@ test "on each fairground, 20 long strokes overlap nothing, lift nobody off and c
   expect visit.playing.fair.traffic.riders == riders and not visit.can_take_back()
 }
 
-// ## Undo
-
-test "Undo of an edit keeps the riders, and Undo of a choice brings none along" {
-  var visit = empty_field()
-  sweep(edit visit, :track, mouse(300, 300), mouse(600, 300))
-  visit.open(:bridges)
-  riding = visit.playing.fair.traffic.riders.size
-  visit.advance(10, usual_bustle)
-  later = copy visit.playing.fair.traffic.riders
-  sweep(edit visit, :track, mouse(400, 100), mouse(500, 100))
-  visit.take_back()
-  expect visit.playing.fair.traffic.riders == later and later.size != riding
-  visit.take_back()
-  expect visit.origin == :ready_made(:empty) and visit.playing.fair.traffic.riders.is_empty()
-  expect visit.playing.fair.plan.tracks().size == 8
-}
-
-test "a stroke that's under way when another fairground is chosen is kept too" {
-  var visit = empty_field()
-  visit.press(mouse(300, 300), :ring)
-  visit.open(:bridges)
-  visit.lift(mouse(300, 300))
-  visit.take_back()
-  expect visit.origin == :ready_made(:empty) and visit.playing.fair.plan.rings.size == 1
-}
-
-test "a press before the first frame leaves nothing to undo" {
-  var visit = Session()
-  sweep(edit visit, :track, mouse(300, 300), mouse(310, 300))
-  visit.fit_to(vec2(948, 600))
-  expect not visit.can_take_back()
-}
-
-test "clicks that lay no track don't push a real stroke out of Undo" {
-  var visit = empty_field()
-  sweep(edit visit, :track, mouse(300, 300), mouse(600, 300))
-  for _ in 0..50 { sweep(edit visit, :track, mouse(300, 150), mouse(300, 150)) }
-  visit.take_back()
-  expect visit.playing.fair.plan.tracks().size == 0 and not visit.can_take_back()
-}
-
-test "nobody comes out of a tent that Undo has taken away" {
-  var visit = empty_field()
-  sweep(edit visit, :track, mouse(300, 300), mouse(600, 300))
-  sweep(edit visit, :ring, mouse(600, 300), mouse(600, 300))
-  sweep(edit visit, :tent, mouse(300, 300), mouse(300, 300))
-  visit.advance(1, usual_bustle)
-  visit.take_back()
-  visit.advance(20, usual_bustle)
-  expect visit.playing.fair.traffic.joined == 1
-}
-
-test "a swarm whose tracks were undone while paused doesn't turn up on the next ones" {
-  var visit = empty_field()
-  sweep(edit visit, :ring, mouse(600, 300), mouse(600, 300))
-  sweep(edit visit, :track, mouse(300, 300), mouse(600, 300))
-  sweep(edit visit, :swarm, mouse(300, 300), mouse(300, 300))
-  visit.take_back()
-  sweep(edit visit, :track, mouse(900, 300), mouse(600, 300))
-  visit.advance(20, usual_bustle)
-  expect visit.playing.fair.traffic.joined == 0
-}
-
-// ## Drawings that are kept
-
-fn edited_honeycomb() -> Text {
-  var visit = empty_field()
-  visit.open(:honeycomb)
-  sweep(edit visit, :track, mouse(100, 100), mouse(800, 500))
-  visit.drawing else panic("a fairground is open")
-}
-
-test "a drawing that's opened before the first frame is in full swing, and isn't turned" {
-  var visit = Session()
-  reopen(edit visit, :last, code_of(crossroads()))
-  visit.fit_to(vec2(390, 780))
-  expect is_same_drawing(visit.playing.fair.plan, crossroads())
-  expect visit.playing.fair.traffic.won > 20
-  expect visit.last_change is none and not visit.can_take_back()
-}
-
-test "two Undos get back from a stroke on a link to the last drawing, with riders of its own" {
-  var visit = Session()
-  reopen(edit visit, :last, code_of(crossroads()))
-  opening = copy visit.playing.fair.traffic
-  reopen(edit visit, :link, edited_honeycomb())
-  visit.fit_to(vec2(948, 600))
-  sweep(edit visit, :track, mouse(100, 500), mouse(800, 100))
-  visit.take_back()
-  expect visit.last_change?.drawing == edited_honeycomb()
-  visit.take_back()
-  expect visit.last_change?.drawing == code_of(crossroads())
-    and visit.playing.fair.traffic == opening
-  expect not visit.can_take_back()
-}
-
-test "passing over the last drawing in the menu again and again makes one step of Undo" {
-  var visit = empty_field()
-  for _ in 0..3 {
-    reopen(edit visit, :last, code_of(crossroads()))
-    visit.open(:empty)
-  }
-
-  visit.take_back()
-  expect visit.drawing == code_of(crossroads()) and not visit.can_take_back()
-}
-
-test "a drawing that Undo left is one step when it's replaced, and none if it only opens again" {
-  var visit = empty_field()
-  reopen(edit visit, :link, code_of(crossroads()))
-  sweep(edit visit, :tent, mouse(100, 100), mouse(100, 100))
-  visit.take_back()
-  reopen(edit visit, each(Origin.last, :link), code_of(crossroads()))
-  expect not visit.can_take_back()
-  visit.open(:empty)
-  visit.take_back()
-  expect visit.drawing == code_of(crossroads()) and not visit.can_take_back()
-}
-
-test "a link's drawing that was never edited is no step of Undo" {
-  var visit = empty_field()
-  for _ in 0..2 { reopen(edit visit, :link, code_of(crossroads())) }
-  visit.open(:empty)
-  expect not visit.can_take_back()
-}
-
-test "a stroke is no part of the drawing until it's finished, and never if it's taken back" {
-  var visit = line_with_ring()
-  before = (copy visit.drawing, copy visit.last_change)
-  visit.press(mouse(600, 380), :erase)
-  expect visit.playing.fair.plan.tracks().size < 9 and (visit.drawing, visit.last_change) == before
-  visit.cancel(mouse(600, 380))
-  expect (visit.drawing, visit.last_change) == before
-}
-
-test "each fairground with 20 long strokes has a short code, and is the same after ten passes" (
-  seed: u16,
-) {
-  set_time_limit(4m)
-  var visit = empty_field(vec2(1280, 760)), rng = random.new(seed)
-  visit.open(Layout.all[each(0..Layout.all.size)])
-  for _ in 0..20 {
-    (from, to) = (mouse(20, 90 + rng.float() * 590), mouse(1260, 90 + rng.float() * 590))
-    sweep(edit visit, :track, from, to)
-  }
-
-  var ground = copy visit.playing.fair.plan
-  for _ in 0..10 {
-    text = code_of(ground)
-    expect text == visit.drawing and text.size < 7000
-    ground = code.read(text, 2000).plan()
-  }
-
-  expect is_same_drawing(ground, visit.playing.fair.plan)
-}
-
 // ## While paused
 
 test "erasing every track leaves no rider in the picture, even before the next beat" {
@@ -635,64 +479,6 @@ test "one that goes any farther is a drag along all of its path, even if it come
 
 // ## Any visit
 
-test "in any visit, Undo gets back to each drawing that was made, and its fairground" (
-  deeds: Deeds,
-) {
-  set_time_limit(4m)
-  var visit = empty_field(), made = List<(Origin, Picture)>()
-  for deed in deeds {
-    before = (visit.origin, picture(visit))
-    perform(edit visit, deed)
-    after = (visit.origin, picture(visit))
-    if after == before or deed is :choose(_) | :open_last | :follow_link { continue }
-    if deed != :undo { made.push(after) } else if made.last() == before { _ = made.pop() }
-  }
-
-  for wanted in reverse made {
-    while (visit.origin, picture(visit)) != wanted {
-      expect visit.can_take_back()
-      visit.take_back()
-    }
-  }
-}
-
-test "in any visit, the last drawing is what the latest real stroke or Undo left" (deeds: Deeds) {
-  set_time_limit(4m)
-  var visit = empty_field()
-  for deed in deeds {
-    (before, earlier, can_undo) = (picture(visit), copy visit.last_change, visit.can_take_back())
-    perform(edit visit, deed)
-    is_change = match deed {
-      :click(_, _) | :drag(_, _, _) => picture(visit) != before
-      :undo => can_undo
-      else => false
-    }
-
-    expect (visit.last_change != earlier) == is_change
-    if is_change { expect visit.last_change?.drawing == visit.drawing }
-    kept = code.read(visit.drawing else "", 2000)
-    expect is_same_drawing(kept.plan(), visit.playing.fair.plan)
-  }
-}
-
-test "in any visit, one Undo brings back the last drawing, whatever opens in its place" (
-  deeds: Deeds,
-) {
-  set_time_limit(4m)
-  var visit = empty_field()
-  for deed in deeds {
-    perform(edit visit, deed)
-    last = visit.last_change?.drawing else continue
-    for opening in [Deed.choose(:empty), :follow_link] {
-      var later = copy visit
-      perform(edit later, opening)
-      if later.drawing == last { continue }
-      later.take_back()
-      expect later.drawing == last
-    }
-  }
-}
-
 // What may happen during a finger's stroke, without beginning a pinch.
 type Distraction =
   | hover(GridPoint)
@@ -742,20 +528,6 @@ test "in any visit, those who are drawn riding are just those who are riding" (d
     drawn = visit.playing.legs.filter(leg => leg.outcome != :won).map(leg => (leg.at, leg.to))
     expect drawn.size == riders.size
     for lane, _ in riders { expect drawn.has((spots[lane.from], spots[lane.to])) }
-  }
-}
-
-test "in any visit, a stroke becomes a step of Undo just when it changes the drawing" (
-  deeds: Deeds,
-) {
-  set_time_limit(4m)
-  var visit = empty_field()
-  for deed in deeds {
-    (before, history) = (picture(visit), copy visit.history)
-    perform(edit visit, deed)
-    if deed is :click(_, _) | :drag(_, _, _) {
-      expect (visit.history == history) == (picture(visit) == before)
-    }
   }
 }
 

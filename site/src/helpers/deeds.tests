@@ -10,7 +10,9 @@ import ../session { Session }
 pub type GridLine = Int where 0 <= it < 12
 pub data GridPoint { column: GridLine, row: GridLine }
 
-pub fn GridPoint.mouse(self) -> PointerEvent { mouse(364 + F64(@column) * 20, 190 + F64(@row) * 20) }
+pub fn GridPoint.mouse(self) -> PointerEvent {
+  mouse(364 + F64(@column) * 20, 190 + F64(@row) * 20)
+}
 
 pub fn GridPoint.finger(self) -> PointerEvent { PointerEvent { ..@mouse(), id: 2, touch: true } }
 
