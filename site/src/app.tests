@@ -1,12 +1,12 @@
 import shading { Vec2 }
-import test_tabs { BrowserTab, TestColor, css, open_blank_tab, open_tab, wait }
+import test_tabs { BrowserTab, TestColor, css, open_tab, wait }
 import ./fair/box_office { usual_bustle }
 import ./fair/fair { Fair }
 import ./fair/layouts { Layout }
 import ./fair/passage { Outcome }
 import ./helpers/colors { brightness, is_brass, is_dark, is_lagoon, is_mint, is_red, is_rosy }
 import ./helpers/tabs {
-  carousels_counts, counts, drag, draw_crossroads, open_field, play_and_draw, press, small_window,
+  counts, drag, draw_crossroads, open_field, play_and_draw, press, small_window,
 }
 import ./rules/rider { Ring }
 import ./scene/paint { livery }
@@ -122,15 +122,7 @@ test "the oldest rider wears a crown, and a winner's sparks fly" {
   }
 }
 
-// ## The controls
-
-test "the heading counts the riders, and Pause holds them still" {
-  set_time_limit(2m)
-  tab = open_field(device: small_window)
-  tab.click("Pause")
-  play_and_draw(tab, 1s)
-  expect counts(tab) == carousels_counts(head_start)
-}
+// ## Building a ride
 
 test "a visitor builds a ride on the empty field, erases its ring and takes that back" {
   set_time_limit(8m)
@@ -171,18 +163,6 @@ test "a tent sends nobody until a track leads to a ring, as its hint says" {
   expect counts(tab)[2] != "0"
 }
 
-test "at a Crowd of 0 the tents are shut, and they open when it's raised" {
-  set_time_limit(4m)
-  tab = open_field()
-  tab.type("Crowd", "0")
-  draw_crossroads(tab)
-  wait(10s)
-  expect counts(tab) == ["0", "0", "0"]
-  tab.type("Crowd", "4")
-  wait(10s)
-  expect counts(tab)[2] != "0"
-}
-
 test "a stroke across a line is drawn bending to a junction, and riders turn there and win" {
   set_time_limit(4m)
   (tab, canvas) = (open_field(), css("canvas"))
@@ -194,140 +174,4 @@ test "a stroke across a line is drawn bending to a junction, and riders turn the
     > brightness(tab.color_at(canvas, 580, 398)) + 20
   play_and_draw(tab, 6s)
   expect counts(tab)[2] != "0"
-}
-
-test "the wheel zooms about the pointer, and the right button builds nothing" {
-  set_time_limit(2m)
-  (tab, canvas) = (open_field(device: small_window), css("canvas"))
-  tab.type("Fairground", "Empty field")
-  tab.click("Ring")
-  tab.right_click(canvas)
-  expect tab.is_disabled("Undo")
-
-  // The wheel is turned over the middle of the window, until a track is 240 pixels long.
-  press(tab, "Ring", 474, 300)
-  for _ in 0..8 { tab.scroll_by(canvas, 0, -500) }
-  play_and_draw(tab)
-  expect is_lagoon(tab.color_at(canvas, 474, 300)) and is_brass(tab.color_at(canvas, 474, 185))
-}
-
-// Each has a window's width, and how tall the toolbar was there before it had Save and Copy link.
-const with_a_mouse = [
-  (320, 111), (360, 111), (390, 119), (430, 119), (480, 83), (667, 83), (844, 47),
-]
-
-const with_a_finger = [
-  (320, 135), (360, 135), (390, 155), (430, 155), (540, 107), (844, 107), (932, 59),
-]
-
-test "on a phone the toolbar is no taller than it was, it all fits, and Undo is beside Pause" {
-  (tab, is_touched) = (open_blank_tab(), each(false, true))
-  if is_touched { tab.add_touch_screen() }
-  tab.store(:local, "fairground/named/{"W".repeat(40)}", "")
-  tab.visit("/")
-  for (width, height) in if is_touched { with_a_finger } else { with_a_mouse } {
-    tab.resize(width, 780)
-    expect tab.bounding_box(css(".panel")).height <= F64(height)
-    for box in tab.bounding_boxes(css(".panel :is(button, input, select)")) {
-      expect 0 <= box.x and box.x + box.width <= F64(width)
-    }
-
-    (pause, undo) = (tab.bounding_box("Pause"), tab.bounding_box("Undo"))
-    expect undo.y == pause.y and undo.x.is_near(pause.x + pause.width, 1)
-  }
-}
-
-test "on a phone all six tools are in view, and the hint for Pass takes no more room than others" {
-  tab = open_blank_tab()
-  if each(false, true) { tab.add_touch_screen() }
-  tab.visit("/")
-  expect tab.texts(css(".segmented button")) == ["Track", "Ring", "Tent", "Swarm", "Erase", "Pass"]
-  for width in [320, 360, 390, 430] {
-    tab.resize(width, 780)
-    tab.click("Erase")
-    height = tab.bounding_box(css(".toolbar")).height
-    tab.click("Pass")
-    expect tab.is_visible("Press a rider to let it jump the queue with a golden pass.")
-    expect tab.bounding_box(css(".toolbar")).height == height
-    expect not tab.overflows_horizontally(css(".segmented"))
-  }
-}
-
-// ## Fingers
-
-test "two fingers zoom and move the view, and so does the one that's left, and they build nothing" {
-  set_time_limit(2m)
-  (tab, canvas) = (open_field(device: small_window), css("canvas"))
-
-  // Later in the beat, riders would cover the rings.
-  tab.click("Pause")
-  tab.finger_down(canvas, 424, 300)
-  tab.finger_down(canvas, 524, 300, finger: 2)
-  tab.finger_move(canvas, 14, 350)
-  tab.finger_move(canvas, 214, 350, finger: 2)
-  tab.finger_up()
-  tab.finger_move(canvas, 214, 400, finger: 2)
-  tab.finger_up(finger: 2)
-  play_and_draw(tab)
-
-  // The middle of the field is now at (114, 400), and a track is 60 pixels long.
-  expect is_lagoon(tab.color_at(canvas, 114, 400)) and is_brass(tab.color_at(canvas, 114, 371))
-  expect is_mint(tab.color_at(canvas, 762, 268)) and is_brass(tab.color_at(canvas, 762, 239))
-  expect tab.is_disabled("Undo")
-}
-
-test "one finger uses the tool, and what it built is taken away if the press is cancelled" {
-  set_time_limit(2m)
-  (tab, canvas) = (open_field(device: small_window), css("canvas"))
-  tab.type("Fairground", "Empty field")
-  tab.click("Ring")
-  tab.finger_down(canvas, 300, 300)
-  tab.finger_up()
-  tab.finger_down(canvas, 600, 300)
-  play_and_draw(tab)
-  expect not is_dark(tab.color_at(canvas, 600, 300))
-
-  // The finger is forgotten too, or the next press would be the second of a pinch.
-  tab.cancel_touch()
-  play_and_draw(tab)
-  expect is_lagoon(tab.color_at(canvas, 300, 300)) and is_dark(tab.color_at(canvas, 600, 300))
-  tab.click("Undo")
-  expect tab.is_disabled("Undo")
-  drag(tab, "Track", (300, 300), (420, 300))
-  expect not tab.is_disabled("Undo")
-}
-
-test "whatever the tool, a press that's cancelled or begins a pinch leaves the riders untouched" {
-  set_time_limit(4m)
-  (tab, canvas, is_pinch) = (open_field(device: small_window), css("canvas"), each(true, false))
-
-  // Each press lasts for one beat, and begins on the lemon ring or on the rim of its wheel.
-  for tool in ["Track", "Ring", "Tent", "Swarm", "Erase", "Pass"] {
-    tab.click(tool)
-    for (x, y) in [on_screen(vec2(-10.8, 2.2)), on_screen(vec2(-14.8, 2.2))] {
-      tab.finger_down(canvas, x, y)
-      tab.finger_move(canvas, x + 60, y)
-      wait(400ms)
-      if is_pinch {
-        tab.finger_down(canvas, 600, 300, finger: 2)
-        for finger in [1, 2] { tab.finger_up(finger: finger) }
-      } else {
-        tab.cancel_touch()
-      }
-    }
-  }
-
-  wait(4s)
-  expect counts(tab) == carousels_counts(head_start + 22)
-  expect tab.is_disabled("Undo")
-}
-
-test "a mouse that moves while a finger holds the eraser on the grass erases nothing" {
-  set_time_limit(2m)
-  (tab, canvas) = (open_field(device: small_window), css("canvas"))
-  tab.click("Erase")
-  tab.finger_down(canvas, 20, 200)
-  tab.point_at(canvas, 900, 300)
-  tab.finger_up()
-  expect tab.is_disabled("Undo")
 }

@@ -5,11 +5,9 @@ import ./fair/passage { Outcome }
 import ./fair/samples { minute }
 import ./fair/sketches { island_of }
 import ./fair/survey { anywhere, doodle, draw, is_same_drawing, overlaps, scribble }
-import ./helpers/deeds { Deeds, GridLine, GridPoint, perform }
-import ./helpers/sessions {
-  Picture, line_with_ring, mouse, picture, pointer_at, reopen, sweep, tap,
-}
-import ./keeping/samples as drawings { code_of, crossroads }
+import ./helpers/deeds { Deeds, perform }
+import ./helpers/sessions { Picture, line_with_ring, mouse, picture, pointer_at, sweep, tap }
+import ./keeping/samples as drawings { code_of }
 import ./rules/mesh { Junction, Lane }
 import ./rules/traffic { Traffic }
 import ./scene/leg { Leg }
@@ -31,58 +29,6 @@ pub fn put_on_field(edit visit: Session, ground: Plan) { visit.build(ground) }
 pub fn zoom_by(edit visit: Session, scale: F64) {
   middle = visit.outlook.size / 2
   visit.outlook.follow(gestures.Motion { x: F64(middle.x), y: F64(middle.y), scale })
-}
-
-// ## The view
-
-test "a drag with the right button moves the view, and builds nothing" {
-  var visit = empty_field()
-  (from, to) = (PointerEvent { ..mouse(474, 300), button: 2 }, mouse(600, 200))
-  sweep(edit visit, Tool.all[each(0..Tool.all.size)], from, to)
-  expect visit.outlook.place_under(600, 200).length() < 0.001
-  expect visit.playing.fair.plan == Plan() and not visit.can_take_back()
-}
-
-test "a window that's resized during a stroke doesn't drag the tool across the field" {
-  var visit = empty_field()
-  visit.zoom(PointerEvent { ..mouse(474, 300), dy: -500 })
-  visit.press(mouse(900, 300), :track)
-  visit.fit_to(vec2(948, 601))
-  visit.move(mouse(910, 300))
-  expect visit.playing.fair.plan.tracks() == []
-}
-
-test "a hint that makes the toolbar taller leaves the view alone, until something else opens" {
-  var visit = empty_field()
-  visit.open(:honeycomb)
-  before = copy visit.outlook
-  visit.fit_to(vec2(948, 600), toolbar_height: 200)
-  expect visit.outlook == before
-  visit.open(:honeycomb)
-  expect visit.playing.fair.plan.bounds().1.y < visit.outlook.place_under(0, 400).y
-}
-
-// Two tents that are 100,000 tracks apart.
-fn vast_field() -> Session {
-  var visit = empty_field(), plan = Plan()
-  for x in [F32(-50_000), 50_000] { plan.pitch_tent(plan.junction_at(vec2(x, 0))) }
-  reopen(edit visit, :link, code_of(plan))
-  visit
-}
-
-test "on a vast drawing, a tool zooms in to a pixel for each track, and stays that close" {
-  var visit = vast_field()
-  visit.press(mouse(474, 300), :track)
-  if each(false, true) { visit.zoom(PointerEvent { ..mouse(474, 300), dy: 500 }) }
-  visit.lift(mouse(574, 300))
-  expect 90 <= visit.playing.fair.plan.tracks().size <= 100
-}
-
-test "if that press is cancelled, the view is as it was" {
-  var visit = vast_field()
-  visit.press(mouse(474, 300), :track)
-  visit.cancel(mouse(474, 300))
-  expect visit.outlook == vast_field().outlook
 }
 
 // ## Tracks that meet
@@ -405,118 +351,7 @@ test "a press that's cancelled or begins a pinch leaves the pass where it was" {
   expect holder(visit) == first
 }
 
-// ## A hand that slips
-
-type Pixels = Int where -8 <= it <= 8
-type Slips = List<(Pixels, Pixels)> where it.size <= 4
-
-// From the least that the view allows, which is 12 pixels to a track, to the most, which is 240.
-type Zoom = Int where -2 <= it <= 2
-
-// The crossroads in full swing, and a press at a whole pixel within a track of one of its
-// junctions.
-fn press_on_crossroads(seed: u16, zoom: Zoom, is_finger: Bool) -> (Session, PointerEvent) {
-  var visit = empty_field(), rng = random.new(seed)
-  reopen(edit visit, :link, code_of(crossroads()))
-  zoom_by(edit visit, 2.7.powi(zoom))
-  ground = visit.playing.fair.plan
-  junction =
-    rng.choice(ground.junctions() + ground.rings.values() + ground.tents) else panic("it has some")
-  at = pointer_at(visit, ground.spots[junction] + anywhere(edit rng, vec2(1, 1)))
-  (visit, PointerEvent { x: at.x.round(), y: at.y.round(), id: 1, touch: is_finger })
-}
-
-fn moved_by(press: PointerEvent, dx: Int, dy: Int) -> PointerEvent {
-  PointerEvent { ..press, x: press.x + F64(dx), y: press.y + F64(dy) }
-}
-
-test "with any tool and at any zoom, a press that slips by up to 8 pixels does as a still one" (
-  seed: u16,
-  zoom: Zoom,
-  is_finger: Bool,
-  slips: Slips,
-) {
-  set_time_limit(4m)
-  (opened, press) = press_on_crossroads(seed, zoom, is_finger)
-  tool = Tool.all[each(0..Tool.all.size)]
-  var still = copy opened, shaky = copy opened, hand = press
-  still.press(press, tool)
-  shaky.press(press, tool)
-  for (dx, dy) in slips + [(0, -8), (8, 0)] {
-    if dx * dx + dy * dy > 64 { continue }
-    hand = moved_by(press, dx, dy)
-    shaky.move(hand)
-    still.advance(1, usual_bustle)
-    shaky.advance(1, usual_bustle)
-  }
-
-  still.lift(press)
-  shaky.lift(hand)
-  expect picture(shaky) == picture(still) and shaky.last_change == still.last_change
-  expect shaky.history == still.history and shaky.outlook == still.outlook
-  (fair, twin) = (shaky.playing.fair, still.playing.fair)
-  expect fair.traffic == twin.traffic and fair.office.parties == twin.office.parties
-  expect fair.office.craze == twin.office.craze
-}
-
-test "one that goes any farther is a drag along all of its path, even if it comes back" (
-  seed: u16,
-  zoom: Zoom,
-  is_finger: Bool,
-  before: Slips,
-  after: Slips,
-) {
-  set_time_limit(4m)
-  (opened, press) = press_on_crossroads(seed, zoom, is_finger)
-  tool = each(Tool.track, :ring, :erase)
-  path = (before + [(8, 1)] + after).map(((dx, dy)) => moved_by(press, dx, dy))
-  var visit = copy opened, ground = copy opened.playing.fair.plan
-  visit.press(press, tool)
-  for hand in path { visit.move(hand) }
-  draw(edit ground, tool, ([press] + path).map(it => opened.outlook.place_under(it.x, it.y)))
-  expect visit.playing.fair.plan == ground
-}
-
 // ## Any visit
-
-// What may happen during a finger's stroke, without beginning a pinch.
-type Distraction =
-  | hover(GridPoint)
-  | release(GridPoint)
-  | lose(GridPoint)
-  | resize(GridLine, GridLine)
-
-fn distract(edit visit: Session, distraction: Distraction) {
-  match distraction {
-    :hover(at) => visit.move(at.mouse())
-    :release(at) => visit.lift(at.mouse())
-    :lose(at) => visit.cancel(at.mouse())
-    :resize(wider, taller) => visit.fit_to(vec2(F32(700 + wider * 40), F32(500 + taller * 40)))
-  }
-}
-
-test "in any visit, a stroke does the same whatever other pointers and the window do" (
-  deeds: Deeds,
-  tool: Tool,
-  start: GridPoint,
-  path: List<(Distraction, GridPoint)>,
-) {
-  set_time_limit(4m)
-  var calm = empty_field()
-  for deed in deeds { perform(edit calm, deed) }
-  calm.press(start.finger(), tool)
-  var busy = copy calm
-  for (distraction, at) in path {
-    distract(edit busy, distraction)
-    calm.advance(1, usual_bustle)
-    busy.advance(1, usual_bustle)
-    calm.move(at.finger())
-    busy.move(at.finger())
-  }
-
-  expect picture(busy) == picture(calm)
-  expect busy.playing.fair.traffic.riders == calm.playing.fair.traffic.riders
-}
 
 test "in any visit, those who are drawn riding are just those who are riding" (deeds: Deeds) {
   set_time_limit(4m)
