@@ -3,7 +3,7 @@ import random
 import shading { vec2 }
 import test_tabs { css, wait }
 import ./fair/box_office { usual_bustle }
-import ./fair/survey { anywhere, draw }
+import ./fair/survey { anywhere, drag_along }
 import ./fair/tools { Tool }
 import ./helpers/colors { is_dark, is_lagoon }
 import ./helpers/deeds { Deeds, GridLine, GridPoint, perform }
@@ -84,7 +84,11 @@ test "one that goes any farther is a drag along all of its path, even if it come
   var visit = copy opened, ground = copy opened.playing.fair.plan
   visit.press(press, tool)
   for hand in path { visit.move(hand) }
-  draw(edit ground, tool, ([press] + path).map(it => opened.outlook.place_under(it.x, it.y)))
+  _ = drag_along(
+    edit ground,
+    tool,
+    ([press] + path).map(it => opened.outlook.place_under(it.x, it.y)),
+  )
   expect visit.playing.fair.plan == ground
 }
 

@@ -5,7 +5,8 @@ import ./box_office { usual_bustle }
 import ./fair { Fair }
 import ./passage { Passage }
 import ./plan { Plan }
-import ./tools { Stroke, Tool }
+import ./survey { draw }
+import ./tools { Tool }
 
 // In beats, at the tempo that the page opens with.
 pub const minute = 150
@@ -13,8 +14,7 @@ pub const minute = 150
 // As on the page, a ring that's pressed becomes the craze.
 pub fn use_tool(edit running: Fair, tool: Tool, path: [Vec2]) {
   var ground = copy running.plan
-  var stroke = Stroke.begin(tool, path[0], edit ground)
-  for k in 1..path.size { stroke.drag(path[k - 1], path[k], edit ground) }
+  stroke = draw(edit ground, tool, path)
   running.rebuild(ground)
   if stroke is :carrying(ring) { running.office.start_craze(ring) }
 }

@@ -80,9 +80,18 @@ pub fn is_same_drawing(a: Plan, b: Plan) -> Bool {
     and a.rings.all((ring, junction) => b.rings.get(ring) == twins[junction])
 }
 
-pub fn draw(edit ground: Plan, tool: Tool, path: [Vec2]) {
+// A stroke along a path, which hasn't been lifted yet.
+pub fn drag_along(edit ground: Plan, tool: Tool, path: [Vec2]) -> Stroke {
   var stroke = Stroke.begin(tool, path[0], edit ground)
   for k in 1..path.size { stroke.drag(path[k - 1], path[k], edit ground) }
+  stroke
+}
+
+// A whole stroke. As on the page, a drag is finished where it's lifted, and a still press isn't.
+pub fn draw(edit ground: Plan, tool: Tool, path: [Vec2]) -> ignorable Stroke {
+  stroke = drag_along(edit ground, tool, path)
+  if path.size > 1 { stroke.finish(path[path.size - 1], edit ground) }
+  stroke
 }
 
 // Some strokes of every tool, around a place on the field.

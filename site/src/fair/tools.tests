@@ -4,31 +4,26 @@ import ../rules/mesh { Lane }
 import ./fair { Fair }
 import ./layouts { Layout }
 import ./sketches { island_of }
-import ./survey { anywhere, gap, overlaps, scribble, tracks_under }
-
-fn sweep(edit plan: Plan, tool: Tool, path: [Vec2]) {
-  var stroke = Stroke.begin(tool, path[0], edit plan)
-  for k in 1..path.size { stroke.drag(path[k - 1], path[k], edit plan) }
-}
+import ./survey { anywhere, draw, gap, overlaps, scribble, tracks_under }
 
 fn straight_line() -> Plan {
   var plan = Plan()
-  sweep(edit plan, :track, [vec2(0, 0), vec2(5.4, 0)])
+  draw(edit plan, :track, [vec2(0, 0), vec2(5.4, 0)])
   plan
 }
 
 test "a drag lays a line of tracks, and one that crosses it joins it" {
   var plan = straight_line()
   expect plan.tracks().size == 5
-  sweep(edit plan, :track, [vec2(2.5, -3), vec2(2.5, 3)])
-  sweep(edit plan, :ring, [vec2(0, 0)])
+  draw(edit plan, :track, [vec2(2.5, -3), vec2(2.5, 3)])
+  draw(edit plan, :ring, [vec2(0, 0)])
   expect plan.junctions().all(junction => plan.course().distance(:lagoon, junction) is not none)
 }
 
 // Zoomed right out on a huge drawing, a track is one pixel long.
 test "a hand that leaps 1,400 tracks in one move joins the line that it crosses" {
   var plan = straight_line()
-  sweep(edit plan, :track, [vec2(2.625, -3.15), vec2(2.625, 1396.85)])
+  draw(edit plan, :track, [vec2(2.625, -3.15), vec2(2.625, 1396.85)])
   expect island_of(plan, 0).size == plan.junctions().size
 }
 
@@ -36,22 +31,22 @@ test "a tent that's pitched on the middle of a long track goes to its end" {
   var plan = Plan()
   (left, right) = (plan.junction_at(vec2(0, 0)), plan.junction_at(vec2(2.2, 0)))
   plan.join(left, right)
-  sweep(edit plan, :tent, [vec2(1.15, 0)])
+  draw(edit plan, :tent, [vec2(1.15, 0)])
   expect plan.tents == [right]
 }
 
 test "a ring is carried by any tool but the eraser, which takes it away" {
   var plan = straight_line()
-  sweep(edit plan, :ring, [vec2(0, 0)])
-  sweep(edit plan, :track, [vec2(0, 0), vec2(3.1, 0.2)])
+  draw(edit plan, :ring, [vec2(0, 0)])
+  draw(edit plan, :track, [vec2(0, 0), vec2(3.1, 0.2)])
   expect plan.rings.get(:lagoon) == 3 and plan.tracks().size == 5
-  sweep(edit plan, :erase, [vec2(3.1, 0)])
+  draw(edit plan, :erase, [vec2(3.1, 0)])
   expect plan.rings.is_empty() and plan.tracks().size == 3
 }
 
 test "a sixth ring moves the closest of the five" {
   var plan = Layout.carousels.plan()
-  sweep(edit plan, :ring, [vec2(2, 0)])
+  draw(edit plan, :ring, [vec2(2, 0)])
   expect plan.ring_near(vec2(2, 0), 0.1) == :lagoon
 }
 
@@ -59,7 +54,7 @@ test "the riders of a ring that's erased go to another" {
   var fair = Fair(Layout.carousels.plan())
   for _ in 0..40 { _ = fair.beat(4) }
   var plan = fair.plan
-  sweep(edit plan, :erase, [vec2(0, 0)])
+  draw(edit plan, :erase, [vec2(0, 0)])
   fair.rebuild(plan)
   expect fair.traffic.lifted_off > 0
   expect fair.beat(4).all(passage => passage.outcome != :lost and passage.rider.ring != :lagoon)
@@ -67,7 +62,7 @@ test "the riders of a ring that's erased go to another" {
 
 test "a swarm waits for spare exits, and all of it joins in the end" {
   var plan = straight_line()
-  sweep(edit plan, :ring, [vec2(0, 0)])
+  draw(edit plan, :ring, [vec2(0, 0)])
   var fair = Fair(plan)
   fair.call_swarm(vec2(5.2, 0))
   for _ in 0..100 { _ = fair.beat(0) }
@@ -90,6 +85,8 @@ fn expect_stroke_to_join(edit plan: Plan, path: [Vec2]) {
     joined = joined_by_way_of(plan, near, end)
     expect met.filter(junction => not joined.has(junction)) == []
   }
+
+  stroke.finish(path[path.size - 1], edit plan)
 }
 
 fn joined_by_way_of(plan: Plan, allowed: [Junction], start: Junction) -> List<Junction> {
@@ -108,7 +105,7 @@ fn joined_by_way_of(plan: Plan, allowed: [Junction], start: Junction) -> List<Ju
 // The other tools leave loose ends, and junctions that have only a ring or a tent.
 fn meddle(edit plan: Plan, edit rng: random.Rng, room: Vec2) {
   tool = rng.choice([Tool.ring, :tent, :erase]) else panic("there are three")
-  sweep(edit plan, tool, [anywhere(edit rng, room), anywhere(edit rng, room)])
+  draw(edit plan, tool, [anywhere(edit rng, room), anywhere(edit rng, room)])
 }
 
 test "whatever is drawn, a stroke joins the tracks that it meets, and nothing overlaps" (
@@ -141,7 +138,7 @@ test "a stroke that ends on itself closes a loop, of any size and at any angle" 
   var plan = Plan(), rng = random.new(seed)
   (angle, side, tail) = (F32(rng.float() * 7), F32(2 + rng.float() * 2), F32(rng.float() * 3))
   corners = [vec2(-tail, 0), vec2(side, 0), vec2(side, side), vec2(0, side), vec2(0, 0)]
-  sweep(edit plan, :track, corners.map(corner => corner.rotate(direction(angle))))
+  draw(edit plan, :track, corners.map(corner => corner.rotate(direction(angle))))
   expect plan.tracks().size >= plan.junctions().size >= 5
 }
 
@@ -150,12 +147,12 @@ fn expect_fences_to_stay_apart(seed: u32) {
   var plan = Plan(), rng = random.new(seed)
   for side in [-1, 1] {
     y = F32(side) * 2.5
-    sweep(edit plan, :track, [vec2(F32(rng.float()) - 6, y), vec2(6, y)])
+    draw(edit plan, :track, [vec2(F32(rng.float()) - 6, y), vec2(6, y)])
   }
 
   fence = plan.junctions()
   exits = fence.map(junction => plan.mesh.exits(junction))
-  for _ in 0..6 { sweep(edit plan, :track, scribble(edit rng, vec2(4, 1.5))) }
+  for _ in 0..6 { draw(edit plan, :track, scribble(edit rng, vec2(4, 1.5))) }
   expect fence.map(junction => plan.mesh.exits(junction)) == exits
 }
 
@@ -170,7 +167,7 @@ test "rounding doesn't make a straight stroke seem to cross itself, and swerve t
 test "a straight stroke on the grass lays one unbroken line, at any angle" (seed: u32) {
   var plan = Plan(), rng = random.new(seed)
   (from, to) = (anywhere(edit rng, vec2(30, 30)), anywhere(edit rng, vec2(30, 30)))
-  sweep(edit plan, :track, [from, to])
+  draw(edit plan, :track, [from, to])
   expect plan.tracks()
     == List.filled_by(max(plan.spots.size - 1, 0), k => Lane { from: k, to: k + 1 })
   expect F32(plan.tracks().size + 1) * 1.15 > (to - from).length()
@@ -180,14 +177,14 @@ test "a click lays nothing wherever it is, even if the hand shakes" (seed: u32) 
   var plan = Plan(), rng = random.new(seed)
   room = vec2(3, 3)
   for _ in 0..6 {
-    sweep(edit plan, :track, scribble(edit rng, room))
-    sweep(edit plan, :erase, [anywhere(edit rng, room)])
+    draw(edit plan, :track, scribble(edit rng, room))
+    draw(edit plan, :erase, [anywhere(edit rng, room)])
   }
 
   drawn = copy plan
   for _ in 0..50 {
     at = anywhere(edit rng, room)
-    sweep(edit plan, :track, [at, at + anywhere(edit rng, vec2(0.05, 0.05)), at])
+    draw(edit plan, :track, [at, at + anywhere(edit rng, vec2(0.05, 0.05)), at])
     expect drawn.looks_like(plan)
   }
 }
