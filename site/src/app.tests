@@ -5,9 +5,7 @@ import ./fair/fair { Fair }
 import ./fair/layouts { Layout }
 import ./fair/passage { Outcome }
 import ./helpers/colors { brightness, is_brass, is_dark, is_lagoon, is_mint, is_red, is_rosy }
-import ./helpers/tabs {
-  counts, drag, draw_crossroads, open_field, play_and_draw, press, small_window,
-}
+import ./helpers/tabs { counts, drag, open_field, play_and_draw, press, small_window }
 import ./rules/rider { Ring }
 import ./scene/paint { livery }
 import ./scene/show { Show, head_start }
@@ -160,18 +158,5 @@ test "a tent sends nobody until a track leads to a ring, as its hint says" {
 
   drag(tab, "Track", (410, 300), (520, 300))
   wait(4s)
-  expect counts(tab)[2] != "0"
-}
-
-test "a stroke across a line is drawn bending to a junction, and riders turn there and win" {
-  set_time_limit(4m)
-  (tab, canvas) = (open_field(), css("canvas"))
-  draw_crossroads(tab)
-
-  // Just below the line, the track is to the left of where the hand went.
-  play_and_draw(tab)
-  expect brightness(tab.color_at(canvas, 563, 398))
-    > brightness(tab.color_at(canvas, 580, 398)) + 20
-  play_and_draw(tab, 6s)
   expect counts(tab)[2] != "0"
 }

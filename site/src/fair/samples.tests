@@ -19,6 +19,13 @@ pub fn use_tool(edit running: Fair, tool: Tool, path: [Vec2]) {
   if stroke is :carrying(ring) { running.office.start_craze(ring) }
 }
 
+// Five tracks, from x = 0 to about 5.
+pub fn straight_line() -> Plan {
+  var ground = Plan()
+  draw(edit ground, :track, [vec2(0, 0), vec2(5.4, 0)])
+  ground
+}
+
 // Lays a line of ten tracks, which runs from x = 0 to about 10.5.
 pub fn lay_line(edit running: Fair, y: F32) {
   use_tool(edit running, :track, [vec2(0, y), vec2(10.6, y)])

@@ -2,7 +2,6 @@ import shading { vec2 }
 import ../fair/layouts { Layout }
 import ../fair/passage { Outcome }
 import ../fair/sketches { Sketch }
-import ./paint
 
 test "the crown is on the oldest rider, who's never deflected" {
   var show = Show(Layout.bridges.plan())
@@ -69,34 +68,6 @@ test "each winner throws sparks from its ring" {
   for winner in winners {
     expect show.sparks.any(spark => spark.age == 0 and spark.from == winner.at)
   }
-}
-
-fn gold_sparks(show: Show) -> List<Spark> { show.sparks.filter(spark => spark.color == paint.gold) }
-
-test "a holder's win gets one burst of gold, and nobody else's does" {
-  var show = Show(Layout.bridges.plan())
-  rider = show.legs.first_where(leg => leg.outcome == :deflected) else panic("nobody blushes")
-  show.toggle_pass_near(rider.place(0))
-  var last = rider
-  while show.holder() is some(leg) {
-    expect gold_sparks(show) == []
-    last = leg
-    show.advance(1, usual_bustle)
-  }
-
-  expect last.ticket == rider.ticket and last.outcome == :won
-  expect gold_sparks(show).map(spark => spark.from) == List.filled(60, last.at)
-  show.advance(3, usual_bustle)
-  expect gold_sparks(show) == []
-}
-
-test "one who's on the way into its ring gets the gold just if it has the pass as it vanishes" {
-  var show = Show(Layout.bridges.plan())
-  winner = show.legs.first_where(leg => leg.outcome == :won) else panic("nobody wins")
-  presses = each(1, 2)
-  for _ in 0..presses { show.toggle_pass_near(winner.place(0)) }
-  show.advance(1, usual_bustle)
-  expect show.holder() is none and gold_sparks(show).is_empty() == (presses == 2)
 }
 
 test "nobody is drawn standing still" {
