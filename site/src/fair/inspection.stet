@@ -6,12 +6,12 @@ import ./drawing { Drawing, Point, notches_in_a_track }
 // Farther than this from the middle of the field, places are too coarse for the tools.
 const edge_of_field = 65_536 * notches_in_a_track
 
-// These three are the tools' own distances, with some room for rounding: 0.6 of a track between
+// These three are looser than the tools' distances, to allow for rounding: 0.6 of a track between
 // junctions, 0.28 between a junction and a track, which Dodgems needs, and 8 for a track's length.
 // In a drawing that was more cramped or stretched, a beat or a stroke could take minutes.
-const spacing = 77
-const clearance = 36
-const longest_track = 8 * notches_in_a_track
+const spacing_in_notches = 77
+const clearance_in_notches = 36
+const longest_in_notches = 8 * notches_in_a_track
 
 const cell_size = 2 * notches_in_a_track
 
@@ -43,7 +43,7 @@ fn is_on_the_field(point: Point) -> Bool {
 fn is_a_track(drawn: Drawing, track: Lane) -> Bool {
   0 <= track.from < track.to < drawn.points.size
     and distance_squared(drawn.points[track.from], drawn.points[track.to])
-      <= longest_track * longest_track
+      <= longest_in_notches * longest_in_notches
 }
 
 // Each ring and each tent has a junction to itself.
@@ -77,9 +77,9 @@ fn nothing_overlaps(drawn: Drawing) -> Bool {
   true
 }
 
-// Two pieces that are closer than `spacing` have one of these in common.
+// Two pieces that are closer than the spacing have one of these in common.
 fn cells_near(a: Point, b: Point) -> List<Int> {
-  margin = spacing.ceil_div(2)
+  margin = spacing_in_notches.ceil_div(2)
   var cells = List<Int>()
   for row in cell_of(min(a.y, b.y) - margin)..=cell_of(max(a.y, b.y) + margin) {
     for column in cell_of(min(a.x, b.x) - margin)..=cell_of(max(a.x, b.x) + margin) {
@@ -95,7 +95,10 @@ fn cell_of(place: Int) -> Int { place.floor_div(cell_size) }
 // The junctions come first, so if `later` is one, both are.
 fn clashes(points: [Point], earlier: Lane, later: Lane) -> Bool {
   (a, b, c, d) = (points[earlier.from], points[earlier.to], points[later.from], points[later.to])
-  if later.from == later.to { return distance_squared(a, c) < spacing * spacing }
+  if later.from == later.to {
+    return distance_squared(a, c) < spacing_in_notches * spacing_in_notches
+  }
+
   if earlier.from == earlier.to { return not later.has_end(earlier.from) and brushes(c, d, a) }
   earlier == later or (straddles(a, b, c, d) and straddles(c, d, a, b))
 }
@@ -104,7 +107,8 @@ fn clashes(points: [Point], earlier: Lane, later: Lane) -> Bool {
 fn brushes(start: Point, end: Point, junction: Point) -> Bool {
   along = (end.x - start.x) * (junction.x - start.x) + (end.y - start.y) * (junction.y - start.y)
   (aside, length_squared) = (side_of(start, end, junction), distance_squared(start, end))
-  0 <= along <= length_squared and aside * aside < clearance * clearance * length_squared
+  0 <= along <= length_squared
+    and aside * aside < clearance_in_notches * clearance_in_notches * length_squared
 }
 
 // Whether a and b are on opposite sides of a line, and neither is on it.

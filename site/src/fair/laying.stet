@@ -1,14 +1,15 @@
 // Lays tracks that keep clear of what's there already. No track is ever split or moved to make
-// room, so its riders aren't disturbed. The new one bends instead.
+// room, so its riders aren't disturbed. The new one bends instead. Lengths are in tracks, and are a
+// little stricter than those in inspection.stet, so that a drawing still passes once it's rounded.
 import shading { Vec2 }
 import ../rules/mesh { Junction, Lane }
 import ./plan { Plan }
 
 // A junction and a track that doesn't end there are kept this far apart, so that they don't touch.
-const clearance: F32 = 0.35
+const clearance_to_lay: F32 = 0.35
 
 // No stroke has been seen to need a third of this. A drawing with a track of over 8 can't be kept.
-pub const longest_track: F32 = 7.9
+pub const longest_to_lay: F32 = 7.9
 
 // A detour is usually sought this much farther out than the junction that it's bound for.
 const detour_room: F32 = 2.5
@@ -40,7 +41,7 @@ pub fn junction_for(edit ground: Plan, at: Vec2, reach: F32) -> Junction {
   claim builds_on(ground, old ground)
 
   if ground.nearest(ground.junctions(), at, reach) is some(junction) { return junction }
-  ground.end_of_track_near(at, clearance) else ground.junction_at(at)
+  ground.end_of_track_near(at, clearance_to_lay) else ground.junction_at(at)
 }
 
 // Joins two junctions: by one track if nothing is in the way, and otherwise by way of others.
@@ -77,9 +78,9 @@ fn lay_if_clear(edit ground: Plan, lane: Lane) -> Bool {
 // cross these tracks.
 fn is_clear(ground: Plan, track: Lane, junctions: [Junction], tracks: [Lane]) -> Bool {
   if ground.mesh.has(track) { return true }
-  if (ground.spots[track.to] - ground.spots[track.from]).length() > longest_track { return false }
+  if (ground.spots[track.to] - ground.spots[track.from]).length() > longest_to_lay { return false }
   others = junctions.filter(junction => not track.has_end(junction))
-  others.all(junction => ground.distance_to(track, ground.spots[junction]) >= clearance)
+  others.all(junction => ground.distance_to(track, ground.spots[junction]) >= clearance_to_lay)
     and tracks.all(other => not are_crossed(ground.spots, track, other))
 }
 
