@@ -39,7 +39,7 @@ test "where the pass has never been given, every rider rides as it did before th
     before_the_cut = run(edit running, 100)
     use_tool(edit running, :erase, [vec2(2.5, -12), vec2(2.5, 12)])
     after_the_cut = run(edit running, 200)
-    expect after_the_cut.any(p => p.outcome == :lost)
+    expect after_the_cut.any(p => p.outcome == :gray)
     sums.push(checksum(before_the_cut + after_the_cut))
   }
 

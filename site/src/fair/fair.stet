@@ -166,7 +166,7 @@ fn Fair.move_riders(edit self) -> List<Passage> {
 }
 
 // Newcomers try the exits that end nearest to their ring first. One who sets off the wrong way soon
-// turns round, and chooses before any lost rider. A stream of those would pen the lost ones behind
+// turns round, and chooses before any gray rider. A stream of those would pen the gray ones behind
 // the tent, so nobody sets off the wrong way while one is near.
 fn exits_to_try(party: Party, riding: Traffic) -> List<Lane> {
   claim every lane: Lane {
@@ -175,7 +175,7 @@ fn exits_to_try(party: Party, riding: Traffic) -> List<Lane> {
 
   way = riding.course.routes.get(party.ring) else return []
   exits = riding.course.mesh.exits(party.junction)
-  if party.junction != way.goal and exits.any(lane => is_lost_rider_due(riding, lane.to)) {
+  if party.junction != way.goal and exits.any(lane => is_gray_rider_due(riding, lane.to)) {
     return exits.filter(lane => way.is_closer(lane))
   }
 
@@ -192,8 +192,8 @@ spec fn could_set_off(party: Party, lane: Lane, course: Course) -> Bool {
     and course.distance(party.ring, lane.to) == far - 1
 }
 
-// Whether a lost rider enters this junction on the next beat.
-fn is_lost_rider_due(riding: Traffic, junction: Junction) -> Bool {
+// Whether a gray rider enters this junction on the next beat.
+fn is_gray_rider_due(riding: Traffic, junction: Junction) -> Bool {
   riding.course.mesh.exits(junction).any(out => {
     riding.riders.get(out.reversed()) is some(it) and not riding.course.can_reach(it.ring, junction)
   })

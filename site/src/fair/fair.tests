@@ -171,7 +171,7 @@ fn expect_gray_riders_to_roam(take fair: Fair, bustle: Bustle) {
     if unridden.all((_, lanes) => lanes.is_empty()) { break }
     for passage in fair.beat(bustle) {
       if edit unridden.get(passage.rider.ticket) is some(lanes) {
-        lanes.retain(it => passage.outcome == :lost and not it.is_on(passage.lane()))
+        lanes.retain(it => passage.outcome == :gray and not it.is_on(passage.lane()))
       }
     }
   }
@@ -259,7 +259,7 @@ test "on any fairground, the tents get going again though gray riders fill every
   bustle: Bustle,
 ) {
   var fair = haunted_fair(sketch, grass, spare: 0)
-  expect run(edit fair, 150).all(passage => passage.outcome == :lost)
+  expect run(edit fair, 150).all(passage => passage.outcome == :gray)
   expect_winners_from_every_tent(edit fair, bustle, within: minute * 4 / 3)
 }
 
@@ -298,8 +298,8 @@ fn expect_to_give_up_on_time(
       edit count = counts.get_or_insert(ticket, 0)
       gives_up = count >= 150 and not rings.has(wanted[ticket]) and not rings.is_empty()
       expect passage.rider.ring == if gives_up { rings[0] } else { wanted[ticket] }
-      expect (passage.outcome == :lost) == not rings.has(passage.rider.ring)
-      count = if passage.outcome == :lost { count + 1 } else { 0 }
+      expect (passage.outcome == :gray) == not rings.has(passage.rider.ring)
+      count = if passage.outcome == :gray { count + 1 } else { 0 }
     }
   }
 }

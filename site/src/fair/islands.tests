@@ -67,7 +67,7 @@ test "those who are still waiting when their ring is cut off don't join" {
   for _ in 0..minute {
     passages = run(edit line, 1)
     expect passages.size == riding
-    expect passages.all(p => p.outcome == :lost and p.to != p.at)
+    expect passages.all(p => p.outcome == :gray and p.to != p.at)
   }
 }
 

@@ -5,7 +5,7 @@ import ../rules/mesh { Junction, Lane }
 import ../rules/rider { Arrival, Exit, Move, Rider }
 import ../rules/traffic { Traffic }
 
-pub type Outcome = joined | closer | deflected | lost | won
+pub type Outcome = joined | closer | deflected | gray | won
 
 // What one rider did at one junction. `from` is `at` for a newcomer, and so is `to` for a winner.
 pub data Passage { rider: Rider, from: Junction, at: Junction, to: Junction, outcome: Outcome }
@@ -18,7 +18,7 @@ pub fn Passage.of(move: Move, course: Course) -> Passage {
   lane = move.arrival.lane
   (to, outcome) = match move.exit {
     :ring(_) => (lane.to, Outcome.won)
-    :track(out) if course.is_lost(move.arrival) => (out.to, Outcome.lost)
+    :track(out) if course.is_gray(move.arrival) => (out.to, Outcome.gray)
     :track(out) if course.is_progress(move.arrival, move.exit) => (out.to, Outcome.closer)
     :track(out) => (out.to, Outcome.deflected)
   }
@@ -46,8 +46,8 @@ pub spec fn Passage.has_true_outcome(self, course: Course) -> Bool {
   course.allows(@arrival(), @exit()) and match @outcome {
     :joined => @from == @at and course.can_reach(@rider.ring, @at)
     :closer => course.gets_closer(@arrival(), @exit())
-    :deflected => not course.is_lost(@arrival()) and not course.gets_closer(@arrival(), @exit())
-    :lost => course.is_lost(@arrival())
+    :deflected => not course.is_gray(@arrival()) and not course.gets_closer(@arrival(), @exit())
+    :gray => course.is_gray(@arrival())
     :won => @to == @at and course.gets_closer(@arrival(), @exit())
   }
 }
@@ -69,7 +69,7 @@ pub spec fn give_up_in_time(traffic: Traffic, rides: [Passage]) -> Bool {
   every ride in rides {
     traffic.riders.get(ride.arrival().lane) is some(before)
       and ride.rider.ticket == before.ticket
-      and ride.rider.gray_beats == (if ride.outcome == :lost { before.gray_beats + 1 } else { 0 })
+      and ride.rider.gray_beats == (if ride.outcome == :gray { before.gray_beats + 1 } else { 0 })
       and (ride.rider.gray_beats <= 150 or not traffic.course.can_reach_a_ring(ride.at))
       and (ride.rider.ring == before.ring or not traffic.course.can_reach(before.ring, ride.at))
   }
@@ -116,8 +116,8 @@ pub spec fn favor_elders(traffic: Traffic, rides: [Passage]) -> Bool {
 // by this.
 pub spec fn oldest_is_eldest(traffic: Traffic, rides: [Passage]) -> Bool {
   every ride in rides {
-    traffic.is_eldest(ride.arrival()) or ride.outcome == :lost or any other in rides {
-      other.outcome != :lost and other.rider.ticket < ride.rider.ticket
+    traffic.is_eldest(ride.arrival()) or ride.outcome == :gray or any other in rides {
+      other.outcome != :gray and other.rider.ticket < ride.rider.ticket
     }
   }
 }

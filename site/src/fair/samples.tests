@@ -50,4 +50,4 @@ pub fn wins(passages: [Passage], ring: Ring) -> Int {
   passages.count(p => p.outcome == :won and p.rider.ring == ring)
 }
 
-pub fn gray_ones(passages: [Passage]) -> List<Passage> { passages.filter(p => p.outcome == :lost) }
+pub fn gray_ones(passages: [Passage]) -> List<Passage> { passages.filter(p => p.outcome == :gray) }

@@ -16,9 +16,9 @@ pub fn appeal(ground: Plan, course: Course, arrival: Arrival, exit: Exit, beat: 
   :track(lane) = exit else return 0
   whim = random(arrival.rider.ticket * 7919 + lane.to * 31 + beat)
 
-  // Nothing pulls a lost rider back, so any lean would heap them all up on one side. It goes by
+  // Nothing pulls a gray rider back, so any lean would heap them all up on one side. It goes by
   // whim alone, but seldom turns round, so that it gets to the far end of a long line.
-  if course.is_lost(arrival) {
+  if course.is_gray(arrival) {
     return (whim * 100).to_int_clamped() - if lane == arrival.lane.reversed() { 80 } else { 0 }
   }
 

@@ -35,7 +35,7 @@ test "the riders of a ring that's erased go to another" {
   draw(edit plan, :erase, [vec2(0, 0)])
   fair.rebuild(plan)
   expect fair.traffic.lifted_off > 0
-  expect fair.beat(4).all(passage => passage.outcome != :lost and passage.rider.ring != :lagoon)
+  expect fair.beat(4).all(passage => passage.outcome != :gray and passage.rider.ring != :lagoon)
 }
 
 test "a swarm waits for spare exits, and all of it joins in the end" {

@@ -22,9 +22,9 @@ pub fn hold(course: Course, queue: [Arrival], appeal: pure fn(Arrival, Exit) -> 
   // and nobody is deflected unless earlier riders took every exit that leads closer.
   claim every i in 0..result.size { is_fair(course, result, i) }
 
-  // So the first in line is never deflected, unless it's lost.
+  // So the first in line is never deflected, unless it's gray.
   claim if queue.first() is some(first) {
-    course.is_lost(first) or course.is_progress(first, result[0].exit)
+    course.is_gray(first) or course.is_progress(first, result[0].exit)
   }
 
   var moves = List<Move>(), taken = Set<Exit>()

@@ -48,7 +48,8 @@ pub spec fn Course.is_nearest(self, ring: Ring, from: Junction) -> Bool {
   }
 }
 
-pub fn Course.is_lost(self, arrival: Arrival) -> Bool {
+// A rider who's cut off from its ring is called gray, since that's how it's drawn.
+pub fn Course.is_gray(self, arrival: Arrival) -> Bool {
   not @can_reach(arrival.rider.ring, arrival.lane.to)
 }
 
@@ -56,7 +57,7 @@ pub fn Course.is_lost(self, arrival: Arrival) -> Bool {
 // that a way which has opened since its last beat still counts.
 pub fn Course.arrival(self, lane: Lane, rider: Rider) -> Arrival {
   claim result.lane == lane and result.rider.ticket == rider.ticket
-  claim result.rider.gray_beats == if @is_lost(result) { rider.gray_beats + 1 } else { 0 }
+  claim result.rider.gray_beats == if @is_gray(result) { rider.gray_beats + 1 } else { 0 }
   claim if @is_due_to_give_up(rider, lane.to) {
     @is_nearest(result.rider.ring, lane.to)
   } else {
@@ -104,7 +105,7 @@ pub fn Course.is_progress(self, arrival: Arrival, exit: Exit) -> Bool {
 
 pub fn Course.exits(self, arrival: Arrival) -> List<Exit> {
   claim every exit: Exit { result.has(exit) == @allows(arrival, exit) }
-  claim @is_lost(arrival) or any exit in result { @is_progress(arrival, exit) }
+  claim @is_gray(arrival) or any exit in result { @is_progress(arrival, exit) }
 
   (ring, junction) = (arrival.rider.ring, arrival.lane.to)
   var exits = @mesh.exits(junction).map(lane => Exit.track(lane))
@@ -130,25 +131,25 @@ pub fn Course.has_choice(self, arrival: Arrival) -> Bool {
 
 // ## What a distance means
 
-// The rules are stated by `distance`, `can_reach` and `is_lost`, which these lemmas tie to the
-// tracks. A rider who has any way to its ring isn't lost, and its distance is at most that long.
+// The rules are stated by `distance`, `can_reach` and `is_gray`, which these lemmas tie to the
+// tracks. A rider who has any way to its ring isn't gray, and its distance is at most that long.
 pub proof fn no_way_is_shorter(course: Course, arrival: Arrival, way: [Junction]) {
   spec (ring, start) = (arrival.rider.ring, arrival.lane.to)
 
   require way.first() == start and way.last() == course.routes.get(ring)?.goal
   require every k in 1..way.size { course.mesh.has(Lane { from: way[k - 1], to: way[k] }) }
 
-  claim course.can_reach(ring, start) and not course.is_lost(arrival)
+  claim course.can_reach(ring, start) and not course.is_gray(arrival)
   claim course.distance(ring, start) is some(far) and far <= way.size - 1
 
   if course.routes.get(ring) is some(found) { no_walk_is_shorter(course.mesh, found, way) }
 }
 
-// And any other rider is lost: one who isn't is at its ring, or has a track that's a step nearer.
+// And any other rider is gray: one who isn't is at its ring, or has a track that's a step nearer.
 pub proof fn a_way_leads_on(course: Course, arrival: Arrival) {
   spec (ring, start) = (arrival.rider.ring, arrival.lane.to)
 
-  require course.can_reach(ring, start) or not course.is_lost(arrival)
+  require course.can_reach(ring, start) or not course.is_gray(arrival)
 
   claim course.distance(ring, start) is some(far)
     and if course.routes.get(ring)?.goal == start {
@@ -164,6 +165,6 @@ pub proof fn a_way_leads_on(course: Course, arrival: Arrival) {
 pub proof fn exit_keeps_reach(course: Course, arrival: Arrival, exit: Exit) {
   require course.allows(arrival, exit)
   claim if exit is :track(lane) {
-    course.is_lost(Arrival { ..arrival, lane }) == course.is_lost(arrival)
+    course.is_gray(Arrival { ..arrival, lane }) == course.is_gray(arrival)
   }
 }

@@ -7,7 +7,7 @@ pub type Ring = lagoon | lemon | mint | violet | cobalt
 pub const most_gray_beats = 150
 
 // Tickets are given out in order, so a lower one belongs to an older rider. `gray_beats` is how
-// many beats in a row it has been lost for, up to and including its latest.
+// many beats in a row it has been gray for, up to and including its latest.
 pub data Rider { ticket: Int, ring: Ring, gray_beats: Int = 0 }
 
 // A rider who enters a junction by this lane.

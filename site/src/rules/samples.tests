@@ -12,7 +12,7 @@ pub fn mesh_of(tracks: [(Int, Int)]) -> Mesh {
 }
 
 // Lets a rider on while its ring hangs just ahead, and then puts the rings back where they were.
-// This is how a test gets one who's lost.
+// This is how a test gets one who's gray.
 pub fn smuggle(edit traffic: Traffic, onto: Lane, ring: Ring) {
   course = copy traffic.course
   traffic.change_course(Course(course.mesh, Map.of([(ring, onto.to)], pair => pair)))

@@ -59,7 +59,7 @@ pub fn Traffic.admit(edit self, lane: Lane, ring: Ring) -> Rider? {
   }
 
   // Nobody ever joins for a ring that they can't reach.
-  claim if result is some(newcomer) { not @course.is_lost(Arrival { rider: newcomer, lane }) }
+  claim if result is some(newcomer) { not @course.is_gray(Arrival { rider: newcomer, lane }) }
 
   claim every other: Lane {
     other == lane or @riders.get(other) == (old @riders).get(other)
@@ -104,7 +104,7 @@ pub fn Traffic.beat(edit self, appeal: pure fn(Course, Arrival, Exit) -> Int) ->
   // Taking an exit neither cuts a rider off from its ring, nor finds it a way there.
   claim every move in result {
     if move.exit is :track(lane) {
-      @course.is_lost(Arrival { ..move.arrival, lane }) == @course.is_lost(move.arrival)
+      @course.is_gray(Arrival { ..move.arrival, lane }) == @course.is_gray(move.arrival)
     }
   }
 
@@ -120,8 +120,8 @@ pub fn Traffic.beat(edit self, appeal: pure fn(Course, Arrival, Exit) -> Int) ->
 
   // That rider can be told from the moves alone, whatever order they're in.
   claim every move in result {
-    (old self).is_eldest(move.arrival) or @course.is_lost(move.arrival) or any other in result {
-      not @course.is_lost(other.arrival) and other.arrival.rider.ticket < move.arrival.rider.ticket
+    (old self).is_eldest(move.arrival) or @course.is_gray(move.arrival) or any other in result {
+      not @course.is_gray(other.arrival) and other.arrival.rider.ticket < move.arrival.rider.ticket
     }
   }
 
@@ -146,7 +146,7 @@ pub fn Traffic.beat(edit self, appeal: pure fn(Course, Arrival, Exit) -> Int) ->
   // Without this step, the proof that nobody turns gray takes a long search.
   prove every move in moves {
     if move.exit is :track(lane) {
-      @course.is_lost(Arrival { ..move.arrival, lane }) == @course.is_lost(move.arrival)
+      @course.is_gray(Arrival { ..move.arrival, lane }) == @course.is_gray(move.arrival)
     }
   } by {
     exit_keeps_reach(@course, move.arrival, move.exit)
@@ -158,9 +158,9 @@ pub fn Traffic.beat(edit self, appeal: pure fn(Course, Arrival, Exit) -> Int) ->
 }
 
 // The older rider has it, unless one has the pass. The holder has it over everyone but an eldest
-// who has just one way to get closer. A lost rider never has it.
+// who has just one way to get closer. A gray rider never has it.
 pub spec fn Traffic.has_right_of_way(self, rival: Arrival, over: Arrival) -> Bool {
-  not @course.is_lost(rival)
+  not @course.is_gray(rival)
     and if @pass == over.rider.ticket {
       @is_eldest_with_one_way(rival)
     } else if @pass == rival.rider.ticket {
@@ -186,7 +186,7 @@ pub spec fn Traffic.yields_only_by_right(self, moves: [Move], move: Move) -> Boo
 
 proof fn earlier_has_right_of_way(traffic: Traffic, moves: [Move], turn: Int) {
   require 0 <= turn < moves.size and contest.is_fair(traffic.course, moves, turn)
-  require traffic.course.is_lost(moves[turn].arrival) or every earlier in 0..turn {
+  require traffic.course.is_gray(moves[turn].arrival) or every earlier in 0..turn {
     traffic.has_right_of_way(moves[earlier].arrival, moves[turn].arrival)
   }
 
@@ -199,7 +199,7 @@ proof fn only_holder_is_ahead(traffic: Traffic, queue: [Arrival], turn: Int) {
     every j, b in queue { i == j or a.rider.ticket != b.rider.ticket }
   }
 
-  require traffic.course.is_lost(queue[turn])
+  require traffic.course.is_gray(queue[turn])
     or every earlier in 0..turn { traffic.has_right_of_way(queue[earlier], queue[turn]) }
 
   claim if turn > 0 and traffic.is_eldest(queue[turn]) {
@@ -219,12 +219,12 @@ pub spec fn Traffic.is_due(self, arrival: Arrival) -> Bool {
 
 // The rider can reach its ring, and everyone else who can is younger.
 pub spec fn Traffic.is_eldest(self, arrival: Arrival) -> Bool {
-  not @course.is_lost(arrival) and every lane, rider in @riders {
-    arrival.rider.ticket <= rider.ticket or @course.is_lost(@course.arrival(lane, rider))
+  not @course.is_gray(arrival) and every lane, rider in @riders {
+    arrival.rider.ticket <= rider.ticket or @course.is_gray(@course.arrival(lane, rider))
   }
 }
 
-// The order in which riders choose: by age, but with the lost ones last. No exit is any use to
+// The order in which riders choose: by age, but with the gray ones last. No exit is any use to
 // them, so they mustn't take one that somebody needs. The holder of the pass goes ahead of its
 // elders. But the eldest has to get closer, so it stays in front unless it has an exit to spare.
 pub fn Traffic.queue(self) -> List<Arrival> {
@@ -239,13 +239,13 @@ pub fn Traffic.queue(self) -> List<Arrival> {
 
   claim every i, a in result {
     every j, b in result {
-      if i < j and not @course.is_lost(b) { @has_right_of_way(a, b) }
+      if i < j and not @course.is_gray(b) { @has_right_of_way(a, b) }
     }
   }
 
   claim every arrival in result {
-    @is_eldest(arrival) or @course.is_lost(arrival) or any other in result {
-      not @course.is_lost(other) and other.rider.ticket < arrival.rider.ticket
+    @is_eldest(arrival) or @course.is_gray(arrival) or any other in result {
+      not @course.is_gray(other) and other.rider.ticket < arrival.rider.ticket
     }
   }
 
@@ -253,13 +253,13 @@ pub fn Traffic.queue(self) -> List<Arrival> {
   claim every i, a in result {
     every j, b in result {
       if i < j and @pass != a.rider.ticket and @pass != b.rider.ticket {
-        (@course.is_lost(a), a.rider.ticket) < (@course.is_lost(b), b.rider.ticket)
+        (@course.is_gray(a), a.rider.ticket) < (@course.is_gray(b), b.rider.ticket)
       }
     }
   }
 
   arrivals = @riders.map((lane, rider) => @course.arrival(lane, rider))
-  eldest = arrivals.filter(it => not @course.is_lost(it)).min_by(it => it.rider.ticket)
+  eldest = arrivals.filter(it => not @course.is_gray(it)).min_by(it => it.rider.ticket)
   in_front = if eldest is some(it) and not @course.has_choice(it) {
     some(it.rider.ticket)
   } else {
@@ -268,7 +268,7 @@ pub fn Traffic.queue(self) -> List<Arrival> {
 
   arrivals.sorted_by(arrival => {
     ticket = arrival.rider.ticket
-    (@course.is_lost(arrival), in_front != ticket, @pass != ticket, ticket)
+    (@course.is_gray(arrival), in_front != ticket, @pass != ticket, ticket)
   })
 }
 

@@ -19,7 +19,7 @@ test "the older of two riders gets the exit that both want" {
   expect traffic.riders.get(lane(0, 2))?.ticket == 1
 }
 
-test "an older rider who's lost doesn't take the exit that a younger one needs" {
+test "an older rider who's gray doesn't take the exit that a younger one needs" {
   var traffic = Traffic(course_of([(1, 0), (2, 0), (0, 3)], [(:mint, 3), (:lemon, 9)]))
   smuggle(edit traffic, lane(1, 0), :lemon)
   _ = traffic.admit(lane(2, 0), :mint)
@@ -94,7 +94,7 @@ test "an eldest who has another way closer leaves the holder the one that it nee
   expect exits_taken(traffic) == [:track(lane(0, 3)), :track(lane(0, 4))]
 }
 
-test "a lost holder goes ahead of other lost riders, and of nobody else" {
+test "a gray holder goes ahead of other gray riders, and of nobody else" {
   var traffic = Traffic(course_of([(1, 0), (2, 0), (0, 3), (3, 4)], [(:mint, 3), (:lemon, 9)]))
   _ = traffic.admit(lane(4, 3), :mint)
   for from in [1, 2] { smuggle(edit traffic, lane(from, 0), :lemon) }

@@ -83,7 +83,7 @@ pub fn Show.instant(self, pixel: F32) -> Instant {
 pub fn Show.eldest(self) -> Leg? {
   claim is_oldest_under_way(result, @legs)
 
-  @legs.filter(leg => leg.outcome is not :lost | :joined).min_by(leg => leg.ticket)
+  @legs.filter(leg => leg.outcome is not :gray | :joined).min_by(leg => leg.ticket)
 }
 
 // The leg of the rider who has the pass. A winner has it until it has vanished into its ring.
@@ -114,7 +114,7 @@ fn Show.move_on(edit self, bustle: Bustle) -> List<Passage> {
   passages
 }
 
-// Unless everyone is lost, the crown is on the oldest rider who isn't.
+// Unless everyone is gray, the crown is on the oldest rider who isn't.
 spec fn crowns_the_eldest(
   crowned: Leg?,
   before: Traffic,
@@ -129,19 +129,19 @@ spec fn crowns_the_eldest(
         and before.is_eldest(passages[k].arrival())
     }
   } else {
-    every lane, rider in before.riders { before.course.is_lost(before.course.arrival(lane, rider)) }
+    every lane, rider in before.riders { before.course.is_gray(before.course.arrival(lane, rider)) }
   }
 }
 
 spec fn is_oldest_under_way(crowned: Leg?, legs: [Leg]) -> Bool {
   if crowned is some(oldest) {
-    oldest.outcome is not :lost | :joined
+    oldest.outcome is not :gray | :joined
       and (any leg in legs { identical(leg, oldest) })
       and every leg in legs {
-        leg.outcome is :lost | :joined or oldest.ticket <= leg.ticket
+        leg.outcome is :gray | :joined or oldest.ticket <= leg.ticket
       }
   } else {
-    every leg in legs { leg.outcome is :lost | :joined }
+    every leg in legs { leg.outcome is :gray | :joined }
   }
 }
 
@@ -183,7 +183,7 @@ fn Show.leg_of(self, passage: Passage) -> Leg {
     to: spots[passage.to],
     lane: passage.lane(),
     outcome: passage.outcome,
-    livery: if passage.outcome == :lost { color.mix(gray(0.3), 0.85) } else { color },
+    livery: if passage.outcome == :gray { color.mix(gray(0.3), 0.85) } else { color },
     blush_before: @blush_before(passage),
     blush_after: @blush_after(passage),
     quirk: random(passage.rider.ticket),

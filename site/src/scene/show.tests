@@ -27,11 +27,11 @@ test "riders who are cut off are painted gray, and the rest aren't" {
   for y in [-6, 6] { plan.erase(vec2(0, F32(y)), 3) }
   show.rebuild(plan)
   show.advance(5, usual_bustle)
-  expect show.legs.count(leg => leg.outcome == :lost) > 15
+  expect show.legs.count(leg => leg.outcome == :gray) > 15
   for leg in show.legs {
     color = leg.color(1)
     spread = max(color.r, max(color.g, color.b)) - min(color.r, min(color.g, color.b))
-    expect (spread < 0.15) == (leg.outcome == :lost)
+    expect (spread < 0.15) == (leg.outcome == :gray)
   }
 }
 
@@ -43,7 +43,7 @@ test "a rider who gives up takes the color of the nearer ring, not the craze, an
   ground.erase(ground.spots[10].mix(ground.spots[11], 0.5), 0.1)
   show.rebuild(ground)
   show.advance(150, 0)
-  expect show.legs.map(leg => leg.outcome) == [:lost] and show.eldest() is none
+  expect show.legs.map(leg => leg.outcome) == [:gray] and show.eldest() is none
 
   // One ring is hung two tracks from the junction that it's entering, and the craze five.
   here = show.legs[0].lane.to
