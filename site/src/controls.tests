@@ -27,7 +27,7 @@ test "at a Crowd of 0 the tents are shut, and they open when it's raised" {
   expect counts(tab)[2] != "0"
 }
 
-// Each has a window's width, and how tall the toolbar was there before it had Save and Copy link.
+// Each has a window's width, and the most of its height that the controls may take, in pixels.
 const with_a_mouse = [
   (320, 111), (360, 111), (390, 119), (430, 119), (480, 83), (667, 83), (844, 47),
 ]
@@ -36,7 +36,7 @@ const with_a_finger = [
   (320, 135), (360, 135), (390, 155), (430, 155), (540, 107), (844, 107), (932, 59),
 ]
 
-test "on a phone the toolbar is no taller than it was, it all fits, and Undo is beside Pause" {
+test "on a phone the controls keep to their height, they all fit, and Undo is beside Pause" {
   (tab, is_touched) = (open_blank_tab(), each(false, true))
   if is_touched { tab.add_touch_screen() }
   tab.store(:local, "fairground/named/{"W".repeat(40)}", "")

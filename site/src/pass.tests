@@ -31,8 +31,9 @@ fn checksum(passages: [Passage]) -> Int {
   sum
 }
 
-// The sums were taken before there was a pass. The cut turns riders gray until they give up.
-test "where the pass has never been given, every rider rides as it did before there was one" {
+// The sums pin down every ride of a fair where riders choose by age alone. The cut turns riders
+// gray until they give up.
+test "where the pass has never been given, each ready-made fairground's rides match a checksum" {
   var sums = List<Int>()
   for layout in [Layout.carousels, :dodgems, :honeycomb, :bridges] {
     var running = Fair(layout.plan())

@@ -12,7 +12,8 @@ pub fn code_of(ground: Plan) -> Text { code.write(Drawing.of(ground)) }
 
 pub fn plan_of(text: Str?) -> Plan { code.read(text else "", 20_000).plan() }
 
-// The ticket's crossroads. A track is 49.33 pixels long in its window.
+// Two lines that cross, in 16 tracks, with a tent at the top and a ring at the right. The numbers
+// are pixels from the middle of a window of 1280 by 760, where a track is 49.33 long.
 pub fn crossroads() -> Plan {
   var ground = Plan()
   draw(edit ground, :track, [vec2(-240, 0) / 49.33, vec2(260, 0) / 49.33])

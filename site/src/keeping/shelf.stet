@@ -18,7 +18,8 @@ const most_listed = 10 * names.most_fairgrounds
 pub data Saved { key name: Text, drawing: Text }
 pub type Outcome = saved | refused(names.Verdict) | failed
 
-// These are for the menu to list. Whatever opens or changes a drawing asks the device afresh.
+// What this tab last saw on the device. The menu lists both, and the Undo button follows `last`.
+// Whatever opens or changes a drawing asks the device afresh.
 pub var last = fetch_last()
 pub var named = fetch_all()
 

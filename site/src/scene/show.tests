@@ -9,7 +9,7 @@ test "the crown is on the oldest rider, who's never deflected" {
     oldest = show.fair.traffic.riders.values().map(someone => someone.ticket).min()
       else panic("nobody rides")
     show.advance(1, usual_bustle)
-    expect show.eldest()?.quirk == random(oldest) and show.eldest()?.outcome != :deflected
+    expect show.eldest()?.ticket == oldest and show.eldest()?.outcome != :deflected
   }
 }
 
@@ -18,6 +18,14 @@ test "the crown goes by age, whatever order the riders chose in" {
   crowned = show.eldest() else panic("nobody rides")
   show.legs.reverse()
   expect show.eldest() == crowned
+}
+
+test "a rider's quirk goes by its ticket, and so stays the same from beat to beat" {
+  var show = Show(Layout.bridges.plan())
+  for _ in 0..2 {
+    for leg in show.legs { expect leg.quirk == random(leg.ticket) }
+    show.advance(1, usual_bustle)
+  }
 }
 
 test "riders who are cut off are painted gray, and the rest aren't" {
@@ -56,7 +64,7 @@ test "a rider who gives up takes the color of the nearer ring, not the craze, an
   for tracks, outcome in [Outcome.closer, :closer, :won] {
     show.advance(1, 0)
     crowned = show.eldest() else panic("nobody wears the crown")
-    expect crowned.quirk == random(0) and crowned.color(1) == livery(:mint)
+    expect crowned.ticket == 0 and crowned.color(1) == livery(:mint)
     expect (crowned.at, crowned.outcome) == (ground.spots[here + tracks * way], outcome)
   }
 }

@@ -38,7 +38,8 @@ test "a tail doesn't jump when a beat begins, and its two halves meet" {
   for k, tail in earlier {
     expect tail.stitch(0.5, at_phase(0)) == ending[k].stitch(0.5, at_phase(1))
     if tail.leg.outcome == :won { continue }
-    next = later.first_where(it => it.leg.quirk == tail.leg.quirk) else panic("a rider has no tail")
+    next =
+      later.first_where(it => it.leg.ticket == tail.leg.ticket) else panic("a rider has no tail")
     (end, start) = (tail.stitch(1, at_phase(0.5)), next.stitch(0, at_phase(0.5)))
     expect are_near(end.at, start.at) and end.width == start.width
     expect end.light.g.is_near(start.light.g, 0.001) and end.light.r.is_near(start.light.r, 0.001)
