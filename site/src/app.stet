@@ -101,7 +101,7 @@ task play {
     now = await Window.next_frame()
     graphics.resize_to_display(canvas)
     size = vec2(F32(max(canvas.client_width, 1)), F32(max(canvas.client_height, 1)))
-    @visit.fit_to(size, toolbar_height: controls.toolbar_height(size))
+    @visit.fit_to(size, controls.measure_toolbar(size.y))
 
     // A hidden tab gets no frames, so the gap is limited.
     seconds = min(now - last_frame, 100) / 1000

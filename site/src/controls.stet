@@ -1,9 +1,9 @@
 // The toolbar, and the settings that it changes.
 import icons { Icon }
 import page
-import shading { Vec2 }
 import ./fair/box_office { Bustle, usual_bustle }
 import ./fair/tools { Tool }
+import ./viewport { ToolbarHeight }
 
 pub var tool = Tool.track
 pub var bustle: Bustle = usual_bustle
@@ -30,12 +30,15 @@ table hint(choice: Tool) -> Str {
   :pass  => "Press a rider to let it jump the queue with a golden pass."
 }
 
-// How much of the window's foot a drawing has to open clear of. A large window leaves out the hint,
-// so as to keep its usual view.
-pub fn toolbar_height(size: Vec2) -> F32 {
-  is_large = size.x >= 1280 and size.y >= 760
-  box = page.rect(if is_large { ".panel" } else { ".toolbar" }) else panic("there's no toolbar")
-  size.y - F32(box.y)
+pub fn measure_toolbar(window_height: F32) -> ToolbarHeight {
+  ToolbarHeight {
+    with_hint: window_height - top_of(".toolbar"),
+    without_hint: window_height - top_of(".panel"),
+  }
+}
+
+fn top_of(selector: Str) -> F32 {
+  F32((page.rect(selector) else panic("there's no toolbar")).y)
 }
 
 // `children` are the controls for choosing, keeping and sending a fairground.

@@ -5,7 +5,7 @@ import ./fair/drawing { Drawing, Point }
 import ./fair/survey { is_same_drawing }
 import ./helpers/colors { is_lagoon }
 import ./helpers/deeds { Deeds, perform }
-import ./helpers/sessions { line_with_ring, mouse, picture, reopen }
+import ./helpers/sessions { line_with_ring, low_toolbar, mouse, picture, reopen }
 import ./helpers/tabs {
   count_tracks, counts, cut, drag, draw_crossroads, last_drawing, open_field, opening_counts,
   play_and_draw, press, reload, return_to_crossroads,
@@ -21,7 +21,7 @@ const couldnt_keep = "This device couldn't keep your last drawing."
 test "a drawing that's opened before the first frame is in full swing, and isn't turned" {
   var visit = Session()
   reopen(edit visit, :last, code_of(crossroads()))
-  visit.fit_to(vec2(390, 780))
+  visit.fit_to(vec2(390, 780), low_toolbar)
   expect is_same_drawing(visit.playing.fair.plan, crossroads())
   expect visit.playing.fair.traffic.won > 20
   expect visit.last_change is none and not visit.can_take_back()

@@ -17,6 +17,7 @@ import ./scene/marks { Spark }
 import ./scene/paint { gold }
 import ./scene/show { Show }
 import ./session { Session, empty_field }
+import ./viewport { ToolbarHeight }
 
 // ## Riding with the pass
 
@@ -305,7 +306,8 @@ fn pause_with_pass(tab: BrowserTab) -> BrowserTab {
 // The page's fair always begins the same way, so another can say where its riders are.
 fn twin(tab: BrowserTab) -> Session {
   var visit = Session()
-  visit.fit_to(phone_size, toolbar_height: phone_size.y - F32(tab.bounding_box(css(".toolbar")).y))
+  heights = [".toolbar", ".panel"].map(it => phone_size.y - F32(tab.bounding_box(css(it)).y))
+  visit.fit_to(phone_size, ToolbarHeight { with_hint: heights[0], without_hint: heights[1] })
   visit.advance(first_pause, usual_bustle)
   visit
 }

@@ -7,7 +7,7 @@ import ./fair/survey { anywhere, drag_along }
 import ./fair/tools { Tool }
 import ./helpers/colors { is_dark, is_lagoon }
 import ./helpers/deeds { Deeds, GridLine, GridPoint, perform }
-import ./helpers/sessions { mouse, picture, pointer_at, reopen }
+import ./helpers/sessions { low_toolbar, mouse, picture, pointer_at, reopen }
 import ./helpers/tabs {
   carousels_counts, copy_code, count_tracks, counts, drag, draw_crossroads, open_field,
   play_and_draw, reload, small_window,
@@ -188,7 +188,7 @@ test "a window that's resized during a stroke doesn't drag the tool across the f
   var visit = empty_field()
   visit.zoom(PointerEvent { ..mouse(474, 300), dy: -500 })
   visit.press(mouse(900, 300), :track)
-  visit.fit_to(vec2(948, 601))
+  visit.fit_to(vec2(948, 601), low_toolbar)
   visit.move(mouse(910, 300))
   expect visit.playing.fair.plan.tracks() == []
 }
@@ -205,7 +205,8 @@ fn distract(edit visit: Session, distraction: Distraction) {
     :hover(at) => visit.move(at.mouse())
     :release(at) => visit.lift(at.mouse())
     :lose(at) => visit.cancel(at.mouse())
-    :resize(wider, taller) => visit.fit_to(vec2(F32(700 + wider * 40), F32(500 + taller * 40)))
+    :resize(wider, taller) =>
+      visit.fit_to(vec2(F32(700 + wider * 40), F32(500 + taller * 40)), low_toolbar)
   }
 }
 

@@ -1,5 +1,5 @@
 // One visit: the show that's playing, the view of it, and what the visitor's hand is doing.
-import shading { Vec2, vec2 }
+import shading { Vec2 }
 import extra/gestures
 import extra/undo
 import ./fair/box_office { Bustle }
@@ -9,7 +9,7 @@ import ./fair/plan { Plan }
 import ./fair/tools { Stroke, Tool }
 import ./keeping/code
 import ./scene/show { Show }
-import ./viewport { Viewport }
+import ./viewport { ToolbarHeight, Viewport }
 
 // A press is no drag while it stays within this many pixels of where it began.
 const most_slip = 8.0
@@ -25,7 +25,7 @@ pub type Origin = ready_made(Layout) | last | named(Text) | link
 // kept apart until it's needed, since another tab may change it again.
 pub type Session {
   pub readonly playing: Show = Show(Plan()),
-  pub readonly outlook: Viewport = Viewport(vec2(0, 0), Plan()),
+  pub readonly outlook: Viewport = Viewport.blank(),
   pub readonly origin: Origin = :ready_made(:carousels),
   pub readonly drawing: Text? = none,
   pub readonly last_change: Change? = none,
@@ -34,7 +34,7 @@ pub type Session {
   is_edited: Bool = false,
   is_standing_in: Bool = false,
   displaced: Version? = none,
-  toolbar_height: F32 = 0,
+  toolbar: ToolbarHeight? = none,
   pointers: gestures.Pointers = gestures.Pointers.new(),
   work: Work? = none,
 }
@@ -117,8 +117,8 @@ fn Session.is_next_to_undo(edit self, drawing: Text?) -> Bool {
 }
 
 fn Session.start_show(edit self, plan: Plan) {
-  (@outlook, @playing) =
-    (Viewport(@outlook.size, plan, toolbar_height: @toolbar_height), Show(plan))
+  if @toolbar is some(measured) { @outlook = Viewport(@outlook.size, measured, plan) }
+  @playing = Show(plan)
 }
 
 fn Session.version_of(self, show: Show) -> Version {
@@ -135,14 +135,14 @@ fn Session.has_opened(self) -> Bool { @outlook.size.x > 0 }
 
 // A ready-made fair first opens here, since its layout depends on the window's shape. The toolbar's
 // height changes with the tool's hint, so that alone doesn't move the view.
-pub fn Session.fit_to(edit self, size: Vec2, toolbar_height: F32 = 0) {
-  @toolbar_height = toolbar_height
+pub fn Session.fit_to(edit self, size: Vec2, toolbar: ToolbarHeight) {
+  @toolbar = toolbar
   if size == @outlook.size { return }
 
   // Fitting the view afresh would slide the field under the tool.
   if @work is not none { return @outlook.resize(size) }
   is_first = not @has_opened()
-  @outlook = Viewport(size, @playing.fair.plan, toolbar_height: toolbar_height)
+  @outlook = Viewport(size, toolbar, @playing.fair.plan)
   if is_first and @origin is :ready_made(layout) {
     plan = @lay_out(layout)
     @drawing = code.write(Drawing.of(plan))

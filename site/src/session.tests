@@ -1,5 +1,6 @@
+import shading { vec2 }
 import ./helpers/deeds { Deeds, perform }
-import ./helpers/sessions { mouse, sweep }
+import ./helpers/sessions { low_toolbar, mouse, sweep }
 
 // ## For tests in other files, which can't reach inside a session
 
@@ -7,7 +8,7 @@ import ./helpers/sessions { mouse, sweep }
 // 1280 by 760 it's 49.33 long.
 pub fn empty_field(size: Vec2 = vec2(948, 600)) -> Session {
   var visit = Session { origin: :ready_made(:empty) }
-  visit.fit_to(size)
+  visit.fit_to(size, low_toolbar)
   visit
 }
 

@@ -5,7 +5,7 @@ import ./fair/box_office { usual_bustle }
 import ./fair/layouts { Layout }
 import ./helpers/colors { is_lagoon }
 import ./helpers/deeds { Deed, Deeds, perform }
-import ./helpers/sessions { Picture, mouse, picture, reopen, sweep }
+import ./helpers/sessions { Picture, low_toolbar, mouse, picture, reopen, sweep }
 import ./helpers/tabs {
   copy_code, count_tracks, counts, cut, drag, draw_crossroads, last_drawing, link_to, open_field,
   play_and_draw, press, reload, return_to_crossroads, save_as, small_window,
@@ -63,7 +63,7 @@ test "Ring on a tent and Tent on a ring change nothing, and are no steps" with t
 test "a press before the first frame leaves nothing to undo" {
   var visit = Session()
   sweep(edit visit, :track, mouse(300, 300), mouse(310, 300))
-  visit.fit_to(vec2(948, 600))
+  visit.fit_to(vec2(948, 600), low_toolbar)
   expect not visit.can_take_back()
 }
 
@@ -179,7 +179,7 @@ test "two Undos get back from a stroke on a link to the last drawing, with rider
   reopen(edit visit, :last, code_of(crossroads()))
   opening = copy visit.playing.fair.traffic
   reopen(edit visit, :link, edited_honeycomb())
-  visit.fit_to(vec2(948, 600))
+  visit.fit_to(vec2(948, 600), low_toolbar)
   sweep(edit visit, :track, mouse(100, 500), mouse(800, 100))
   visit.take_back()
   expect visit.last_change?.drawing == edited_honeycomb()

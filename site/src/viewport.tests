@@ -5,7 +5,7 @@ import ./fair/layouts { Layout }
 import ./fair/survey { draw }
 import ./fair/tools { Tool }
 import ./helpers/colors { is_brass, is_lagoon, is_mint }
-import ./helpers/sessions { mouse, reopen, sweep }
+import ./helpers/sessions { low_toolbar, mouse, reopen, sweep }
 import ./helpers/tabs {
   Device, count_tracks, drag, last_drawing, link_to, open_field, play_and_draw, press, set_up_tab,
   small_window,
@@ -15,10 +15,15 @@ import ./session { Session, empty_field }
 
 // ## The opening view
 
+// A toolbar that a drawing has to clear all of, in any window.
+fn all_controls(height: F32) -> ToolbarHeight {
+  ToolbarHeight { with_hint: height, without_hint: height }
+}
+
 test "on a phone, the whole fairground is clear of the heading and the toolbar" {
   var plan = Layout.dodgems.plan()
   plan.turn()
-  (phone, (low, high)) = (Viewport(vec2(390, 800), plan), plan.bounds())
+  (phone, (low, high)) = (Viewport(vec2(390, 800), low_toolbar, plan), plan.bounds())
   expect phone.place_under(0, 90).y < low.y and high.y < phone.place_under(0, 645).y
 }
 
@@ -26,7 +31,7 @@ test "a drawing is all in view on a phone, however far it reaches" {
   var plan = Plan()
   far = each(vec2(2100, 0), vec2(0, 700), vec2(65_536, 65_536))
   for at in [far, -far] { plan.pitch_tent(plan.junction_at(at)) }
-  phone = Viewport(vec2(390, 780), plan)
+  phone = Viewport(vec2(390, 780), low_toolbar, plan)
   (low, high) = (phone.place_under(-0.1, 83.9), phone.place_under(390.1, 630.1))
   expect low.x < -far.x and low.y < -far.y and far.x < high.x and far.y < high.y
 }
@@ -47,7 +52,7 @@ test "whatever the window, the toolbar and the drawing, it all opens in the one,
     plan.pitch_tent(plan.junction_at(vec2(F32(x), F32(y)) * spread))
   }
 
-  outlook = Viewport(vec2(F32(width), F32(height)), plan, toolbar_height: F32(toolbar))
+  outlook = Viewport(vec2(F32(width), F32(height)), all_controls(F32(toolbar)), plan)
   low = outlook.place_under(0, 0) + 0.62
   high = outlook.place_under(F64(width), F64(height - toolbar)) - 0.62
   expect plan.spots.filter(at => at.max(low).min(high) != at) == []
@@ -56,20 +61,27 @@ test "whatever the window, the toolbar and the drawing, it all opens in the one,
 test "the whole field opens above the toolbar in the smallest window" {
   var plan = Plan()
   for y in [F32(-65_536), 65_536] { plan.pitch_tent(plan.junction_at(vec2(0, y))) }
-  outlook = Viewport(vec2(320, 320), plan, toolbar_height: 190)
+  outlook = Viewport(vec2(320, 320), all_controls(190), plan)
   expect outlook.place_under(0, 0).y < -65_536.62 and 65_536.62 < outlook.place_under(0, 130).y
 }
 
-test "a toolbar that fits in the room that's left for it leaves the usual view" {
+test "a toolbar that fits in the margin makes no difference to the view" {
   (size, plan) = (vec2(1280, 760), Layout.all[each(0..Layout.all.size)].plan())
-  expect Viewport(size, plan, toolbar_height: 84) == Viewport(size, plan)
+  expect Viewport(size, all_controls(84), plan) == Viewport(size, all_controls(0), plan)
+}
+
+test "a tall drawing clears the hint too, unless the window is at least 1280 by 760" {
+  (plan, toolbar) = (diamond(2, 500), ToolbarHeight { with_hint: 100, without_hint: 59 })
+  (size, cleared) = each((vec2(1279, 760), 100), (vec2(1280, 759), 100), (vec2(1280, 760), 59))
+  expect Viewport(size, toolbar, plan) == Viewport(size, all_controls(F32(cleared)), plan)
+  expect Viewport(size, all_controls(100), plan) != Viewport(size, all_controls(59), plan)
 }
 
 test "a hint that makes the toolbar taller leaves the view alone, until something else opens" {
   var visit = empty_field()
   visit.open(:honeycomb)
   before = copy visit.outlook
-  visit.fit_to(vec2(948, 600), toolbar_height: 200)
+  visit.fit_to(vec2(948, 600), all_controls(200))
   expect visit.outlook == before
   visit.open(:honeycomb)
   expect visit.playing.fair.plan.bounds().1.y < visit.outlook.place_under(0, 400).y
@@ -148,8 +160,8 @@ test "in any window, by mouse or by finger, a drawing of any shape opens above t
   }
 }
 
-// The usual view runs from 84 pixels down to 676, which is 1,002 tracks here.
-test "at 1280 by 760, even a very tall drawing has the usual view, and is above the controls"
+// The margins leave from 84 pixels down to 676, which is 1,002 tracks here.
+test "at 1280 by 760, even a very tall drawing opens within the margins, and is above the controls"
     with test_tabs {
   set_time_limit(4m)
   var ground = Plan()
@@ -163,7 +175,7 @@ test "at 1280 by 760, even a very tall drawing has the usual view, and is above 
 // ## Zooming and looking around
 
 test "zooming keeps the place under the pointer where it is" {
-  var outlook = Viewport(vec2(948, 600), Layout.carousels.plan())
+  var outlook = Viewport(vec2(948, 600), low_toolbar, Layout.carousels.plan())
   before = outlook.place_under(200, 100)
   outlook.follow(Motion { x: 200, y: 100, scale: 2 })
   expect (outlook.place_under(200, 100) - before).length() < 0.001
@@ -173,7 +185,7 @@ test "zooming keeps the place under the pointer where it is" {
 test "on a small phone, zooming out doesn't zoom in" {
   var plan = Layout.carousels.plan()
   plan.turn()
-  var phone = Viewport(vec2(375, 553), plan)
+  var phone = Viewport(vec2(375, 553), low_toolbar, plan)
   before = phone.camera().size.y
   phone.follow(Motion { x: 180, y: 240, scale: 0.8 })
   expect phone.camera().size.y >= before
@@ -186,7 +198,7 @@ test "in any window, a drag keeps the view's size, and zooming out gets back the
   height: Side,
   layout: Layout,
 ) {
-  var outlook = Viewport(vec2(F32(width), F32(height)), layout.plan())
+  var outlook = Viewport(vec2(F32(width), F32(height)), low_toolbar, layout.plan())
   opening = outlook.camera().size
   outlook.follow(Motion { x: 100, y: 100, dx: 10, dy: 10 })
   expect outlook.camera().size == opening
@@ -197,7 +209,7 @@ test "in any window, a drag keeps the view's size, and zooming out gets back the
 }
 
 test "in a huge window, zooming in doesn't zoom out" {
-  var outlook = Viewport(vec2(3840, 3840), Plan())
+  var outlook = Viewport(vec2(3840, 3840), low_toolbar, Plan())
   before = outlook.camera().size.x
   outlook.follow(Motion { x: 100, y: 100, scale: 1.2 })
   expect outlook.camera().size.x <= before

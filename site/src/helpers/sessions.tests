@@ -3,6 +3,10 @@ import shading { Vec2, vec2 }
 import ../fair/tools { Tool }
 import ../rules/rider { Ring }
 import ../session { Origin, Session, empty_field }
+import ../viewport { ToolbarHeight }
+
+// One row of controls under a line of hints. It fits in the bottom margin of any window.
+pub const low_toolbar = ToolbarHeight { with_hint: 84, without_hint: 59 }
 
 pub fn mouse(x: F64, y: F64) -> PointerEvent { PointerEvent { x, y, id: 1 } }
 
