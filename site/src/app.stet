@@ -45,14 +45,12 @@ task follow_other_tabs {
 }
 
 // A frozen tab misses what others do, so whatever opens or changes a drawing calls this too.
-fn catch_up() {
-  @visit.hear_of_last(shelf.fetch_newest(), shelf.most_junctions)
-}
+fn catch_up() { @visit.hear_of_last(shelf.fetch_newest()) }
 
 task keep_changes {
-  restart on @visit.last_change?.number
+  restart on @visit.history.last_change?.number
 
-  change = @visit.last_change else return
+  change = @visit.history.last_change else return
   if shelf.keep_last(change.drawing) { sending.forget_link() } else { warn_unkept() }
 }
 
@@ -67,7 +65,7 @@ action warn_unkept() {
 fn choose(entry: Str) {
   menu.choose(edit @visit, entry)
   catch_up()
-  if @visit.origin != :link { sending.forget_link() }
+  if @visit.history.origin != :link { sending.forget_link() }
 }
 
 fn lift(event: PointerEvent) {
@@ -125,10 +123,14 @@ view Page() {
       on.contextmenu={event.prevent_default()}
     ></canvas>
     <Marquee/>
-    <Toolbar can_undo={@visit.can_take_back()} on.undo={undo()}>
-      <FairgroundMenu origin={@visit.origin} drawing={@visit.drawing} on.choose={choose(value)}/>
-      <SaveButton drawing={@visit.drawing}/>
-      <CopyLinkButton drawing={@visit.drawing}/>
+    <Toolbar can_undo={@visit.history.can_undo()} on.undo={undo()}>
+      <FairgroundMenu
+        origin={@visit.history.origin}
+        drawing={@visit.history.drawing}
+        on.choose={choose(value)}
+      />
+      <SaveButton drawing={@visit.history.drawing}/>
+      <CopyLinkButton drawing={@visit.history.drawing}/>
     </Toolbar>
     <dialog.ConfirmDialog/>
     <toasts.ToastList/>

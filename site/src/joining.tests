@@ -231,7 +231,7 @@ test "on each fairground, 20 long strokes overlap nothing, lift nobody off and c
     expect picture(visit) == before
   }
 
-  expect visit.playing.fair.traffic.riders == riders and not visit.can_take_back()
+  expect visit.playing.fair.traffic.riders == riders and not visit.history.can_undo()
 }
 
 // ## Rings and tents that a stroke ends on

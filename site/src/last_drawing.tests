@@ -24,23 +24,25 @@ test "a drawing that's opened before the first frame is in full swing, and isn't
   visit.fit_to(vec2(390, 780), low_toolbar)
   expect is_same_drawing(visit.playing.fair.plan, crossroads())
   expect visit.playing.fair.traffic.won > 20
-  expect visit.last_change is none and not visit.can_take_back()
+  expect visit.history.last_change is none and not visit.history.can_undo()
 }
 
 test "a stroke is no part of the drawing until it's finished, and never if it's taken back" {
   var visit = line_with_ring()
-  before = (copy visit.drawing, copy visit.last_change)
+  before = (copy visit.history.drawing, copy visit.history.last_change)
   visit.press(mouse(600, 380), :erase)
-  expect visit.playing.fair.plan.tracks().size < 9 and (visit.drawing, visit.last_change) == before
+  expect visit.playing.fair.plan.tracks().size < 9
+    and (visit.history.drawing, visit.history.last_change) == before
   visit.cancel(mouse(600, 380))
-  expect (visit.drawing, visit.last_change) == before
+  expect (visit.history.drawing, visit.history.last_change) == before
 }
 
 test "in any visit, the last drawing is what the latest real stroke or Undo left" (deeds: Deeds) {
   set_time_limit(4m)
   var visit = empty_field()
   for deed in deeds {
-    (before, earlier, can_undo) = (picture(visit), copy visit.last_change, visit.can_take_back())
+    (before, earlier, can_undo) =
+      (picture(visit), copy visit.history.last_change, visit.history.can_undo())
     perform(edit visit, deed)
     is_change = match deed {
       :click(_, _) | :drag(_, _, _) => picture(visit) != before
@@ -48,9 +50,12 @@ test "in any visit, the last drawing is what the latest real stroke or Undo left
       else => false
     }
 
-    expect (visit.last_change != earlier) == is_change
-    if is_change { expect visit.last_change?.drawing == visit.drawing }
-    kept = code.read(visit.drawing else "", 2000)
+    expect (visit.history.last_change != earlier) == is_change
+    if is_change {
+      expect visit.history.last_change?.drawing == visit.history.drawing
+    }
+
+    kept = code.read(visit.history.drawing else "", 2000)
     expect is_same_drawing(kept.plan(), visit.playing.fair.plan)
   }
 }

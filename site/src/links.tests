@@ -146,7 +146,7 @@ test "each fairground with 20 long strokes has a short code, and is the same aft
   var ground = copy visit.playing.fair.plan
   for _ in 0..10 {
     text = code_of(ground)
-    expect text == visit.drawing and text.size < 7000
+    expect text == visit.history.drawing and text.size < 7000
     ground = code.read(text, 2000).plan()
   }
 

@@ -63,7 +63,7 @@ test "with any tool and at any zoom, a press that slips by up to 8 pixels does a
 
   still.lift(press)
   shaky.lift(hand)
-  expect picture(shaky) == picture(still) and shaky.last_change == still.last_change
+  expect picture(shaky) == picture(still)
   expect shaky.history == still.history and shaky.outlook == still.outlook
   (fair, twin) = (shaky.playing.fair, still.playing.fair)
   expect fair.traffic == twin.traffic and fair.office.parties == twin.office.parties

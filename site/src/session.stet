@@ -1,7 +1,7 @@
-// One visit: the show that's playing, the view of it, and what the visitor's hand is doing.
+// One visit: the show that's playing, the view of it, its history, and what the visitor's hand is
+// doing.
 import shading { Vec2 }
 import extra/gestures
-import extra/undo
 import ./fair/box_office { Bustle }
 import ./fair/drawing { Drawing }
 import ./fair/layouts { Layout }
@@ -9,41 +9,21 @@ import ./fair/plan { Plan }
 import ./fair/tools { Stroke, Tool }
 import ./keeping/code
 import ./scene/show { Show }
+import ./undo { History, Origin }
 import ./viewport { ToolbarHeight, Viewport }
 
 // A press is no drag while it stays within this many pixels of where it began.
 const most_slip = 8.0
 
-// Where the drawing on the field came from.
-pub type Origin = ready_made(Layout) | last | named(Text) | link
-
-// `drawing` is the code of what's on the field, without any stroke that's under way. `is_edited`
-// says that it has changed since it opened, and `is_own_work` that it has been the last drawing.
-//
-// A link or a fairground `is_standing_in` for the last drawing from when it opens until a stroke or
-// an Undo. If the history doesn't lead straight back to the last drawing, that's `displaced`. It's
-// kept apart until it's needed, since another tab may change it again.
+// `toolbar` is none until the first frame has measured it.
 pub type Session {
   pub readonly playing: Show = Show(Plan()),
   pub readonly outlook: Viewport = Viewport.blank(),
-  pub readonly origin: Origin = :ready_made(:carousels),
-  pub readonly drawing: Text? = none,
-  pub readonly last_change: Change? = none,
-  pub readonly history: undo.History<Version> = undo.History<Version>.new(max_steps: 50),
-  pub readonly is_own_work: Bool = false,
-  is_edited: Bool = false,
-  is_standing_in: Bool = false,
-  displaced: Version? = none,
+  pub readonly history: History = History(:carousels),
   toolbar: ToolbarHeight? = none,
   pointers: gestures.Pointers = gestures.Pointers.new(),
   work: Work? = none,
 }
-
-// What a stroke or an Undo left on the field. `number` tells apart two that left the same drawing.
-pub data Change { number: Int, drawing: Text }
-
-// What Undo can go back to.
-pub type Version { origin: Origin, plan: Plan, drawing: Text?, is_edited: Bool }
 
 // A use of a tool by one pointer. The tool is at `hand` on the field, and stays there until the
 // press `is_drag`, so `ahead` is the pointer's path since. `untouched` is the show as it would be
@@ -77,58 +57,17 @@ pub fn Session.open_code(edit self, origin: Origin, drawing: Str, most_junctions
   @replace(origin, code.read(drawing, most_junctions).plan(), drawing)
 }
 
-// Only the visitor's own work is kept, so one Undo gets back to it from any later choice.
 fn Session.replace(edit self, origin: Origin, plan: Plan, drawing: Str) {
   @finish_work()
-  is_reopened = drawing == @drawing
-  if @is_edited or (@is_own_work and not is_reopened and not @is_next_to_undo(copy @drawing)) {
-    @history.record(@version_of(@playing))
-  }
-
-  @is_own_work = origin == :last or (@is_own_work and is_reopened)
-  (@is_standing_in, @displaced) = (origin != :last, none)
-  (@origin, @drawing, @is_edited) = (origin, drawing, false)
+  @history.note_opening(origin, drawing, replaced: @playing.fair.plan)
   @start_show(plan)
 }
 
-// Takes note of the device's last drawing, which any tab may have made. One that can't be opened is
-// no step of Undo.
-pub fn Session.hear_of_last(edit self, last: Text?, most_junctions: Int) {
-  if not @is_standing_in or last == @displaced?.drawing { return }
-  @displaced = none
-  drawing = last else return
-  if last == @drawing or @is_next_to_undo(last) { return }
-  drawn = code.read(drawing, most_junctions) catch _ { return }
-  @displaced = Version { origin: :last, plan: drawn.plan(), drawing, is_edited: false }
-}
-
-// Whatever changes the drawing calls this first, since the device is about to lose the last one.
-fn Session.record_displaced(edit self) {
-  if @displaced.take() is some(last) { @history.record(last) }
-}
-
-// Whether the history leads straight back to a drawing. It leaves the history as it was.
-fn Session.is_next_to_undo(edit self, drawing: Text?) -> Bool {
-  var earlier = @version_of(@playing)
-  if not @history.undo(edit earlier) { return false }
-  is_same = earlier.drawing == drawing
-  @history.redo(edit earlier)
-  is_same
-}
+pub fn Session.hear_of_last(edit self, last: Text?) { @history.hear_of_last(last) }
 
 fn Session.start_show(edit self, plan: Plan) {
   if @toolbar is some(measured) { @outlook = Viewport(@outlook.size, measured, plan) }
   @playing = Show(plan)
-}
-
-fn Session.version_of(self, show: Show) -> Version {
-  Version { origin: @origin, plan: show.fair.plan, drawing: @drawing, is_edited: @is_edited }
-}
-
-fn Session.note_change(edit self) {
-  drawing = code.write(Drawing.of(@playing.fair.plan))
-  @last_change = Change { number: (@last_change?.number else 0) + 1, drawing }
-  (@drawing, @is_own_work, @is_standing_in) = (drawing, true, false)
 }
 
 fn Session.has_opened(self) -> Bool { @outlook.size.x > 0 }
@@ -143,9 +82,9 @@ pub fn Session.fit_to(edit self, size: Vec2, toolbar: ToolbarHeight) {
   if @work is not none { return @outlook.resize(size) }
   is_first = not @has_opened()
   @outlook = Viewport(size, toolbar, @playing.fair.plan)
-  if is_first and @origin is :ready_made(layout) {
+  if is_first and @history.origin is :ready_made(layout) {
     plan = @lay_out(layout)
-    @drawing = code.write(Drawing.of(plan))
+    @history.note_layout(plan)
     @start_show(plan)
   }
 }
@@ -156,18 +95,13 @@ pub fn Session.advance(edit self, beats: F32, bustle: Bustle) {
   if edit @work is some(begun) { begun.untouched.advance(beats, bustle) }
 }
 
-pub fn Session.can_take_back(self) -> Bool { @displaced is not none or @history.can_undo() }
-
 pub fn Session.take_back(edit self) {
   if @work is not none { return }
-  @record_displaced()
-  var earlier = @version_of(@playing)
-  if not @history.undo(edit earlier) { return }
-
-  // With no edit left to take back, this is another fairground, where the riders have no place.
-  if @is_edited { @build(earlier.plan) } else { @start_show(earlier.plan) }
-  (@origin, @is_edited) = (earlier.origin, earlier.is_edited)
-  @note_change()
+  comeback = @history.undo() else return
+  match comeback {
+    :same_fair(plan) => @build(plan)
+    :another_fair(plan) => @start_show(plan)
+  }
 }
 
 // ## The pointer
@@ -248,11 +182,8 @@ fn Session.finish_work(edit self) {
     @build(plan)
   }
 
-  if done.untouched.fair.plan.looks_like(@playing.fair.plan) { return }
-  @record_displaced()
-  @history.record(@version_of(done.untouched))
-  @is_edited = true
-  @note_change()
+  (before, after) = (done.untouched.fair.plan, @playing.fair.plan)
+  if not before.looks_like(after) { @history.note_stroke(before, after) }
 }
 
 // The first finger of a pinch wasn't meant to do anything. Putting back just the plan wouldn't

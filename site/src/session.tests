@@ -7,7 +7,7 @@ import ./helpers/sessions { low_toolbar, mouse, sweep }
 // In this window a track is 36 pixels long, and the middle of the field is at (474, 300). In one of
 // 1280 by 760 it's 49.33 long.
 pub fn empty_field(size: Vec2 = vec2(948, 600)) -> Session {
-  var visit = Session { origin: :ready_made(:empty) }
+  var visit = Session { history: History(:empty) }
   visit.fit_to(size, low_toolbar)
   visit
 }

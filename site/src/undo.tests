@@ -2,7 +2,6 @@
 import shading { vec2 }
 import test_tabs { BrowserTab, css, open_blank_tab }
 import ./fair/box_office { usual_bustle }
-import ./fair/layouts { Layout }
 import ./helpers/colors { is_lagoon }
 import ./helpers/deeds { Deed, Deeds, perform }
 import ./helpers/sessions { Picture, low_toolbar, mouse, picture, reopen, sweep }
@@ -10,9 +9,8 @@ import ./helpers/tabs {
   copy_code, count_tracks, counts, cut, drag, draw_crossroads, last_drawing, link_to, open_field,
   play_and_draw, press, reload, return_to_crossroads, save_as, small_window,
 }
-import ./keeping/code
 import ./keeping/samples { built_up, code_of, crossroads, grid, plan_of }
-import ./session { Origin, Session, empty_field }
+import ./session { Session, empty_field }
 
 fn tracks_after_undo(tab: BrowserTab) -> Int {
   tab.click("Undo")
@@ -64,7 +62,7 @@ test "a press before the first frame leaves nothing to undo" {
   var visit = Session()
   sweep(edit visit, :track, mouse(300, 300), mouse(310, 300))
   visit.fit_to(vec2(948, 600), low_toolbar)
-  expect not visit.can_take_back()
+  expect not visit.history.can_undo()
 }
 
 test "clicks that lay no track don't push a real stroke out of Undo" {
@@ -72,7 +70,7 @@ test "clicks that lay no track don't push a real stroke out of Undo" {
   sweep(edit visit, :track, mouse(300, 300), mouse(600, 300))
   for _ in 0..50 { sweep(edit visit, :track, mouse(300, 150), mouse(300, 150)) }
   visit.take_back()
-  expect visit.playing.fair.plan.tracks().size == 0 and not visit.can_take_back()
+  expect visit.playing.fair.plan.tracks().size == 0 and not visit.history.can_undo()
 }
 
 test "a stroke that's under way when another fairground is chosen is kept too" {
@@ -81,7 +79,7 @@ test "a stroke that's under way when another fairground is chosen is kept too" {
   visit.open(:bridges)
   visit.lift(mouse(300, 300))
   visit.take_back()
-  expect visit.origin == :ready_made(:empty) and visit.playing.fair.plan.rings.size == 1
+  expect visit.history.origin == :ready_made(:empty) and visit.playing.fair.plan.rings.size == 1
 }
 
 test "passing over the last drawing in the menu again and again makes one step of Undo" {
@@ -92,7 +90,7 @@ test "passing over the last drawing in the menu again and again makes one step o
   }
 
   visit.take_back()
-  expect visit.drawing == code_of(crossroads()) and not visit.can_take_back()
+  expect visit.history.drawing == code_of(crossroads()) and not visit.history.can_undo()
 }
 
 test "a drawing that Undo left is one step when it's replaced, and none if it only opens again" {
@@ -101,17 +99,17 @@ test "a drawing that Undo left is one step when it's replaced, and none if it on
   sweep(edit visit, :tent, mouse(100, 100), mouse(100, 100))
   visit.take_back()
   reopen(edit visit, each(Origin.last, :link), code_of(crossroads()))
-  expect not visit.can_take_back()
+  expect not visit.history.can_undo()
   visit.open(:empty)
   visit.take_back()
-  expect visit.drawing == code_of(crossroads()) and not visit.can_take_back()
+  expect visit.history.drawing == code_of(crossroads()) and not visit.history.can_undo()
 }
 
 test "a link's drawing that was never edited is no step of Undo" {
   var visit = empty_field()
   for _ in 0..2 { reopen(edit visit, :link, code_of(crossroads())) }
   visit.open(:empty)
-  expect not visit.can_take_back()
+  expect not visit.history.can_undo()
 }
 
 test "in any visit, a stroke becomes a step of Undo just when it changes the drawing" (
@@ -120,10 +118,10 @@ test "in any visit, a stroke becomes a step of Undo just when it changes the dra
   set_time_limit(4m)
   var visit = empty_field()
   for deed in deeds {
-    (before, history) = (picture(visit), copy visit.history)
+    (before, steps) = (picture(visit), copy visit.history.steps)
     perform(edit visit, deed)
     if deed is :click(_, _) | :drag(_, _, _) {
-      expect (visit.history == history) == (picture(visit) == before)
+      expect (visit.history.steps == steps) == (picture(visit) == before)
     }
   }
 }
@@ -141,7 +139,8 @@ test "Undo of an edit keeps the riders, and Undo of a choice brings none along" 
   visit.take_back()
   expect visit.playing.fair.traffic.riders == later and later.size != riding
   visit.take_back()
-  expect visit.origin == :ready_made(:empty) and visit.playing.fair.traffic.riders.is_empty()
+  expect visit.history.origin == :ready_made(:empty)
+    and visit.playing.fair.traffic.riders.is_empty()
   expect visit.playing.fair.plan.tracks().size == 8
 }
 
@@ -171,7 +170,7 @@ fn edited_honeycomb() -> Text {
   var visit = empty_field()
   visit.open(:honeycomb)
   sweep(edit visit, :track, mouse(100, 100), mouse(800, 500))
-  visit.drawing else panic("a fairground is open")
+  visit.history.drawing else panic("a fairground is open")
 }
 
 test "two Undos get back from a stroke on a link to the last drawing, with riders of its own" {
@@ -182,11 +181,11 @@ test "two Undos get back from a stroke on a link to the last drawing, with rider
   visit.fit_to(vec2(948, 600), low_toolbar)
   sweep(edit visit, :track, mouse(100, 500), mouse(800, 100))
   visit.take_back()
-  expect visit.last_change?.drawing == edited_honeycomb()
+  expect visit.history.last_change?.drawing == edited_honeycomb()
   visit.take_back()
-  expect visit.last_change?.drawing == code_of(crossroads())
+  expect visit.history.last_change?.drawing == code_of(crossroads())
     and visit.playing.fair.traffic == opening
-  expect not visit.can_take_back()
+  expect not visit.history.can_undo()
 }
 
 test "in any visit, Undo gets back to each drawing that was made, and its fairground" (
@@ -195,16 +194,16 @@ test "in any visit, Undo gets back to each drawing that was made, and its fairgr
   set_time_limit(4m)
   var visit = empty_field(), made = List<(Origin, Picture)>()
   for deed in deeds {
-    before = (visit.origin, picture(visit))
+    before = (visit.history.origin, picture(visit))
     perform(edit visit, deed)
-    after = (visit.origin, picture(visit))
+    after = (visit.history.origin, picture(visit))
     if after == before or deed is :choose(_) | :open_last | :follow_link { continue }
     if deed != :undo { made.push(after) } else if made.last() == before { _ = made.pop() }
   }
 
   for wanted in reverse made {
-    while (visit.origin, picture(visit)) != wanted {
-      expect visit.can_take_back()
+    while (visit.history.origin, picture(visit)) != wanted {
+      expect visit.history.can_undo()
       visit.take_back()
     }
   }
@@ -217,13 +216,13 @@ test "in any visit, one Undo brings back the last drawing, whatever opens in its
   var visit = empty_field()
   for deed in deeds {
     perform(edit visit, deed)
-    last = visit.last_change?.drawing else continue
+    last = visit.history.last_change?.drawing else continue
     for opening in [Deed.choose(:empty), :follow_link] {
       var later = copy visit
       perform(edit later, opening)
-      if later.drawing == last { continue }
+      if later.history.drawing == last { continue }
       later.take_back()
-      expect later.drawing == last
+      expect later.history.drawing == last
     }
   }
 }

@@ -220,7 +220,7 @@ test "a drag with the right button moves the view, and builds nothing" {
   (from, to) = (PointerEvent { ..mouse(474, 300), button: 2 }, mouse(600, 200))
   sweep(edit visit, Tool.all[each(0..Tool.all.size)], from, to)
   expect visit.outlook.place_under(600, 200).length() < 0.001
-  expect visit.playing.fair.plan == Plan() and not visit.can_take_back()
+  expect visit.playing.fair.plan == Plan() and not visit.history.can_undo()
 }
 
 test "the wheel zooms about the pointer, and the right button builds nothing" with test_tabs {

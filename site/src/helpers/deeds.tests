@@ -32,7 +32,8 @@ pub fn perform(edit visit: Session, deed: Deed) {
     :click(tool, at) => sweep(edit visit, tool, at.mouse(), at.mouse())
     :drag(tool, from, to) => sweep(edit visit, tool, from.mouse(), to.mouse())
     :choose(layout) => visit.open(layout)
-    :open_last => reopen(edit visit, :last, visit.last_change?.drawing else code_of(crossroads()))
+    :open_last =>
+      reopen(edit visit, :last, visit.history.last_change?.drawing else code_of(crossroads()))
     :follow_link => reopen(edit visit, :link, code_of(crossroads()))
     :undo => visit.take_back()
     :watch => visit.advance(1, usual_bustle)

@@ -2,7 +2,8 @@
 import shading { Vec2, vec2 }
 import ../fair/tools { Tool }
 import ../rules/rider { Ring }
-import ../session { Origin, Session, empty_field }
+import ../session { Session, empty_field }
+import ../undo { Origin }
 import ../viewport { ToolbarHeight }
 
 // One row of controls under a line of hints. It fits in the bottom margin of any window.

@@ -1,7 +1,8 @@
 // The Fairground menu, and the opening of what it lists.
 import widgets/toasts
 import ../fair/layouts { Layout }
-import ../session { Origin, Session }
+import ../session { Session }
+import ../undo { Origin }
 import ./shelf { Saved }
 
 const named_entry = "named/"

@@ -27,7 +27,9 @@ pub fn open_link(edit visit: Session) {
     toasts.show("That link can't be opened.", kind: :error, duration: 10s)
 
     // A link that's pasted into an open tab doesn't load the page afresh.
-    if router.arrival != :loaded and not visit.is_own_work and not menu.open_last(edit visit) {
+    if router.arrival != :loaded
+        and not visit.history.is_own_work()
+        and not menu.open_last(edit visit) {
       visit.open(:carousels)
     }
 
