@@ -35,17 +35,15 @@ task follow_links {
   restart on router.url
 
   sending.open_link(edit @visit)
-  catch_up()
 }
 
-task follow_other_tabs {
-  restart on shelf.last
+// This is for the Undo button. A frozen tab misses what others do, so it also asks the device after
+// each link and each choice.
+task follow_last_drawing {
+  restart on shelf.last, router.url, menu.times_chosen
 
-  catch_up()
+  @visit.hear_of_last(shelf.fetch_newest())
 }
-
-// A frozen tab misses what others do, so whatever opens or changes a drawing calls this too.
-fn catch_up() { @visit.hear_of_last(shelf.fetch_newest()) }
 
 task keep_changes {
   restart on @visit.history.last_change?.number
@@ -64,18 +62,7 @@ action warn_unkept() {
 
 fn choose(entry: Str) {
   menu.choose(edit @visit, entry)
-  catch_up()
   if @visit.history.origin != :link { sending.forget_link() }
-}
-
-fn lift(event: PointerEvent) {
-  catch_up()
-  @visit.lift(event)
-}
-
-fn undo() {
-  catch_up()
-  @visit.take_back()
 }
 
 // A browser may take its GPU away, as after a long sleep, and then have none for a while.
@@ -117,13 +104,13 @@ view Page() {
       on.mount={@screen = element}
       on.pointerdown={@visit.press(event, controls.tool)}
       on.pointermove={@visit.move(event)}
-      on.pointerup={lift(event)}
+      on.pointerup={@visit.lift(event, shelf.fetch_newest())}
       on.pointercancel={@visit.cancel(event)}
       on.wheel.prevent={@visit.zoom(event)}
       on.contextmenu={event.prevent_default()}
     ></canvas>
     <Marquee/>
-    <Toolbar can_undo={@visit.history.can_undo()} on.undo={undo()}>
+    <Toolbar can_undo={@visit.history.can_undo()} on.undo={@visit.take_back(shelf.fetch_newest())}>
       <FairgroundMenu
         origin={@visit.history.origin}
         drawing={@visit.history.drawing}

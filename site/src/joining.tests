@@ -12,7 +12,9 @@ import ./fair/survey {
 }
 import ./fair/tools { Stroke, Tool }
 import ./helpers/colors { brightness }
-import ./helpers/sessions { Picture, line_with_ring, mouse, picture, pointer_at, sweep }
+import ./helpers/sessions {
+  Picture, line_with_ring, mouse, nothing_kept, picture, pointer_at, sweep,
+}
 import ./helpers/tabs {
   copy_code, count_tracks, counts, drag, draw_crossroads, open_field, play_and_draw, press,
 }
@@ -68,7 +70,7 @@ test "a flick joins the line that it's lifted on, though its last move fell shor
   var visit = line_with_ring()
   visit.press(mouse(685, 240), :track)
   visit.move(mouse(685, 310))
-  visit.lift(mouse(685, 380))
+  visit.lift(mouse(685, 380), nothing_kept)
   expect minute_with_tent(visit, mouse(685, 240)).won > 50
 }
 
@@ -220,14 +222,14 @@ test "on each fairground, 20 long strokes overlap nothing, lift nobody off and c
     events = path.map(at => mouse(F64(at.x), F64(at.y)))
     visit.press(events[0], :track)
     for event in events { visit.move(event) }
-    visit.lift(events[events.size - 1])
+    visit.lift(events[events.size - 1], nothing_kept)
     if picture(visit) != before { earlier.push(before) }
   }
 
   expect overlaps(visit.playing.fair.plan) == []
   expect visit.playing.fair.traffic.riders == riders
   for before in reverse earlier {
-    visit.take_back()
+    visit.take_back(nothing_kept)
     expect picture(visit) == before
   }
 
@@ -368,7 +370,7 @@ test "whatever is drawn, a track joins every ring and tent that it ends on, and 
       for at in scribble(edit rng, vec2(4, 3)) { visit.move(pointer_at(visit, at)) }
     }
 
-    visit.lift(pointer_at(visit, end))
+    visit.lift(pointer_at(visit, end), nothing_kept)
     ground = visit.playing.fair.plan
     joined = island_of(ground, start)
     expect buildings_under(before, end).filter(junction => not joined.has(junction)) == []

@@ -9,7 +9,7 @@ import ./fair/passage { Outcome, Passage }
 import ./fair/samples { run, use_tool }
 import ./fair/sketches { Sketch }
 import ./helpers/deeds { Deeds, perform }
-import ./helpers/sessions { mouse, pointer_at, sweep, tap }
+import ./helpers/sessions { mouse, nothing_kept, pointer_at, sweep, tap }
 import ./helpers/tabs { Device, last_drawing, open_field, play_and_draw }
 import ./rules/rider { Rider }
 import ./scene/leg { Leg }
@@ -201,7 +201,7 @@ test "a drag with the pass moves no ring, and hands the pass to nobody else" {
   visit.press(mouse(1080, 380), :pass)
   pressed = holder(visit)
   visit.move(mouse(800, 380))
-  visit.lift(mouse(800, 380))
+  visit.lift(mouse(800, 380), nothing_kept)
   expect visit.playing.fair.plan == before
   expect holder(visit) == pressed
 }
@@ -211,7 +211,7 @@ test "the pass goes with a holder who's lifted off or a fair that's replaced, an
   _ = give_pass(edit visit, 5)
   leg = on_the_long_line(visit, 5)
   tap(edit visit, :erase, leg.at.mix(leg.to, 0.5))
-  visit.take_back()
+  visit.take_back(nothing_kept)
   for _ in 0..60 {
     expect holder(visit) is none
     visit.advance(1, 10)
@@ -237,7 +237,7 @@ test "a press that's cancelled or begins a pinch leaves the pass where it was" {
   } else {
     second_finger = PointerEvent { ..finger, x: finger.x + 50, id: 3 }
     visit.press(second_finger, :pass)
-    for lifted in [finger, second_finger] { visit.lift(lifted) }
+    for lifted in [finger, second_finger] { visit.lift(lifted, nothing_kept) }
   }
 
   expect holder(visit) == first

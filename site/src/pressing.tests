@@ -7,7 +7,7 @@ import ./fair/survey { anywhere, drag_along }
 import ./fair/tools { Tool }
 import ./helpers/colors { is_dark, is_lagoon }
 import ./helpers/deeds { Deeds, GridLine, GridPoint, perform }
-import ./helpers/sessions { low_toolbar, mouse, picture, pointer_at, reopen }
+import ./helpers/sessions { low_toolbar, mouse, nothing_kept, picture, pointer_at, reopen }
 import ./helpers/tabs {
   carousels_counts, copy_code, count_tracks, counts, drag, draw_crossroads, open_field,
   play_and_draw, reload, small_window,
@@ -61,8 +61,8 @@ test "with any tool and at any zoom, a press that slips by up to 8 pixels does a
     shaky.advance(1, usual_bustle)
   }
 
-  still.lift(press)
-  shaky.lift(hand)
+  still.lift(press, nothing_kept)
+  shaky.lift(hand, nothing_kept)
   expect picture(shaky) == picture(still)
   expect shaky.history == still.history and shaky.outlook == still.outlook
   (fair, twin) = (shaky.playing.fair, still.playing.fair)
@@ -203,7 +203,7 @@ type Distraction =
 fn distract(edit visit: Session, distraction: Distraction) {
   match distraction {
     :hover(at) => visit.move(at.mouse())
-    :release(at) => visit.lift(at.mouse())
+    :release(at) => visit.lift(at.mouse(), nothing_kept)
     :lose(at) => visit.cancel(at.mouse())
     :resize(wider, taller) =>
       visit.fit_to(vec2(F32(700 + wider * 40), F32(500 + taller * 40)), low_toolbar)

@@ -95,7 +95,10 @@ pub fn Session.advance(edit self, beats: F32, bustle: Bustle) {
   if edit @work is some(begun) { begun.untouched.advance(beats, bustle) }
 }
 
-pub fn Session.take_back(edit self) {
+// This and `lift` may overwrite the device's last drawing, so they have to be told what that is
+// now.
+pub fn Session.take_back(edit self, last: Text?) {
+  @hear_of_last(last)
   if @work is not none { return }
   comeback = @history.undo() else return
   match comeback {
@@ -151,7 +154,8 @@ fn Session.drag_tool(edit self, event: PointerEvent) {
   @build(plan)
 }
 
-pub fn Session.lift(edit self, event: PointerEvent) {
+pub fn Session.lift(edit self, event: PointerEvent, last: Text?) {
+  @hear_of_last(last)
   @pointers.lift(event)
   if not @holds_tool(event) { return }
 

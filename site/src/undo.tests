@@ -4,7 +4,7 @@ import test_tabs { BrowserTab, css, open_blank_tab }
 import ./fair/box_office { usual_bustle }
 import ./helpers/colors { is_lagoon }
 import ./helpers/deeds { Deed, Deeds, perform }
-import ./helpers/sessions { Picture, low_toolbar, mouse, picture, reopen, sweep }
+import ./helpers/sessions { Picture, low_toolbar, mouse, nothing_kept, picture, reopen, sweep }
 import ./helpers/tabs {
   copy_code, count_tracks, counts, cut, drag, draw_crossroads, last_drawing, link_to, open_field,
   play_and_draw, press, reload, return_to_crossroads, save_as, small_window,
@@ -69,7 +69,7 @@ test "clicks that lay no track don't push a real stroke out of Undo" {
   var visit = empty_field()
   sweep(edit visit, :track, mouse(300, 300), mouse(600, 300))
   for _ in 0..50 { sweep(edit visit, :track, mouse(300, 150), mouse(300, 150)) }
-  visit.take_back()
+  visit.take_back(nothing_kept)
   expect visit.playing.fair.plan.tracks().size == 0 and not visit.history.can_undo()
 }
 
@@ -77,8 +77,8 @@ test "a stroke that's under way when another fairground is chosen is kept too" {
   var visit = empty_field()
   visit.press(mouse(300, 300), :ring)
   visit.open(:bridges)
-  visit.lift(mouse(300, 300))
-  visit.take_back()
+  visit.lift(mouse(300, 300), nothing_kept)
+  visit.take_back(nothing_kept)
   expect visit.history.origin == :ready_made(:empty) and visit.playing.fair.plan.rings.size == 1
 }
 
@@ -89,7 +89,7 @@ test "passing over the last drawing in the menu again and again makes one step o
     visit.open(:empty)
   }
 
-  visit.take_back()
+  visit.take_back(nothing_kept)
   expect visit.history.drawing == code_of(crossroads()) and not visit.history.can_undo()
 }
 
@@ -97,11 +97,11 @@ test "a drawing that Undo left is one step when it's replaced, and none if it on
   var visit = empty_field()
   reopen(edit visit, :link, code_of(crossroads()))
   sweep(edit visit, :tent, mouse(100, 100), mouse(100, 100))
-  visit.take_back()
+  visit.take_back(nothing_kept)
   reopen(edit visit, each(Origin.last, :link), code_of(crossroads()))
   expect not visit.history.can_undo()
   visit.open(:empty)
-  visit.take_back()
+  visit.take_back(nothing_kept)
   expect visit.history.drawing == code_of(crossroads()) and not visit.history.can_undo()
 }
 
@@ -136,9 +136,9 @@ test "Undo of an edit keeps the riders, and Undo of a choice brings none along" 
   visit.advance(10, usual_bustle)
   later = copy visit.playing.fair.traffic.riders
   sweep(edit visit, :track, mouse(400, 100), mouse(500, 100))
-  visit.take_back()
+  visit.take_back(nothing_kept)
   expect visit.playing.fair.traffic.riders == later and later.size != riding
-  visit.take_back()
+  visit.take_back(nothing_kept)
   expect visit.history.origin == :ready_made(:empty)
     and visit.playing.fair.traffic.riders.is_empty()
   expect visit.playing.fair.plan.tracks().size == 8
@@ -150,7 +150,7 @@ test "nobody comes out of a tent that Undo has taken away" {
   sweep(edit visit, :ring, mouse(600, 300), mouse(600, 300))
   sweep(edit visit, :tent, mouse(300, 300), mouse(300, 300))
   visit.advance(1, usual_bustle)
-  visit.take_back()
+  visit.take_back(nothing_kept)
   visit.advance(20, usual_bustle)
   expect visit.playing.fair.traffic.joined == 1
 }
@@ -160,7 +160,7 @@ test "a swarm whose tracks were undone while paused doesn't turn up on the next 
   sweep(edit visit, :ring, mouse(600, 300), mouse(600, 300))
   sweep(edit visit, :track, mouse(300, 300), mouse(600, 300))
   sweep(edit visit, :swarm, mouse(300, 300), mouse(300, 300))
-  visit.take_back()
+  visit.take_back(nothing_kept)
   sweep(edit visit, :track, mouse(900, 300), mouse(600, 300))
   visit.advance(20, usual_bustle)
   expect visit.playing.fair.traffic.joined == 0
@@ -180,9 +180,9 @@ test "two Undos get back from a stroke on a link to the last drawing, with rider
   reopen(edit visit, :link, edited_honeycomb())
   visit.fit_to(vec2(948, 600), low_toolbar)
   sweep(edit visit, :track, mouse(100, 500), mouse(800, 100))
-  visit.take_back()
+  visit.take_back(nothing_kept)
   expect visit.history.last_change?.drawing == edited_honeycomb()
-  visit.take_back()
+  visit.take_back(nothing_kept)
   expect visit.history.last_change?.drawing == code_of(crossroads())
     and visit.playing.fair.traffic == opening
   expect not visit.history.can_undo()
@@ -204,7 +204,7 @@ test "in any visit, Undo gets back to each drawing that was made, and its fairgr
   for wanted in reverse made {
     while (visit.history.origin, picture(visit)) != wanted {
       expect visit.history.can_undo()
-      visit.take_back()
+      visit.take_back(nothing_kept)
     }
   }
 }
@@ -221,7 +221,7 @@ test "in any visit, one Undo brings back the last drawing, whatever opens in its
       var later = copy visit
       perform(edit later, opening)
       if later.history.drawing == last { continue }
-      later.take_back()
+      later.take_back(nothing_kept)
       expect later.history.drawing == last
     }
   }
@@ -338,6 +338,23 @@ test "another tab's drawing is no step of Undo until something opens here, nor i
   expect not tab.is_disabled("Undo")
   change_elsewhere(tab, "\{ junk")
   expect tab.is_disabled("Undo")
+}
+
+test "a tab that missed another's drawing learns of it from a click, a link or a choice"
+    with test_tabs {
+  set_time_limit(4m)
+  tab = open_field()
+  tab.store(:local, "fairground/named/Damaged", "\{ junk")
+  tab.type("Fairground", "Empty field")
+  change_elsewhere(tab, sample(0), is_heard: false)
+  expect tab.is_disabled("Undo")
+  match each(0..3) {
+    0 => press(tab, "Track", 300, 300)
+    1 => tab.visit(link_to(sample(1)))
+    else => tab.type("Fairground", "Damaged")
+  }
+
+  expect not tab.is_disabled("Undo")
 }
 
 test "a drawing that a full device wouldn't keep is still the one that Undo brings back"

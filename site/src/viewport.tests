@@ -5,7 +5,7 @@ import ./fair/layouts { Layout }
 import ./fair/survey { draw }
 import ./fair/tools { Tool }
 import ./helpers/colors { is_brass, is_lagoon, is_mint }
-import ./helpers/sessions { low_toolbar, mouse, reopen, sweep }
+import ./helpers/sessions { low_toolbar, mouse, nothing_kept, reopen, sweep }
 import ./helpers/tabs {
   Device, count_tracks, drag, last_drawing, link_to, open_field, play_and_draw, press, set_up_tab,
   small_window,
@@ -286,7 +286,7 @@ test "on a vast drawing, a tool zooms in to a pixel for each track, and stays th
   var visit = vast_field()
   visit.press(mouse(474, 300), :track)
   if each(false, true) { visit.zoom(PointerEvent { ..mouse(474, 300), dy: 500 }) }
-  visit.lift(mouse(574, 300))
+  visit.lift(mouse(574, 300), nothing_kept)
   expect 90 <= visit.playing.fair.plan.tracks().size <= 100
 }
 

@@ -2,7 +2,7 @@
 import ../fair/box_office { usual_bustle }
 import ../fair/layouts { Layout }
 import ../fair/tools { Tool }
-import ./sessions { mouse, reopen, sweep }
+import ./sessions { mouse, nothing_kept, reopen, sweep }
 import ../keeping/samples { code_of, crossroads }
 import ../session { Session }
 
@@ -35,7 +35,7 @@ pub fn perform(edit visit: Session, deed: Deed) {
     :open_last =>
       reopen(edit visit, :last, visit.history.last_change?.drawing else code_of(crossroads()))
     :follow_link => reopen(edit visit, :link, code_of(crossroads()))
-    :undo => visit.take_back()
+    :undo => visit.take_back(nothing_kept)
     :watch => visit.advance(1, usual_bustle)
   }
 }

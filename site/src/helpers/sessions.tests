@@ -9,6 +9,9 @@ import ../viewport { ToolbarHeight }
 // One row of controls under a line of hints. It fits in the bottom margin of any window.
 pub const low_toolbar = ToolbarHeight { with_hint: 84, without_hint: 59 }
 
+// These sessions have no device, and so no last drawing to hear of.
+pub const nothing_kept: Text? = none
+
 pub fn mouse(x: F64, y: F64) -> PointerEvent { PointerEvent { x, y, id: 1 } }
 
 pub fn pointer_at(visit: Session, place: Vec2) -> PointerEvent {
@@ -20,7 +23,7 @@ pub fn pointer_at(visit: Session, place: Vec2) -> PointerEvent {
 pub fn sweep(edit visit: Session, tool: Tool, from: PointerEvent, to: PointerEvent) {
   visit.press(from, tool)
   visit.move(to)
-  visit.lift(to)
+  visit.lift(to, nothing_kept)
 }
 
 pub fn tap(edit visit: Session, tool: Tool, place: Vec2) {

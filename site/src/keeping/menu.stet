@@ -10,6 +10,9 @@ const named_entry = "named/"
 // Codes that wouldn't open. Their entries are disabled, or the arrow keys couldn't get past them.
 var unreadable = Set<Text>()
 
+// The page watches this, since a choice may leave all else as it is.
+pub var times_chosen = 0
+
 // Returns false if there's none, or it can't be opened.
 pub fn open_last(edit visit: Session) -> ignorable Bool {
   shelf.fetch_last() is some(drawing) and open_kept(edit visit, :last, drawing, "Your last drawing")
@@ -26,6 +29,7 @@ fn open_kept(edit visit: Session, origin: Origin, drawing: Str, title: Str) -> i
 }
 
 pub fn choose(edit visit: Session, entry: Str) {
+  @times_chosen += 1
   if Layout.from_name(entry) is some(layout) { return visit.open(layout) }
   if entry.strip_prefix(named_entry) is some(name) {
     open_kept(edit visit, :named(name), shelf.fetch(name) else "", "“{name}”")
