@@ -86,7 +86,8 @@ task play {
     now = await Window.next_frame()
     graphics.resize_to_display(canvas)
     size = vec2(F32(max(canvas.client_width, 1)), F32(max(canvas.client_height, 1)))
-    @visit.fit_to(size, controls.measure_toolbar(size.y))
+    toolbar = controls.measure_toolbar(size.y)
+    if @visit.has_begun() { @visit.fit_to(size, toolbar) } else { @visit.begin(size, toolbar) }
 
     // A hidden tab gets no frames, so the gap is limited.
     seconds = min(now - last_frame, 100) / 1000

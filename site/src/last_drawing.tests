@@ -21,7 +21,7 @@ const couldnt_keep = "This device couldn't keep your last drawing."
 test "a drawing that's opened before the first frame is in full swing, and isn't turned" {
   var visit = Session()
   reopen(edit visit, :last, code_of(crossroads()))
-  visit.fit_to(vec2(390, 780), low_toolbar)
+  visit.begin(vec2(390, 780), low_toolbar)
   expect is_same_drawing(visit.playing.fair.plan, crossroads())
   expect visit.playing.fair.traffic.won > 20
   expect visit.history.last_change is none and not visit.history.can_undo()

@@ -307,7 +307,7 @@ fn pause_with_pass(tab: BrowserTab) -> BrowserTab {
 fn twin(tab: BrowserTab) -> Session {
   var visit = Session()
   heights = [".toolbar", ".panel"].map(it => phone_size.y - F32(tab.bounding_box(css(it)).y))
-  visit.fit_to(phone_size, ToolbarHeight { with_hint: heights[0], without_hint: heights[1] })
+  visit.begin(phone_size, ToolbarHeight { with_hint: heights[0], without_hint: heights[1] })
   visit.advance(first_pause, usual_bustle)
   visit
 }

@@ -41,6 +41,36 @@ data Work {
 
 pub fn Session.new() -> Session { Session {} }
 
+pub fn Session.has_begun(self) -> Bool { @toolbar is not none }
+
+// ## The window and the clock
+
+// The first frame. A ready-made fairground has been waiting for this, to learn the window's shape.
+pub fn Session.begin(edit self, size: Vec2, toolbar: ToolbarHeight) {
+  @fit_to(size, toolbar)
+  :ready_made(layout) = @history.origin else return
+  @start_show(@lay_out(layout))
+  @history.note_layout(@playing.fair.plan)
+}
+
+// The toolbar's height changes with the tool's hint, so that alone doesn't move the view.
+pub fn Session.fit_to(edit self, size: Vec2, toolbar: ToolbarHeight) {
+  @toolbar = toolbar
+  if size == @outlook.size { return }
+
+  // Fitting the view afresh would slide the field under the tool.
+  if @work is not none { return @outlook.resize(size) }
+  @outlook = Viewport(size, toolbar, @playing.fair.plan)
+}
+
+pub fn Session.advance(edit self, beats: F32, bustle: Bustle) {
+  @call_swarm()
+  @playing.advance(beats, bustle)
+  if edit @work is some(begun) { begun.untouched.advance(beats, bustle) }
+}
+
+// ## Opening and Undo
+
 pub fn Session.open(edit self, choice: Layout) {
   plan = @lay_out(choice)
   @replace(:ready_made(choice), plan, code.write(Drawing.of(plan)))
@@ -63,37 +93,12 @@ fn Session.replace(edit self, origin: Origin, plan: Plan, drawing: Str) {
   @start_show(plan)
 }
 
-pub fn Session.hear_of_last(edit self, last: Text?) { @history.hear_of_last(last) }
-
 fn Session.start_show(edit self, plan: Plan) {
   if @toolbar is some(measured) { @outlook = Viewport(@outlook.size, measured, plan) }
   @playing = Show(plan)
 }
 
-fn Session.has_opened(self) -> Bool { @outlook.size.x > 0 }
-
-// A ready-made fair first opens here, since its layout depends on the window's shape. The toolbar's
-// height changes with the tool's hint, so that alone doesn't move the view.
-pub fn Session.fit_to(edit self, size: Vec2, toolbar: ToolbarHeight) {
-  @toolbar = toolbar
-  if size == @outlook.size { return }
-
-  // Fitting the view afresh would slide the field under the tool.
-  if @work is not none { return @outlook.resize(size) }
-  is_first = not @has_opened()
-  @outlook = Viewport(size, toolbar, @playing.fair.plan)
-  if is_first and @history.origin is :ready_made(layout) {
-    plan = @lay_out(layout)
-    @history.note_layout(plan)
-    @start_show(plan)
-  }
-}
-
-pub fn Session.advance(edit self, beats: F32, bustle: Bustle) {
-  @call_swarm()
-  @playing.advance(beats, bustle)
-  if edit @work is some(begun) { begun.untouched.advance(beats, bustle) }
-}
+pub fn Session.hear_of_last(edit self, last: Text?) { @history.hear_of_last(last) }
 
 // This and `lift` may overwrite the device's last drawing, so they have to be told what that is
 // now.
@@ -113,7 +118,7 @@ pub fn Session.take_back(edit self, last: Text?) {
 pub fn Session.press(edit self, event: PointerEvent, tool: Tool) {
   @pointers.press(event)
   @abandon_work()
-  if event.button != 0 or @pointers.count() > 1 or not @has_opened() { return }
+  if event.button != 0 or @pointers.count() > 1 or not @has_begun() { return }
   at = @outlook.place_under(event.x, event.y)
   var plan = copy @playing.fair.plan
   stroke = Stroke.begin(tool, at, edit plan)

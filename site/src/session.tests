@@ -8,7 +8,7 @@ import ./helpers/sessions { low_toolbar, mouse, sweep }
 // 1280 by 760 it's 49.33 long.
 pub fn empty_field(size: Vec2 = vec2(948, 600)) -> Session {
   var visit = Session { history: History(:empty) }
-  visit.fit_to(size, low_toolbar)
+  visit.begin(size, low_toolbar)
   visit
 }
 

@@ -61,7 +61,7 @@ test "Ring on a tent and Tent on a ring change nothing, and are no steps" with t
 test "a press before the first frame leaves nothing to undo" {
   var visit = Session()
   sweep(edit visit, :track, mouse(300, 300), mouse(310, 300))
-  visit.fit_to(vec2(948, 600), low_toolbar)
+  visit.begin(vec2(948, 600), low_toolbar)
   expect not visit.history.can_undo()
 }
 
@@ -178,7 +178,7 @@ test "two Undos get back from a stroke on a link to the last drawing, with rider
   reopen(edit visit, :last, code_of(crossroads()))
   opening = copy visit.playing.fair.traffic
   reopen(edit visit, :link, edited_honeycomb())
-  visit.fit_to(vec2(948, 600), low_toolbar)
+  visit.begin(vec2(948, 600), low_toolbar)
   sweep(edit visit, :track, mouse(100, 500), mouse(800, 100))
   visit.take_back(nothing_kept)
   expect visit.history.last_change?.drawing == edited_honeycomb()
