@@ -1,3 +1,4 @@
+// What the page draws, and building a ride on it.
 import shading { Vec2 }
 import test_tabs { BrowserTab, TestColor, css, open_tab, wait }
 import ./fair/box_office { usual_bustle }
@@ -121,6 +122,29 @@ test "the oldest rider wears a crown, and a winner's sparks fly" {
 }
 
 // ## Building a ride
+
+test "the first ride in README.md gives winners, and then a whirlpool" {
+  set_time_limit(4m)
+  (tab, canvas) = (open_field(), css("canvas"))
+  circle = List.filled_by(24, k => vec2(638, 380) + shading.direction(F32(k) * 0.2618) * 62)
+  tab.type("Fairground", "Empty field")
+  drag(tab, "Track", (380, 380), (800, 380))
+  press(tab, "Tent", 380, 380)
+  press(tab, "Ring", 640, 380)
+  play_and_draw(tab, 5s)
+  expect counts(tab)[1] == "0" and counts(tab)[2] != "0"
+  expect circle.count(at => is_rosy(tab.color_at(canvas, F64(at.x), F64(at.y)))) <= 2
+
+  for y in [280.0, 330.0, 430.0, 480.0] { drag(tab, "Track", (520, y), (780, y)) }
+  for x in [540.0, 590.0, 640.0, 690.0, 740.0] { drag(tab, "Track", (x, 260), (x, 510)) }
+  tab.click("Swarm")
+  tab.point_at(canvas, 720, 330)
+  tab.pointer_down()
+  play_and_draw(tab, 10s)
+  tab.pointer_up()
+  expect counts(tab)[1].to_int() is some(deflected) and deflected >= 15
+  expect circle.count(at => is_rosy(tab.color_at(canvas, F64(at.x), F64(at.y)))) >= 6
+}
 
 test "a visitor builds a ride on the empty field, erases its ring and takes that back" {
   set_time_limit(8m)
